@@ -1,0 +1,105 @@
+// A plane and its day. This file keeps the rule that a plane departs only from where it last
+// landed.
+//
+// A day is stored as a loop of stops. Each flight runs from one stop to the next, and the last one
+// runs back to the first, so there's no way to write down a flight that starts anywhere else.
+import json { Json }
+import ./aircraft { Model, Name }
+import ./cities { City, Route }
+import ./clock { Minute }
+
+// The least time that a plane spends on the ground between two flights.
+pub const turnaround = 30
+
+pub data Stop { city: City, leaves: Minute }
+
+pub Stop is Json
+
+pub data Flight { plane: Name, model: Model, from: City, to: City, departs: Int, arrives: Int }
+
+pub fn Flight.route(self) -> Route { Route(@from, @to) }
+pub fn Flight.minutes(self) -> Int { @arrives - @departs }
+
+// `home` is where the plane spends the night.
+pub type Plane {
+  pub readonly name: Name,
+  pub readonly model: Model,
+  pub readonly home: City,
+  pub readonly stops: List<Stop>,
+}
+  claim @stops.is_empty() or @stops[0].city == @home
+  claim every at in 0..@stops.size { can_leave(@model, @stops, at) }
+
+pub Plane is Json
+
+pub fn Plane.new(name: Name, model: Model, home: City) -> Plane {
+  Plane { name, model, home, stops: [] }
+}
+
+pub fn city_after(stops: [Stop], at: Size) -> City {
+  stops[if at + 1 < stops.size { at + 1 } else { 0 }].city
+}
+
+// Whether the flight from this stop goes somewhere, and lands in time for whatever comes next.
+fn can_leave(model: Model, stops: [Stop], at: Size) -> Bool {
+  (stop, to) = (stops[at], city_after(stops, at))
+  deadline = if at + 1 < stops.size { stops[at + 1].leaves - turnaround } else { clock.curfew }
+  stop.city != to
+    and stop.leaves >= clock.opening
+    and stop.leaves + model.minutes(stop.city, to) <= deadline
+}
+
+// The same plane with another day, or none if it couldn't fly that.
+pub fn Plane.with_stops(self, stops: [Stop]) -> Plane? {
+  if not (every at in 0..stops.size { can_leave(@model, stops, at) }) { return none }
+  Plane { name: @name, model: @model, home: stops.first()?.city else @home, stops }
+}
+
+pub fn Plane.flight(self, at: Size) -> Flight {
+  (from, to, departs) = (@stops[at].city, city_after(@stops, at), @stops[at].leaves)
+  Flight {
+    plane: @name,
+    model: @model,
+    from,
+    to,
+    departs,
+    arrives: departs + @model.minutes(from, to),
+  }
+}
+
+// Whether one plane could fly these in order, beginning at `start` and finishing at `end`.
+pub spec fn is_unbroken(flights: [Flight], start: City, end: City) -> Bool {
+  if flights.is_empty() { return start == end }
+  flights[0].from == start and flights[flights.size - 1].to == end and every at in 1..flights.size {
+    flights[at].from == flights[at - 1].to
+      and flights[at].departs >= flights[at - 1].arrives + turnaround
+  }
+}
+
+pub fn Plane.flights(self) -> List<Flight> {
+  claim result.size == @stops.size
+  claim is_unbroken(result, @home, @home)
+  claim every flight in result { clock.opening <= flight.departs < flight.arrives }
+
+  List.filled_by(@stops.size, at => @flight(at))
+}
+
+// All that the plane flies on a day that finds it at `parked`. If its timetable now begins
+// somewhere else, it first flies there empty, before the airports open.
+pub fn Plane.movements(self, parked: City) -> List<Flight> {
+  claim is_unbroken(result, parked, @home)
+
+  if parked == @home { @flights() } else { [@positioning_flight(parked)] + @flights() }
+}
+
+pub fn Plane.positioning_flight(self, from: City) -> Flight {
+  arrives = clock.opening - turnaround
+  Flight {
+    plane: @name,
+    model: @model,
+    from,
+    to: @home,
+    departs: arrives - @model.minutes(from, @home),
+    arrives,
+  }
+}
