@@ -1,0 +1,114 @@
+// The changes that a player can make to a plane's day. Each proposes a list of stops, and
+// `Plane.with_stops` decides whether that can be flown.
+import ./aircraft { Model }
+import ./cities { City }
+import ./clock { Minute }
+import ./plane { Plane, Stop, city_after, turnaround }
+
+// How long after leaving this stop the plane could leave the next.
+fn busy_minutes(model: Model, stops: [Stop], at: Size) -> Int {
+  model.minutes(stops[at].city, city_after(stops, at)) + turnaround
+}
+
+// The earliest that the plane could leave the stop at `at`, given the one before.
+fn earliest(model: Model, stops: [Stop], at: Size) -> Minute {
+  if at == 0 { return clock.opening }
+  min(stops[at - 1].leaves + busy_minutes(model, stops, at - 1), clock.midnight)
+}
+
+// The latest that it could leave, given the one after.
+fn latest(model: Model, stops: [Stop], at: Size) -> Minute {
+  next = stops.get(at + 1)?.leaves else (clock.curfew + turnaround)
+  max(next - busy_minutes(model, stops, at), 0)
+}
+
+// Makes the stops fit if it can. It delays those that come too soon, and then brings forward any
+// that would run past the curfew.
+fn fitted(plane: Plane, take stops: List<Stop>) -> Plane? {
+  for at in 0..stops.size {
+    stops[at].leaves = max(stops[at].leaves, earliest(plane.model, stops, at))
+  }
+
+  bring_forward(plane.model, edit stops, stops.size)
+  plane.with_stops(stops)
+}
+
+fn bring_forward(model: Model, edit stops: List<Stop>, before: Size) {
+  for at in reverse 0..before {
+    stops[at].leaves = min(stops[at].leaves, latest(model, stops, at))
+  }
+}
+
+// Moves a flight as near to `wanted` as the day allows, and pushes the others out of its way.
+pub fn retimed(plane: Plane, at: Size, wanted: Int) -> Plane {
+  var stops = plane.stops
+  stops[at].leaves = wanted.clamp(clock.opening, clock.curfew)
+  bring_forward(plane.model, edit stops, at)
+  fitted(plane, stops) else panic("these flights fitted in a day before")
+}
+
+// A plane with a new round trip, whose outward flight is at `at`. `moved` counts the flights that
+// had to make room.
+pub data Trip { plane: Plane, at: Size, moved: Int }
+
+// Adds a round trip, wherever it disturbs the fewest flights. It's none if the plane is never at
+// `from`, or has no time. A plane with nothing to do can start anywhere.
+pub fn round_trip(plane: Plane, from: City, to: City) -> Trip? {
+  var trips = List<Trip>()
+  for at in 0..=plane.stops.size {
+    is_there = plane.stops.is_empty() or (plane.stops.get(at)?.city else plane.home) == from
+    if is_there and round_trip_at(plane, at, from, to) is some(trip) { trips.push(trip) }
+  }
+
+  trips.min_by(trip => trip.moved)
+}
+
+fn round_trip_at(plane: Plane, at: Size, from: City, to: City) -> Trip? {
+  var stops = plane.stops
+  stops.insert(at, Stop { city: from, leaves: clock.opening })
+  stops.insert(at + 1, Stop { city: to, leaves: clock.opening })
+  busier = try fitted(plane, stops)
+  Trip {
+    plane: busier,
+    at,
+    moved: plane.stops.count(
+      stop => not busier.stops[..at].has(stop) and not busier.stops[at + 2..].has(stop)
+    ),
+  }
+}
+
+// Leaves out a stop, so that the plane flies straight on to the next. If it only went there and
+// back, both flights go.
+pub fn without_stop(plane: Plane, at: Size) -> Plane? {
+  previous = (at + plane.stops.size - 1) % plane.stops.size
+  var stops = List<Stop>()
+  for index, stop in plane.stops {
+    if index != at and not (index == previous and turns_back_at(plane, at)) { stops.push(stop) }
+  }
+
+  fitted(plane, stops)
+}
+
+// Whether the plane goes from this stop straight back to where it came from.
+pub fn turns_back_at(plane: Plane, at: Size) -> Bool {
+  plane.stops[(at + plane.stops.size - 1) % plane.stops.size].city == city_after(plane.stops, at)
+}
+
+// Moves the day's first flight to its end, so that the plane sleeps at its second stop.
+pub fn first_flight_last(plane: Plane) -> Plane? {
+  first = try plane.stops.first()
+  fitted(plane, plane.stops[1..] + [Stop { city: first.city, leaves: clock.opening }])
+}
+
+// Moves the day's last flight to its start, so that the plane sleeps at its last stop.
+pub fn last_flight_first(plane: Plane) -> Plane? {
+  last = try plane.stops.last()
+  fitted(
+    plane,
+    [Stop { city: last.city, leaves: clock.opening }] + plane.stops[..plane.stops.size - 1],
+  )
+}
+
+pub fn with_model(plane: Plane, model: Model) -> Plane? {
+  fitted(Plane(plane.name, model, plane.home), plane.stops)
+}

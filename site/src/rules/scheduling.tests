@@ -1,0 +1,81 @@
+// From Halfway, a Pipit takes 70 minutes to Aldermouth, Brinsea or Corvane, and 115 to Ivory Sound.
+import ./samples { day_of, flying, minute }
+
+const two_trips = "HAL 07:00, ALD 09:00, HAL 15:00, BRI 17:00"
+
+test "a flight that has room moves alone" {
+  expect day_of(retimed(flying(two_trips), 1, minute("10:00")))
+    == "HAL 07:00, ALD 10:00, HAL 15:00, BRI 17:00"
+}
+
+test "a flight pushes its neighbors, but only as far as it has to" {
+  expect day_of(retimed(flying(two_trips), 1, minute("14:00")))
+    == "HAL 07:00, ALD 14:00, HAL 15:40, BRI 17:20"
+  expect day_of(retimed(flying(two_trips), 2, minute("10:00")))
+    == "HAL 06:40, ALD 08:20, HAL 10:00, BRI 17:00"
+}
+
+test "a flight stops where the day has no more room" {
+  expect day_of(retimed(flying(two_trips), 1, -500)) == "HAL 06:00, ALD 07:40, HAL 15:00, BRI 17:00"
+  expect day_of(retimed(flying(two_trips), 2, 9000)) == "HAL 07:00, ALD 09:00, HAL 20:10, BRI 21:50"
+}
+
+test "a round trip takes the first gap where nothing has to move" {
+  trip = round_trip(flying(two_trips), :halfway, :corvane) else panic("it fits")
+  expect day_of(trip.plane) == "HAL 07:00, ALD 09:00, HAL 10:40, COR 12:20, HAL 15:00, BRI 17:00"
+  expect (trip.at, trip.moved) == (2, 0)
+}
+
+test "a round trip with no gap says how many flights it moves" {
+  trip = round_trip(flying(two_trips), :brinsea, :halfway) else panic("it fits")
+  expect day_of(trip.plane) == "HAL 07:00, ALD 09:00, HAL 15:00, BRI 16:40, HAL 18:20, BRI 20:00"
+  expect trip.moved == 1
+}
+
+test "a round trip needs a plane that's there, and has the time" {
+  expect round_trip(flying(two_trips), :corvane, :halfway) is none
+  expect round_trip(flying(two_trips), :halfway, :halfway) is none
+  full = flying("HAL 06:00, IVO 08:25, HAL 10:50, IVO 13:15, HAL 15:40, IVO 18:05")
+  expect round_trip(full, :halfway, :corvane) is none
+}
+
+test "an idle plane can start anywhere" {
+  trip = round_trip(Plane(:ada, :pipit, :halfway), :brinsea, :halfway) else panic("it fits")
+  expect trip.plane.home == :brinsea
+}
+
+test "leaving out a stop cancels a round trip, or joins two flights" {
+  expect day_of(without_stop(flying(two_trips), 1)) == "HAL 15:00, BRI 17:00"
+  expect day_of(without_stop(flying(two_trips), 2)) == "HAL 07:00, ALD 09:00, BRI 17:00"
+  expect day_of(without_stop(flying(two_trips), 0)) == "ALD 09:00, HAL 15:00, BRI 17:00"
+  expect day_of(without_stop(flying("HAL 07:00, ALD 09:00"), 1)) == ""
+}
+
+test "a plane can spend the night at another stop" {
+  expect day_of(first_flight_last(flying(two_trips)))
+    == "ALD 09:00, HAL 15:00, BRI 17:00, HAL 18:40"
+  expect day_of(last_flight_first(flying(two_trips)))
+    == "BRI 06:00, HAL 07:40, ALD 09:20, HAL 15:00"
+}
+
+test "a slower model delays the flights that it has to" {
+  jet = flying("HAL 06:00, ALD 07:20", model: :albatross)
+  expect day_of(with_model(jet, :pipit)) == "HAL 06:00, ALD 07:40"
+}
+
+test "retiming never fails, and keeps the cities in order" (
+  model: Model,
+  spokes: List<City>,
+  moves: List<(u8, i16)>,
+) {
+  var plane = flying("HAL 07:00, ALD 09:00", model: model)
+  for city in spokes {
+    if round_trip(plane, :halfway, city) is some(trip) { plane = trip.plane }
+  }
+
+  order = plane.stops.map(stop => stop.city)
+  for (at, wanted) in moves {
+    plane = retimed(plane, Int(at) % plane.stops.size, wanted)
+    expect plane.stops.map(stop => stop.city) == order
+  }
+}
