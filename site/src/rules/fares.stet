@@ -1,0 +1,63 @@
+// What a journey costs. This file keeps the rule that each fare divides exactly among its legs.
+import ./cities { City, Route, distance }
+import ./plane { Flight }
+
+const boarding_fare = 40
+const cents_per_km = 14
+
+// A fare is this many percent lower for each change of planes.
+const change_discount = 10
+
+pub const lowest_level = 60
+pub const highest_level = 160
+
+// A route's price, as a percentage of the standard fare.
+pub type Level = Int where lowest_level <= it <= highest_level
+
+pub type Levels = Map<Route, Level>
+
+pub fn level_of(levels: Levels, route: Route) -> Level { levels.get(route) else 100 }
+
+pub fn standard_fare(from: City, to: City) -> Size {
+  claim result > 0
+
+  boarding_fare + distance(from, to) * cents_per_km / 100
+}
+
+// The fare goes by the distance between a journey's ends, so a detour earns nothing. Each leg's
+// route has a say in the price, in proportion to its weight.
+pub fn fare_for(legs: [Flight], levels: Levels) -> Size {
+  weighted_levels = legs.sum(leg => weight(leg) * level_of(levels, leg.route()))
+  percent_paid = 100 - change_discount * (legs.size - 1)
+  standard = standard_fare(legs[0].from, legs[legs.size - 1].to)
+  standard * weighted_levels * percent_paid / (legs.sum(weight) * 100 * 100)
+}
+
+// A leg counts for what it would cost on its own.
+pub fn weight(leg: Flight) -> Size { standard_fare(leg.from, leg.to) }
+
+// Divides a fare into whole dollars by weight. What rounding takes from one share is carried to the
+// next, so nothing is lost.
+pub fn divide(fare: Size, weights: [Size]) -> List<Int> {
+  require weights.sum() > 0
+  claim result.size == weights.size and result.sum() == fare
+
+  // No leg is charged for carrying someone, or is a whole dollar from its exact proportion.
+  claim every at in 0..weights.size { is_fair(result[at], fare, weights[at], weights.sum()) }
+
+  whole: Int = weights.sum()
+  var shares = List<Int>(), carried = 0
+  for at, part in weights {
+    invariant 0 <= carried < whole and shares.sum() * whole + carried == fare * weights[..at].sum()
+
+    due = fare * part + carried
+    shares.push(due / whole)
+    carried = due % whole
+  }
+
+  shares
+}
+
+spec fn is_fair(share: Int, fare: Int, part: Int, whole: Int) -> Bool {
+  share >= 0 and (share - 1) * whole < fare * part < (share + 1) * whole
+}

@@ -1,0 +1,28 @@
+import ./samples { flying }
+
+// Aldermouth to Halfway is 459 km, Halfway to Brinsea is 471, and end to end is 930.
+fn through_the_hub() -> List<Flight> { flying("ALD 07:00, HAL 09:00, BRI 11:00").flights()[..2] }
+
+test "a nonstop costs $40 and 14 cents a kilometer" {
+  expect fare_for(through_the_hub()[..1], Map()) == 104
+}
+
+test "a journey with a change costs a tenth less than a nonstop would" {
+  expect standard_fare(:aldermouth, :brinsea) == 170
+  expect fare_for(through_the_hub(), Map()) == 153
+}
+
+test "a route's level moves its own part of a fare" {
+  var levels: Levels = Map()
+  levels[Route(:aldermouth, :halfway)] = 150
+  expect fare_for(through_the_hub()[..1], levels) == 156
+  expect fare_for(through_the_hub()[1..], levels) == 105
+  expect fare_for(through_the_hub(), levels) == 191
+}
+
+test "the odd dollars go to a leg" {
+  expect divide(100, [1, 1, 1]) == [33, 33, 34]
+  expect divide(153, [104, 105]) == [76, 77]
+  expect divide(1, [500, 1]) == [0, 1]
+  expect divide(0, [3, 4]) == [0, 0]
+}
