@@ -35,6 +35,12 @@ pub fn distance(from: City, to: City) -> Km {
   ((across * across + down * down).sqrt() * km_per_unit).round().to_int_clamped(0, widest_km)
 }
 
+pub const city_count = 12
+pub const pair_count = city_count * city_count
+
+// Numbers each journey from one city to another, for lists that have an item for every one.
+pub fn pair(from: City, to: City) -> Size { Int(from) * city_count + Int(to) }
+
 // A route covers both directions, so its ends are kept in the order of the table above.
 pub data Route { first: City, second: City }
 
@@ -51,7 +57,7 @@ pub fn Route.new(one: City, other: City) -> Route {
 pub fn Route.code(self) -> Text { "{@first.code}–{@second.code}" }
 pub fn Route.title(self) -> Text { "{@first.title} – {@second.title}" }
 
-expect City.all.size == 12
+expect City.all.size == city_count
 expect distance(:halfway, :aldermouth) == 459
 expect Route(:brinsea, :halfway) == Route(:halfway, :brinsea)
 expect Route(:brinsea, :halfway).code() == "HAL–BRI"

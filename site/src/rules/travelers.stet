@@ -1,0 +1,57 @@
+// Who wants to go where on a day, and how much trouble they'll take over it.
+import random
+import ./cities { City, distance }
+import ./clock { hour }
+import ./fares
+
+// `share` is out of a hundred travelers.
+pub table Kind | title: Str    | share: F64 | cents_per_minute: Int {
+  business     | "Business"    | 25.0       | 110
+  family       | "Families"    | 45.0       | 45
+  backpacker   | "Backpackers" | 30.0       | 18
+}
+
+// `wanted` is when they'd like to leave. `limit` is what going by boat would cost them, in cents,
+// counting their time. They won't fly for more.
+pub data Traveler { from: City, to: City, kind: Kind, wanted: Int, limit: Int }
+
+// How popular each hour is for setting out, from the opening on.
+const hour_weights = [2.0, 4.0, 4.0, 3.0, 2.0, 2.0, 2.0, 2.0, 2.0, 2.0, 3.0, 4.0, 4.0, 2.0, 1.0]
+
+// Fewer people think of flying a shorter way than this.
+const boat_range_km = 800
+
+const festival_boost = 2.0
+
+// How many people want to make this journey on an average day.
+pub fn demand(from: City, to: City, festival: City?) -> F64 {
+  reach = F64(min(distance(from, to), boat_range_km)) / F64(boat_range_km)
+  boost = if festival == from or festival == to { festival_boost } else { 1.0 }
+  F64(from.size * to.size) * reach * boost
+}
+
+// A day's travelers, in the order that they come to buy. The same seed gives the same people.
+pub fn crowd(seed: Int, festival: City?) -> List<Traveler> {
+  var rng = random.new(seed), people = List<Traveler>()
+  for from in City.all {
+    for to in City.all {
+      count = (demand(from, to, festival) * (0.85 + 0.3 * rng.float())).round().to_int_clamped()
+      for _ in 0..count { people.push(traveler(edit rng, from, to)) }
+    }
+  }
+
+  rng.shuffle(edit people)
+  people
+}
+
+fn traveler(edit rng: random.Rng, from: City, to: City) -> Traveler {
+  kind = Kind.all[pick(edit rng, Kind.all.map(it => it.share))]
+  wanted = clock.opening + pick(edit rng, hour_weights) * hour + rng.below(hour)
+  budget = fares.standard_fare(from, to) * rng.between(65, 135)
+  patience = distance(from, to) / 8 + rng.between(hour, 5 * hour)
+  Traveler { from, to, kind, wanted, limit: budget + patience * kind.cents_per_minute }
+}
+
+fn pick(edit rng: random.Rng, weights: [F64]) -> Int {
+  rng.weighted(weights) else panic("the weights are positive")
+}
