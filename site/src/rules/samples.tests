@@ -1,8 +1,11 @@
 // Ways for tests to write planes down, and to read them back.
 import ./aircraft { Model, Name }
+import ./airline { Airline }
 import ./cities { City }
 import ./clock
 import ./plane { Plane, Stop }
+import ./scheduling
+import ./travelers { Traveler }
 
 // Reads a day such as "HAL 06:00, ALD 08:00", which says when the plane leaves each stop.
 pub fn flying(day: Str, name: Name = :ada, model: Model = :pipit) -> Plane {
@@ -22,4 +25,29 @@ pub fn minute(time: Str) -> Int {
 pub fn day_of(plane: Plane?) -> Text {
   found = plane else return "refused"
   found.stops.map(stop => "{stop.city.code} {clock.time_text(stop.leaves)}").join(", ")
+}
+
+// An airline of Pipits, each with one of these days.
+pub fn airline_of(days: [Str]) -> Airline {
+  Airline { planes: List.filled_by(days.size, at => flying(days[at], name: Name.all[at])) }
+}
+
+// People who'll fly at any price.
+pub fn keen(count: Size, from: City, to: City) -> List<Traveler> {
+  List.filled(count, Traveler { from, to, kind: :family, wanted: clock.opening, limit: 1_000_000 })
+}
+
+// Builds an airline from generated values, by adding round trips and moving them about.
+pub fn generated_airline(trips: [(Name, Model, City, City, u8)]) -> Airline {
+  var built = Airline { planes: [] }
+  for (name, model, from, to, delay) in trips {
+    idle = built.plane(name) else Plane(name, model, from)
+    trip = scheduling.round_trip(idle, from, to)
+      else scheduling.round_trip(idle, idle.home, to)
+      else continue
+    built =
+      built.with_plane(scheduling.retimed(trip.plane, trip.at, clock.opening + 4 * Int(delay)))
+  }
+
+  built
 }

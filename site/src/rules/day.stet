@@ -1,0 +1,92 @@
+// One day's flying: who bought what, and where the money went.
+import ./airline { Airline }
+import ./airports
+import ./booking { Desk, Offer }
+import ./cities { City }
+import ./fares
+import ./plane { Flight }
+import ./travelers { Traveler }
+
+// What became of the people who wanted to go from one city to another.
+pub data Journey { wanted: Int = 0, flew: Int = 0, turned_away: Int = 0 }
+
+// An offer, and how many people bought it.
+pub data Sale { offer: Offer, count: Int }
+
+// `aboard` and `takings` have an item for each flight, and `journeys` for each `cities.pair`.
+pub data Day {
+  flights: List<Flight>,
+  aboard: List<Int>,
+  takings: List<Int>,
+  sales: List<Sale>,
+  journeys: List<Journey>,
+  gate_rent: Int,
+}
+
+pub fn fly(airline: Airline, crowd: [Traveler]) -> Day {
+  var desk = Desk(airline.flights(), airline.levels)
+  var journeys = List.filled(cities.pair_count, Journey {})
+  for traveler in crowd {
+    edit journey = journeys[cities.pair(traveler.from, traveler.to)]
+    journey.wanted += 1
+    match desk.sell(traveler) {
+      :bought(_) => journey.flew += 1
+      :turned_away => journey.turned_away += 1
+      :took_the_boat => {}
+    }
+  }
+
+  var sales = desk.offers.map(offer => Sale { offer, count: 0 })
+  for ticket in desk.tickets { sales[ticket].count += 1 }
+  Day {
+    flights: desk.flights,
+    aboard: desk.aboard,
+    takings: takings_by_flight(desk),
+    sales,
+    journeys,
+    gate_rent: City.all.sum(city => airports.gate_rent(airline.gates_at(city))),
+  }
+}
+
+// What each of an offer's legs gets from one ticket.
+pub fn shares(offer: Offer, flights: [Flight]) -> List<Int> {
+  claim result.size == offer.legs.size and result.sum() == offer.fare
+
+  fares.divide(offer.fare, offer.legs.map(leg => fares.weight(flights[leg])))
+}
+
+fn takings_by_flight(desk: Desk) -> List<Int> {
+  // The flights are credited with every dollar that travelers paid, and no other.
+  claim result.sum() == desk.tickets.sum(ticket => desk.offers[ticket].fare)
+
+  var takings = List.filled(desk.flights.size, 0)
+  for ticket in desk.tickets {
+    offer = desk.offers[ticket]
+    for at, share in shares(offer, desk.flights) { takings[offer.legs[at]] += share }
+  }
+
+  takings
+}
+
+pub fn running_cost(flight: Flight) -> Int { flight.minutes() * flight.model.running_cost }
+
+// All that a flight costs, apart from the gates, which it shares.
+pub fn cost(flight: Flight) -> Int { running_cost(flight) + airports.place_fee(flight.departs) }
+
+pub fn Day.fares(self) -> Int { @takings.sum() }
+pub fn Day.running_costs(self) -> Int { @flights.sum(running_cost) }
+pub fn Day.place_fees(self) -> Int { @flights.sum(flight => airports.place_fee(flight.departs)) }
+pub fn Day.profit(self) -> Int { @fares() - @running_costs() - @place_fees() - @gate_rent }
+
+pub fn Day.travelers(self) -> Int { @sales.sum(sale => sale.count) }
+
+pub fn Day.changers(self) -> Int {
+  @sales.sum(sale => if sale.has_change() { sale.count } else { 0 })
+}
+
+// How many different journeys someone flew. There and back are two.
+pub fn Day.journeys_sold(self) -> Int { @journeys.count(journey => journey.flew > 0) }
+
+pub fn Day.journey(self, from: City, to: City) -> Journey { @journeys[cities.pair(from, to)] }
+
+pub fn Sale.has_change(self) -> Bool { @offer.legs.size > 1 }
