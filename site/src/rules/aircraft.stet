@@ -7,9 +7,9 @@ const taxi_minutes = 15
 
 // `speed` is in kilometers an hour, and `running_cost` in dollars a minute.
 pub table Model | title: Str  | seats: Int | speed: Int | running_cost: Int | price: Int {
-  pipit         | "Pipit"     | 36         | 520        | 20                | 40_000
-  curlew        | "Curlew"    | 64         | 680        | 38                | 85_000
-  albatross     | "Albatross" | 110        | 820        | 64                | 160_000
+  pipit         | "Pipit"     | 36         | 520        | 20                | 60_000
+  curlew        | "Curlew"    | 64         | 680        | 38                | 130_000
+  albatross     | "Albatross" | 110        | 820        | 64                | 260_000
 }
 
 pub Model is Json

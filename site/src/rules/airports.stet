@@ -4,7 +4,7 @@ import ./clock
 import ./plane { Plane, turnaround }
 
 // A slot is the right to one departure a day, and is bought once.
-pub fn slot_price(city: City) -> Int { city.size * 250 }
+pub fn slot_price(city: City) -> Int { city.size * 400 }
 
 pub fn is_peak(minute: Int) -> Bool { minute / clock.hour is 7..=8 | 17..=18 }
 

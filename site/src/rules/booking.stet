@@ -6,9 +6,8 @@ import ./itineraries { Legs, is_connected }
 import ./plane { Flight }
 import ./travelers { Traveler }
 
-// An hour away from the time that someone wanted to leave counts as a quarter of an hour on the
-// way.
-const inconvenience_divisor = 4
+// An hour away from the time that someone wanted to leave counts as 20 minutes on the way.
+const inconvenience_divisor = 3
 
 // An itinerary that's on sale.
 pub data Offer { legs: Legs, from: City, to: City, departs: Int, arrives: Int, fare: Size }

@@ -1,5 +1,6 @@
 import ./aircraft { Model, Name }
 import ./samples { airline_of, generated_airline, keen }
+import ./season
 
 test "a small day adds up" {
   airline = airline_of(["ALD 07:00, HAL 09:00", "BRI 07:00, HAL 09:00"])
@@ -21,7 +22,7 @@ test "an airline with no flights earns and spends nothing" {
   expect fly(Airline { planes: [] }, keen(3, :halfway, :brinsea)).profit() == 0
 }
 
-const ordinary_crowd = travelers.crowd(1, none)
+const ordinary_crowd = travelers.crowd(1, season.Outlook {})
 
 test "any airline's books agree with each other" (trips: List<(Name, Model, City, City, u8)>) {
   day = fly(generated_airline(trips), ordinary_crowd)

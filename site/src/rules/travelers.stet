@@ -3,6 +3,7 @@ import random
 import ./cities { City, distance }
 import ./clock { hour }
 import ./fares
+import ./season { Outlook }
 
 // `share` is out of a hundred travelers.
 pub table Kind | title: Str    | share: F64 | cents_per_minute: Int {
@@ -19,23 +20,27 @@ pub data Traveler { from: City, to: City, kind: Kind, wanted: Int, limit: Int }
 const hour_weights = [2.0, 4.0, 4.0, 3.0, 2.0, 2.0, 2.0, 2.0, 2.0, 2.0, 3.0, 4.0, 4.0, 2.0, 1.0]
 
 // Fewer people think of flying a shorter way than this.
-const boat_range_km = 800
+const boat_range_km = 500
+
+// This scales all demand. It starts so low that few pairs of cities can fill a plane by themselves,
+// which is what makes a hub pay.
+const wanderlust = 0.4
 
 const festival_boost = 2.0
 
-// How many people want to make this journey on an average day.
-pub fn demand(from: City, to: City, festival: City?) -> F64 {
+// About how many people want to make this journey on a day.
+pub fn demand(from: City, to: City, outlook: Outlook) -> F64 {
   reach = F64(min(distance(from, to), boat_range_km)) / F64(boat_range_km)
-  boost = if festival == from or festival == to { festival_boost } else { 1.0 }
-  F64(from.size * to.size) * reach * boost
+  boost = if outlook.festival == from or outlook.festival == to { festival_boost } else { 1.0 }
+  F64(from.size * to.size * outlook.percent) / 100.0 * wanderlust * reach * boost
 }
 
 // A day's travelers, in the order that they come to buy. The same seed gives the same people.
-pub fn crowd(seed: Int, festival: City?) -> List<Traveler> {
+pub fn crowd(seed: Int, outlook: Outlook) -> List<Traveler> {
   var rng = random.new(seed), people = List<Traveler>()
   for from in City.all {
     for to in City.all {
-      count = (demand(from, to, festival) * (0.85 + 0.3 * rng.float())).round().to_int_clamped()
+      count = (demand(from, to, outlook) * (0.85 + 0.3 * rng.float())).round().to_int_clamped()
       for _ in 0..count { people.push(traveler(edit rng, from, to)) }
     }
   }
@@ -48,7 +53,7 @@ fn traveler(edit rng: random.Rng, from: City, to: City) -> Traveler {
   kind = Kind.all[pick(edit rng, Kind.all.map(it => it.share))]
   wanted = clock.opening + pick(edit rng, hour_weights) * hour + rng.below(hour)
   budget = fares.standard_fare(from, to) * rng.between(65, 135)
-  patience = distance(from, to) / 8 + rng.between(hour, 5 * hour)
+  patience = distance(from, to) / 8 + rng.between(hour, 4 * hour)
   Traveler { from, to, kind, wanted, limit: budget + patience * kind.cents_per_minute }
 }
 
