@@ -80,13 +80,13 @@ pub fn Day.profit(self) -> Int { @fares() - @running_costs() - @place_fees() - @
 
 pub fn Day.travelers(self) -> Int { @sales.sum(sale => sale.count) }
 
-pub fn Day.changers(self) -> Int {
-  @sales.sum(sale => if sale.has_change() { sale.count } else { 0 })
+pub fn Day.changers(self) -> Int { @sales_with_a_change().sum(sale => sale.count) }
+
+pub fn Day.sales_with_a_change(self) -> List<Sale> {
+  @sales.filter(sale => sale.count > 0 and sale.offer.legs.size > 1)
 }
 
 // How many different journeys someone flew. There and back are two.
 pub fn Day.journeys_sold(self) -> Int { @journeys.count(journey => journey.flew > 0) }
 
 pub fn Day.journey(self, from: City, to: City) -> Journey { @journeys[cities.pair(from, to)] }
-
-pub fn Sale.has_change(self) -> Bool { @offer.legs.size > 1 }

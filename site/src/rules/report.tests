@@ -1,0 +1,47 @@
+import ./samples { airline_of, keen }
+
+// Each flight costs $1,500. Everyone from Aldermouth goes on to Brinsea, for $76 and $77, and the
+// locals fill the rest of the Brinsea flights at $105.
+fn with_changers(count: Size) -> Day {
+  crowd =
+    keen(count, :aldermouth, :brinsea) + keen(36, :halfway, :brinsea) + keen(36, :brinsea, :halfway)
+  day.fly(airline_of(["ALD 09:00, HAL 11:00", "BRI 09:00, HAL 11:00"]), crowd)
+}
+
+fn aldermouth_route(flown: Day) -> Figures {
+  by_route(flown).get(Route(:halfway, :aldermouth)) else panic("it's flown")
+}
+
+test "a route that loses on paper is a feeder if its travelers make that up elsewhere" {
+  figures = aldermouth_route(with_changers(20))
+  expect figures == Figures {
+    flights: 2,
+    seats: 72,
+    aboard: 20,
+    changers: 20,
+    takings: 1520,
+    cost: 3000,
+    feed: 1540,
+  }
+
+  expect (figures.on_paper(), figures.percent_full()) == (-1480, 27)
+  expect figures.verdict() == :feeder
+}
+
+test "with one traveler fewer, it's a drain" {
+  expect aldermouth_route(with_changers(19)).verdict() == :drain
+}
+
+test "the routes' results and the gates add up to the day's profit" {
+  flown = with_changers(20)
+  expect by_route(flown).values().map(it => it.verdict()) == [:feeder, :earner]
+  expect by_route(flown).values().sum(it => it.on_paper()) - flown.gate_rent == flown.profit()
+}
+
+test "the report names the routes that are fed, and the flights that people change between" {
+  flown = with_changers(20)
+  expect fed_by(Route(:halfway, :aldermouth), flown)
+    == [Feed { route: Route(:halfway, :brinsea), dollars: 1540 }]
+  expect transfers(flown) == [Transfer { inbound: 0, onward: 3, count: 20 }]
+  expect transfers(with_changers(0)).is_empty()
+}
