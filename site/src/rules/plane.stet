@@ -84,22 +84,16 @@ pub fn Plane.flights(self) -> List<Flight> {
   List.filled_by(@stops.size, at => @flight(at))
 }
 
-// All that the plane flies on a day that finds it at `parked`. If its timetable now begins
-// somewhere else, it first flies there empty, before the airports open.
-pub fn Plane.movements(self, parked: City) -> List<Flight> {
-  claim is_unbroken(result, parked, @home)
-
-  if parked == @home { @flights() } else { [@positioning_flight(parked)] + @flights() }
-}
-
-pub fn Plane.positioning_flight(self, from: City) -> Flight {
-  arrives = clock.opening - turnaround
-  Flight {
-    plane: @name,
-    model: @model,
-    from,
-    to: @home,
-    departs: arrives - @model.minutes(from, @home),
-    arrives,
+// If the plane last landed somewhere other than where its timetable now begins, it first flies
+// there empty, before the airports open.
+pub fn Plane.positioning_flight(self, parked: City) -> Flight? {
+  claim match result {
+    some(first) => is_unbroken([first] + @flights(), parked, @home)
+    none => is_unbroken(@flights(), parked, @home)
   }
+
+  if parked == @home { return none }
+  arrives = clock.opening - turnaround
+  departs = arrives - @model.minutes(parked, @home)
+  Flight { plane: @name, model: @model, from: parked, to: @home, departs, arrives }
 }

@@ -31,9 +31,9 @@ test "a flight has to go somewhere" {
 
 test "a plane that slept somewhere else flies to its first stop before dawn" {
   plane = shuttle(360, 480) else panic("it fits")
-  expect plane.movements(:halfway) == plane.flights()
-  expect lines(plane.movements(:brinsea))
-    == ["BRI 04:20 HAL 05:30", "HAL 06:00 ALD 07:10", "ALD 08:00 HAL 09:10"]
+  expect plane.positioning_flight(:halfway) is none
+  first = plane.positioning_flight(:brinsea) else panic("it has to move")
+  expect lines([first]) == ["BRI 04:20 HAL 05:30"]
 }
 
 test "a saved plane whose day can't be flown isn't read" {

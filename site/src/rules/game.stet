@@ -1,0 +1,109 @@
+// A season of running the airline: its money, its plan for today and the days that it has flown.
+import json { Json }
+import ./aircraft { Name }
+import ./airline { Airline }
+import ./cities { City, hub }
+import ./clock { Minute }
+import ./day { Day }
+import ./goals { Goal }
+import ./plane { Plane, Stop }
+import ./purchases
+import ./season { Outlook }
+import ./travelers { Traveler }
+
+const starting_cash = 30_000
+
+// What's remembered of a day. `goal` is the one that it met, if any.
+pub data Entry { profit: Int, travelers: Int, changers: Int, journeys: Int, goal: Goal? }
+
+pub Entry is Json
+
+pub fn Entry.grant(self) -> Int { @goal?.grant else 0 }
+
+// `owned` is the airline as it last flew, and `bank` the money that it had then. The difference
+// between `owned` and `plan` is paid for at take-off.
+pub type Game {
+  pub readonly seed: u32,
+  pub readonly bank: Int,
+  pub readonly owned: Airline,
+  pub readonly plan: Airline,
+  pub readonly log: List<Entry>,
+}
+
+pub Game is Json
+
+// The two planes just miss each other at the hub, which is the first thing for a player to mend.
+pub fn Game.new(seed: u32) -> Game {
+  first = Airline { planes: [shuttle(:ada, :aldermouth, 360), shuttle(:bea, :brinsea, 400)] }
+  Game { seed, bank: starting_cash, owned: first, plan: first, log: [] }
+}
+
+fn shuttle(name: Name, city: City, start: Minute) -> Plane {
+  cycle = aircraft.Model.pipit.minutes(hub, city) + plane.turnaround
+  stops = List.filled_by(4, at => Stop {
+    city: if at % 2 == 0 { hub } else { city },
+    leaves: start + at * cycle,
+  })
+
+  Plane(name, :pipit, hub).with_stops(stops) else panic("two short trips fit in a day")
+}
+
+// The day that's being planned, counted from 1.
+pub fn Game.today(self) -> Int { @log.size + 1 }
+
+pub fn Game.outlook(self) -> Outlook { season.outlook(@seed, @today()) }
+
+// The money that's left once the plan is paid for.
+pub fn Game.cash(self) -> Int { @bank - purchases.bill(@owned, @plan) }
+
+pub fn Game.worth(self) -> Int { @bank + purchases.resale_value(@owned) }
+
+pub fn Game.has_met(self, goal: Goal) -> Bool { @log.any(entry => entry.goal == goal) }
+
+// The council sets one goal at a time.
+pub fn Game.goal(self) -> Goal? { Goal.all.first_where(goal => not @has_met(goal)) }
+
+// What changing to another plan would take from the cash.
+pub fn Game.price_of(self, other: Airline) -> Int {
+  purchases.bill(@owned, other) - purchases.bill(@owned, @plan)
+}
+
+// An airline that's in debt can still make any plan that pays for itself.
+pub fn Game.can_afford(self, other: Airline) -> Bool {
+  purchases.bill(@owned, other) <= max(@bank, 0)
+}
+
+pub fn Game.replan(edit self, other: Airline) -> Bool {
+  claim result == (old self).can_afford(other)
+  claim identical(self, if result { Game { ..old self, plan: other } } else { old self })
+
+  // Buying never puts an airline in debt, or deeper in it.
+  claim if result { @cash() >= min(@bank, 0) }
+
+  if not @can_afford(other) { return false }
+  @plan = other
+  true
+}
+
+pub fn Game.fly(edit self) {
+  flown = day.fly(@plan, crowd_on(@seed, @today()))
+  entry = Entry {
+    profit: flown.profit(),
+    travelers: flown.travelers(),
+    changers: flown.changers(),
+    journeys: flown.journeys_sold(),
+    goal: if @goal() is some(goal) and goal.is_met(flown) { goal } else { none },
+  }
+
+  @bank = @cash() + entry.profit + entry.grant()
+  @owned = @plan
+  @log.push(entry)
+}
+
+// The people who really turn up. A day isn't saved, since it can be flown again with these.
+pub fn crowd_on(seed: u32, number: Int) -> List<Traveler> {
+  travelers.crowd((number << 32) + seed, season.outlook(seed, number))
+}
+
+// A forecast uses a different crowd from the real day's, so it's close but never certain.
+pub fn typical_crowd(outlook: Outlook) -> List<Traveler> { travelers.crowd(0, outlook) }

@@ -1,0 +1,72 @@
+import ./samples { flying }
+import ./scheduling
+
+fn ada(game: Game) -> Plane { game.plan.plane(:ada) else panic("she's in the fleet") }
+
+fn with_trip_to(city: City, game: Game) -> Airline {
+  game.plan.with_plane((scheduling.round_trip(ada(game), hub, city) else panic("it fits")).plane)
+}
+
+test "a round trip costs a slot at each end, and is free to take back before it flies" {
+  var game = Game(1)
+  expect game.replan(with_trip_to(:corvane, game))
+  expect game.cash() == 30_000 - 3600 - 3200
+  expect game.replan(Game(1).plan)
+  expect game.cash() == 30_000
+}
+
+test "once it has flown, its slots sell for three quarters" {
+  var game = Game(1)
+  expect game.replan(with_trip_to(:corvane, game))
+  game.fly()
+  expect game.price_of(Game(1).plan) == -5100
+}
+
+test "a plane that costs more than there is in the bank is refused" {
+  var game = Game(1)
+  expect not game.replan(game.plan.with_plane(Plane(:cleo, :pipit, hub)))
+  expect game == Game(1)
+}
+
+test "an airline in debt can retime and sell, but not buy" {
+  game = Game { ..Game(1), bank: -500 }
+  expect game.can_afford(game.plan.with_plane(scheduling.retimed(ada(game), 2, 600)))
+  expect game.can_afford(game.plan.without_plane(:bea))
+  expect not game.can_afford(with_trip_to(:corvane, game))
+}
+
+test "another model is bought with the old one as part payment" {
+  game = Game(1)
+  larger = scheduling.with_model(ada(game), :curlew) else panic("it's faster")
+  expect game.price_of(game.plan.with_plane(larger)) == 130_000 - 45_000
+}
+
+test "a plane whose day now starts elsewhere flies there once, and pays for it" {
+  var game = Game(1)
+  moved = scheduling.first_flight_last(ada(game)) else panic("it fits")
+  expect game.replan(game.plan.with_plane(moved))
+  expect purchases.positioning_flights(game.owned, game.plan).map(it => (it.from, it.to))
+    == [(hub, :aldermouth)]
+  expect game.cash() == 30_000 - 70 * 20
+  game.fly()
+  expect purchases.positioning_flights(game.owned, game.plan).is_empty()
+}
+
+test "a new plane is delivered to its first stop" {
+  plan = Game(1).plan.with_plane(flying("COR 07:00, HAL 09:00", name: :cleo))
+  expect purchases.positioning_flights(Game(1).owned, plan).is_empty()
+}
+
+test "the first goal isn't met until the planes do, and its grant is paid once" {
+  var game = Game(1)
+  game.fly()
+  expect game.replan(game.plan.with_plane(scheduling.retimed(ada(game), 2, 600)))
+  game.fly()
+  game.fly()
+  expect game.log.map(entry => entry.goal == :meeting) == [false, true, false]
+  expect game.cash() == 30_000 + 10_000 + game.log.sum(entry => entry.profit)
+}
+
+test "a new airline is worth its cash, and three quarters of its planes and slots" {
+  expect Game(1).worth() == 30_000 + 90_000 + (4 * 3600 + 4 * 4000) * 3 / 4
+}
