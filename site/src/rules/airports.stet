@@ -13,8 +13,8 @@ pub fn place_fee(departs: Int) -> Int {
   if is_peak(departs) { peak_fee } else { off_peak_fee }
 }
 
-pub const peak_fee = 300
-pub const off_peak_fee = 100
+pub const peak_fee = 600
+pub const off_peak_fee = 350
 
 // An airport's first gate is cheap. The second costs `gate_step` a day, the third twice that, and
 // so on.

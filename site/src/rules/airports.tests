@@ -21,7 +21,7 @@ test "each gate costs more than the last" {
 
 test "the rush hours cost more" {
   expect ["06:55", "07:00", "08:55", "09:00", "17:00", "19:00"].map(time => place_fee(minute(time)))
-    == [100, 300, 300, 100, 300, 100]
+    == [350, 600, 600, 350, 600, 350]
 }
 
 test "two gates that are each used for 108 minutes of 18 hours stand empty nine tenths of the day" {

@@ -12,13 +12,13 @@ pub type Km = Int where 0 <= it <= widest_km
 
 // `size` is the population in hundreds of thousands, and `hue` is the city's color everywhere.
 pub table City | title: Str    | code: Str | x: F64 | y: F64 | size: Int | hue: Int {
-  halfway      | "Halfway"     | "HAL"     | 500.0  | 275.0  | 9         | 42
+  halfway      | "Halfway"     | "HAL"     | 500.0  | 275.0  | 10        | 42
   aldermouth   | "Aldermouth"  | "ALD"     | 285.0  | 195.0  | 10        | 8
   brinsea      | "Brinsea"     | "BRI"     | 725.0  | 345.0  | 10        | 195
   corvane      | "Corvane"     | "COR"     | 690.0  | 140.0  | 8         | 275
   dunmarrow    | "Dunmarrow"   | "DUN"     | 320.0  | 400.0  | 7         | 130
-  eskerby      | "Eskerby"     | "ESK"     | 475.0  | 80.0   | 5         | 170
-  fennick      | "Fennick"     | "FEN"     | 540.0  | 460.0  | 6         | 325
+  eskerby      | "Eskerby"     | "ESK"     | 470.0  | 120.0  | 5         | 170
+  fennick      | "Fennick"     | "FEN"     | 545.0  | 420.0  | 6         | 325
   gullhaven    | "Gullhaven"   | "GUL"     | 915.0  | 260.0  | 6         | 75
   ivory_sound  | "Ivory Sound" | "IVO"     | 880.0  | 85.0   | 5         | 220
   juniper_bay  | "Juniper Bay" | "JUN"     | 865.0  | 450.0  | 8         | 25

@@ -8,14 +8,14 @@ test "a small day adds up" {
     keen(10, :aldermouth, :brinsea) + keen(30, :aldermouth, :halfway) + keen(5, :corvane, :halfway)
   day = fly(airline, crowd)
 
-  // Ten fares of $153 divide as $76 and $77, and 26 of $104 fill the first flight.
+  // Ten fares of $153 divide as $75 and $78, and 26 of $104 fill the first flight.
   expect day.aboard == [36, 0, 0, 10]
-  expect day.takings == [760 + 2704, 0, 0, 770]
+  expect day.takings == [750 + 2704, 0, 0, 780]
   expect day.journey(:aldermouth, :halfway) == Journey { wanted: 30, flew: 26, turned_away: 4 }
   expect day.journey(:corvane, :halfway) == Journey { wanted: 5 }
   expect (day.travelers(), day.changers(), day.journeys_sold()) == (36, 10, 2)
-  expect (day.running_costs(), day.place_fees(), day.gate_rent) == (5600, 800, 1600)
-  expect day.profit() == 4234 - 8000
+  expect (day.running_costs(), day.place_fees(), day.gate_rent) == (5600, 1900, 1600)
+  expect day.profit() == 4234 - 9100
 }
 
 test "an airline with no flights earns and spends nothing" {

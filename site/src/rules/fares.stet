@@ -33,8 +33,8 @@ pub fn fare_for(legs: [Flight], levels: Levels) -> Size {
   standard * weighted_levels * percent_paid / (legs.sum(weight) * 100 * 100)
 }
 
-// A leg counts for what it would cost on its own.
-pub fn weight(leg: Flight) -> Size { standard_fare(leg.from, leg.to) }
+// A leg counts for its length, so a short hop gets little of a long journey's fare.
+pub fn weight(leg: Flight) -> Size { distance(leg.from, leg.to) }
 
 // Divides a fare into whole dollars by weight. What rounding takes from one share is carried to the
 // next, so nothing is lost.

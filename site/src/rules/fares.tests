@@ -17,12 +17,12 @@ test "a route's level moves its own part of a fare" {
   levels[Route(:aldermouth, :halfway)] = 150
   expect fare_for(through_the_hub()[..1], levels) == 156
   expect fare_for(through_the_hub()[1..], levels) == 105
-  expect fare_for(through_the_hub(), levels) == 191
+  expect fare_for(through_the_hub(), levels) == 190
 }
 
 test "the odd dollars go to a leg" {
   expect divide(100, [1, 1, 1]) == [33, 33, 34]
-  expect divide(153, [104, 105]) == [76, 77]
+  expect divide(153, [459, 471]) == [75, 78]
   expect divide(1, [500, 1]) == [0, 1]
   expect divide(0, [3, 4]) == [0, 0]
 }

@@ -10,7 +10,7 @@ fn with_trip_to(city: City, game: Game) -> Airline {
 test "a round trip costs a slot at each end, and is free to take back before it flies" {
   var game = Game(1)
   expect game.replan(with_trip_to(:corvane, game))
-  expect game.cash() == 30_000 - 3600 - 3200
+  expect game.cash() == 30_000 - 4000 - 3200
   expect game.replan(Game(1).plan)
   expect game.cash() == 30_000
 }
@@ -19,7 +19,7 @@ test "once it has flown, its slots sell for three quarters" {
   var game = Game(1)
   expect game.replan(with_trip_to(:corvane, game))
   game.fly()
-  expect game.price_of(Game(1).plan) == -5100
+  expect game.price_of(Game(1).plan) == -5400
 }
 
 test "a plane that costs more than there is in the bank is refused" {
@@ -30,7 +30,7 @@ test "a plane that costs more than there is in the bank is refused" {
 
 test "an airline in debt can retime and sell, but not buy" {
   game = Game { ..Game(1), bank: -500 }
-  expect game.can_afford(game.plan.with_plane(scheduling.retimed(ada(game), 2, 600)))
+  expect game.can_afford(game.plan.with_plane(scheduling.retimed(ada(game), 2, 660)))
   expect game.can_afford(game.plan.without_plane(:bea))
   expect not game.can_afford(with_trip_to(:corvane, game))
 }
@@ -60,7 +60,7 @@ test "a new plane is delivered to its first stop" {
 test "the first goal isn't met until the planes do, and its grant is paid once" {
   var game = Game(1)
   game.fly()
-  expect game.replan(game.plan.with_plane(scheduling.retimed(ada(game), 2, 600)))
+  expect game.replan(game.plan.with_plane(scheduling.retimed(ada(game), 2, 660)))
   game.fly()
   game.fly()
   expect game.log.map(entry => entry.goal == :meeting) == [false, true, false]
@@ -68,5 +68,5 @@ test "the first goal isn't met until the planes do, and its grant is paid once" 
 }
 
 test "a new airline is worth its cash, and three quarters of its planes and slots" {
-  expect Game(1).worth() == 30_000 + 90_000 + (4 * 3600 + 4 * 4000) * 3 / 4
+  expect Game(1).worth() == 30_000 + 90_000 + 8 * 4000 * 3 / 4
 }

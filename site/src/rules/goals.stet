@@ -7,8 +7,8 @@ import ./report
 pub table Goal | title: Str                       | target: Int | grant: Int {
   meeting      | "Make two planes meet"           | 2           | 10_000
   network      | "Sell 12 different journeys"     | 12          | 15_000
-  busy_hub     | "Connect 150 travelers in a day" | 150         | 25_000
   feeder       | "Fly a feeder"                   | 1           | 15_000
+  busy_hub     | "Connect 120 travelers in a day" | 120         | 25_000
   every_city   | "Serve all twelve cities"        | 12          | 40_000
   great_hub    | "Connect 750 travelers in a day" | 750         | 60_000
   everywhere   | "Sell 120 different journeys"    | 120         | 120_000
