@@ -1,0 +1,56 @@
+// Small helpers for drawing on the map's canvases.
+import browser
+import math
+import ../rules/cities { City, map_height, map_width }
+import ./geometry { Curve, Point }
+
+pub type Pen = CanvasRenderingContext2D
+
+// Wipes a canvas, and returns a pen that draws in the map's units. The map is centered, and as
+// large as will fit, just as the style sheet places the cities' buttons.
+pub fn fresh(canvas: HTMLCanvasElement) -> Pen? {
+  width = (F64(canvas.client_width) * window.device_pixel_ratio).round()
+  height = (F64(canvas.client_height) * window.device_pixel_ratio).round()
+  if F64(canvas.width) != width { canvas.width = width }
+  if F64(canvas.height) != height { canvas.height = height }
+  pen = try canvas.get_context("2d")
+  pen.reset_transform()
+  pen.clear_rect(0, 0, width, height)
+  scale = min(width / map_width, height / map_height)
+  pen.translate((width - map_width * scale) / 2.0, (height - map_height * scale) / 2.0)
+  pen.scale(scale, scale)
+  pen.line_cap = :round
+  pen.line_join = :round
+  pen
+}
+
+// Fills the whole canvas, including the sea beyond the map's edges.
+pub fn flood(pen: Pen) {
+  pen.fill_rect(-2.0 * map_width, -2.0 * map_width, 5.0 * map_width, 5.0 * map_width)
+}
+
+pub fn add_outline(pen: Pen, points: [Point]) {
+  for at, point in points {
+    if at == 0 { pen.move_to(point.x, point.y) } else { pen.line_to(point.x, point.y) }
+  }
+
+  pen.close_path()
+}
+
+pub fn disc(pen: Pen, center: Point, radius: F64, color: Str) {
+  pen.fill_style = color
+  pen.begin_path()
+  pen.arc(center.x, center.y, radius, 0, math.tau)
+  pen.fill()
+}
+
+pub fn stroke_curve(pen: Pen, curve: Curve, width: F64, color: Str) {
+  pen.stroke_style = color
+  pen.line_width = width
+  pen.begin_path()
+  pen.move_to(curve.start.x, curve.start.y)
+  pen.quadratic_curve_to(curve.control.x, curve.control.y, curve.end.x, curve.end.y)
+  pen.stroke()
+}
+
+pub fn city_color(city: City) -> Text { "hsl({city.hue} 85% 68%)" }

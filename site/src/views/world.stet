@@ -1,0 +1,58 @@
+// The map. The terrain and all that moves over it have a canvas each, and the cities are buttons.
+import browser
+import page
+import ../map/drawing
+import ../map/network
+import ../map/terrain
+import ../rules/cities { City, map_height, map_width }
+import ../rules/report
+import ../session
+
+pub view World() {
+  var size = (0.0, 0.0)
+
+  live routes = report.by_route(session.forecast)
+
+  task measure {
+    await page.watch_rect("#world", rect => @size = (rect?.width else 0.0, rect?.height else 0.0))
+  }
+
+  task paint_terrain {
+    restart on @size
+
+    await next_draw()
+    terrain.paint(drawing.fresh(document.element("canvas#terrain")) else return)
+  }
+
+  task paint_sky {
+    restart on @size, @routes
+
+    await next_draw()
+    pen = drawing.fresh(document.element("canvas#sky")) else return
+    network.paint_routes(pen, @routes)
+    network.paint_cities(pen, session.plan.cities())
+  }
+
+  <section id="world" aria-label="Map">
+    <canvas id="terrain" aria-hidden="true"></canvas>
+    <canvas
+      id="sky"
+      role="img"
+      aria-label="The islands, with {@routes.size.with_noun("route", "routes")}"
+    ></canvas>
+    <div class="places">
+      for city in City.all { <Place city={city}/> }
+    </div>
+  </section>
+}
+
+view Place(city: City) {
+  <button
+    class="plain place"
+    class.served={session.plan.departures_from(city) > 0}
+    style.left="{city.x / map_width * 100.0}%"
+    style.top="{city.y / map_height * 100.0}%"
+  >
+    <span>{city.title}</span>
+  </button>
+}
