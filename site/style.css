@@ -31,5 +31,5 @@ body { font-variant-numeric: tabular-nums; }
   height: 100dvh;
 }
 
-.game > header { grid-area: header; }
-#world { grid-area: world; }
+.gain { color: var(--earner); }
+.loss { color: var(--drain); }

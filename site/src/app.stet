@@ -1,9 +1,23 @@
 // Change at the Hub: grow an airline by timing its flights to meet.
+import widgets/shortcuts
+import widgets/toasts
+import widgets/tooltips
+import ./commands
+import ./views/timetable { Timetable }
+import ./views/top_bar { TopBar }
 import ./views/world { World }
 
 view Page() {
-  <main class="dark game">
-    <header><h1>"Change at the Hub"</h1></header>
+  var keys = shortcuts.Listener()
+
+  <main
+    class="dark game"
+    on.keydown={if @keys.press(event, commands.all) is some(order) { commands.run(order) }}
+  >
+    <TopBar/>
     <World/>
+    <Timetable/>
+    <toasts.ToastList/>
+    <tooltips.Tooltips/>
   </main>
 }

@@ -1,4 +1,5 @@
 import test_tabs { css, open_tab }
+import ./player { early_flight, hold_and_move, text_of }
 
 with test_tabs
 
@@ -7,4 +8,50 @@ test "the map has twelve cities, of which a new airline serves three" {
   expect tab.count(css(".place")) == 12
   expect tab.texts(css(".place.served")) == ["Halfway", "Aldermouth", "Brinsea"]
   expect tab.name_of(css("#sky")) == "The islands, with 2 routes"
+}
+
+test "dragging a flight until the planes meet sells another journey, and is one step to undo" {
+  tab = open_tab("/")
+  expect text_of(tab, "#journeys") == "5 of 132"
+  hold_and_move(tab, early_flight, 40.0)
+  expect text_of(tab, "#journeys") == "6 of 132"
+  tab.pointer_up()
+  expect tab.is_visible("Ada, Halfway to Aldermouth, 11:00")
+  expect tab.is_visible("Ada, Aldermouth to Halfway, 12:40")
+  tab.click("Undo")
+  expect tab.is_visible(early_flight) and tab.is_disabled("Undo")
+  tab.click("Redo")
+  expect text_of(tab, "#journeys") == "6 of 132"
+}
+
+test "Escape or an interrupted touch puts a dragged flight back" {
+  tab = open_tab("/")
+  hold_and_move(tab, early_flight, 120.0)
+  tab.press("escape")
+  tab.pointer_up()
+  expect tab.is_visible(early_flight) and tab.is_disabled("Undo")
+
+  tab.finger_down(early_flight, 10.0, 10.0)
+  tab.finger_move(css(".lanes"), 600.0, 20.0)
+  expect not tab.is_visible(early_flight)
+  tab.cancel_touch()
+  expect tab.is_visible(early_flight) and tab.is_disabled("Undo")
+}
+
+test "the arrow keys move a flight, and the plan outlasts a reload" {
+  tab = open_tab("/")
+  tab.press_in(early_flight, "shift+right")
+  tab.press("left")
+  tab.reload()
+  expect tab.is_visible("Ada, Halfway to Aldermouth, 10:45")
+}
+
+test "a change in another tab ends a drag, and can't be undone from this one" {
+  (first, second) = (open_tab("/"), open_tab("/"))
+  first.press_in("Bea, Brinsea to Halfway, 12:40", "right")
+  hold_and_move(first, early_flight, 120.0)
+  second.press_in(early_flight, "right")
+  first.pointer_up()
+  expect first.is_visible("Ada, Halfway to Aldermouth, 10:25") and first.is_disabled("Undo")
+  expect second.is_visible("Bea, Brinsea to Halfway, 12:45")
 }

@@ -37,6 +37,7 @@ pub fn distance(from: City, to: City) -> Km {
 
 pub const city_count = 12
 pub const pair_count = city_count * city_count
+pub const journey_count = pair_count - city_count
 
 // Numbers each journey from one city to another, for lists that have an item for every one.
 pub fn pair(from: City, to: City) -> Size { Int(from) * city_count + Int(to) }

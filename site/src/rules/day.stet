@@ -90,3 +90,8 @@ pub fn Day.sales_with_a_change(self) -> List<Sale> {
 pub fn Day.journeys_sold(self) -> Int { @journeys.count(journey => journey.flew > 0) }
 
 pub fn Day.journey(self, from: City, to: City) -> Journey { @journeys[cities.pair(from, to)] }
+
+// It's 0 for a flight that isn't one of the day's.
+pub fn Day.aboard_on(self, flight: Flight) -> Int {
+  @flights.find(flight).map(at => @aboard[at]) else 0
+}

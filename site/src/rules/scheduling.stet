@@ -47,6 +47,10 @@ pub fn retimed(plane: Plane, at: Size, wanted: Int) -> Plane {
   fitted(plane, stops) else panic("these flights fitted in a day before")
 }
 
+pub fn moved(plane: Plane, at: Size, minutes: Int) -> Plane {
+  retimed(plane, at, plane.stops[at].leaves + minutes)
+}
+
 // A plane with a new round trip, whose outward flight is at `at`. `moved` counts the flights that
 // had to make room.
 pub data Trip { plane: Plane, at: Size, moved: Int }

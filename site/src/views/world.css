@@ -1,4 +1,5 @@
 #world {
+  grid-area: world;
   position: relative;
   display: grid;
   place-items: center;

@@ -1,0 +1,20 @@
+// What the player is looking at. None of it is saved.
+import ./rules/aircraft { Name }
+import ./rules/plane { Flight, Plane }
+import ./session
+
+// A flight of the plan, with its plane and its place in that plane's day.
+pub data Pick { plane: Plane, at: Size, flight: Flight }
+
+var flight_place: (Name, Size)? = none
+
+pub live pick = find_pick()
+
+fn find_pick() -> Pick? {
+  (name, at) = try @flight_place
+  found = try session.plan.plane(name)
+  Pick { flight: try found.flights().get(at), plane: found, at }
+}
+
+pub fn pick_flight(name: Name, at: Size) { @flight_place = (name, at) }
+pub fn drop_flight() { @flight_place = none }

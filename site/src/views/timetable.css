@@ -1,0 +1,57 @@
+#timetable {
+  --names: 6.75rem;
+  --lane: 2.75rem;
+  --block: 1.65rem;
+  grid-area: timetable;
+  border-top: 1px solid var(--border);
+  background: var(--card);
+}
+
+#timetable.crowded { --lane: 1.7rem; --block: 1.25rem; }
+
+.scroller { overflow-x: auto; }
+.board { position: relative; min-width: 52rem; padding: 1.5rem 0 0.4rem; user-select: none; }
+
+.hours { position: absolute; inset: 0 0 0 var(--names); overflow: hidden; }
+.hours div { position: absolute; top: 1.4rem; bottom: 0; border-left: 1px solid rgb(255 255 255 / 0.06); }
+.hours .peak { background: rgb(255 200 87 / 0.055); }
+.hours span { position: absolute; top: -1.15rem; translate: -50%; font-size: 0.68rem; color: var(--muted-foreground); }
+
+.lanes { position: relative; }
+.lane { display: grid; grid-template-columns: var(--names) 1fr; align-items: center; height: var(--lane); }
+.name { margin: 0; padding-left: 1rem; white-space: nowrap; }
+.name small { font-size: 0.68rem; color: var(--muted-foreground); }
+
+.track {
+  position: relative;
+  height: var(--block);
+  background: linear-gradient(var(--border), var(--border)) center / 100% 1px no-repeat;
+}
+
+.idle { width: fit-content; margin: 0 0 0 2rem; padding: 0 0.5rem; line-height: var(--block); color: var(--muted-foreground); background: var(--card); }
+
+/* The bar along a flight's foot shows how full it's expected to be. */
+.flight, .flight:hover {
+  position: absolute;
+  z-index: 1;
+  display: grid;
+  place-content: center;
+  height: 100%;
+  min-height: 0;
+  padding: 0 0 3px;
+  overflow: hidden;
+  border-radius: 3px 9px 9px 3px;
+  background:
+    linear-gradient(90deg, white var(--load), rgb(0 0 0 / 0.55) 0) bottom / 100% 3px no-repeat,
+    linear-gradient(90deg, hsl(var(--from) 80% 72%), hsl(var(--to) 80% 72%));
+  color: #0a1624;
+  font-size: 0.68rem;
+  font-weight: 700;
+  line-height: 1;
+  white-space: nowrap;
+  cursor: grab;
+  touch-action: none;
+}
+
+.flight:active { cursor: grabbing; }
+.flight[aria-pressed="true"] { box-shadow: 0 0 0 2px var(--card), 0 0 0 4px white; }
