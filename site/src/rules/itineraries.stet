@@ -91,6 +91,26 @@ fn never_leaves(flights: [Flight], legs: [Size], city: City) -> Bool {
   every at in 0..legs.size { flights[legs[at]].from != city }
 }
 
+// A connection that's short by no more than this many minutes is worth pointing out.
+const near_miss_minutes = 60
+
+pub data NearMiss { inbound: Flight, onward: Flight, minutes_short: Int }
+
+pub fn near_misses(flights: [Flight]) -> List<NearMiss> {
+  var misses = List<NearMiss>()
+  for inbound in flights {
+    for onward in flights {
+      if onward.from != inbound.to or onward.to == inbound.from { continue }
+      minutes_short = inbound.arrives + change_time - onward.departs
+      if 0 < minutes_short <= near_miss_minutes {
+        misses.push(NearMiss { inbound, onward, minutes_short })
+      }
+    }
+  }
+
+  misses
+}
+
 proof fn extends_a_shorter_one(flights: [Flight], legs: [Size]) {
   claim if legs.size > 1 and is_sensible(flights, legs) {
     (start, last) = (legs[..legs.size - 1], legs[legs.size - 1])

@@ -16,6 +16,12 @@ test "a change of 29 minutes is too tight" {
   expect changes(["ALD 07:00, HAL 08:40", "BRI 07:01, HAL 08:41"]) == ["ALD HAL BRI"]
 }
 
+test "a near miss says how many minutes it's short by" {
+  flights = flying("ALD 07:00, HAL 08:40").flights() + flying("BRI 07:25, HAL 09:05").flights()
+  expect near_misses(flights)
+    == [NearMiss { inbound: flights[2], onward: flights[1], minutes_short: 25 }]
+}
+
 test "each plane that joins a meeting connects with all the others" {
   days = [
     "ALD 07:00, HAL 08:40",

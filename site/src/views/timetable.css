@@ -2,12 +2,13 @@
   --names: 6.75rem;
   --lane: 2.75rem;
   --block: 1.65rem;
+  --thread-opacity: 0.7;
   grid-area: timetable;
   border-top: 1px solid var(--border);
   background: var(--card);
 }
 
-#timetable.crowded { --lane: 1.7rem; --block: 1.25rem; }
+#timetable.crowded { --lane: 1.7rem; --block: 1.25rem; --thread-opacity: 0.25; }
 
 .scroller { overflow-x: auto; }
 .board { position: relative; min-width: 52rem; padding: 1.5rem 0 0.4rem; user-select: none; }

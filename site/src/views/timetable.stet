@@ -6,6 +6,8 @@ import ../rules/plane { Flight, Plane }
 import ../rules/scheduling
 import ../selection
 import ../session
+import ./gates { Gates }
+import ./threads { Threads }
 import ./timeline { left_of, width_of }
 
 // With Shift held, an arrow key moves a flight by this many minutes.
@@ -17,8 +19,10 @@ pub view Timetable() {
       <div class="board">
         <Hours/>
         <div class="lanes">
+          <Threads/>
           for plane in session.plan.planes key plane.name { <Lane plane={plane}/> }
         </div>
+        <Gates/>
       </div>
     </div>
   </section>

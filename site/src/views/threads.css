@@ -1,0 +1,15 @@
+svg {
+  position: absolute;
+  top: 0;
+  left: var(--names);
+  width: calc(100% - var(--names));
+  height: 100%;
+  pointer-events: none;
+}
+
+path { fill: none; vector-effect: non-scaling-stroke; }
+.transfer { stroke: var(--primary); opacity: var(--thread-opacity); }
+.miss { stroke: var(--drain); stroke-width: 1.5; stroke-dasharray: 3 3; }
+
+.has-pick path { opacity: calc(var(--thread-opacity) / 4); }
+.has-pick .picked { opacity: 1; }
