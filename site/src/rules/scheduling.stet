@@ -93,8 +93,16 @@ pub fn without_stop(plane: Plane, at: Size) -> Plane? {
   fitted(plane, stops)
 }
 
+// Cancels the flight at `at` along with its other half. It's none if the flight isn't half of a
+// round trip. One that could be half of either of two goes with the trip that leaves the hub and
+// returns.
+pub fn without_round_trip(plane: Plane, at: Size) -> Plane? {
+  ends = [(at + 1) % plane.stops.size, at].filter(stop => turns_back_at(plane, stop))
+  without_stop(plane, try ends.min_by(stop => plane.stops[stop].city == cities.hub))
+}
+
 // Whether the plane goes from this stop straight back to where it came from.
-pub fn turns_back_at(plane: Plane, at: Size) -> Bool {
+fn turns_back_at(plane: Plane, at: Size) -> Bool {
   plane.stops[(at + plane.stops.size - 1) % plane.stops.size].city == city_after(plane.stops, at)
 }
 

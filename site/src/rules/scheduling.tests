@@ -51,6 +51,14 @@ test "leaving out a stop cancels a round trip, or joins two flights" {
   expect day_of(without_stop(flying("HAL 07:00, ALD 09:00"), 1)) == ""
 }
 
+test "either half of a round trip cancels it, and a triangle has none to cancel" {
+  twice = flying("HAL 07:00, ALD 09:00, HAL 15:00, ALD 17:00")
+  expect day_of(without_round_trip(twice, 0)) == "HAL 15:00, ALD 17:00"
+  expect day_of(without_round_trip(twice, 1)) == "HAL 15:00, ALD 17:00"
+  expect day_of(without_round_trip(twice, 3)) == "HAL 07:00, ALD 09:00"
+  expect without_round_trip(flying("HAL 07:00, ALD 09:00, BRI 17:00"), 1) is none
+}
+
 test "a plane can spend the night at another stop" {
   expect day_of(first_flight_last(flying(two_trips)))
     == "ALD 09:00, HAL 15:00, BRI 17:00, HAL 18:40"

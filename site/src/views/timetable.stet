@@ -6,6 +6,7 @@ import ../rules/plane { Flight, Plane }
 import ../rules/scheduling
 import ../selection
 import ../session
+import ./flight_bar { FlightBar }
 import ./gates { Gates }
 import ./threads { Threads }
 import ./timeline { left_of, width_of }
@@ -25,6 +26,7 @@ pub view Timetable() {
         <Gates/>
       </div>
     </div>
+    <FlightBar/>
   </section>
 }
 

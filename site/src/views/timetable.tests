@@ -16,3 +16,34 @@ test "making the planes meet turns a near miss into a connection, and takes a se
   expect text_of(tab, ".gates p") == "2 HAL gates $1,200 a day 90% empty"
   expect (tab.count(css(".gate")), tab.count(css(".gate i"))) == (2, 6)
 }
+
+test "a flight can wait for the one that it just misses" {
+  tab = open_tab("/")
+  tab.click(early_flight)
+  expect text_of(tab, ".summary b") == "Halfway → Aldermouth, 10:20–11:30"
+
+  // Twenty fares of $104, less 70 minutes at $20 and a place at $350.
+  expect text_of(tab, ".summary small") == "20 of 36 seats · +$330 on paper · feeds $0"
+  tab.click("Five minutes later")
+  tab.click("Wait 35 min for BRI")
+  expect text_of(tab, ".summary b") == "Halfway → Aldermouth, 11:00–12:10"
+  tab.click("Five minutes earlier")
+  expect tab.is_visible("Wait 5 min for BRI")
+}
+
+test "canceling a round trip sells its two slots" {
+  tab = open_tab("/")
+  tab.click(early_flight)
+  tab.click("Cancel round trip")
+  expect tab.count(css(".flight")) == 6 and tab.count(css(".summary")) == 0
+  expect text_of(tab, "#cash") == "$36,000"
+}
+
+test "sleeping somewhere new costs the empty flight there" {
+  tab = open_tab("/")
+  tab.click(early_flight)
+  tab.click("More changes")
+  tab.click("Move Ada’s first flight to the end of the day")
+  expect tab.is_visible("Ada, Halfway to Aldermouth, 13:40")
+  expect text_of(tab, "#cash") == "$28,600"
+}

@@ -1,0 +1,103 @@
+// The strip under the timetable, with the picked flight's figures and what can be done to it.
+import icons { Icon }
+import widgets/menus
+import ../rules/clock { time_text }
+import ../rules/itineraries
+import ../rules/plane { Plane }
+import ../rules/report
+import ../rules/scheduling
+import ../selection { Pick }
+import ../session
+import ./money { Result, dollars }
+
+pub view FlightBar() {
+  <div id="flight-bar" tabindex="-1">
+    if selection.pick is some(pick) {
+      <Summary pick={pick}/>
+      <Controls pick={pick}/>
+    } else {
+      <p class="muted">"Drag a flight to retime it, or pick one to see how it does."</p>
+      <p class="legend muted">
+        <span class="transfer">"Travelers changing"</span>
+        <span class="miss">"Just missed"</span>
+        <span class="peak">"Rush hour"</span>
+      </p>
+    }
+  </div>
+}
+
+view Summary(pick: Pick) {
+  live flight = pick.flight
+  live figures =
+    session.forecast.flights.find(@flight).map(at => report.by_flight(session.forecast)[at])
+
+  <p class="summary">
+    <b>
+      "{@flight.from.title} → {@flight.to.title}, {time_text(@flight.departs)}–{time_text(@flight.arrives)}"
+    </b>
+    if @figures is some(figures) {
+      <small>
+        "{figures.aboard} of {figures.seats} seats · "
+        <Result amount={figures.on_paper()}/>
+        " on paper · feeds {dollars(figures.feed)}"
+      </small>
+    }
+  </p>
+}
+
+view Controls(pick: Pick) {
+  live nearest_miss = itineraries.near_misses(session.forecast.flights)
+    .filter(miss => miss.onward == pick.flight and miss.inbound.plane != pick.plane.name)
+    .min_by(miss => miss.minutes_short)
+  live next_stop = (pick.at + 1) % pick.plane.stops.size
+
+  fn move_by(minutes: Int) {
+    session.replan_plane(scheduling.moved(pick.plane, pick.at, minutes))
+  }
+
+  <div class="controls">
+    if @nearest_miss is some(miss) and can_move(pick, miss.minutes_short) {
+      <button class="small wait" on.click={move_by(miss.minutes_short)}>
+        "Wait {miss.minutes_short} min for {miss.inbound.from.code}"
+      </button>
+    }
+    <button class="small icon" aria-label="Five minutes earlier" on.click={move_by(-clock.step)}>
+      <Icon name={icons.chevron_left}/>
+    </button>
+    <button class="small icon" aria-label="Five minutes later" on.click={move_by(clock.step)}>
+      <Icon name={icons.chevron_right}/>
+    </button>
+    if scheduling.without_round_trip(pick.plane, pick.at) is some(lighter) {
+      <button class="small" on.click={reshape(lighter)}>"Cancel round trip"</button>
+    }
+    <menus.Menu class="small icon" aria-label="More changes">
+      view label() { <Icon name={icons.ellipsis}/> }
+      <Change to={scheduling.without_stop(pick.plane, @next_stop)}>
+        "Skip this stop at {pick.flight.to.title}"
+      </Change>
+      <Change to={scheduling.first_flight_last(pick.plane)}>
+        "Move {pick.plane.name.title}’s first flight to the end of the day"
+      </Change>
+      <Change to={scheduling.last_flight_first(pick.plane)}>
+        "Move {pick.plane.name.title}’s last flight to the start of the day"
+      </Change>
+    </menus.Menu>
+  </div>
+}
+
+// `to` is none if the plane couldn't fly its day after the change.
+view Change(to: Plane?, children: view()) {
+  <menus.MenuItem disabled={to is none} on.click={reshape(to else return)}>
+    children()
+  </menus.MenuItem>
+}
+
+fn can_move(pick: Pick, minutes: Int) -> Bool {
+  scheduling.moved(pick.plane, pick.at, minutes).flight(pick.at).departs
+    == pick.flight.departs + minutes
+}
+
+// These changes renumber the plane's flights, so the pick can't be kept.
+fn reshape(changed: Plane) {
+  if session.replan_plane(changed) { selection.drop_flight() }
+}
