@@ -2,10 +2,15 @@
 
 @palette { color: #ffc857; gray: cool }
 
-:root, .dark {
-  color-scheme: dark;
+:root {
   --font-size: 14px;
   --spacing: 3.5px;
+}
+
+/* The page is always dark, so that contrails and city lights show. */
+.dark {
+  --secondary: #233a56;
+  --accent: #2b4666;
   --background: #0a1624;
   --card: #101f31;
   --popover: #16283d;
@@ -33,3 +38,36 @@ body { font-variant-numeric: tabular-nums; }
 
 .gain { color: var(--earner); }
 .loss { color: var(--drain); }
+
+/* The parts that the desk's panels share. */
+
+.panel { position: relative; display: grid; grid-template-columns: minmax(0, 1fr); align-content: start; gap: 1.1rem; margin: 0; padding: 1rem; overflow-y: auto; }
+.panel section { display: grid; grid-template-columns: minmax(0, 1fr); gap: 0.5rem; }
+.panel :is(h2, h3, p) { margin: 0; }
+.panel h2 { font-size: 1.2rem; }
+.panel h3 { font-size: 0.92rem; }
+.panel :is(hgroup p, p.muted) { font-size: 0.85rem; }
+
+.origin { display: flex; align-items: center; gap: 0.6rem; white-space: nowrap; }
+.origin select { flex: 1; min-width: 0; }
+.too-dear { border-style: dashed; color: var(--muted-foreground); }
+
+.city-name { white-space: nowrap; }
+.city-name::before {
+  content: "";
+  display: inline-block;
+  width: 0.62em;
+  height: 0.62em;
+  margin-right: 0.4em;
+  border-radius: 50%;
+  background: hsl(var(--hue) 85% 68%);
+}
+
+.rows, .bars { display: grid; gap: 0.3rem; margin: 0; padding: 0; list-style: none; outline: none; }
+.rows li { display: flex; align-items: center; gap: 0.5rem; margin: 0; padding: 0.45rem 0.7rem; border-radius: 0.5rem; background: var(--card); }
+.rows li > div:first-child { display: grid; flex: 1; line-height: 1.35; }
+:is(.rows, .bars) small { color: var(--muted-foreground); }
+
+.bars li { display: grid; grid-template-columns: 6.5rem 1fr 4.5rem; align-items: center; gap: 0.5rem; margin: 0; font-size: 0.9rem; }
+.bars small { text-align: right; }
+.bar { height: 0.5rem; border-radius: 0.25rem; background: linear-gradient(90deg, var(--primary) var(--filled, 100%), var(--border) 0); }

@@ -3,6 +3,7 @@ import widgets/shortcuts
 import widgets/toasts
 import widgets/tooltips
 import ./commands
+import ./views/desk { Desk }
 import ./views/timetable { Timetable }
 import ./views/top_bar { TopBar }
 import ./views/world { World }
@@ -17,6 +18,7 @@ view Page() {
     <TopBar/>
     <World/>
     <Timetable/>
+    <Desk/>
     <toasts.ToastList/>
     <tooltips.Tooltips/>
   </main>

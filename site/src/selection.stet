@@ -1,10 +1,13 @@
 // What the player is looking at. None of it is saved.
 import ./rules/aircraft { Name }
+import ./rules/cities { City }
 import ./rules/plane { Flight, Plane }
 import ./session
 
 // A flight of the plan, with its plane and its place in that plane's day.
 pub data Pick { plane: Plane, at: Size, flight: Flight }
+
+pub var city = City.corvane
 
 var flight_place: (Name, Size)? = none
 
@@ -18,3 +21,5 @@ fn find_pick() -> Pick? {
 
 pub fn pick_flight(name: Name, at: Size) { @flight_place = (name, at) }
 pub fn drop_flight() { @flight_place = none }
+
+pub fn pick_city(picked: City) { @city = picked }

@@ -3,7 +3,7 @@ import storage
 import extra/undo
 import widgets/toasts
 import ./rules/airline { Airline }
-import ./rules/day
+import ./rules/day { Day }
 import ./rules/game { Game, typical_crowd }
 import ./rules/plane { Plane }
 import ./rules/scheduling
@@ -31,10 +31,13 @@ pub live outlook = @current.outlook()
 
 live crowd = typical_crowd(@outlook)
 
-pub live forecast = day.fly(@plan, @crowd)
+pub live saved_forecast = forecast_for(@current.plan)
+pub live forecast = if @plan == @current.plan { @saved_forecast } else { forecast_for(@plan) }
 pub live is_dragging = @drag is not none
 pub live can_undo = @history.can_undo()
 pub live can_redo = @history.can_redo()
+
+pub fn forecast_for(wanted: Airline) -> Day { day.fly(wanted, @crowd) }
 
 // Returns false, and says why, if the plan is too dear.
 pub fn replan(wanted: Airline) -> ignorable Bool {

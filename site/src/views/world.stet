@@ -6,6 +6,7 @@ import ../map/network
 import ../map/terrain
 import ../rules/cities { City, map_height, map_width }
 import ../rules/report
+import ../selection
 import ../session
 
 pub view World() {
@@ -52,6 +53,8 @@ view Place(city: City) {
     class.served={session.plan.departures_from(city) > 0}
     style.left="{city.x / map_width * 100.0}%"
     style.top="{city.y / map_height * 100.0}%"
+    aria-pressed={selection.city == city}
+    on.click={selection.pick_city(city)}
   >
     <span>{city.title}</span>
   </button>

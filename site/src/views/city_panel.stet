@@ -1,0 +1,116 @@
+// A city's panel, which offers trips there and shows where its people want to go.
+import ../rules/airports
+import ../rules/cities { City, hub }
+import ../rules/clock { time_text }
+import ../rules/scheduling { Trip }
+import ../selection
+import ../session
+import ./city_name { CityName }
+import ./money { Result, dollars }
+
+pub view CityPanel(city: City) {
+  live gates = session.plan.gates_at(city)
+
+  <hgroup>
+    <h2><CityName city={city}/></h2>
+    <p id="city-facts">
+      "{(city.size * 100_000).with_commas()} people · slots cost {dollars(airports.slot_price(city))}"
+      if @gates > 0 {
+        " · {@gates.with_noun("gate", "gates")} for {dollars(airports.gate_rent(@gates))} a day"
+      }
+    </p>
+  </hgroup>
+  <NewTrips key={city} to={city}/>
+  <Destinations city={city}/>
+}
+
+view NewTrips(to: City) {
+  var from = if to == hub { City.aldermouth } else { hub }
+
+  live planes = session.current.plan.planes
+  live trips = @planes.filter_map(plane => scheduling.round_trip(plane, @from, to))
+
+  <section>
+    <label class="origin">
+      <h3>"Add a round trip from"</h3>
+      <select value={edit @from}>
+        for city in City.all if city != to {
+          <option value={city.name}>
+            "{city.title}, {cities.distance(city, to).with_commas()} km"
+          </option>
+        }
+      </select>
+    </label>
+    if @trips.is_empty() {
+      <p id="no-trips" class="muted">
+        if @planes.any(plane => plane.stops.any(stop => stop.city == @from)) {
+          "No plane that calls at {@from.title} has time for this trip. Cancel another, or buy a plane under Fleet."
+        } else {
+          "None of your planes lands at {@from.title}, so none can leave from there."
+        }
+      </p>
+    }
+    <ul class="rows" id="trips" tabindex="-1">
+      for trip in @trips key trip.plane.name { <NewTrip trip={trip}/> }
+    </ul>
+  </section>
+}
+
+view NewTrip(trip: Trip) {
+  live wanted = session.current.plan.with_plane(trip.plane)
+  live forecast = session.forecast_for(@wanted)
+  live journeys = @forecast.journeys_sold() - session.saved_forecast.journeys_sold()
+
+  fn add() {
+    if session.replan(@wanted) { selection.pick_flight(trip.plane.name, trip.at) }
+  }
+
+  <li>
+    <div>
+      <span>
+        <b>{trip.plane.name.title}</b>
+        " {time_text(trip.plane.flight(trip.at).departs)}–{time_text(trip.plane.flight(trip.at + 1).arrives)}"
+        if trip.moved > 0 {
+          <span class="muted">", moves {trip.moved.with_noun("flight", "flights")}"</span>
+        }
+      </span>
+      <small>
+        <Result amount={@forecast.profit() - session.saved_forecast.profit()}/>" a day"
+        if @journeys > 0 { " · {@journeys.with_noun("more journey", "more journeys")}" }
+      </small>
+    </div>
+    <button
+      class="small"
+      class.too-dear={not session.current.can_afford(@wanted)}
+      aria-label="Add a trip for {trip.plane.name.title}"
+      on.click={add()}
+    >
+      "Add for {dollars(session.current.price_of(@wanted))}"
+    </button>
+  </li>
+}
+
+view Destinations(city: City) {
+  live others = City.all
+    .filter(other => other != city)
+    .sorted_by(other => -session.forecast.journey(city, other).wanted)
+  live most = session.forecast.journey(city, @others[0]).wanted
+
+  <section>
+    <h3>"Where they want to go, and how many you’d carry"</h3>
+    <ul class="bars" id="destinations">
+      for other in @others {
+        journey = session.forecast.journey(city, other)
+        <li>
+          <CityName city={other}/>
+          <span
+            class="bar"
+            style.width="{journey.wanted * 100 / @most}%"
+            style.--filled="{journey.flew * 100 / journey.wanted}%"
+          ></span>
+          <small>"{journey.flew} of {journey.wanted}"</small>
+        </li>
+      }
+    </ul>
+  </section>
+}
