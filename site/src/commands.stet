@@ -1,11 +1,13 @@
 // The commands that have both a key and a button.
 import widgets/shortcuts { Command }
+import ./playback
 import ./selection
 import ./session
 
-pub type Order = undo | redo | let_go
+pub type Order = fly | undo | redo | let_go
 
 pub const all = [
+  Command { id: Order.fly, label: "Fly the day, or skip to its end", keys: "f" },
   Command { id: Order.undo, label: "Undo", keys: "mod+z" },
   Command { id: Order.redo, label: "Redo", keys: "mod+shift+z" },
   Command { id: Order.let_go, label: "Cancel a drag, or let go of a flight", keys: "escape" },
@@ -13,6 +15,7 @@ pub const all = [
 
 pub fn run(order: Order) {
   match order {
+    :fly => if session.is_flying { playback.finish() } else { playback.take_off() }
     :undo => session.undo_change()
     :redo => session.redo_change()
     :let_go => session.cancel_drag()

@@ -5,7 +5,9 @@ import widgets/toasts
 import ./rules/airline { Airline }
 import ./rules/day { Day }
 import ./rules/game { Game, typical_crowd }
-import ./rules/plane { Plane }
+import ./rules/plane { Flight, Plane }
+import ./rules/purchases
+import ./rules/report { Transfer }
 import ./rules/scheduling
 import ./views/money { dollars }
 
@@ -13,13 +15,20 @@ import ./views/money { dollars }
 // of the way spring back.
 data Drag { plane: Plane, at: Size, minutes: Int = 0 }
 
+// A day that's being shown. It has already been flown and saved, so a reload can't lose or repeat
+// it, but the page goes on showing the game as it was `before` until the day is over.
+pub data Replay { before: Game, flown: Day, positioning: List<Flight>, transfers: List<Transfer> }
+
+pub var replay: Replay? = none
+
 var unsaved_game = Game(u32(Random.below(1 << 32)))
 var history = undo.History<Airline>.new(max_steps: 200)
 var drag: Drag? = none
 
 live saved = storage.slot("game", @unsaved_game, on.outside_change: forget_work())
 
-pub live current = @saved.value
+pub live current = @replay?.before else @saved.value
+pub live is_flying = @replay is not none
 
 // The plan as it's shown, which follows a drag before that's saved.
 pub live plan = match @drag {
@@ -33,13 +42,22 @@ live crowd = typical_crowd(@outlook)
 
 pub live saved_forecast = forecast_for(@current.plan)
 pub live forecast = if @plan == @current.plan { @saved_forecast } else { forecast_for(@plan) }
+
+// Yesterday is flown again from these alone, so a change of plan doesn't redo the work.
+live last_flown = (@current.owned, @current.seed, @current.log.size)
+
+pub live yesterday: Day? = match @last_flown {
+  (_, _, 0) => none
+  (owned, seed, number) => day.fly(owned, game.crowd_on(seed, number))
+}
+
 pub live is_dragging = @drag is not none
 pub live can_undo = @history.can_undo()
 pub live can_redo = @history.can_redo()
 
 pub fn forecast_for(wanted: Airline) -> Day { day.fly(wanted, @crowd) }
 
-// Returns false, and says why, if the plan is too dear.
+// Returns false, and says why, if the plan is refused.
 pub fn replan(wanted: Airline) -> ignorable Bool {
   before = copy @current.plan
   if not save_plan(wanted) { return false }
@@ -51,6 +69,11 @@ pub fn replan_plane(changed: Plane) -> ignorable Bool { replan(@current.plan.wit
 
 fn save_plan(wanted: Airline) -> ignorable Bool {
   @drag = none
+  if @is_flying {
+    toasts.show("The plan can’t change while the planes are flying it.")
+    return false
+  }
+
   if @saved.change(it => it.replan(wanted)) { return true }
   toasts.show(
     "That costs {dollars(@current.price_of(wanted))}, and you have {dollars(@current.cash())}."
@@ -68,13 +91,29 @@ pub fn redo_change() {
   if @history.redo(edit later) { save_plan(later) }
 }
 
+// Returns false if a day is already being shown, or another tab has changed the game meanwhile.
+pub fn fly_day() -> Bool {
+  if @is_flying { return false }
+  before = copy @current
+  flown = @saved.change(it => if it == before { some(it.fly()) } else { none }) else return false
+  forget_work()
+  positioning = purchases.positioning_flights(before.owned, before.plan)
+  @replay = Replay { before, positioning, transfers: report.transfers(flown), flown }
+  true
+}
+
+pub fn end_replay() { @replay = none }
+
 // Drops all that belonged to the game as it was.
 fn forget_work() {
   @history.clear()
+  @replay = none
   @drag = none
 }
 
-pub fn begin_drag(held: Plane, at: Size) { @drag = Drag { plane: held, at } }
+pub fn begin_drag(held: Plane, at: Size) {
+  if not @is_flying { @drag = Drag { plane: held, at } }
+}
 
 pub fn drag_by(minutes: Int) {
   if edit @drag is some(held) { held.minutes = minutes }

@@ -78,6 +78,15 @@ pub fn Day.running_costs(self) -> Int { @flights.sum(running_cost) }
 pub fn Day.place_fees(self) -> Int { @flights.sum(flight => airports.place_fee(flight.departs)) }
 pub fn Day.profit(self) -> Int { @fares() - @running_costs() - @place_fees() - @gate_rent }
 
+pub fn Day.fares_landed_by(self, minute: Int) -> Int {
+  var total = 0
+  for at, flight in @flights {
+    if flight.arrives <= minute { total += @takings[at] }
+  }
+
+  total
+}
+
 pub fn Day.travelers(self) -> Int { @sales.sum(sale => sale.count) }
 
 pub fn Day.changers(self) -> Int { @sales_with_a_change().sum(sale => sale.count) }

@@ -85,7 +85,7 @@ pub fn Game.replan(edit self, other: Airline) -> Bool {
   true
 }
 
-pub fn Game.fly(edit self) {
+pub fn Game.fly(edit self) -> ignorable Day {
   flown = day.fly(@plan, crowd_on(@seed, @today()))
   entry = Entry {
     profit: flown.profit(),
@@ -98,6 +98,7 @@ pub fn Game.fly(edit self) {
   @bank = @cash() + entry.profit + entry.grant()
   @owned = @plan
   @log.push(entry)
+  flown
 }
 
 // The people who really turn up. A day isn't saved, since it can be flown again with these.

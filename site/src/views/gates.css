@@ -2,7 +2,7 @@
 .gates {
   position: relative;
   display: grid;
-  grid-template-columns: var(--names) 1fr;
+  grid-template: minmax(0, 1fr) / var(--names) 1fr;
   height: 3.5rem;
   margin-top: 0.2rem;
   padding-top: 0.35rem;

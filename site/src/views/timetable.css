@@ -17,6 +17,7 @@
 .hours div { position: absolute; top: 1.4rem; bottom: 0; border-left: 1px solid rgb(255 255 255 / 0.06); }
 .hours .peak { background: rgb(255 200 87 / 0.055); }
 .hours span { position: absolute; top: -1.15rem; translate: -50%; font-size: 0.68rem; color: var(--muted-foreground); }
+.playhead { position: absolute; z-index: 2; width: 2px; height: 100%; background: white; box-shadow: 0 0 0.6rem white; }
 
 .lanes { position: relative; }
 .lane { display: grid; grid-template-columns: var(--names) 1fr; align-items: center; height: var(--lane); }

@@ -1,4 +1,5 @@
 // The timetable, which has a lane for each plane. Flights are moved along it by dragging.
+import ../playback
 import ../rules/airports
 import ../rules/cities { City, hub }
 import ../rules/clock { hour, time_text }
@@ -40,6 +41,9 @@ view Hours() {
       >
         <span>{(minute / hour).zero_pad(2)}</span>
       </div>
+    }
+    if session.is_flying {
+      <i class="playhead" style.left="{left_of(playback.minute.to_int_clamped())}%"></i>
     }
   </div>
 }

@@ -17,3 +17,4 @@ dd { margin: 0; font-size: 1.1rem; font-weight: 700; line-height: 1.2; white-spa
 dd small { font-size: 0.75rem; font-weight: 400; color: var(--muted-foreground); }
 
 .tools { display: flex; align-items: center; gap: 0.25rem; margin-left: auto; }
+.tools .primary { margin-left: 0.5rem; font-weight: 700; }

@@ -52,6 +52,9 @@ pub view TopBar() {
       >
         <Icon name={icons.redo_2}/>
       </button>
+      <button class="primary" disabled={session.is_flying} on.click={commands.run(:fly)}>
+        <Icon name={icons.plane_takeoff}/>"Fly the day"
+      </button>
     </div>
   </header>
 }

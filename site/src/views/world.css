@@ -8,7 +8,7 @@
   background: #0d2c4a;
 }
 
-canvas {
+#world :global(canvas) {
   position: absolute;
   inset: 0;
   width: 100%;
@@ -50,3 +50,7 @@ canvas {
 }
 
 .served span { color: white; font-weight: 600; background: rgb(8 22 38 / 0.85); }
+
+/* While a day is flown, the labels make way for what's happening under them. */
+.flying .place { box-shadow: none; }
+.flying .place span { background: none; text-shadow: 0 0 3px black, 0 1px 2px black; }

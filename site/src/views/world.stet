@@ -2,17 +2,15 @@
 import browser
 import page
 import ../map/drawing
-import ../map/network
 import ../map/terrain
 import ../rules/cities { City, map_height, map_width }
-import ../rules/report
 import ../selection
 import ../session
+import ./day_strip { DayStrip }
+import ./sky { Sky }
 
 pub view World() {
   var size = (0.0, 0.0)
-
-  live routes = report.by_route(session.forecast)
 
   task measure {
     await page.watch_rect("#world", rect => @size = (rect?.width else 0.0, rect?.height else 0.0))
@@ -25,25 +23,13 @@ pub view World() {
     terrain.paint(drawing.fresh(document.element("canvas#terrain")) else return)
   }
 
-  task paint_sky {
-    restart on @size, @routes
-
-    await next_draw()
-    pen = drawing.fresh(document.element("canvas#sky")) else return
-    network.paint_routes(pen, @routes)
-    network.paint_cities(pen, session.plan.cities())
-  }
-
   <section id="world" aria-label="Map">
     <canvas id="terrain" aria-hidden="true"></canvas>
-    <canvas
-      id="sky"
-      role="img"
-      aria-label="The islands, with {@routes.size.with_noun("route", "routes")}"
-    ></canvas>
-    <div class="places">
+    <Sky size={@size}/>
+    <div class="places" class.flying={session.is_flying}>
       for city in City.all { <Place city={city}/> }
     </div>
+    <DayStrip/>
   </section>
 }
 

@@ -1,0 +1,74 @@
+import test_tabs { css, wait }
+import ./map/contrails
+import ./player { early_flight, hold_and_move, open_game, sky_at, text_of }
+import ./rules/game { Game }
+import ./rules/scheduling
+
+with test_tabs
+
+test "a day plays to its end, and then its profit is in the bank" {
+  var expected = Game(1)
+  flown = expected.fly()
+  tab = open_game(Game(1))
+  tab.click("Fly the day")
+  expect text_of(tab, "#takings") == "$0 in fares"
+  wait(9s)
+  expect text_of(tab, "#takings") == "{dollars(flown.fares())} in fares"
+  expect text_of(tab, "#day, #cash") == "1 of 21 | $30,000"
+  wait(4s)
+  expect text_of(tab, "#day, #cash") == "2 of 21 | {dollars(30_000 + flown.profit())}"
+  expect text_of(tab, "#last-day")
+    == "Day 1: {dollars(flown.profit())} {flown.travelers()} flew, and {flown.changers()} changed planes"
+}
+
+test "a flight leaves a contrail, which is still there the next morning" {
+  tab = open_game(Game(1))
+  drifted = contrails.cut_at(Game(1).plan.flights()[0], 0.5, next_dawn).middle
+  expect sky_at(tab, drifted).a == 0
+  tab.click("Fly the day")
+  tab.click("Skip")
+  expect sky_at(tab, drifted).a > 10 and sky_at(tab, drifted).r > 240
+}
+
+test "the clock can be paused and hurried" {
+  tab = open_game(Game(1))
+  tab.click("Fly the day")
+  wait(1s)
+  tab.click("Pause")
+  paused_at = text_of(tab, ".clock")
+  wait(20s)
+  expect text_of(tab, ".clock") == paused_at and paused_at > "06:00"
+  tab.click("Pause")
+  tab.click("Faster")
+  wait(5s)
+  expect text_of(tab, "#day") == "2 of 21"
+}
+
+test "a double click flies one day, and a reload neither loses nor repeats it" {
+  tab = open_game(Game(1))
+  tab.double_click("Fly the day")
+  tab.reload()
+  expect text_of(tab, "#day") == "2 of 21"
+}
+
+test "the plan can't change in the air, and a flown day can't be undone" {
+  tab = open_game(Game(1))
+  tab.press_in("Bea, Brinsea to Halfway, 12:40", "right")
+  hold_and_move(tab, early_flight, 120.0)
+  tab.press("f")
+  tab.pointer_up()
+  tab.press_in(early_flight, "right")
+  expect tab.is_visible("The plan can’t change while the planes are flying it.")
+  tab.click("Skip")
+  expect tab.is_visible(early_flight) and tab.is_disabled("Undo")
+}
+
+test "a day starts early when a plane has to fly to its first stop" {
+  var saved = Game(1)
+  expect saved.replan(
+    saved.plan.with_plane(scheduling.first_flight_last(saved.plan.planes[0]) else panic("it fits"))
+  )
+  tab = open_game(saved)
+  tab.click("Fly the day")
+  expect text_of(tab, ".clock") == "04:20"
+}
