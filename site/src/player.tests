@@ -32,3 +32,8 @@ pub fn sky_at(tab: BrowserTab, point: Point) -> test_tabs.TestColor {
   scale = places.width / cities.map_width
   tab.color_at(css("#sky"), places.x - sky.x + point.x * scale, places.y - sky.y + point.y * scale)
 }
+
+// A new game, but with a million dollars.
+pub fn rich_game() -> Game {
+  json.decode<Game>(json.encode(Game(1)).replace(`"bank":30000`, `"bank":1000000`))
+}

@@ -7,6 +7,12 @@ import ./session
 // A flight of the plan, with its plane and its place in that plane's day.
 pub data Pick { plane: Plane, at: Size, flight: Flight }
 
+pub table Topic | title: Str {
+  city          | "City"
+  fleet         | "Fleet"
+}
+
+pub var topic = Topic.city
 pub var city = City.corvane
 
 var flight_place: (Name, Size)? = none
@@ -22,4 +28,9 @@ fn find_pick() -> Pick? {
 pub fn pick_flight(name: Name, at: Size) { @flight_place = (name, at) }
 pub fn drop_flight() { @flight_place = none }
 
-pub fn pick_city(picked: City) { @city = picked }
+pub fn pick_city(picked: City) {
+  @city = picked
+  @topic = :city
+}
+
+pub fn open(wanted: Topic) { @topic = wanted }

@@ -5,3 +5,5 @@
   min-height: 0;
   border-left: 1px solid var(--border);
 }
+
+.topics { flex: none; padding: 0 1rem; }

@@ -1,9 +1,28 @@
 // The column beside the map.
-import ../selection
+import widgets/tabs
+import ../selection { Topic }
 import ./city_panel { CityPanel }
+import ./fleet_panel { FleetPanel }
+import ./goal_card { GoalCard }
 
 pub view Desk() {
   <aside id="desk" aria-label="Desk">
-    <div class="panel"><CityPanel city={selection.city}/></div>
+    <GoalCard/>
+    <tabs.Tabs
+      id="topics"
+      class="topics"
+      aria-label="Topics"
+      items={Topic.all}
+      selected={selection.topic}
+      on.select={selection.open(value)}
+    >
+      view label(topic) { {topic.title} }
+    </tabs.Tabs>
+    <tabs.Panel id="topics" class="panel" key={selection.topic}>
+      match selection.topic {
+        :city => <CityPanel city={selection.city}/>
+        :fleet => <FleetPanel/>
+      }
+    </tabs.Panel>
   </aside>
 }

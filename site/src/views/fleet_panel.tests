@@ -1,0 +1,44 @@
+import test_tabs { css, open_tab }
+import ../player { open_game, rich_game, text_of }
+
+with test_tabs
+
+test "a plane that's too dear is refused, with its price" {
+  tab = open_tab("/")
+  tab.click("Fleet")
+  tab.click("Buy the Pipit")
+  expect tab.is_visible("That costs $60,000, and you have $30,000.")
+  expect text_of(tab, "#fleet b") == "Ada | Bea" and tab.is_disabled("Undo")
+}
+
+test "a new plane gets a lane, and can be given a trip" {
+  tab = open_game(rich_game())
+  tab.click("Fleet")
+  tab.click("Buy the Curlew")
+  expect text_of(tab, "#cash") == "$870,000"
+  expect text_of(tab, ".idle") == "Pick a city on the map to give Cleo a trip."
+  tab.click("Kestrelle")
+  tab.click("Add a trip for Cleo")
+  expect tab.is_visible("Cleo, Halfway to Kestrelle, 06:00")
+}
+
+test "a plane can be swapped or sold, but not the last one" {
+  tab = open_game(rich_game())
+  tab.click("Fleet")
+  tab.click("Trade Ada")
+  tab.click("Swap for the Curlew (−$85,000)")
+  tab.click("Trade Bea")
+  tab.click("Sell, with its slots (+$57,000)")
+  expect text_of(tab, "#cash") == "$972,000"
+  expect text_of(tab, "#fleet li") == "Ada Curlew 4 flights · sleeps at Halfway Trade"
+  tab.click("Trade Ada")
+  expect text_of(tab, "[role=menuitem]")
+    == "Swap for the Pipit (+$85,000) | Swap for the Albatross (−$130,000)"
+}
+
+test "the hangar holds eight" {
+  tab = open_game(rich_game())
+  tab.click("Fleet")
+  for _ in 0..6 { tab.press_in("Buy the Pipit", "enter") }
+  expect tab.count(css(".lane")) == 8 and tab.count(css("#models button")) == 0
+}
