@@ -71,3 +71,16 @@ body { font-variant-numeric: tabular-nums; }
 .bars li { display: grid; grid-template-columns: 6.5rem 1fr 4.5rem; align-items: center; gap: 0.5rem; margin: 0; font-size: 0.9rem; }
 .bars small { text-align: right; }
 .bar { height: 0.5rem; border-radius: 0.25rem; background: linear-gradient(90deg, var(--primary) var(--filled, 100%), var(--border) 0); }
+
+.panel .segmented button { flex: 1; }
+.panel .segmented { width: 100%; }
+
+.report { margin: 0; }
+.report :is(table, tr, th, td) { background: var(--background); }
+.report .link { color: var(--foreground); font-weight: 600; }
+.report table { font-size: 0.88rem; }
+.report :is(th, td) { height: 2rem; padding: 0 0.3rem; }
+.verdict { font-weight: 600; }
+.is-earner { color: var(--earner); }
+.is-feeder { color: var(--feeder); }
+.is-drain { color: var(--drain); }

@@ -2,6 +2,7 @@
 import widgets/toasts
 import ./rules/clock
 import ./rules/plane { Flight, turnaround }
+import ./selection
 import ./session
 import ./views/money { dollars }
 
@@ -35,6 +36,7 @@ pub fn toggle_hurry() { @is_hurried = not @is_hurried }
 pub fn finish() {
   if not session.is_flying { return }
   session.end_replay()
+  selection.open_yesterdays_report()
   if session.current.log.last()?.goal is some(goal) {
     toasts.show("Goal met! The council pays you {dollars(goal.grant)}.", kind: :success)
   }

@@ -1,6 +1,7 @@
 // What the player is looking at. None of it is saved.
 import ./rules/aircraft { Name }
-import ./rules/cities { City }
+import ./rules/airline { Airline }
+import ./rules/cities { City, Route }
 import ./rules/plane { Flight, Plane }
 import ./session
 
@@ -9,6 +10,7 @@ pub data Pick { plane: Plane, at: Size, flight: Flight }
 
 pub table Topic | title: Str {
   city          | "City"
+  routes        | "Routes"
   fleet         | "Fleet"
 }
 
@@ -19,6 +21,26 @@ var flight_place: (Name, Size)? = none
 
 pub live pick = find_pick()
 
+// The reports are about yesterday only while the plan is still this one, since someone who has just
+// changed it wants to see what that does.
+var plan_when_looking_back: Airline? = none
+
+pub live is_looking_back = @plan_when_looking_back == session.plan and session.yesterday is not none
+
+pub live reported = if @is_looking_back and session.yesterday is some(flown) {
+  flown
+} else {
+  session.forecast
+}
+
+var wanted_route: Route? = none
+
+pub live route = if @reported.flights.any(flight => flight.route() == @wanted_route) {
+  @wanted_route
+} else {
+  none
+}
+
 fn find_pick() -> Pick? {
   (name, at) = try @flight_place
   found = try session.plan.plane(name)
@@ -26,6 +48,13 @@ fn find_pick() -> Pick? {
 }
 
 pub fn pick_flight(name: Name, at: Size) { @flight_place = (name, at) }
+
+// One of yesterday's flights may have been moved or canceled since.
+pub fn pick_if_planned(flight: Flight) {
+  planned = session.plan.plane(flight.plane)?.flights() else []
+  @flight_place = planned.find(flight).map(at => (flight.plane, at))
+}
+
 pub fn drop_flight() { @flight_place = none }
 
 pub fn pick_city(picked: City) {
@@ -34,3 +63,12 @@ pub fn pick_city(picked: City) {
 }
 
 pub fn open(wanted: Topic) { @topic = wanted }
+pub fn pick_route(wanted: Route?) { @wanted_route = wanted }
+pub fn look_back() { @plan_when_looking_back = session.plan }
+pub fn look_ahead() { @plan_when_looking_back = none }
+
+pub fn open_yesterdays_report() {
+  @topic = :routes
+  @wanted_route = none
+  look_back()
+}

@@ -2,8 +2,8 @@
 import json { Json }
 import ./aircraft { Name }
 import ./airports
-import ./cities { City }
-import ./fares { Levels }
+import ./cities { City, Route }
+import ./fares { Level, Levels }
 import ./plane { Flight, Plane }
 
 pub data Airline { planes: List<Plane>, levels: Levels = Map() }
@@ -22,6 +22,12 @@ pub fn Airline.with_plane(self, plane: Plane) -> Airline {
 
 pub fn Airline.without_plane(self, name: Name) -> Airline {
   Airline { planes: @planes.filter(it => it.name != name), levels: @levels }
+}
+
+pub fn Airline.with_level(self, route: Route, level: Level) -> Airline {
+  var levels = @levels
+  levels[route] = level
+  Airline { planes: @planes, levels }
 }
 
 pub fn Airline.unused_name(self) -> Name? { Name.all.first_where(name => @plane(name) is none) }

@@ -75,14 +75,26 @@ pub fn by_route(flown: Day) -> Map<Route, Figures> {
 
 pub data Feed { key route: Route, dollars: Int }
 
-// The routes that this one's feed goes to, with the largest first.
-pub fn fed_by(route: Route, flown: Day) -> List<Feed> {
+// The positions of a route's flights among the day's.
+pub fn flights_on(route: Route, flown: Day) -> List<Size> {
+  var found = List<Size>()
+  for at, flight in flown.flights {
+    if flight.route() == route { found.push(at) }
+  }
+
+  found
+}
+
+// The routes that these flights' feed goes to, with the largest first.
+pub fn fed_by(flights: [Size], flown: Day) -> List<Feed> {
   var fed = Map<Route, Int>()
   for sale in flown.sales_with_a_change() {
-    routes = sale.offer.legs.map(leg => flown.flights[leg].route())
-    if not routes.has(route) { continue }
+    if not sale.offer.legs.any(leg => flights.has(leg)) { continue }
     for at, share in day.shares(sale.offer, flown.flights) {
-      if routes[at] != route { fed.get_or_insert(routes[at], 0) += sale.count * share }
+      leg = sale.offer.legs[at]
+      if not flights.has(leg) {
+        fed.get_or_insert(flown.flights[leg].route(), 0) += sale.count * share
+      }
     }
   }
 

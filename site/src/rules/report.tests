@@ -40,7 +40,7 @@ test "the routes' results and the gates add up to the day's profit" {
 
 test "the report names the routes that are fed, and the flights that people change between" {
   flown = with_changers(23)
-  expect fed_by(Route(:halfway, :aldermouth), flown)
+  expect fed_by(flights_on(Route(:halfway, :aldermouth), flown), flown)
     == [Feed { route: Route(:halfway, :brinsea), dollars: 1794 }]
   expect transfers(flown) == [Transfer { inbound: 0, onward: 3, count: 23 }]
   expect transfers(with_changers(0)).is_empty()

@@ -4,6 +4,7 @@ import ../selection { Topic }
 import ./city_panel { CityPanel }
 import ./fleet_panel { FleetPanel }
 import ./goal_card { GoalCard }
+import ./routes_panel { RoutesPanel }
 
 pub view Desk() {
   <aside id="desk" aria-label="Desk">
@@ -21,6 +22,7 @@ pub view Desk() {
     <tabs.Panel id="topics" class="panel" key={selection.topic}>
       match selection.topic {
         :city => <CityPanel city={selection.city}/>
+        :routes => <RoutesPanel/>
         :fleet => <FleetPanel/>
       }
     </tabs.Panel>

@@ -1,0 +1,51 @@
+// The table of figures that the route report uses for both routes and flights.
+import fields
+import extra/data_table
+import ../rules/report { Figures, Verdict }
+import ./money { Result, dollars }
+
+// `at` is the line's position in its caller's list.
+pub data Line { at: Int, label: Text, full: Int, on_paper: Int, feed: Int, verdict: Verdict }
+
+pub Line is fields.Fields
+
+pub fn Line.new(at: Int, label: Str, figures: Figures) -> Line {
+  Line {
+    at,
+    label,
+    full: figures.percent_full(),
+    on_paper: figures.on_paper(),
+    feed: figures.feed,
+    verdict: figures.verdict(),
+  }
+}
+
+pub view ReportTable(lines: List<Line>, subject: Str, order: Str, on.pick: Int) {
+  live columns = [
+    data_table.column("label", subject, width: 84),
+    data_table.column("full", "Full", width: 50),
+    data_table.column("on_paper", "On paper", width: 84),
+    data_table.column("feed", "Feeds", width: 64),
+    data_table.column("verdict", "Role", width: 56),
+  ]
+  live table =
+    data_table.table(lines, line => "{line.at}", @columns, default_sort: order, is_paged: false)
+
+  <data_table.Table
+    table={@table}
+    label="{subject} report"
+    class="report"
+    cards={false}
+    empty="There are no flights."
+  >
+    view cell(line, field) {
+      match field {
+        "label" => <button class="link" on.click={on.pick(line.at)}>{line.label}</button>
+        "full" => "{line.full}%"
+        "on_paper" => <Result amount={line.on_paper}/>
+        "feed" => "{dollars(line.feed)}"
+        else => <span class="verdict is-{line.verdict.name}">{line.verdict.title}</span>
+      }
+    }
+  </data_table.Table>
+}

@@ -1,0 +1,82 @@
+// The route report, for the whole airline.
+import ../rules/clock { time_text }
+import ../rules/day { Day }
+import ../rules/report
+import ../selection
+import ../session
+import ./money { dollars }
+import ./report_table { Line, ReportTable }
+import ./route_detail { RouteDetail }
+
+pub view RoutesPanel() {
+  <WhichDay/>
+  match selection.route {
+    some(route) => <RouteDetail route={route} shown={selection.reported}/>
+    none => <Overview shown={selection.reported}/>
+  }
+}
+
+pub view WhichDay() {
+  <div class="segmented" role="group" aria-label="Which day">
+    <button
+      class="small"
+      disabled={session.yesterday is none}
+      aria-pressed={selection.is_looking_back}
+      on.click={selection.look_back()}
+    >
+      "Yesterday"
+    </button>
+    <button
+      class="small"
+      aria-pressed={not selection.is_looking_back}
+      on.click={selection.look_ahead()}
+    >
+      "Today’s forecast"
+    </button>
+  </div>
+}
+
+view Overview(shown: Day) {
+  live routes = report.by_route(shown).map((route, figures) => (route, figures))
+  live lines = List.filled_by(@routes.size, at => Line(at, @routes[at].0.code(), @routes[at].1))
+
+  <section>
+    <ReportTable
+      lines={@lines}
+      subject="Route"
+      order="-on_paper"
+      on.pick={selection.pick_route(@routes[value].0)}
+    />
+    <p class="muted">
+      "A fare is divided among its legs by distance. "
+      <b>"On paper"</b>
+      " is a route’s share, less the cost of its flights. "
+      <b>"Feeds"</b>" is what the same travelers paid your other routes."
+    </p>
+  </section>
+  <Feeders shown={shown}/>
+}
+
+view Feeders(shown: Day) {
+  live figures = report.by_flight(shown)
+
+  if @figures.any(it => it.verdict() == :feeder) {
+    <section>
+      <h3>"Losing flights that earn their keep"</h3>
+      <ul class="rows" id="feeders">
+        for at, flight in shown.flights key at {
+          if @figures[at].verdict() != :feeder { continue }
+          fed = report.fed_by([at], shown).map(feed => feed.route.code()).join(", ")
+          <li>
+            <div>
+              <b>"{time_text(flight.departs)} {flight.from.title} → {flight.to.title}"</b>
+              <small>
+                "Loses {dollars(-@figures[at].on_paper())}, but feeds {dollars(@figures[at].feed)} to {fed}"
+              </small>
+            </div>
+          </li>
+        }
+      </ul>
+    </section>
+  }
+}

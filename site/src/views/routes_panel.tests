@@ -1,0 +1,66 @@
+// The first forecast has 4, 29, 20 and 15 people on Ada's flights, at $104. Sixteen of the 29 go on
+// to Brinsea, and their $153 divides as $75 and $78. A flight costs $1,750, or $2,000 in the rush
+// hour.
+import test_tabs { css, open_tab }
+import ../player { early_flight, open_game, text_of }
+import ../rules/game { Game }
+import ./money { signed }
+
+with test_tabs
+
+test "the report shows that a losing route feeds the other, and which flight does it" {
+  tab = open_tab("/")
+  tab.click("Routes")
+  expect tab.is_disabled("Yesterday")
+  expect tab.texts(css(".report tr"))[1..]
+    == ["HAL–BRI 47% −$542 $1,200 Feeder", "HAL–ALD 47% −$892 $1,248 Feeder"]
+  tab.click("HAL–ALD")
+  expect tab.texts(css(".report tr"))[1..] == [
+    "07:00 ›ALD 11% −$1,584 $0 Drain",
+    "08:40 ›HAL 80% +$552 $1,248 Earner",
+    "10:20 ›ALD 55% +$330 $0 Earner",
+    "12:00 ›HAL 41% −$190 $0 Drain",
+  ]
+  expect text_of(tab, "#fed li") == "HAL–BRI $1,248"
+  tab.click("08:40 ›HAL")
+  expect text_of(tab, ".summary b") == "Aldermouth → Halfway, 08:40–09:50"
+}
+
+test "a higher fare empties seats, and stops at its limit" {
+  tab = open_tab("/")
+  tab.click("Routes")
+  tab.click("HAL–ALD")
+  for _ in 0..6 { tab.click("Raise the fare") }
+  expect text_of(tab, "#fare") == "Today’s fare is $166 160% of the standard"
+  expect tab.is_disabled("Raise the fare")
+
+  // Four people pay $166, and seven pay $198 to go on, which divides as $97 and $101.
+  expect tab.texts(css(".report tr"))[2] == "08:40 ›HAL 30% −$657 $707 Feeder"
+  tab.click("All routes")
+  expect text_of(tab, "#feeders li")
+    == "08:40 Aldermouth → Halfway Loses $657, but feeds $707 to HAL–BRI"
+}
+
+test "a flown day opens its report, until the plan changes" {
+  var expected = Game(1)
+  results = report.by_route(expected.fly()).values().map(it => it.on_paper()).sorted().reversed()
+  tab = open_game(Game(1))
+  tab.click("Fly the day")
+  tab.click("Skip")
+  expect text_of(tab, ".segmented [aria-pressed=true]") == "Yesterday"
+  expect tab.texts(css(".report td:nth-child(3)")) == results.map(signed)
+  tab.press_in(early_flight, "right")
+  expect text_of(tab, ".segmented [aria-pressed=true]") == "Today’s forecast"
+}
+
+test "a route's page closes when its last flight is canceled" {
+  tab = open_tab("/")
+  tab.click("Routes")
+  tab.click("HAL–ALD")
+  for flight in [early_flight, "Ada, Halfway to Aldermouth, 07:00"] {
+    tab.click(flight)
+    tab.click("Cancel round trip")
+  }
+
+  expect text_of(tab, ".report .link") == "HAL–BRI"
+}
