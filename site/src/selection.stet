@@ -11,11 +11,13 @@ pub data Pick { plane: Plane, at: Size, flight: Flight }
 pub table Topic | title: Str {
   city          | "City"
   routes        | "Routes"
+  journeys      | "Journeys"
   fleet         | "Fleet"
 }
 
 pub var topic = Topic.city
 pub var city = City.corvane
+pub var journey = (City.aldermouth, City.brinsea)
 
 var flight_place: (Name, Size)? = none
 
@@ -64,6 +66,7 @@ pub fn pick_city(picked: City) {
 
 pub fn open(wanted: Topic) { @topic = wanted }
 pub fn pick_route(wanted: Route?) { @wanted_route = wanted }
+pub fn pick_journey(from: City, to: City) { @journey = (from, to) }
 pub fn look_back() { @plan_when_looking_back = session.plan }
 pub fn look_ahead() { @plan_when_looking_back = none }
 

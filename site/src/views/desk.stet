@@ -4,6 +4,7 @@ import ../selection { Topic }
 import ./city_panel { CityPanel }
 import ./fleet_panel { FleetPanel }
 import ./goal_card { GoalCard }
+import ./journeys_panel { JourneysPanel }
 import ./routes_panel { RoutesPanel }
 
 pub view Desk() {
@@ -23,6 +24,7 @@ pub view Desk() {
       match selection.topic {
         :city => <CityPanel city={selection.city}/>
         :routes => <RoutesPanel/>
+        :journeys => <JourneysPanel/>
         :fleet => <FleetPanel/>
       }
     </tabs.Panel>
