@@ -1,9 +1,11 @@
 // Change at the Hub: grow an airline by timing its flights to meet.
+import widgets/dialog
 import widgets/shortcuts
 import widgets/toasts
 import widgets/tooltips
 import ./commands
 import ./views/desk { Desk }
+import ./views/season_end { SeasonEnd }
 import ./views/timetable { Timetable }
 import ./views/top_bar { TopBar }
 import ./views/world { World }
@@ -19,6 +21,8 @@ view Page() {
     <World/>
     <Timetable/>
     <Desk/>
+    <SeasonEnd/>
+    <dialog.ConfirmDialog/>
     <toasts.ToastList/>
     <tooltips.Tooltips/>
   </main>

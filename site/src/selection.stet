@@ -13,6 +13,7 @@ pub table Topic | title: Str {
   routes        | "Routes"
   journeys      | "Journeys"
   fleet         | "Fleet"
+  books         | "Books"
 }
 
 pub var topic = Topic.city

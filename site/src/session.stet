@@ -21,7 +21,7 @@ pub data Replay { before: Game, flown: Day, positioning: List<Flight>, transfers
 
 pub var replay: Replay? = none
 
-var unsaved_game = Game(u32(Random.below(1 << 32)))
+var unsaved_game = new_game()
 var history = undo.History<Airline>.new(max_steps: 200)
 var drag: Drag? = none
 
@@ -103,6 +103,13 @@ pub fn fly_day() -> Bool {
 }
 
 pub fn end_replay() { @replay = none }
+
+fn new_game() -> Game { Game(u32(Random.below(1 << 32))) }
+
+pub fn start_again() {
+  @saved.set(new_game())
+  forget_work()
+}
 
 // Drops all that belonged to the game as it was.
 fn forget_work() {

@@ -14,7 +14,7 @@ import ./travelers { Traveler }
 const starting_cash = 30_000
 
 // What's remembered of a day. `goal` is the one that it met, if any.
-pub data Entry { profit: Int, travelers: Int, changers: Int, journeys: Int, goal: Goal? }
+pub data Entry { profit: Int, travelers: Int, changers: Int, goal: Goal? }
 
 pub Entry is Json
 
@@ -91,7 +91,6 @@ pub fn Game.fly(edit self) -> ignorable Day {
     profit: flown.profit(),
     travelers: flown.travelers(),
     changers: flown.changers(),
-    journeys: flown.journeys_sold(),
     goal: if @goal() is some(goal) and goal.is_met(flown) { goal } else { none },
   }
 

@@ -32,6 +32,20 @@ pub fn next_festival(seed: Int, day: Int) -> Festival {
   Festival { city: hosts[rng.below(hosts.size)], first_day: last_day - festival_days + 1, last_day }
 }
 
+// `worth` is the least that an airline of this rank is worth.
+pub table Rank      | title: Str          | worth: Int {
+  puddle_jumper     | "Puddle Jumper"     | 0
+  island_hopper     | "Island Hopper"     | 300_000
+  regional_favorite | "Regional Favorite" | 600_000
+  flag_carrier      | "Flag Carrier"      | 1_000_000
+  hub_of_the_world  | "Hub of the World"  | 1_400_000
+}
+
+pub fn rank(worth: Int) -> Rank {
+  Rank.all.last_where(it => it.worth <= worth) else :puddle_jumper
+}
+
+expect [-5, 299_999, 300_000, 9_000_000].map(worth => Int(rank(worth))) == [0, 0, 1, 4]
 expect [1, 2, 21, 40].map(day => outlook(7, day).percent) == [100, 105, 200, 200]
 expect [3, 4, 5, 6, 9].filter(day => outlook(7, day).festival is not none) == [4, 5, 9]
 expect outlook(7, 4).festival == next_festival(7, 1).city

@@ -1,6 +1,7 @@
 // The column beside the map.
 import widgets/tabs
 import ../selection { Topic }
+import ./books_panel { BooksPanel }
 import ./city_panel { CityPanel }
 import ./fleet_panel { FleetPanel }
 import ./goal_card { GoalCard }
@@ -26,6 +27,7 @@ pub view Desk() {
         :routes => <RoutesPanel/>
         :journeys => <JourneysPanel/>
         :fleet => <FleetPanel/>
+        :books => <BooksPanel/>
       }
     </tabs.Panel>
   </aside>

@@ -5,6 +5,7 @@ import ../rules/cities
 import ../rules/season
 import ../session
 import ./money { Result, dollars }
+import ./season_end
 
 pub view TopBar() {
   live today = session.current.today()
@@ -51,6 +52,14 @@ pub view TopBar() {
         on.click={commands.run(:redo)}
       >
         <Icon name={icons.redo_2}/>
+      </button>
+      <button
+        class="ghost icon"
+        aria-label="New airline"
+        data-tip="New airline"
+        on.click={season_end.start_again()}
+      >
+        <Icon name={icons.rotate_ccw}/>
       </button>
       <button class="primary" disabled={session.is_flying} on.click={commands.run(:fly)}>
         <Icon name={icons.plane_takeoff}/>"Fly the day"

@@ -1,0 +1,35 @@
+import test_tabs { css, open_tab }
+import ../player { open_game, text_of }
+import ../rules/game { Game }
+import ../rules/samples { airline_of }
+
+with test_tabs
+
+test "the books add up to the forecast" {
+  tab = open_tab("/")
+  tab.click("Books")
+
+  // The fares are 52 of $104, 52 of $105 and 16 of $153. Three flights leave in the rush hour.
+  expect tab.texts(css("#accounts div")) == [
+    "Fares from 120 travelers +$13,316",
+    "Fuel and crews −$11,200",
+    "8 places in the timetable −$3,550",
+    "Gates −$600",
+    "Profit −$2,034",
+  ]
+  expect text_of(tab, "#worth") == "Worth $144,000: Puddle Jumper"
+  expect text_of(tab, "#next-rank").ends_with("Island Hopper, takes $300,000.")
+}
+
+test "a loss hangs below the line and a profit stands on it, to the same scale" {
+  var saved = Game(1)
+  loss = saved.fly().profit()
+  expect saved.replan(airline_of(["ALD 10:00, HAL 11:40", "BRI 10:00, HAL 11:40"]))
+  gain = saved.fly().profit()
+  tab = open_game(saved)
+  tab.click("Books")
+  (below, above) = (tab.bounding_box(css(".days .loss")), tab.bounding_box(css(".days .gain")))
+  expect below.y.is_near(above.y + above.height, 0.5)
+  expect (below.height / above.height).is_near(F64(-loss) / F64(gain), 0.01)
+  expect tab.name_of(css(".days .gain")) == "Day 2: {signed(gain)}"
+}

@@ -1,0 +1,63 @@
+// The verdict on a season. It's shown until the player carries on or starts again.
+import widgets/dialog
+import ../rules/goals { Goal }
+import ../rules/season { Rank }
+import ../selection
+import ../session
+import ./books_panel { ProfitChart }
+import ./money { dollars }
+
+pub view SeasonEnd() {
+  if session.current.log.size == season.length and not session.is_flying { <Verdict/> }
+}
+
+view Verdict() {
+  var is_open = true
+
+  live log = session.current.log
+  live rank = season.rank(session.current.worth())
+  live stars = Int(@rank) + 1
+
+  if @is_open {
+    <dialog.AlertDialog aria-label="The season is over" on.close={@is_open = false}>
+      <div class="rank">
+        <p class="muted">"After {season.length} days, your airline ranks as"</p>
+        <h2>{@rank.title}</h2>
+        <p class="stars" role="img" aria-label="{@stars} of {Rank.all.size} stars">
+          "{"★".repeat(@stars)}{"☆".repeat(Rank.all.size - @stars)}"
+        </p>
+      </div>
+      <dl>
+        <div><dt>"Worth"</dt><dd>{dollars(session.current.worth())}</dd></div>
+        <div><dt>"Travelers"</dt><dd>{@log.sum(entry => entry.travelers).with_commas()}</dd></div>
+        <div>
+          <dt>"Changed planes"</dt><dd>{@log.sum(entry => entry.changers).with_commas()}</dd>
+        </div>
+        <div>
+          <dt>"Goals"</dt>
+          <dd>"{@log.count(entry => entry.goal is not none)} of {Goal.all.size}"</dd>
+        </div>
+      </dl>
+      <ProfitChart/>
+      <footer>
+        <button on.click={start_again()}>"Start a new airline"</button>
+        <button class="primary" autofocus on.click={@is_open = false}>"Keep flying"</button>
+      </footer>
+    </dialog.AlertDialog>
+  }
+}
+
+pub action start_again() {
+  skip if running
+
+  if await dialog.confirm(
+    "Start a new airline?",
+    detail: "This one will be gone for good.",
+    accept: "Start again",
+    is_destructive: true,
+  ) {
+    session.start_again()
+    selection.drop_flight()
+    selection.open(:city)
+  }
+}

@@ -1,0 +1,37 @@
+import test_tabs { css }
+import ../player { open_game, rich_game, text_of }
+import ../rules/game { Game }
+
+with test_tabs
+
+test "the last day brings a verdict, after which the airline can keep flying" {
+  var saved = Game(1)
+  for _ in 1..season.length { saved.fly() }
+  tab = open_game(saved)
+  expect tab.count(css("dialog")) == 0
+  tab.click("Fly the day")
+  tab.click("Skip")
+  saved.fly()
+  expect text_of(tab, "dialog h2, .stars") == "Puddle Jumper | ★☆☆☆☆"
+  expect tab.texts(css("dialog dd")) == [
+    dollars(144_000 + saved.log.sum(it => it.profit)),
+    saved.log.sum(it => it.travelers).with_commas(),
+    saved.log.sum(it => it.changers).with_commas(),
+    "0 of 7",
+  ]
+  tab.click("Keep flying")
+  tab.click("Fly the day")
+  tab.click("Skip")
+  expect text_of(tab, "#day") == "23" and tab.count(css("dialog")) == 0
+}
+
+test "starting again asks first, and stops a day that's being flown" {
+  tab = open_game(rich_game())
+  tab.click("New airline")
+  tab.click("Cancel")
+  expect text_of(tab, "#cash") == "$1,000,000"
+  tab.click("Fly the day")
+  tab.click("New airline")
+  tab.click("Start again")
+  expect text_of(tab, "#day, #cash") == "1 of 21 | $30,000" and tab.is_enabled("Fly the day")
+}
