@@ -6,6 +6,8 @@ import ./geometry { Curve, Point }
 
 pub type Pen = CanvasRenderingContext2D
 
+pub const ink = "#0a1a2c"
+
 // Wipes a canvas, and returns a pen that draws in the map's units. The map is centered, and as
 // large as will fit, just as the style sheet places the cities' buttons.
 pub fn fresh(canvas: HTMLCanvasElement) -> Pen? {
@@ -51,6 +53,18 @@ pub fn stroke_curve(pen: Pen, curve: Curve, width: F64, color: Str) {
   pen.move_to(curve.start.x, curve.start.y)
   pen.quadratic_curve_to(curve.control.x, curve.control.y, curve.end.x, curve.end.y)
   pen.stroke()
+}
+
+// The dark outline keeps the text readable over land, sea or cloud.
+pub fn write(pen: Pen, text: Str, center: Point, color: Str) {
+  pen.font = "bold 15px system-ui, sans-serif"
+  pen.text_align = :center
+  pen.text_baseline = :middle
+  pen.stroke_style = ink
+  pen.line_width = 4
+  pen.stroke_text(text, center.x, center.y)
+  pen.fill_style = color
+  pen.fill_text(text, center.x, center.y)
 }
 
 pub fn city_color(city: City) -> Text { "hsl({city.hue} 85% 68%)" }

@@ -1,9 +1,12 @@
 // Paints the airline's routes and the cities.
 import browser
+import math
 import ../rules/cities { City, Route }
-import ../rules/report { Figures, Verdict }
-import ./geometry { Curve, place }
-import ./drawing { Pen, city_color, disc, stroke_curve }
+import ../rules/day { Day }
+import ../rules/report { Feed, Figures, Verdict }
+import ../views/money { signed }
+import ./geometry { Curve, place, toward }
+import ./drawing { Pen, city_color, disc, stroke_curve, write }
 
 // These match the style sheet's colors for the same verdicts.
 table verdict_color(verdict: Verdict) -> Str {
@@ -12,13 +15,46 @@ table verdict_color(verdict: Verdict) -> Str {
   :drain  => "#ff8585"
 }
 
-// A route is wider the more people it carries.
-pub fn paint_routes(pen: Pen, routes: Map<Route, Figures>) {
+const dimmed = 0.22
+
+// A route is wider the more people it carries. If any are `featured`, the others are dimmed.
+pub fn paint_routes(pen: Pen, routes: Map<Route, Figures>, featured: [Route]) {
   for route, figures in routes {
     curve = Curve(route.first, route.second)
     width = 1.5 + F64(figures.aboard).sqrt() / 4.5
+    pen.global_alpha = if featured.is_empty() or featured.has(route) { 1.0 } else { dimmed }
     stroke_curve(pen, curve, width + 2.5, "rgb(6 20 36 / 0.45)")
     stroke_curve(pen, curve, width, verdict_color(figures.verdict()))
+  }
+
+  pen.global_alpha = 1
+}
+
+// A dotted line for each journey that people make to or from a city, though no plane flies it.
+pub fn paint_connections(pen: Pen, city: City, flown: Day) {
+  pen.set_line_dash([0.5, 7.0])
+  for other in City.all {
+    people = flown.journey(city, other).flew + flown.journey(other, city).flew
+    if people == 0 or flown.flights.any(flight => flight.route() == Route(city, other)) { continue }
+    stroke_curve(pen, Curve(city, other), 1.5 + F64(people).sqrt() / 3.0, city_color(other))
+  }
+
+  pen.set_line_dash(List<F64>())
+}
+
+// Each sum is written toward its route's outer end, where there's more room than at the hub.
+pub fn paint_feeds(pen: Pen, feeds: [Feed]) {
+  for feed in feeds {
+    write(pen, signed(feed.dollars), Curve(feed.route.first, feed.route.second).at(0.62), "white")
+  }
+}
+
+const bunting_flags = 16
+
+pub fn paint_festival(pen: Pen, city: City) {
+  for flag in 0..bunting_flags {
+    offset = toward(F64(flag) * math.tau / F64(bunting_flags)) * (21.0 + 6.0 * F64(flag % 2))
+    disc(pen, place(city) + offset, 2.6, "hsl({flag * 360 / bunting_flags} 95% 72%)")
   }
 }
 
@@ -27,8 +63,8 @@ pub fn radius_of(city: City) -> F64 { 3.0 + F64(city.size) * 0.6 }
 // A city that the airline doesn't serve is hollow.
 pub fn paint_cities(pen: Pen, served: [City]) {
   for city in City.all {
-    disc(pen, place(city), radius_of(city) + 2.5, "#0a1a2c")
+    disc(pen, place(city), radius_of(city) + 2.5, drawing.ink)
     disc(pen, place(city), radius_of(city), city_color(city))
-    if not served.has(city) { disc(pen, place(city), radius_of(city) - 2.0, "#0a1a2c") }
+    if not served.has(city) { disc(pen, place(city), radius_of(city) - 2.0, drawing.ink) }
   }
 }

@@ -99,18 +99,12 @@ const takings_minutes = 70.0
 
 // A flight's takings float up from its approach for a while after it lands.
 pub fn paint_takings(pen: Pen, flown: Day, minute: F64) {
-  pen.font = "bold 15px system-ui, sans-serif"
-  pen.text_align = :center
-  pen.fill_style = "#b8ffdf"
-  pen.stroke_style = "#0a1a2c"
-  pen.line_width = 3.5
   for at, flight in flown.flights {
     age = (minute - F64(flight.arrives)) / takings_minutes
     if age < 0.0 or age > 1.0 { continue }
     spot = Curve(flight.from, flight.to).at(0.7) - Point { y: 10.0 + 18.0 * age }
     pen.global_alpha = 1.0 - age * age
-    pen.stroke_text(signed(flown.takings[at]), spot.x, spot.y)
-    pen.fill_text(signed(flown.takings[at]), spot.x, spot.y)
+    drawing.write(pen, signed(flown.takings[at]), spot, "#b8ffdf")
   }
 
   pen.global_alpha = 1

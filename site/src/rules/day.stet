@@ -95,6 +95,10 @@ pub fn Day.sales_with_a_change(self) -> List<Sale> {
   @sales.filter(sale => sale.count > 0 and sale.offer.legs.size > 1)
 }
 
+pub fn Day.sales_between(self, from: City, to: City) -> List<Sale> {
+  @sales.filter(sale => sale.offer.from == from and sale.offer.to == to)
+}
+
 // How many different journeys someone flew. There and back are two.
 pub fn Day.journeys_sold(self) -> Int { @journeys.count(journey => journey.flew > 0) }
 

@@ -81,8 +81,7 @@ fn step_with_arrows(event: KeyEvent) {
 
 view Itineraries(from: City, to: City, shown: Day) {
   live journey = shown.journey(from, to)
-  live sales = shown.sales
-    .filter(sale => sale.offer.from == from and sale.offer.to == to)
+  live sales = shown.sales_between(from, to)
     .sorted_by(sale => (-sale.count, sale.offer.arrives - sale.offer.departs))
 
   <section>

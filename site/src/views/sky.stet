@@ -5,16 +5,34 @@ import ../map/drawing { Pen }
 import ../map/network
 import ../map/traffic
 import ../playback
+import ../rules/cities { City, Route }
 import ../rules/clock
 import ../rules/report
 import ../selection
 import ../session { Replay }
 
-pub view Sky(size: (F64, F64)) {
-  live routes = report.by_route(session.forecast)
+// What the map picks out, to go with the panel that's open.
+type Focus = nothing | city(City) | route(Route) | journey(City, City)
 
+live focus: Focus = match selection.topic {
+  :city => :city(selection.city)
+  :routes if selection.route is some(route) => :route(route)
+  :journeys => :journey(selection.journey.0, selection.journey.1)
+  else => :nothing
+}
+
+live shown = if selection.topic is :city | :fleet { session.forecast } else { selection.reported }
+live routes = report.by_route(@shown)
+
+pub view Sky(size: (F64, F64)) {
   task paint {
-    restart on size, @routes, selection.pick, session.is_flying, session.yesterday, playback.minute
+    restart on size,
+      @shown,
+      @focus,
+      selection.pick,
+      session.is_flying,
+      session.yesterday,
+      playback.minute
 
     await next_draw()
     pen = drawing.fresh(document.element("canvas#sky")) else return
@@ -31,17 +49,40 @@ pub view Sky(size: (F64, F64)) {
   ></canvas>
 }
 
-// The planes are shown where they'll be late in the picked flight.
 fn paint_plan(pen: Pen) {
   if session.yesterday is some(flown) { contrails.paint(pen, flown.flights, playback.next_dawn) }
-  network.paint_routes(pen, report.by_route(session.forecast))
+  paint_routes(pen)
+  paint_cities(pen)
+
+  // The planes are shown where they'll be halfway through the picked flight, or else the first.
+  flight = selection.pick?.flight else session.forecast.flights.first() else return
+  traffic.paint_planes(pen, session.forecast.flights, F64(flight.departs + flight.arrives) / 2.0)
+}
+
+fn paint_routes(pen: Pen) {
+  match @focus {
+    :nothing => network.paint_routes(pen, @routes, [])
+    :city(city) => {
+      network.paint_connections(pen, city, @shown)
+      network.paint_routes(pen, @routes, [])
+    }
+    :route(route) => {
+      feeds = report.fed_by(report.flights_on(route, @shown), @shown)
+      network.paint_routes(pen, @routes, [route] + feeds.map(feed => feed.route))
+      network.paint_feeds(pen, feeds)
+    }
+    :journey(from, to) => {
+      legs = @shown.sales_between(from, to)
+        .filter(sale => sale.count > 0)
+        .flat_map(sale => sale.offer.legs)
+      network.paint_routes(pen, @routes, legs.map(leg => @shown.flights[leg].route()))
+    }
+  }
+}
+
+fn paint_cities(pen: Pen) {
+  if session.outlook.festival is some(city) { network.paint_festival(pen, city) }
   network.paint_cities(pen, session.plan.cities())
-  flight = selection.pick?.flight else session.forecast.flights.get(1) else return
-  traffic.paint_planes(
-    pen,
-    session.forecast.flights,
-    F64(flight.departs) + 0.7 * F64(flight.minutes()),
-  )
 }
 
 fn paint_replay(pen: Pen, replay: Replay, minute: F64) {
@@ -52,7 +93,7 @@ fn paint_replay(pen: Pen, replay: Replay, minute: F64) {
   }
 
   contrails.paint(pen, flights, minute)
-  network.paint_cities(pen, session.plan.cities())
+  paint_cities(pen)
   traffic.paint_waiting(pen, replay.flown.flights, replay.transfers, minute)
   traffic.paint_planes(pen, flights, minute)
   traffic.paint_takings(pen, replay.flown, minute)

@@ -39,7 +39,7 @@ view Place(city: City) {
     class.served={session.plan.departures_from(city) > 0}
     style.left="{city.x / map_width * 100.0}%"
     style.top="{city.y / map_height * 100.0}%"
-    aria-pressed={selection.city == city}
+    aria-pressed={selection.topic == :city and selection.city == city}
     on.click={selection.pick_city(city)}
   >
     <span>{city.title}</span>

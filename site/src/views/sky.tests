@@ -1,0 +1,44 @@
+import test_tabs { TestColor, open_tab, wait }
+import ../map/geometry { Curve, Point, place }
+import ../player { early_flight, open_game, sky_at, text_of }
+import ../rules/game { Game }
+
+with test_tabs
+
+const amber = TestColor { r: 255, g: 200, b: 87, a: 255 }
+const green = TestColor { r: 111, g: 227, b: 176, a: 255 }
+const white = TestColor { r: 255, g: 255, b: 255, a: 255 }
+
+fn spoke(city: City, share: F64) -> Point { Curve(:halfway, city).at(share) }
+
+test "a route is drawn in the color of its verdict" {
+  tab = open_tab("/")
+  expect sky_at(tab, spoke(:brinsea, 0.25)) == amber
+  expect sky_at(tab, spoke(:corvane, 0.25)).a == 0
+  tab.click(early_flight)
+  tab.click("Wait 40 min for BRI")
+  expect sky_at(tab, spoke(:brinsea, 0.25)) == green
+
+  // The two planes now leave together, so Bea is halfway when Ada is.
+  expect sky_at(tab, spoke(:brinsea, 0.5)) == white
+}
+
+test "picking a journey dims the routes that it doesn't use" {
+  tab = open_tab("/")
+  tab.click("Add a trip for Ada")
+  expect sky_at(tab, spoke(:corvane, 0.25)).a == 255
+  tab.click("Journeys")
+  expect sky_at(tab, spoke(:corvane, 0.25)).a < 100
+  expect sky_at(tab, spoke(:brinsea, 0.25)).a == 255
+}
+
+test "people wait at the hub between their flights, in the color of where they're going" {
+  first_seat = place(:halfway) + Point { x: 14.8 }
+  tab = open_game(Game(1))
+  tab.click("Fly the day")
+  wait(1s)
+  expect sky_at(tab, first_seat).a == 0
+  wait(3200ms)
+  expect "09:50" < text_of(tab, ".clock") < "10:25"
+  expect sky_at(tab, first_seat) == TestColor { r: 104, g: 208, b: 243, a: 255 }
+}
