@@ -5,6 +5,7 @@ import widgets/toasts
 import widgets/tooltips
 import ./commands
 import ./views/desk { Desk }
+import ./views/help { Help }
 import ./views/season_end { SeasonEnd }
 import ./views/timetable { Timetable }
 import ./views/top_bar { TopBar }
@@ -21,6 +22,7 @@ view Page() {
     <World/>
     <Timetable/>
     <Desk/>
+    <Help/>
     <SeasonEnd/>
     <dialog.ConfirmDialog/>
     <toasts.ToastList/>

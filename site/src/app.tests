@@ -55,3 +55,14 @@ test "a change in another tab ends a drag, and can't be undone from this one" {
   expect first.is_visible("Ada, Halfway to Aldermouth, 10:25") and first.is_disabled("Undo")
   expect second.is_visible("Bea, Brinsea to Halfway, 12:45")
 }
+
+test "a new player is shown which flight to move, and how to play" {
+  tab = open_tab("/")
+  expect tab.name_of(css(".beckoning")) == early_flight
+  tab.click("How to play")
+  expect tab.has_text(css("dialog"), "One costs $200, two $1,200, four $6,200 and eight $28,200.")
+  tab.click("Got it")
+  tab.click(early_flight)
+  tab.click("Wait 40 min for BRI")
+  expect tab.count(css(".beckoning")) == 0
+}

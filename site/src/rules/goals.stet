@@ -17,11 +17,11 @@ pub table Goal | title: Str                       | target: Int | grant: Int {
 pub Goal is Json
 
 pub table hint(goal: Goal) -> Str {
-  :meeting    => "Drag a flight in the timetable, until each plane leaves Halfway at least 30 minutes after the other lands."
+  :meeting    => "Travelers need 30 minutes to change at Halfway. Drag flights along the timetable, until each plane waits for the other’s passengers."
   :network    => "Pick a city on the map and add a round trip. Timed well, it sells journeys to every city you already serve."
   :busy_hub   => "Land together and leave together. Short changes sell more tickets than long ones."
   :feeder     => "A feeder loses on paper, but fills your other flights. Try a short hop from Eskerby or Fennick that lands just before a wave."
-  :every_city => "Two planes can't reach them all. Buy another under Fleet."
+  :every_city => "When your planes’ days are full, buy another under Fleet."
   :great_hub  => "Bigger waves make more connections, but every plane in a wave needs its own gate."
   :everywhere => "A plane that sleeps in a far city brings people in before the first wave leaves."
 }

@@ -4,10 +4,18 @@ import ../playback
 import ../rules/clock { time_text }
 import ../rules/day { Day }
 import ../session
+import ./help
 import ./money { Result, dollars }
 
 pub view DayStrip() {
-  if session.replay is some(replay) { <Flying flown={replay.flown}/> }
+  if session.replay is some(replay) {
+    <Flying flown={replay.flown}/>
+  } else if session.current.log.is_empty() {
+    <p class="strip">
+      "Grow an airline by timing its flights to meet."
+      <button class="link" on.click={help.open()}>"How to play"</button>
+    </p>
+  }
   <div role="status">
     if not session.is_flying and session.current.log.last() is some(entry) {
       <p class="strip" id="last-day">

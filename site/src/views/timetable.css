@@ -57,3 +57,11 @@
 
 .flight:active { cursor: grabbing; }
 .flight[aria-pressed="true"] { box-shadow: 0 0 0 2px var(--card), 0 0 0 4px white; }
+
+.beckoning[aria-pressed="false"] { box-shadow: 0 0 0 2px var(--primary); }
+
+@media (prefers-reduced-motion: no-preference) {
+  .beckoning[aria-pressed="false"] { animation: beckon 1.4s ease-out infinite; }
+}
+
+@keyframes beckon { to { box-shadow: 0 0 0 0.7rem transparent; } }

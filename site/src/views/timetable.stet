@@ -3,6 +3,8 @@ import ../playback
 import ../rules/airports
 import ../rules/cities { City, hub }
 import ../rules/clock { hour, time_text }
+import ../rules/goals
+import ../rules/itineraries
 import ../rules/plane { Flight, Plane }
 import ../rules/scheduling
 import ../selection
@@ -14,6 +16,14 @@ import ./timeline { left_of, width_of }
 
 // With Shift held, an arrow key moves a flight by this many minutes.
 const long_step = 30
+
+// Until the first goal is in sight, the flight that needs moving draws attention to itself.
+live beckoning: Flight? = if session.current.goal() == :meeting
+    and not goals.Goal.meeting.is_met(session.forecast) {
+  itineraries.near_misses(session.forecast.flights).first()?.onward
+} else {
+  none
+}
 
 pub view Timetable() {
   <section id="timetable" aria-label="Timetable" class.crowded={session.plan.planes.size > 4}>
@@ -101,6 +111,7 @@ view Block(plane: Plane, at: Size, flight: Flight) {
 
   <button
     class="plain flight"
+    class.beckoning={@beckoning == flight}
     aria-label="{plane.name.title}, {flight.from.title} to {flight.to.title}, {time_text(flight.departs)}"
     aria-pressed={selection.pick?.flight == flight}
     style.left="{left_of(flight.departs)}%"

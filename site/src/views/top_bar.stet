@@ -4,6 +4,7 @@ import ../commands
 import ../rules/cities
 import ../rules/season
 import ../session
+import ./help
 import ./money { Result, dollars }
 import ./season_end
 
@@ -60,6 +61,9 @@ pub view TopBar() {
         on.click={season_end.start_again()}
       >
         <Icon name={icons.rotate_ccw}/>
+      </button>
+      <button class="ghost icon" aria-label="Help" data-tip="Help" on.click={help.open()}>
+        <Icon name={icons.circle_question_mark}/>
       </button>
       <button class="primary" disabled={session.is_flying} on.click={commands.run(:fly)}>
         <Icon name={icons.plane_takeoff}/>"Fly the day"

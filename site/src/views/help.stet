@@ -1,0 +1,59 @@
+// How to play.
+import widgets/dialog
+import widgets/shortcuts
+import ../commands
+import ../rules/airports { gate_rent }
+import ../rules/itineraries { change_time }
+import ../rules/plane { turnaround }
+import ../rules/season
+import ./money { dollars }
+
+var is_open = false
+
+pub fn open() { @is_open = true }
+
+pub view Help() {
+  if not @is_open { return }
+  <dialog.Dialog class="help" aria-label="How to play" on.close={@is_open = false}>
+    <h2 tabindex="-1" autofocus>"How to play"</h2>
+    <p>
+      "Few pairs of cities can fill a plane. But when your flights meet at Halfway, each new route sells journeys to every city that’s already on your map. Make the airline worth all you can in {season.length} days."
+    </p>
+    <div class="points">
+      <Point title="Build the day">
+        "Pick a city to add a round trip, and drag its flights into place. The timetable repeats daily. Each departure needs a slot, bought once, and a place in the timetable at {dollars(airports.off_peak_fee)} a day, or {dollars(airports.peak_fee)} in the rush hours."
+      </Point>
+      <Point title="Planes">
+        "A plane leaves only from where it last landed, at least {turnaround} minutes later. A flight’s ⋯ menu changes where its plane sleeps, which takes one empty flight before dawn."
+      </Point>
+      <Point title="Travelers">
+        "Each buys the best mix of fare and time with a seat on every leg, or else takes the boat. They need {change_time} minutes to change, will change twice at most, and mind a little when they leave."
+      </Point>
+      <Point title="Gates">
+        "Planes on the ground together need a gate each, and you rent it all day. One costs {dollars(gate_rent(1))}, two {dollars(gate_rent(2))}, four {dollars(gate_rent(4))} and eight {dollars(gate_rent(8))}."
+      </Point>
+      <Point title="The route report">
+        "An "
+        <b class="is-earner">"earner"</b>
+        " covers its own costs. A "
+        <b class="is-feeder">"feeder"</b>
+        " doesn’t, but its travelers make that up on your other flights. A "
+        <b class="is-drain">"drain"</b>
+        " does neither. Pick a route there to set its fare."
+      </Point>
+      <Point title="The forecast">
+        "It follows every change, using a typical day’s travelers. The real ones differ a little. Until you fly, anything can be undone for free."
+      </Point>
+    </div>
+    <details>
+      <summary>"Keys"</summary>
+      <p>"The left and right arrows move a flight by five minutes, or by thirty with Shift."</p>
+      <shortcuts.Sheet commands={commands.all}/>
+    </details>
+    <button class="primary" on.click={@is_open = false}>"Got it"</button>
+  </dialog.Dialog>
+}
+
+view Point(title: Str, children: view()) {
+  <section><h3>{title}</h3><p>children()</p></section>
+}
