@@ -34,6 +34,17 @@ body { font-variant-numeric: tabular-nums; }
     "timetable desk" auto
     / minmax(0, 1fr) clamp(24rem, 27vw, 29rem);
   height: 100dvh;
+  min-height: min-content;
+}
+
+/* A small window scrolls through the parts, one under another. */
+@media (width < 62rem), (height < 32rem) {
+  html { scroll-padding-block: 6rem 1rem; }
+
+  .game {
+    grid-template: "header" auto "world" min(56vw + 4rem, 100dvh, 34rem) "timetable" auto "desk" auto / minmax(0, 1fr);
+    height: auto;
+  }
 }
 
 .gain { color: var(--earner); }
@@ -75,11 +86,12 @@ body { font-variant-numeric: tabular-nums; }
 .panel .segmented button { flex: 1; }
 .panel .segmented { width: 100%; }
 
-.report { margin: 0; }
+.report { margin: 0 -0.3rem; }
 .report :is(table, tr, th, td) { background: var(--background); }
-.report .link { color: var(--foreground); font-weight: 600; }
+.report .link { white-space: nowrap; color: var(--foreground); font-weight: 600; }
 .report table { font-size: 0.88rem; }
 .report :is(th, td) { height: 2rem; padding: 0 0.3rem; }
+.report th, .report th button { font-size: 0.76rem; }
 .verdict { font-weight: 600; }
 .is-earner { color: var(--earner); }
 .is-feeder { color: var(--feeder); }

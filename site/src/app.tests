@@ -66,3 +66,13 @@ test "a new player is shown which flight to move, and how to play" {
   tab.click("Wait 40 min for BRI")
   expect tab.count(css(".beckoning")) == 0
 }
+
+test "every panel fits a phone" {
+  tab = open_tab("/")
+  tab.resize(360, 740)
+  tab.click(early_flight)
+  for topic in ["Routes", "Journeys", "Fleet", "Books", "City"] {
+    tab.click(topic)
+    expect not tab.overflows_horizontally(css("html, .panel"))
+  }
+}

@@ -5,7 +5,7 @@ import ../rules/cities { City, Route }
 import ../rules/day { Day }
 import ../rules/report { Feed, Figures, Verdict }
 import ../views/money { signed }
-import ./geometry { Curve, place, toward }
+import ./geometry { Curve, Point, place, toward }
 import ./drawing { Pen, city_color, disc, stroke_curve, write }
 
 // These match the style sheet's colors for the same verdicts.
@@ -42,10 +42,16 @@ pub fn paint_connections(pen: Pen, city: City, flown: Day) {
   pen.set_line_dash(List<F64>())
 }
 
-// Each sum is written toward its route's outer end, where there's more room than at the hub.
+// Each sum is written over its route's second city, which is never the crowded hub.
 pub fn paint_feeds(pen: Pen, feeds: [Feed]) {
-  for feed in feeds {
-    write(pen, signed(feed.dollars), Curve(feed.route.first, feed.route.second).at(0.62), "white")
+  for at, feed in feeds {
+    line = feeds[..at].count(other => other.route.second == feed.route.second)
+    write(
+      pen,
+      signed(feed.dollars),
+      place(feed.route.second) - Point { y: 22.0 + 17.0 * F64(line) },
+      "white",
+    )
   }
 }
 

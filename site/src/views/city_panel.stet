@@ -70,14 +70,14 @@ view NewTrip(trip: Trip) {
       <span>
         <b>{trip.plane.name.title}</b>
         " {time_text(trip.plane.flight(trip.at).departs)}–{time_text(trip.plane.flight(trip.at + 1).arrives)}"
-        if trip.moved > 0 {
-          <span class="muted">", moves {trip.moved.with_noun("flight", "flights")}"</span>
-        }
       </span>
       <small>
         <Result amount={@forecast.profit() - session.saved_forecast.profit()}/>" a day"
         if @journeys > 0 { " · {@journeys.with_noun("more journey", "more journeys")}" }
       </small>
+      if trip.moved > 0 {
+        <small>"Moves {trip.moved.with_noun("other flight", "other flights")}"</small>
+      }
     </div>
     <button
       class="small"

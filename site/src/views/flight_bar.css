@@ -22,3 +22,12 @@ p { margin: 0; }
 .transfer::before { border-top: 3px solid var(--primary); }
 .miss::before { border-top: 2px dashed var(--drain); }
 .peak::before { height: 0.8rem; background: rgb(255 200 87 / 0.16); }
+
+@media (width < 74rem) {
+  .legend { display: none; }
+}
+
+@media (width < 46rem) {
+  #flight-bar { flex-wrap: wrap; height: auto; min-height: 3.4rem; padding-block: 0.5rem; }
+  .controls { flex: 1 1 100%; flex-wrap: wrap; }
+}

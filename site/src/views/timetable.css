@@ -10,8 +10,13 @@
 
 #timetable.crowded { --lane: 1.7rem; --block: 1.25rem; --thread-opacity: 0.25; }
 
+@media (height < 46rem) {
+  #timetable { --lane: 2.2rem; --block: 1.45rem; }
+  #timetable.crowded { --lane: 1.45rem; --block: 1.1rem; }
+}
+
 .scroller { overflow-x: auto; }
-.board { position: relative; min-width: 52rem; padding: 1.5rem 0 0.4rem; user-select: none; }
+.board { position: relative; min-width: 48rem; padding: 1.5rem 0 0.4rem; user-select: none; }
 
 .hours { position: absolute; inset: 0 0 0 var(--names); overflow: hidden; }
 .hours div { position: absolute; top: 1.4rem; bottom: 0; border-left: 1px solid rgb(255 255 255 / 0.06); }
@@ -21,7 +26,7 @@
 
 .lanes { position: relative; }
 .lane { display: grid; grid-template-columns: var(--names) 1fr; align-items: center; height: var(--lane); }
-.name { margin: 0; padding-left: 1rem; white-space: nowrap; }
+.name { position: sticky; left: 0; z-index: 3; line-height: var(--lane); background: var(--card); margin: 0; padding-left: 1rem; white-space: nowrap; }
 .name small { font-size: 0.68rem; color: var(--muted-foreground); }
 
 .track {

@@ -18,3 +18,19 @@ dd small { font-size: 0.75rem; font-weight: 400; color: var(--muted-foreground);
 
 .tools { display: flex; align-items: center; gap: 0.25rem; margin-left: auto; }
 .tools .primary { margin-left: 0.5rem; font-weight: 700; }
+
+@media (width < 62rem) {
+  header { position: sticky; top: 0; z-index: 5; column-gap: 1rem; background: var(--background); }
+}
+
+@media (width < 42rem) {
+  header { gap: 0.3rem 0; padding-inline: 0.6rem; }
+  h1 { flex: 1 0 calc(100% - 11rem); font-size: 1rem; }
+  .tools { display: contents; }
+  .tools .icon { width: 2.4rem; min-width: 0; }
+  dl { order: 1; flex: 1 0 14rem; gap: 0.7rem; }
+  dd { font-size: 0.92rem; }
+  dt { font-size: 0.6rem; letter-spacing: 0; }
+  dd small, .primary :global(svg) { display: none; }
+  .tools .primary { order: 2; padding-inline: 0.6rem; }
+}

@@ -44,7 +44,7 @@
   translate: -50%;
   padding: 0 0.4em;
   border-radius: 0.3rem;
-  font-size: clamp(0.6rem, 1.45cqw, 0.9rem);
+  font-size: clamp(0.6rem, min(1.45cqw, 3.2cqh), 0.9rem);
   white-space: nowrap;
   background: rgb(8 22 38 / 0.55);
 }

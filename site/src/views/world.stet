@@ -34,13 +34,20 @@ pub view World() {
 }
 
 view Place(city: City) {
+  fn pick() {
+    selection.pick_city(city)
+
+    // On a phone, the desk is far enough down that nothing would seem to happen.
+    Window.scroll_into_view("trips")
+  }
+
   <button
     class="plain place"
     class.served={session.plan.departures_from(city) > 0}
     style.left="{city.x / map_width * 100.0}%"
     style.top="{city.y / map_height * 100.0}%"
     aria-pressed={selection.topic == :city and selection.city == city}
-    on.click={selection.pick_city(city)}
+    on.click={pick()}
   >
     <span>{city.title}</span>
   </button>
