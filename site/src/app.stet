@@ -14,10 +14,14 @@ import ./views/world { World }
 view Page() {
   var keys = shortcuts.Listener()
 
-  <main
-    class="dark game"
-    on.keydown={if @keys.press(event, commands.all) is some(order) { commands.run(order) }}
-  >
+  fn hear(event: KeyEvent) {
+    order = @keys.press(event, commands.all) else return
+
+    // A flown day can't be undone, so a held key mustn't fly one after another.
+    if order != :fly or not event.repeat { commands.run(order) }
+  }
+
+  <main class="dark game" on.keydown={hear(event)}>
     <TopBar/>
     <World/>
     <Timetable/>

@@ -1,5 +1,8 @@
-import test_tabs { css, open_tab }
-import ./player { early_flight, hold_and_move, text_of }
+import test_tabs { css, open_blank_tab, open_tab }
+import ./player { early_flight, hold_and_move, open_game, rich_game, text_of }
+import ./rules/game { Game }
+import ./rules/plane { Plane }
+import ./rules/airline { Airline }
 
 with test_tabs
 
@@ -75,4 +78,48 @@ test "every panel fits a phone" {
     tab.click(topic)
     expect not tab.overflows_horizontally(css("html, .panel"))
   }
+}
+
+test "holding the key that flies a day doesn't burn through the season" {
+  tab = open_game(Game(1))
+  tab.key_down("f")
+  for _ in 0..6 { tab.key_repeat("f") }
+  tab.key_up("f")
+  tab.reload()
+  expect text_of(tab, "#day") == "2 of 21"
+}
+
+test "a save that can't be read starts a new airline, and says so" {
+  tab = open_blank_tab()
+  tab.store(:local, "game", "not a game")
+  tab.visit("/")
+  expect text_of(tab, "#day, #cash") == "1 of 21 | $30,000"
+  expect tab.is_visible("Your saved airline couldn’t be read, so this is a new one.")
+}
+
+test "the game goes on when the browser won't save it" {
+  tab = open_tab("/")
+  tab.set_storage_full(true)
+  tab.click("Add a trip for Ada")
+  tab.click("Add a trip for Bea")
+  expect text_of(tab, "#cash") == "$15,600"
+  tab.click("Fly the day")
+  tab.click("Skip")
+  expect text_of(tab, "#day") == "2 of 21"
+}
+
+test "an airline with no flights can open every panel, and fly an empty day" {
+  var saved = Game(1)
+  expect saved.replan(Airline { planes: [Plane(:ada, :pipit, :halfway)] })
+  tab = open_game(saved)
+  tab.click("Fly the day")
+  tab.click("Skip")
+  expect tab.is_visible("There are no flights.")
+  for topic in ["Journeys", "Fleet", "Books", "City"] { tab.click(topic) }
+  expect text_of(tab, "#cash, #forecast, #journeys") == "$99,000 | $0 a day | 0 of 132"
+}
+
+test "random use never breaks the page" {
+  set_time_limit(2m)
+  open_game(rich_game()).run_random_steps(60)
 }

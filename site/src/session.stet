@@ -55,6 +55,12 @@ pub live is_dragging = @drag is not none
 pub live can_undo = @history.can_undo()
 pub live can_redo = @history.can_redo()
 
+task warn_of_lost_save {
+  if @saved.is_unreadable {
+    toasts.show("Your saved airline couldn’t be read, so this is a new one.", kind: :warning)
+  }
+}
+
 pub fn forecast_for(wanted: Airline) -> Day { day.fly(wanted, @crowd) }
 
 // Returns false, and says why, if the plan is refused.

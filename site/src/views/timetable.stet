@@ -123,6 +123,7 @@ view Block(plane: Plane, at: Size, flight: Flight) {
     on.pointermove={slide(event)}
     on.pointerup={release(event, true)}
     on.pointercancel={release(event, false)}
+    on.lostpointercapture={release(event, false)}
     on.click={selection.pick_flight(plane.name, at)}
     on.keydown={nudge(event)}
   >
