@@ -1,7 +1,8 @@
 import test_tabs { css, wait }
 import ./map/contrails
-import ./player { early_flight, hold_and_move, open_game, sky_at, text_of }
+import ./player { early_flight, hold_and_move, open_game, rich_game, sky_at, text_of }
 import ./rules/game { Game }
+import ./rules/samples { largest_airline }
 import ./rules/scheduling
 
 with test_tabs
@@ -71,4 +72,18 @@ test "a day starts early when a plane has to fly to its first stop" {
   tab = open_game(saved)
   tab.click("Fly the day")
   expect text_of(tab, ".clock") == "04:20"
+}
+
+test "the largest airline can be retimed and flown at the season's busiest" {
+  set_time_limit(2m)
+  var saved = rich_game(bank: 9_000_000)
+  expect saved.replan(largest_airline())
+  for _ in 0..19 { saved.fly() }
+  tab = open_game(saved)
+  expect tab.count(css(".flight")) == saved.plan.flights().size
+  tab.focus(css(".lane:first-of-type .flight:first-child"))
+  for _ in 0..10 { tab.press("right") }
+  tab.click("Fly the day")
+  wait(20s)
+  expect text_of(tab, "#day") == "21 of 21"
 }

@@ -33,7 +33,7 @@ pub fn sky_at(tab: BrowserTab, point: Point) -> test_tabs.TestColor {
   tab.color_at(css("#sky"), places.x - sky.x + point.x * scale, places.y - sky.y + point.y * scale)
 }
 
-// A new game, but with a million dollars.
-pub fn rich_game() -> Game {
-  json.decode<Game>(json.encode(Game(1)).replace(`"bank":30000`, `"bank":1000000`))
+// A new game, but with money to spare.
+pub fn rich_game(bank: Int = 1_000_000) -> Game {
+  json.decode<Game>(json.encode(Game(1)).replace(`"bank":30000`, "\"bank\":{bank}"))
 }

@@ -86,6 +86,9 @@ pub fn Game.replan(edit self, other: Airline) -> Bool {
 }
 
 pub fn Game.fly(edit self) -> ignorable Day {
+  // Tomorrow's planes are found where today's plan left them.
+  claim identical(@owned, old @plan) and identical(@plan, old @plan)
+
   flown = day.fly(@plan, crowd_on(@seed, @today()))
   entry = Entry {
     profit: flown.profit(),

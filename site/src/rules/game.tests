@@ -1,4 +1,5 @@
-import ./samples { flying }
+import ./aircraft { Model }
+import ./samples { flying, generated_airline }
 import ./scheduling
 
 fn ada(game: Game) -> Plane { game.plan.plane(:ada) else panic("she's in the fleet") }
@@ -69,4 +70,22 @@ test "the first goal isn't met until the planes do, and its grant is paid once" 
 
 test "a new airline is worth its cash, and three quarters of its planes and slots" {
   expect Game(1).worth() == 30_000 + 90_000 + 8 * 4000 * 3 / 4
+}
+
+test "however the plan changes between days, a plane leaves from where it last landed" (
+  plans: List<List<(Name, Model, City, City, u8)>>,
+) {
+  var owned = Airline { planes: [] }, landed = Map<(Name, Model), City>()
+  for trips in plans {
+    plan = generated_airline(trips)
+    landed.retain((plane, _) => plan.planes.any(it => (it.name, it.model) == plane))
+    for flight in (plan.flights() + purchases.positioning_flights(owned, plan)).sorted_by(
+      it => it.departs
+    ) {
+      if landed.get((flight.plane, flight.model)) is some(city) { expect flight.from == city }
+      landed[(flight.plane, flight.model)] = flight.to
+    }
+
+    owned = plan
+  }
 }

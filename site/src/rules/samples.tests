@@ -51,3 +51,19 @@ pub fn generated_airline(trips: [(Name, Model, City, City, u8)]) -> Airline {
 
   built
 }
+
+// Eight of the fastest planes, with no time for another trip.
+pub fn largest_airline() -> Airline {
+  var built = Airline { planes: [] }
+  for name in Name.all {
+    var busy = Plane(name, :albatross, :halfway)
+    for turn in 0..cities.city_count {
+      to = City.all[(Int(name) * 3 + turn * 5) % cities.city_count]
+      if scheduling.round_trip(busy, :halfway, to) is some(trip) { busy = trip.plane }
+    }
+
+    built = built.with_plane(busy)
+  }
+
+  built
+}

@@ -6,10 +6,10 @@ import ./fares
 import ./season { Outlook }
 
 // `share` is out of a hundred travelers.
-pub table Kind | title: Str    | share: F64 | cents_per_minute: Int {
-  business     | "Business"    | 25.0       | 110
-  family       | "Families"    | 45.0       | 45
-  backpacker   | "Backpackers" | 30.0       | 18
+pub table Kind | share: F64 | cents_per_minute: Int {
+  business     | 25.0       | 110
+  family       | 45.0       | 45
+  backpacker   | 30.0       | 18
 }
 
 // `wanted` is when they'd like to leave. `limit` is what going by boat would cost them, in cents,
