@@ -7,8 +7,8 @@ import ./session
 import ./views/money { dollars }
 
 // A day is shown from one dawn to the next.
-const dawn = clock.opening - turnaround
-pub const next_dawn = F64(clock.midnight + dawn)
+pub const dawn = clock.opening - turnaround
+const next_dawn = F64(clock.midnight + dawn)
 
 const minutes_a_second = 65.0
 const hurried_pace = 3.0

@@ -1,6 +1,6 @@
 import test_tabs { css, wait }
 import ./map/contrails
-import ./player { early_flight, hold_and_move, open_game, rich_game, sky_at, text_of }
+import ./player { early_flight, hold_and_move, open_game, rich_game, text_of, weather_at }
 import ./rules/game { Game }
 import ./rules/samples { largest_airline }
 import ./rules/scheduling
@@ -25,10 +25,10 @@ test "a day plays to its end, and then its profit is in the bank" {
 test "a flight leaves a contrail, which is still there the next morning" {
   tab = open_game(Game(1))
   drifted = contrails.cut_at(Game(1).plan.flights()[0], 0.5, next_dawn).middle
-  expect sky_at(tab, drifted).a == 0
+  expect weather_at(tab, drifted).a == 0
   tab.click("Fly the day")
   tab.click("Skip")
-  expect sky_at(tab, drifted).a > 10 and sky_at(tab, drifted).r > 240
+  expect weather_at(tab, drifted).a > 10 and weather_at(tab, drifted).r > 240
 }
 
 test "the clock can be paused and hurried" {

@@ -1,6 +1,6 @@
 // What page tests do and read, in a player's terms.
 import json
-import test_tabs { BrowserTab, css, open_blank_tab }
+import test_tabs { BrowserTab, TestColor, css, open_blank_tab }
 import ./map/geometry { Point }
 import ./rules/cities
 import ./rules/game { Game }
@@ -26,11 +26,14 @@ pub fn open_game(saved: Game) -> BrowserTab {
   tab
 }
 
-// The color that's painted over the terrain at a point of the map.
-pub fn sky_at(tab: BrowserTab, point: Point) -> test_tabs.TestColor {
-  (sky, places) = (tab.bounding_box(css("#sky")), tab.bounding_box(css(".places")))
-  scale = places.width / cities.map_width
-  tab.color_at(css("#sky"), places.x - sky.x + point.x * scale, places.y - sky.y + point.y * scale)
+// The colors that the map's upper canvases have at a point.
+pub fn sky_at(tab: BrowserTab, point: Point) -> TestColor { color_at(tab, "#sky", point) }
+pub fn weather_at(tab: BrowserTab, point: Point) -> TestColor { color_at(tab, "#weather", point) }
+
+fn color_at(tab: BrowserTab, canvas: Str, point: Point) -> TestColor {
+  (whole, places) = (tab.bounding_box(css(canvas)), tab.bounding_box(css(".places")))
+  offset = point * (places.width / cities.map_width)
+  tab.color_at(css(canvas), places.x - whole.x + offset.x, places.y - whole.y + offset.y)
 }
 
 // A new game, but with money to spare.

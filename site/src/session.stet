@@ -19,6 +19,8 @@ data Drag { plane: Plane, at: Size, minutes: Int = 0 }
 // it, but the page goes on showing the game as it was `before` until the day is over.
 pub data Replay { before: Game, flown: Day, positioning: List<Flight>, transfers: List<Transfer> }
 
+pub fn Replay.flights(self) -> List<Flight> { @positioning + @flown.flights }
+
 pub var replay: Replay? = none
 
 var unsaved_game = new_game()

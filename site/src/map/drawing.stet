@@ -10,9 +10,9 @@ pub const ink = "#0a1a2c"
 
 // Wipes a canvas, and returns a pen that draws in the map's units. The map is centered, and as
 // large as will fit, just as the style sheet places the cities' buttons.
-pub fn fresh(canvas: HTMLCanvasElement) -> Pen? {
-  width = (F64(canvas.client_width) * window.device_pixel_ratio).round()
-  height = (F64(canvas.client_height) * window.device_pixel_ratio).round()
+pub fn fresh(canvas: HTMLCanvasElement, pixel_ratio: F64) -> Pen? {
+  width = (F64(canvas.client_width) * pixel_ratio).round()
+  height = (F64(canvas.client_height) * pixel_ratio).round()
   if F64(canvas.width) != width { canvas.width = width }
   if F64(canvas.height) != height { canvas.height = height }
   pen = try canvas.get_context("2d")

@@ -1,12 +1,10 @@
-// Decides what's painted over the terrain.
+// The top canvas, which has the routes, the cities and the planes.
 import browser
-import ../map/contrails
 import ../map/drawing { Pen }
 import ../map/network
 import ../map/traffic
 import ../playback
 import ../rules/cities { City, Route }
-import ../rules/clock
 import ../rules/report
 import ../selection
 import ../session { Replay }
@@ -26,16 +24,10 @@ live routes = report.by_route(@shown)
 
 pub view Sky(size: (F64, F64)) {
   task paint {
-    restart on size,
-      @shown,
-      @focus,
-      selection.pick,
-      session.is_flying,
-      session.yesterday,
-      playback.minute
+    restart on size, @shown, @focus, selection.pick, session.is_flying, playback.minute
 
     await next_draw()
-    pen = drawing.fresh(document.element("canvas#sky")) else return
+    pen = drawing.fresh(document.element("canvas#sky"), window.device_pixel_ratio) else return
     match session.replay {
       some(replay) => paint_replay(pen, replay, playback.minute)
       none => paint_plan(pen)
@@ -50,7 +42,6 @@ pub view Sky(size: (F64, F64)) {
 }
 
 fn paint_plan(pen: Pen) {
-  if session.yesterday is some(flown) { contrails.paint(pen, flown.flights, playback.next_dawn) }
   paint_routes(pen)
   paint_cities(pen)
 
@@ -86,15 +77,8 @@ fn paint_cities(pen: Pen) {
 }
 
 fn paint_replay(pen: Pen, replay: Replay, minute: F64) {
-  flights = replay.positioning + replay.flown.flights
-  traffic.paint_night(pen, minute)
-  if session.yesterday is some(flown) {
-    contrails.paint(pen, flown.flights, minute + F64(clock.midnight))
-  }
-
-  contrails.paint(pen, flights, minute)
   paint_cities(pen)
   traffic.paint_waiting(pen, replay.flown.flights, replay.transfers, minute)
-  traffic.paint_planes(pen, flights, minute)
+  traffic.paint_planes(pen, replay.flights(), minute)
   traffic.paint_takings(pen, replay.flown, minute)
 }

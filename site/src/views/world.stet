@@ -1,4 +1,4 @@
-// The map. The terrain and all that moves over it have a canvas each, and the cities are buttons.
+// The map. It's three canvases, one over another, and a button for each city.
 import browser
 import page
 import ../map/drawing
@@ -8,6 +8,7 @@ import ../selection
 import ../session
 import ./day_strip { DayStrip }
 import ./sky { Sky }
+import ./weather { Weather }
 
 pub view World() {
   var size = (0.0, 0.0)
@@ -20,11 +21,13 @@ pub view World() {
     restart on @size
 
     await next_draw()
-    terrain.paint(drawing.fresh(document.element("canvas#terrain")) else return)
+    pen = drawing.fresh(document.element("canvas#terrain"), window.device_pixel_ratio) else return
+    terrain.paint(pen)
   }
 
   <section id="world" aria-label="Map">
     <canvas id="terrain" aria-hidden="true"></canvas>
+    <Weather size={@size}/>
     <Sky size={@size}/>
     <div class="places" class.flying={session.is_flying}>
       for city in City.all { <Place city={city}/> }
