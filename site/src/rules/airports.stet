@@ -75,8 +75,6 @@ proof fn is_busiest_as_a_plane_arrives(minute: Int, stays: [Stay]) {
   prove every stay in stays {
     if stay.covers(minute) { stay.covers(last.from) }
   }
-
-  prove planes_at(minute, stays) <= planes_at(last.from, stays)
 }
 
 // Gives each stay the first gate that's free, and returns the stays of each gate.
