@@ -1,6 +1,7 @@
 import test_tabs { css, wait }
 import ./map/contrails
-import ./player { early_flight, hold_and_move, open_game, rich_game, text_of, weather_at }
+import ./map/geometry { Curve }
+import ./player { early_flight, hold_and_move, open_game, rich_game, sky_at, text_of, weather_at }
 import ./rules/game { Game }
 import ./rules/samples { largest_airline }
 import ./rules/scheduling
@@ -72,6 +73,9 @@ test "a day starts early when a plane has to fly to its first stop" {
   tab = open_game(saved)
   tab.click("Fly the day")
   expect text_of(tab, ".clock") == "04:20"
+  wait(600ms)
+  expect text_of(tab, ".clock") == "04:59"
+  expect sky_at(tab, Curve(:halfway, :aldermouth).at(39.0 / 70.0)).a == 255
 }
 
 test "the largest airline can be retimed and flown at the season's busiest" {

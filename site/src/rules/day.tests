@@ -15,6 +15,7 @@ test "a small day adds up" {
   expect day.journey(:corvane, :halfway) == Journey { wanted: 5 }
   expect (day.travelers(), day.changers(), day.journeys_sold()) == (36, 10, 2)
   expect (day.running_costs(), day.place_fees(), day.gate_rent) == (5600, 1900, 1600)
+  expect [489, 490, 609, 610].map(minute => day.fares_landed_by(minute)) == [0, 3454, 3454, 4234]
   expect day.profit() == 4234 - 9100
 }
 

@@ -47,3 +47,16 @@ test "sleeping somewhere new costs the empty flight there" {
   expect tab.is_visible("Ada, Halfway to Aldermouth, 13:40")
   expect text_of(tab, "#cash") == "$28,600"
 }
+
+test "a flight is drawn between the right hours, with a bar for how full it is" {
+  tab = open_tab("/")
+  (hour_box, track) =
+    (tab.bounding_box(css(".hours div", text: "10")), tab.bounding_boxes(css(".track"))[0])
+  block = tab.bounding_box(early_flight)
+
+  // The threads rely on the track running from 05:30 to 23:30.
+  expect hour_box.x.is_near(track.x + track.width / 4.0, 0.5)
+  expect block.x.is_near(hour_box.x + hour_box.width / 3.0, 0.5)
+  expect block.width.is_near(hour_box.width * 70.0 / 60.0, 0.5)
+  expect (tab.attribute(early_flight, "style") else "").contains("--load: 55%")
+}
