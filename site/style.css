@@ -52,7 +52,17 @@ body { font-variant-numeric: tabular-nums; }
 
 /* The parts that the desk's panels share. */
 
-.panel { position: relative; display: grid; grid-template-columns: minmax(0, 1fr); align-content: start; gap: 1.1rem; margin: 0; padding: 1rem; overflow-y: auto; }
+.panel {
+  position: relative;
+  display: grid;
+  grid-template-columns: minmax(0, 1fr);
+  align-content: start;
+  gap: 1.1rem;
+  margin: 0;
+  padding: 1rem;
+  overflow-y: auto;
+}
+
 .panel section { display: grid; grid-template-columns: minmax(0, 1fr); gap: 0.5rem; }
 .panel :is(h2, h3, p) { margin: 0; }
 .panel h2 { font-size: 1.2rem; }
@@ -75,13 +85,36 @@ body { font-variant-numeric: tabular-nums; }
 }
 
 .rows, .bars { display: grid; gap: 0.3rem; margin: 0; padding: 0; list-style: none; outline: none; }
-.rows li { display: flex; align-items: center; gap: 0.5rem; margin: 0; padding: 0.45rem 0.7rem; border-radius: 0.5rem; background: var(--card); }
+
+.rows li {
+  display: flex;
+  align-items: center;
+  gap: 0.5rem;
+  margin: 0;
+  padding: 0.45rem 0.7rem;
+  border-radius: 0.5rem;
+  background: var(--card);
+}
+
 .rows li > div:first-child { display: grid; flex: 1; line-height: 1.35; }
 :is(.rows, .bars) small { color: var(--muted-foreground); }
 
-.bars li { display: grid; grid-template-columns: 6.5rem 1fr 4.5rem; align-items: center; gap: 0.5rem; margin: 0; font-size: 0.9rem; }
+.bars li {
+  display: grid;
+  grid-template-columns: 6.5rem 1fr 4.5rem;
+  align-items: center;
+  gap: 0.5rem;
+  margin: 0;
+  font-size: 0.9rem;
+}
+
 .bars small { text-align: right; }
-.bar { height: 0.5rem; border-radius: 0.25rem; background: linear-gradient(90deg, var(--primary) var(--filled, 100%), var(--border) 0); }
+
+.bar {
+  height: 0.5rem;
+  border-radius: 0.25rem;
+  background: linear-gradient(90deg, var(--primary) var(--filled, 100%), var(--border) 0);
+}
 
 .panel .segmented button { flex: 1; }
 .panel .segmented { width: 100%; }

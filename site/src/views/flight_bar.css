@@ -18,7 +18,15 @@ p { margin: 0; }
 .wait { border-color: var(--drain); color: var(--drain); }
 
 .legend { display: flex; gap: 1rem; font-size: 0.8rem; white-space: nowrap; }
-.legend span::before { content: ""; display: inline-block; width: 1.1rem; margin-right: 0.35rem; vertical-align: middle; }
+
+.legend span::before {
+  content: "";
+  display: inline-block;
+  width: 1.1rem;
+  margin-right: 0.35rem;
+  vertical-align: middle;
+}
+
 .transfer::before { border-top: 3px solid var(--primary); }
 .miss::before { border-top: 2px dashed var(--drain); }
 .peak::before { height: 0.8rem; background: rgb(255 200 87 / 0.16); }

@@ -9,7 +9,19 @@
   border-top: 1px solid var(--border);
 }
 
-p { position: sticky; left: 0; z-index: 3; background: var(--card); display: grid; align-content: center; margin: 0; padding-left: 1rem; line-height: 1.2; white-space: nowrap; }
+p {
+  position: sticky;
+  left: 0;
+  z-index: 3;
+  background: var(--card);
+  display: grid;
+  align-content: center;
+  margin: 0;
+  padding-left: 1rem;
+  line-height: 1.2;
+  white-space: nowrap;
+}
+
 b { font-size: 0.85rem; }
 small { font-size: 0.72rem; line-height: 1.25; color: var(--muted-foreground); }
 

@@ -6,9 +6,23 @@
 }
 
 h2 { margin: 0; font-size: 1.1rem; }
-small { font-size: 0.68rem; letter-spacing: 0.08em; text-transform: uppercase; color: var(--primary); }
+
+small {
+  font-size: 0.68rem;
+  letter-spacing: 0.08em;
+  text-transform: uppercase;
+  color: var(--primary);
+}
+
 p { margin: 0; font-size: 0.88rem; line-height: 1.35; }
 
-.progress, .news { display: flex; align-items: center; gap: 0.6rem; margin-top: 0.2rem; font-size: 0.8rem; }
+.progress, .news {
+  display: flex;
+  align-items: center;
+  gap: 0.6rem;
+  margin-top: 0.2rem;
+  font-size: 0.8rem;
+}
+
 .progress .bar { flex: 1; }
 .news { color: #ffb3d9; }

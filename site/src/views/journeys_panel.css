@@ -1,5 +1,17 @@
-.chart { display: grid; grid-template-columns: 1.9rem repeat(12, minmax(0, 1fr)); grid-auto-rows: 1.1rem; gap: 2px; }
-.chart span { align-self: center; font-size: 0.62rem; line-height: 1; color: var(--muted-foreground); }
+.chart {
+  display: grid;
+  grid-template-columns: 1.9rem repeat(12, minmax(0, 1fr));
+  grid-auto-rows: 1.1rem;
+  gap: 2px;
+}
+
+.chart span {
+  align-self: center;
+  font-size: 0.62rem;
+  line-height: 1;
+  color: var(--muted-foreground);
+}
+
 .chart .to { text-align: center; }
 
 p b, .square { --tint: 255 200 87; }

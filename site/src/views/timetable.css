@@ -19,14 +19,53 @@
 .board { position: relative; min-width: 48rem; padding: 1.5rem 0 0.4rem; user-select: none; }
 
 .hours { position: absolute; inset: 0 0 0 var(--names); overflow: hidden; }
-.hours div { position: absolute; top: 1.4rem; bottom: 0; border-left: 1px solid rgb(255 255 255 / 0.06); }
+
+.hours div {
+  position: absolute;
+  top: 1.4rem;
+  bottom: 0;
+  border-left: 1px solid rgb(255 255 255 / 0.06);
+}
+
 .hours .peak { background: rgb(255 200 87 / 0.055); }
-.hours span { position: absolute; top: -1.15rem; translate: -50%; font-size: 0.68rem; color: var(--muted-foreground); }
-.playhead { position: absolute; z-index: 2; width: 2px; height: 100%; background: white; box-shadow: 0 0 0.6rem white; }
+
+.hours span {
+  position: absolute;
+  top: -1.15rem;
+  translate: -50%;
+  font-size: 0.68rem;
+  color: var(--muted-foreground);
+}
+
+.playhead {
+  position: absolute;
+  z-index: 2;
+  width: 2px;
+  height: 100%;
+  background: white;
+  box-shadow: 0 0 0.6rem white;
+}
 
 .lanes { position: relative; }
-.lane { display: grid; grid-template-columns: var(--names) 1fr; align-items: center; height: var(--lane); }
-.name { position: sticky; left: 0; z-index: 3; line-height: var(--lane); background: var(--card); margin: 0; padding-left: 1rem; white-space: nowrap; }
+
+.lane {
+  display: grid;
+  grid-template-columns: var(--names) 1fr;
+  align-items: center;
+  height: var(--lane);
+}
+
+.name {
+  position: sticky;
+  left: 0;
+  z-index: 3;
+  line-height: var(--lane);
+  background: var(--card);
+  margin: 0;
+  padding-left: 1rem;
+  white-space: nowrap;
+}
+
 .name small { font-size: 0.68rem; color: var(--muted-foreground); }
 
 .track {
@@ -35,7 +74,14 @@
   background: linear-gradient(var(--border), var(--border)) center / 100% 1px no-repeat;
 }
 
-.idle { width: fit-content; margin: 0 0 0 2rem; padding: 0 0.5rem; line-height: var(--block); color: var(--muted-foreground); background: var(--card); }
+.idle {
+  width: fit-content;
+  margin: 0 0 0 2rem;
+  padding: 0 0.5rem;
+  line-height: var(--block);
+  color: var(--muted-foreground);
+  background: var(--card);
+}
 
 /* The bar along a flight's foot shows how full it's expected to be. */
 .flight, .flight:hover {

@@ -35,7 +35,11 @@
 }
 
 .place:hover { background: none; box-shadow: 0 0 0 2px rgb(255 255 255 / 0.5); }
-.place[aria-pressed="true"] { background: none; box-shadow: 0 0 0 2px white, 0 0 1rem 2px rgb(255 255 255 / 0.4); }
+
+.place[aria-pressed="true"] {
+  background: none;
+  box-shadow: 0 0 0 2px white, 0 0 1rem 2px rgb(255 255 255 / 0.4);
+}
 
 .place span {
   position: absolute;
