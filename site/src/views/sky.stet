@@ -28,6 +28,7 @@ pub view Sky(size: (F64, F64)) {
 
     await next_draw()
     pen = drawing.fresh(document.element("canvas#sky"), window.device_pixel_ratio) else return
+    if session.outlook.festival is some(city) { network.paint_festival(pen, city) }
     match session.replay {
       some(replay) => paint_replay(pen, replay, playback.minute)
       none => paint_plan(pen)
@@ -43,7 +44,7 @@ pub view Sky(size: (F64, F64)) {
 
 fn paint_plan(pen: Pen) {
   paint_routes(pen)
-  paint_cities(pen)
+  network.paint_cities(pen, session.plan.cities())
 
   // The planes are shown where they'll be halfway through the picked flight, or else the first.
   flight = selection.pick?.flight else session.forecast.flights.first() else return
@@ -71,13 +72,8 @@ fn paint_routes(pen: Pen) {
   }
 }
 
-fn paint_cities(pen: Pen) {
-  if session.outlook.festival is some(city) { network.paint_festival(pen, city) }
-  network.paint_cities(pen, session.plan.cities())
-}
-
 fn paint_replay(pen: Pen, replay: Replay, minute: F64) {
-  paint_cities(pen)
+  network.paint_cities(pen, session.plan.cities())
   traffic.paint_waiting(pen, replay.flown.flights, replay.transfers, minute)
   traffic.paint_planes(pen, replay.flights(), minute)
   traffic.paint_takings(pen, replay.flown, minute)
