@@ -1,3 +1,4 @@
+import json
 import test_tabs { css, open_blank_tab, open_tab }
 import ./player { early_flight, hold_and_move, open_game, rich_game, text_of }
 import ./rules/game { Game }
@@ -97,6 +98,14 @@ test "a save that can't be read starts a new airline, and says so" {
   expect tab.is_visible("Your saved airline couldn’t be read, so this is a new one.")
 }
 
+test "so does a save whose two planes are both Ada" {
+  tab = open_blank_tab()
+  tab.store(:local, "game", json.encode(rich_game()).replace(`"bea"`, `"ada"`))
+  tab.visit("/")
+  expect text_of(tab, "#cash, .lane b") == "$30,000 | Ada | Bea"
+  expect tab.is_visible("Your saved airline couldn’t be read, so this is a new one.")
+}
+
 test "the game goes on when the browser won't save it" {
   tab = open_tab("/")
   tab.set_storage_full(true)
@@ -110,7 +119,7 @@ test "the game goes on when the browser won't save it" {
 
 test "an airline with no flights can open every panel, and fly an empty day" {
   var saved = Game(1)
-  expect saved.replan(Airline { planes: [Plane(:ada, :pipit, :halfway)] })
+  expect saved.replan(Airline().with_plane(Plane(:ada, :pipit, :halfway)))
   tab = open_game(saved)
   tab.click("Fly the day")
   tab.click("Skip")

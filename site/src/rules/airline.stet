@@ -6,11 +6,46 @@ import ./cities { City, Route }
 import ./fares { Level, Levels }
 import ./plane { Flight, Plane }
 
-pub data Airline { planes: List<Plane>, levels: Levels = Map() }
+pub type Airline { pub readonly planes: List<Plane>, pub readonly levels: Levels = Map() }
+  // The planes are in the order of their names, so no plane is listed twice, with two days to fly.
+  // allow(slow-guard): There are eight names, so a longer list fails by its ninth plane.
+  claim every later in 0..@planes.size {
+    every earlier in 0..later { Int(@planes[earlier].name) < Int(@planes[later].name) }
+  }
 
 pub Airline is Json
 
-pub fn Airline.flights(self) -> List<Flight> { @planes.flat_map(plane => plane.flights()) }
+pub fn Airline.new() -> Airline { Airline { planes: [] } }
+
+pub fn Airline.flights(self) -> List<Flight> {
+  // The flights that bear a plane's name are that plane's day, and there are no others.
+  claim every plane in @planes {
+    result.filter(it => it.plane == plane.name) == plane.flights()
+  }
+
+  claim every flight in result {
+    any plane in @planes { plane.name == flight.plane }
+  }
+
+  var flights = List<Flight>()
+  for at, plane in @planes {
+    invariant every i in 0..at {
+      flights.filter(it => it.plane == @planes[i].name) == @planes[i].flights()
+    }
+
+    invariant every flight in flights {
+      any i in 0..at { @planes[i].name == flight.plane }
+    }
+
+    own = plane.flights()
+    prove flights.filter(it => it.plane == plane.name).is_empty()
+    prove own.filter(it => it.plane == plane.name) == own
+    prove every i in 0..at { own.filter(it => it.plane == @planes[i].name).is_empty() }
+    flights.extend(own)
+  }
+
+  flights
+}
 
 pub fn Airline.plane(self, name: Name) -> Plane? { @planes.first_where(it => it.name == name) }
 

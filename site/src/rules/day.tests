@@ -20,7 +20,7 @@ test "a small day adds up" {
 }
 
 test "an airline with no flights earns and spends nothing" {
-  expect fly(Airline { planes: [] }, keen(3, :halfway, :brinsea)).profit() == 0
+  expect fly(Airline(), keen(3, :halfway, :brinsea)).profit() == 0
 }
 
 const ordinary_crowd = travelers.crowd(1, season.Outlook {})

@@ -34,7 +34,8 @@ pub Game is Json
 
 // The two planes just miss each other at the hub, which is the first thing for a player to mend.
 pub fn Game.new(seed: u32) -> Game {
-  first = Airline { planes: [shuttle(:ada, :aldermouth, 420), shuttle(:bea, :brinsea, 460)] }
+  first =
+    Airline().with_plane(shuttle(:ada, :aldermouth, 420)).with_plane(shuttle(:bea, :brinsea, 460))
   Game { seed, bank: starting_cash, owned: first, plan: first, log: [] }
 }
 

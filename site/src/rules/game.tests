@@ -75,7 +75,7 @@ test "a new airline is worth its cash, and three quarters of its planes and slot
 test "however the plan changes between days, a plane leaves from where it last landed" (
   plans: List<List<(Name, Model, City, City, u8)>>,
 ) {
-  var owned = Airline { planes: [] }, landed = Map<(Name, Model), City>()
+  var owned = Airline(), landed = Map<(Name, Model), City>()
   for trips in plans {
     plan = generated_airline(trips)
     landed.retain((plane, _) => plan.planes.any(it => (it.name, it.model) == plane))

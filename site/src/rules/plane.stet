@@ -79,7 +79,11 @@ pub spec fn is_unbroken(flights: [Flight], start: City, end: City) -> Bool {
 pub fn Plane.flights(self) -> List<Flight> {
   claim result.size == @stops.size
   claim is_unbroken(result, @home, @home)
-  claim every flight in result { clock.opening <= flight.departs < flight.arrives }
+  claim every flight in result {
+    clock.opening <= flight.departs < flight.arrives <= clock.curfew
+  }
+
+  claim every flight in result { flight.plane == @name and flight.model == @model }
 
   List.filled_by(@stops.size, at => @flight(at))
 }

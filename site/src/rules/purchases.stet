@@ -36,4 +36,4 @@ pub fn positioning_flights(owned: Airline, plan: Airline) -> List<Flight> {
 }
 
 // What the planes and slots would sell for.
-pub fn resale_value(owned: Airline) -> Int { -bill(owned, Airline { planes: [] }) }
+pub fn resale_value(owned: Airline) -> Int { -bill(owned, Airline()) }

@@ -29,7 +29,9 @@ pub fn day_of(plane: Plane?) -> Text {
 
 // An airline of Pipits, each with one of these days.
 pub fn airline_of(days: [Str]) -> Airline {
-  Airline { planes: List.filled_by(days.size, at => flying(days[at], name: Name.all[at])) }
+  var built = Airline()
+  for at, day in days { built = built.with_plane(flying(day, name: Name.all[at])) }
+  built
 }
 
 // People who'll fly at any price.
@@ -39,7 +41,7 @@ pub fn keen(count: Size, from: City, to: City) -> List<Traveler> {
 
 // Builds an airline from generated values, by adding round trips and moving them about.
 pub fn generated_airline(trips: [(Name, Model, City, City, u8)]) -> Airline {
-  var built = Airline { planes: [] }
+  var built = Airline()
   for (name, model, from, to, delay) in trips {
     idle = built.plane(name) else Plane(name, model, from)
     trip = scheduling.round_trip(idle, from, to)
@@ -54,7 +56,7 @@ pub fn generated_airline(trips: [(Name, Model, City, City, u8)]) -> Airline {
 
 // Eight of the fastest planes, with no time for another trip.
 pub fn largest_airline() -> Airline {
-  var built = Airline { planes: [] }
+  var built = Airline()
   for name in Name.all {
     var busy = Plane(name, :albatross, :halfway)
     for turn in 0..cities.city_count {
