@@ -3,7 +3,7 @@ import json { Json }
 import ./aircraft { Name }
 import ./airports
 import ./cities { City, Route }
-import ./fares { Level, Levels }
+import ./fares { Level, Levels, level_of }
 import ./plane { Flight, Plane }
 
 pub type Airline { pub readonly planes: List<Plane>, pub readonly levels: Levels = Map() }
@@ -51,15 +51,30 @@ pub fn Airline.plane(self, name: Name) -> Plane? { @planes.first_where(it => it.
 
 // Puts the plane in place of the one that has its name, or else adds it.
 pub fn Airline.with_plane(self, plane: Plane) -> Airline {
+  claim result.planes.has(plane) and identical(result.levels, @levels)
+  claim every other: Plane {
+    other.name == plane.name or result.planes.has(other) == @planes.has(other)
+  }
+
   planes = @without_plane(plane.name).planes + [plane]
   Airline { planes: planes.sorted_by(it => Int(it.name)), levels: @levels }
 }
 
 pub fn Airline.without_plane(self, name: Name) -> Airline {
+  claim identical(result.levels, @levels)
+  claim every other: Plane {
+    result.planes.has(other) == (@planes.has(other) and other.name != name)
+  }
+
   Airline { planes: @planes.filter(it => it.name != name), levels: @levels }
 }
 
 pub fn Airline.with_level(self, route: Route, level: Level) -> Airline {
+  claim result.planes == @planes and level_of(result.levels, route) == level
+  claim every other: Route {
+    other == route or level_of(result.levels, other) == level_of(@levels, other)
+  }
+
   var levels = @levels
   levels[route] = level
   Airline { planes: @planes, levels }

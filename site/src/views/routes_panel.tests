@@ -41,6 +41,18 @@ test "a higher fare empties seats, and stops at its limit" {
     == "08:40 Aldermouth → Halfway Loses $657, but feeds $707 to HAL–BRI"
 }
 
+test "a fare that's been set outlasts a change of timetable, and a reload" {
+  tab = open_tab("/")
+  tab.click("Routes")
+  tab.click("HAL–ALD")
+  tab.click("Lower the fare")
+  tab.press_in(early_flight, "right")
+  tab.reload()
+  tab.click("Routes")
+  tab.click("HAL–ALD")
+  expect text_of(tab, "#fare") == "Today’s fare is $93 90% of the standard"
+}
+
 test "a flown day opens its report, until the plan changes" {
   var expected = Game(1)
   results = report.by_route(expected.fly()).values().map(it => it.on_paper()).sorted().reversed()
