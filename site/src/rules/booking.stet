@@ -28,9 +28,19 @@ fn priced(flights: [Flight], legs: Legs, levels: Levels) -> Offer {
 
 // How a traveler weighs an offer: its fare plus the worth of its total time, in cents.
 pub fn burden(offer: Offer, traveler: Traveler) -> Int {
+  claim result == fare_and_time(offer, traveler)
+
   inconvenience = (offer.departs - traveler.wanted).abs() / inconvenience_divisor
   offer.fare * 100
     + (offer.arrives - offer.departs + inconvenience) * traveler.kind.cents_per_minute
+}
+
+// The claims weigh offers with this, so that a slip in `burden` can't change what they mean.
+spec fn fare_and_time(offer: Offer, traveler: Traveler) -> Int {
+  opaque
+
+  gap = max(offer.departs - traveler.wanted, traveler.wanted - offer.departs)
+  100 * offer.fare + (offer.arrives - offer.departs + gap / 3) * traveler.kind.cents_per_minute
 }
 
 // `bought` holds a position in the list of offers. Someone is `turned_away` if they'd have flown
@@ -59,6 +69,9 @@ pub type Desk {
 pub fn Desk.new(flights: [Flight], levels: Levels) -> Desk {
   claim result.flights == flights and result.tickets.is_empty()
   claim result.offers.map(offer => offer.legs) == itineraries.search(flights)
+  claim every offer in result.offers {
+    offer.fare == fares.fare_for(offer.legs.map(leg => flights[leg]), levels)
+  }
 
   offers = itineraries.search(flights).map(legs => priced(flights, legs, levels))
   Desk {
@@ -92,25 +105,38 @@ fn index(offers: [Offer]) -> List<List<Size>> {
 spec fn suits(offer: Offer, traveler: Traveler) -> Bool {
   offer.from == traveler.from
     and offer.to == traveler.to
-    and burden(offer, traveler) <= traveler.limit
+    and fare_and_time(offer, traveler) <= traveler.limit
 }
 
 fn Desk.has_seats(self, offer: Offer) -> Bool {
+  proved require every leg in offer.legs { leg < @flights.size }
+  claim result == @is_open(offer)
+
   offer.legs.all(leg => @aboard[leg] < @flights[leg].model.seats)
+}
+
+// Fewer tickets have been sold for each leg than its plane has seats. The claims use this, and not
+// the desk's own `has_seats`, so that they fail if the desk holds a seat back.
+spec fn Desk.is_open(self, offer: Offer) -> Bool {
+  opaque
+
+  every leg in offer.legs {
+    @tickets.count(ticket => @offers[ticket].legs.has(leg)) < @flights[leg].model.seats
+  }
 }
 
 spec fn Desk.is_best_choice(self, traveler: Traveler, outcome: Outcome) -> Bool {
   match outcome {
     :bought(at) => at < @offers.size
       and suits(@offers[at], traveler)
-      and @has_seats(@offers[at])
+      and @is_open(@offers[at])
       and every other in @offers {
-        if suits(other, traveler) and @has_seats(other) {
-          burden(@offers[at], traveler) <= burden(other, traveler)
+        if suits(other, traveler) and @is_open(other) {
+          fare_and_time(@offers[at], traveler) <= fare_and_time(other, traveler)
         }
       }
     :turned_away => (any offer in @offers { suits(offer, traveler) })
-      and every offer in @offers { not (suits(offer, traveler) and @has_seats(offer)) }
+      and every offer in @offers { not (suits(offer, traveler) and @is_open(offer)) }
     :took_the_boat => every offer in @offers { not suits(offer, traveler) }
   }
 }
@@ -121,6 +147,13 @@ fn Desk.choose(self, traveler: Traveler) -> Outcome {
 
   going_their_way = @by_journey[cities.pair(traveler.from, traveler.to)]
   suitable = going_their_way.filter(at => burden(@offers[at], traveler) <= traveler.limit)
+
+  // The index misses no offer that suits the traveler, and adds none.
+  prove every at in suitable { at < @offers.size and suits(@offers[at], traveler) }
+  prove every at, offer in @offers {
+    if suits(offer, traveler) { suitable.has(at) }
+  }
+
   if suitable.is_empty() { return :took_the_boat }
   open = suitable.filter(at => @has_seats(@offers[at]))
   :bought(open.min_by(at => burden(@offers[at], traveler)) else return :turned_away)

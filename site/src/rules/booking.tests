@@ -1,3 +1,4 @@
+import ./aircraft { Model }
 import ./samples { flying, minute }
 import ./travelers { Kind }
 
@@ -50,4 +51,11 @@ test "between equal flights, a traveler takes the one nearer the time they wante
   var desk = Desk(flying("HAL 07:00, BRI 09:00, HAL 17:00, BRI 19:00").flights(), Map())
   _ = desk.sell(Traveler { ..someone(:family, from: :halfway), wanted: minute("13:00") })
   expect desk.aboard == [0, 0, 1, 0]
+}
+
+test "every model sells its last seat, and no more" {
+  (model, seats) = each((Model.pipit, 36), (Model.curlew, 64), (Model.albatross, 110))
+  var desk = Desk(flying("ALD 07:00, BRI 12:00", model: model).flights(), Map())
+  for _ in 0..seats { expect desk.sell(someone(:family)) is :bought(_) }
+  expect desk.sell(someone(:family)) == :turned_away
 }

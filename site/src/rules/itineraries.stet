@@ -33,12 +33,18 @@ spec fn is_sensible(flights: [Flight], legs: [Size]) -> Bool {
 
 // Finds every itinerary of up to three legs, which is as many as a traveler will put up with.
 pub fn search(flights: [Flight]) -> List<Legs> {
-  claim every legs in result { is_connected(flights, legs) }
+  claim every legs in result { legs.size <= 3 and is_sensible(flights, legs) }
   claim every legs: Legs {
     if legs.size <= 3 and is_sensible(flights, legs) { result.has(legs) }
   }
 
   nonstop: List<Legs> = List.filled_by(flights.size, leg => [leg])
+  prove every legs: Legs {
+    if legs.size == 1 and is_sensible(flights, legs) {
+      nonstop[legs[0]] == legs and nonstop.has(legs)
+    }
+  }
+
   one_change = extended(flights, nonstop)
 
   // Nothing is missed, since a sensible itinerary is a shorter one with a leg added.
@@ -49,13 +55,23 @@ pub fn search(flights: [Flight]) -> List<Legs> {
   }
 
   two_changes = extended(flights, one_change)
+  prove every legs: Legs {
+    if legs.size == 3 and is_sensible(flights, legs) { two_changes.has(legs) }
+  } by {
+    extends_a_shorter_one(flights, legs)
+  }
+
   nonstop + one_change + two_changes
 }
 
 // Every way to add one more leg to one of these itineraries.
 fn extended(flights: [Flight], shorter: [Legs]) -> List<Legs> {
-  proved require every legs in shorter { is_connected(flights, legs) }
-  claim every legs in result { is_connected(flights, legs) }
+  proved require every legs in shorter { is_sensible(flights, legs) }
+  claim every legs in result { is_sensible(flights, legs) }
+  claim every legs in result {
+    any start in shorter { legs.size == start.size + 1 }
+  }
+
   claim every legs in shorter {
     every next in 0..flights.size {
       if can_follow(flights, legs, next) { result.has(legs + [next]) }
