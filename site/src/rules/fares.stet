@@ -27,10 +27,29 @@ pub fn standard_fare(from: City, to: City) -> Size {
 // The fare goes by the distance between a journey's ends, so a detour earns nothing. Each leg's
 // route has a say in the price, in proportion to its weight.
 pub fn fare_for(legs: [Flight], levels: Levels) -> Size {
+  require legs.size > 0
+
+  // If its routes are all at one level, a journey costs that much of the standard fare, less a
+  // tenth for one change and a fifth for two.
+  spec level = level_of(levels, legs[0].route())
+  spec is_one_level = every leg in legs { level_of(levels, leg.route()) == level }
+  claim if is_one_level {
+    result == standard_fare(legs[0].from, legs[legs.size - 1].to) * level * (11 - legs.size) / 1000
+  }
+
   weighted_levels = legs.sum(leg => weight(leg) * level_of(levels, leg.route()))
   percent_paid = 100 - change_discount * (legs.size - 1)
   standard = standard_fare(legs[0].from, legs[legs.size - 1].to)
+  prove if is_one_level { weighted_levels == level * legs.sum(weight) } by {
+    sum_scaled(legs, level, weight, leg => weight(leg) * level_of(levels, leg.route()))
+  }
+
+  proof cancels(standard * level * (11 - legs.size), 1000, 10 * legs.sum(weight))
   standard * weighted_levels * percent_paid / (legs.sum(weight) * 100 * 100)
+}
+
+proof fn cancels(top: Int, bottom: Int, factor: Int) {
+  claim if bottom > 0 and factor > 0 { top * factor / (bottom * factor) == top / bottom }
 }
 
 // A leg counts for its length, so a short hop gets little of a long journey's fare.

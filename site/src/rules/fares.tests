@@ -12,6 +12,23 @@ test "a journey with a change costs a tenth less than a nonstop would" {
   expect fare_for(through_the_hub(), Map()) == 153
 }
 
+// Its legs are 349, 459 and 471 km, and end to end is 1,278.
+fn with_two_changes() -> List<Flight> {
+  flying("KES 06:00, ALD 08:00, HAL 10:00, BRI 12:00").flights()[..3]
+}
+
+test "a second change takes off another tenth" {
+  expect standard_fare(:kestrelle, :brinsea) == 218
+  expect fare_for(with_two_changes(), Map()) == 174
+}
+
+test "each of three routes moves a fare by its part of the distance" {
+  (leg, fare) = each((0, 198), (1, 205), (2, 206))
+  var levels: Levels = Map()
+  levels[with_two_changes()[leg].route()] = 150
+  expect fare_for(with_two_changes(), levels) == fare
+}
+
 test "a route's level moves its own part of a fare" {
   var levels: Levels = Map()
   levels[Route(:aldermouth, :halfway)] = 150
