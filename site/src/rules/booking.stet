@@ -13,8 +13,11 @@ const inconvenience_divisor = 3
 pub data Offer { legs: Legs, from: City, to: City, departs: Int, arrives: Int, fare: Size }
 
 // The legs can be flown one after another, and go where and when the offer says.
-spec fn is_honest(offer: Offer, flights: [Flight]) -> Bool {
-  if not is_connected(flights, offer.legs) { return false }
+pub spec fn is_honest(offer: Offer, flights: [Flight]) -> Bool {
+  if not is_connected(flights, offer.legs) or not offer.legs.all_distinct(leg => leg) {
+    return false
+  }
+
   (first, last) = (flights[offer.legs[0]], flights[offer.legs[offer.legs.size - 1]])
   (offer.from, offer.departs) == (first.from, first.departs)
     and (offer.to, offer.arrives) == (last.to, last.arrives)

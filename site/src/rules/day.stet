@@ -51,18 +51,57 @@ pub fn fly(airline: Airline, crowd: [Traveler]) -> Day {
 // What each of an offer's legs gets from one ticket.
 pub fn shares(offer: Offer, flights: [Flight]) -> List<Int> {
   claim result.size == offer.legs.size and result.sum() == offer.fare
+  claim every at, share in result {
+    share == fares.share_at(at, offer.fare, lengths(offer, flights))
+  }
 
   fares.divide(offer.fare, offer.legs.map(leg => fares.weight(flights[leg])))
+}
+
+spec fn lengths(offer: Offer, flights: [Flight]) -> [Size] {
+  offer.legs.map(leg => if flights.get(leg) is some(flight) {
+    Size(cities.distance(flight.from, flight.to))
+  } else {
+    0
+  })
+}
+
+// What one ticket owes a flight, which is nothing unless that's one of its legs.
+pub spec fn owed_to(leg: Size, offer: Offer, flights: [Flight]) -> Int {
+  opaque
+
+  at = offer.legs.find(leg) else return 0
+  fares.share_at(at, offer.fare, lengths(offer, flights))
 }
 
 fn takings_by_flight(desk: Desk) -> List<Int> {
   // The flights are credited with every dollar that travelers paid, and no other.
   claim result.sum() == desk.tickets.sum(ticket => desk.offers[ticket].fare)
 
+  // Each gets its own share of the tickets that use it.
+  claim result.size == desk.flights.size
+  claim every leg in 0..result.size {
+    result[leg] == desk.tickets.sum(ticket => owed_to(leg, desk.offers[ticket], desk.flights))
+  }
+
   var takings = List.filled(desk.flights.size, 0)
   for ticket in desk.tickets {
     offer = desk.offers[ticket]
-    for at, share in shares(offer, desk.flights) { takings[offer.legs[at]] += share }
+    spec before = takings
+    for at, share in shares(offer, desk.flights) {
+      invariant every leg in 0..takings.size {
+        takings[leg]
+          == before[leg]
+            + if offer.legs[..at].has(leg) { owed_to(leg, offer, desk.flights) } else { 0 }
+      }
+
+      prove share == owed_to(offer.legs[at], offer, desk.flights)
+      takings[offer.legs[at]] += share
+    }
+
+    prove every leg in 0..takings.size {
+      takings[leg] == before[leg] + owed_to(leg, offer, desk.flights)
+    }
   }
 
   takings

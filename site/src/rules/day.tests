@@ -19,6 +19,16 @@ test "a small day adds up" {
   expect day.profit() == 4234 - 9100
 }
 
+test "each of three legs is paid by its length" {
+  // Ten fares of $174, over 349, 459 and 471 km.
+  day = fly(
+    airline_of(["KES 06:00, ALD 08:00, HAL 10:00, BRI 12:00"]),
+    keen(10, :kestrelle, :brinsea),
+  )
+  expect day.aboard == [10, 10, 10, 0]
+  expect day.takings == [470, 620, 650, 0]
+}
+
 test "an airline with no flights earns and spends nothing" {
   expect fly(Airline(), keen(3, :halfway, :brinsea)).profit() == 0
 }

@@ -63,6 +63,7 @@ pub fn divide(fare: Size, weights: [Size]) -> List<Int> {
 
   // No leg is charged for carrying someone, or is a whole dollar from its exact proportion.
   claim every at in 0..weights.size { is_fair(result[at], fare, weights[at], weights.sum()) }
+  claim every at in 0..weights.size { result[at] == share_at(at, fare, weights) }
 
   whole: Int = weights.sum()
   var shares = List<Int>(), carried = 0
@@ -70,6 +71,11 @@ pub fn divide(fare: Size, weights: [Size]) -> List<Int> {
     invariant 0 <= carried < whole and shares.sum() * whole + carried == fare * weights[..at].sum()
 
     due = fare * part + carried
+    prove due / whole == share_at(at, fare, weights) by {
+      is_quotient(shares.sum(), fare * weights[..at].sum(), whole)
+      is_quotient(shares.sum() + due / whole, fare * weights[..at + 1].sum(), whole)
+    }
+
     shares.push(due / whole)
     carried = due % whole
   }
@@ -79,4 +85,16 @@ pub fn divide(fare: Size, weights: [Size]) -> List<Int> {
 
 spec fn is_fair(share: Int, fare: Int, part: Int, whole: Int) -> Bool {
   share >= 0 and (share - 1) * whole < fare * part < (share + 1) * whole
+}
+
+// The legs up to any point get their exact part of the fare between them, rounded down.
+pub spec fn share_at(at: Int, fare: Int, weights: [Size]) -> Int {
+  opaque
+
+  if not 0 <= at < weights.size or weights.sum() == 0 { return 0 }
+  fare * weights[..at + 1].sum() / weights.sum() - fare * weights[..at].sum() / weights.sum()
+}
+
+proof fn is_quotient(quotient: Int, top: Int, bottom: Int) {
+  claim if top >= 0 and 0 <= top - quotient * bottom < bottom { top / bottom == quotient }
 }
