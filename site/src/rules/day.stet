@@ -14,16 +14,37 @@ pub data Journey { wanted: Int = 0, flew: Int = 0, turned_away: Int = 0 }
 pub data Sale { offer: Offer, count: Int }
 
 // `aboard` and `takings` have an item for each flight, and `journeys` for each `cities.pair`.
-pub data Day {
-  flights: List<Flight>,
-  aboard: List<Int>,
-  takings: List<Int>,
-  sales: List<Sale>,
-  journeys: List<Journey>,
-  gate_rent: Int,
+pub type Day {
+  pub readonly flights: List<Flight>,
+  pub readonly aboard: List<Int>,
+  pub readonly takings: List<Int>,
+  pub readonly sales: List<Sale>,
+  pub readonly journeys: List<Journey>,
+  pub readonly gate_rent: Int,
+}
+  claim @aboard.size == @flights.size and @takings.size == @flights.size
+  claim every sale in @sales { sale.count >= 0 and booking.is_honest(sale.offer, @flights) }
+  // Everyone who bought a journey is aboard all its legs, and has a seat there.
+  claim every leg in 0..@flights.size {
+    @aboard[leg] == @sales.sum(sale => sale.count * seats_on(leg, sale.offer))
+      and @aboard[leg] <= @flights[leg].model.seats
+  }
+  // The takings are the fares that were paid, and each flight has its own share of them.
+  claim @takings.sum() == @sales.sum(sale => sale.count * sale.offer.fare)
+  claim every leg in 0..@flights.size {
+    @takings[leg] == @sales.sum(sale => sale.count * owed_to(leg, sale.offer, @flights))
+  }
+
+spec fn seats_on(leg: Int, offer: Offer) -> Int {
+  if offer.legs.any(it => it == leg) { 1 } else { 0 }
 }
 
 pub fn fly(airline: Airline, crowd: [Traveler]) -> Day {
+  claim result.flights == airline.flights()
+
+  // What was on sale is all that the search finds, at the airline's own fares.
+  claim result.sales.map(sale => sale.offer) == Desk(airline.flights(), airline.levels).offers
+
   var desk = Desk(airline.flights(), airline.levels)
   var journeys = List.filled(cities.pair_count, Journey {})
   for traveler in crowd {
@@ -36,16 +57,56 @@ pub fn fly(airline: Airline, crowd: [Traveler]) -> Day {
     }
   }
 
-  var sales = desk.offers.map(offer => Sale { offer, count: 0 })
-  for ticket in desk.tickets { sales[ticket].count += 1 }
+  sales = tally(desk)
+  proof sums_by_sale(sales, desk.offers, desk.tickets, offer => offer.fare)
+  prove every leg in 0..desk.flights.size {
+    desk.aboard[leg] == sales.sum(sale => sale.count * seats_on(leg, sale.offer))
+  } by {
+    sums_by_sale(sales, desk.offers, desk.tickets, offer => seats_on(leg, offer))
+    prove desk.aboard[leg] == desk.tickets.sum(ticket => seats_on(leg, desk.offers[ticket]))
+  }
+
+  takings = takings_by_flight(desk)
+  prove every leg in 0..desk.flights.size {
+    takings[leg] == sales.sum(sale => sale.count * owed_to(leg, sale.offer, desk.flights))
+  } by {
+    sums_by_sale(sales, desk.offers, desk.tickets, offer => owed_to(leg, offer, desk.flights))
+  }
+
   Day {
     flights: desk.flights,
     aboard: desk.aboard,
-    takings: takings_by_flight(desk),
+    takings,
     sales,
     journeys,
     gate_rent: City.all.sum(city => airports.gate_rent(airline.gates_at(city))),
   }
+}
+
+fn tally(desk: Desk) -> List<Sale> {
+  claim is_tally(result, desk.offers, desk.tickets)
+
+  var sales = desk.offers.map(offer => Sale { offer, count: 0 })
+  for ticket in desk.tickets { sales[ticket].count += 1 }
+  sales
+}
+
+spec fn is_tally(sales: [Sale], offers: [Offer], tickets: [Size]) -> Bool {
+  sales.size == offers.size and every at, sale in sales {
+    sale.offer == offers[at] and sale.count == tickets.count(ticket => ticket == at)
+  }
+}
+
+// Anything that's added up ticket by ticket can be added up sale by sale.
+proof fn sums_by_sale(sales: [Sale], offers: [Offer], tickets: [Size], amount: fn(Offer) -> Int) {
+  require is_tally(sales, offers, tickets), every ticket in tickets { ticket < offers.size }
+  claim sales.sum(sale => sale.count * amount(sale.offer))
+    == tickets.sum(ticket => amount(offers[ticket]))
+  decreases tickets.size
+
+  last = tickets.last() else return
+  one_fewer = Sale { offer: offers[last], count: sales[last].count - 1 }
+  sums_by_sale(sales.with_item_at(last, one_fewer), offers, tickets[..tickets.size - 1], amount)
 }
 
 // What each of an offer's legs gets from one ticket.
@@ -67,10 +128,10 @@ spec fn lengths(offer: Offer, flights: [Flight]) -> [Size] {
 }
 
 // What one ticket owes a flight, which is nothing unless that's one of its legs.
-pub spec fn owed_to(leg: Size, offer: Offer, flights: [Flight]) -> Int {
+pub spec fn owed_to(leg: Int, offer: Offer, flights: [Flight]) -> Int {
   opaque
 
-  at = offer.legs.find(leg) else return 0
+  at = offer.legs.find_where(it => it == leg) else return 0
   fares.share_at(at, offer.fare, lengths(offer, flights))
 }
 
