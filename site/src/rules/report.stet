@@ -1,6 +1,8 @@
 // The route report, which shows what a flight earns for itself and what it earns for the others.
+import ./booking
 import ./cities { Route }
-import ./day { Day }
+import ./day { Day, Sale }
+import ./plane { Flight }
 
 // `takings` is a flight's own share of the fares. `feed` is what the same travelers paid for the
 // other legs of their journeys, which they couldn't have flown without this one.
@@ -27,6 +29,11 @@ pub fn Figures.percent_full(self) -> Int {
 }
 
 pub fn Figures.verdict(self) -> Verdict {
+  claim (result == :earner) == (@takings >= @cost)
+
+  // Nothing is called a drain if its travelers paid the airline as much as it cost.
+  claim (result == :drain) == (@takings < @cost and @takings + @feed < @cost)
+
   if @on_paper() >= 0 { :earner } else if @on_paper() + @feed >= 0 { :feeder } else { :drain }
 }
 
@@ -42,6 +49,15 @@ fn Figures.add(edit self, other: Figures) {
 
 // Has an item for each of the day's flights.
 pub fn by_flight(flown: Day) -> List<Figures> {
+  claim result.size == flown.flights.size
+  claim every leg, it in result {
+    it.aboard == flown.aboard[leg] and it.takings == flown.takings[leg]
+  }
+
+  claim every leg, it in result {
+    it.feed == flown.sales.sum(sale => feed_from(sale, leg, flown.flights))
+  }
+
   var figures = List<Figures>()
   for at, flight in flown.flights {
     figures.push(Figures {
@@ -53,15 +69,57 @@ pub fn by_flight(flown: Day) -> List<Figures> {
     })
   }
 
-  for sale in flown.sales_with_a_change() {
+  changing = flown.sales_with_a_change()
+  for done, sale in changing {
+    invariant every leg, it in figures {
+      it.feed == changing[..done].sum(other => feed_from(other, leg, flown.flights))
+    }
+
+    spec before = figures
+    prove booking.is_honest(sale.offer, flown.flights)
     for at, share in day.shares(sale.offer, flown.flights) {
+      invariant every leg, it in figures {
+        it.feed
+          == before[leg].feed
+            + if sale.offer.legs[..at].has(leg) { feed_from(sale, leg, flown.flights) } else { 0 }
+      }
+
+      prove share == day.owed_to(sale.offer.legs[at], sale.offer, flown.flights)
+      prove sale.count * (sale.offer.fare - share)
+        == feed_from(sale, sale.offer.legs[at], flown.flights)
       edit leg = figures[sale.offer.legs[at]]
       leg.changers += sale.count
       leg.feed += sale.count * (sale.offer.fare - share)
     }
+
+    prove every leg, it in figures {
+      it.feed == before[leg].feed + feed_from(sale, leg, flown.flights)
+    }
+  }
+
+  prove every leg, it in figures {
+    it.feed == flown.sales.sum(sale => feed_from(sale, leg, flown.flights))
+  } by {
+    only_changes_feed(flown.sales, leg, flown.flights)
   }
 
   figures
+}
+
+// What a sale's travelers paid for their other legs, if this flight is one of theirs.
+spec fn feed_from(sale: Sale, leg: Int, flights: [Flight]) -> Int {
+  opaque
+
+  if sale.offer.legs.size == 1 or sale.offer.legs.all(it => it != leg) { return 0 }
+  sale.count * (sale.offer.fare - day.owed_to(leg, sale.offer, flights))
+}
+
+proof fn only_changes_feed(sales: [Sale], leg: Int, flights: [Flight]) {
+  require every sale in sales { sale.count >= 0 }
+  claim sales
+      .filter(sale => sale.count > 0 and sale.offer.legs.size > 1)
+      .sum(sale => feed_from(sale, leg, flights))
+    == sales.sum(sale => feed_from(sale, leg, flights))
 }
 
 pub fn by_route(flown: Day) -> Map<Route, Figures> {

@@ -45,3 +45,24 @@ test "the report names the routes that are fed, and the flights that people chan
   expect transfers(flown) == [Transfer { inbound: 0, onward: 3, count: 23 }]
   expect transfers(with_changers(0)).is_empty()
 }
+
+test "breaking even is enough, on paper or with the feed" {
+  expect Figures { takings: 1750, cost: 1750 }.verdict() == :earner
+  expect Figures { takings: 1749, cost: 1750, feed: 1 }.verdict() == :feeder
+  expect Figures { takings: 1748, cost: 1750, feed: 1 }.verdict() == :drain
+}
+
+test "each of three legs feeds the other two, and both changes are counted" {
+  // Ten fares of $174 divide as $47, $62 and $65.
+  airline = airline_of(["KES 06:00, ALD 08:00, HAL 10:00, BRI 12:00"])
+  flown = day.fly(airline, keen(10, :kestrelle, :brinsea))
+  expect by_flight(flown).map(it => it.feed) == [1270, 1120, 1090, 0]
+  expect by_flight(flown).map(it => it.changers) == [10, 10, 10, 0]
+  expect flown.changers() == 10
+  expect fed_by([1], flown).map(it => "{it.route.code()} {it.dollars}")
+    == ["HAL–BRI 650", "ALD–KES 470"]
+  expect transfers(flown) == [
+    Transfer { inbound: 0, onward: 1, count: 10 },
+    Transfer { inbound: 1, onward: 2, count: 10 },
+  ]
+}
