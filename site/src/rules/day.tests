@@ -1,5 +1,6 @@
 import ./aircraft { Model, Name }
-import ./samples { airline_of, generated_airline, keen, largest_airline }
+import ./plain_day { PlainDay }
+import ./samples { airline_of, generated_airline, keen, largest_airline, roving_airline }
 import ./season
 
 test "a small day adds up" {
@@ -42,56 +43,47 @@ test "any airline's books agree with each other" (trips: List<(Name, Model, City
   expect day.aboard.sum() == day.sales.sum(sale => sale.count * sale.offer.legs.size)
 }
 
-// A slow, plain day. Each traveler tries every chain of flights afresh, shortest first.
-fn plainly_aboard(flights: [Flight], crowd: [Traveler]) -> List<Int> {
-  var aboard = List.filled(flights.size, 0)
-  for person in crowd {
-    var best = List<Size>(), to_beat = person.limit + 1
-    for chain in open_chains(flights, aboard, [person.from], 0, person.to)
-        .sorted_by(it => it.size) {
-      legs = chain.map(at => flights[at])
-      minutes =
-        legs[legs.size - 1].arrives - legs[0].departs + (legs[0].departs - person.wanted).abs() / 3
-      cents = fares.fare_for(legs, Map()) * 100 + minutes * person.kind.cents_per_minute
-      if cents < to_beat { (best, to_beat) = (chain, cents) }
-    }
-
-    for at in best { aboard[at] += 1 }
+fn fly_beside_plain_model(airline: Airline, crowd: [Traveler]) -> ignorable Day {
+  (day, plain) = (fly(airline, crowd), PlainDay(airline.flights(), airline.levels, crowd))
+  for leg in 0..plain.flights.size {
+    expect day.aboard[leg] == plain.aboard(leg).size
+    expect day.takings[leg] == plain.tickets.sum(ticket => plain.paid_on(leg, ticket))
   }
 
-  aboard
-}
-
-fn open_chains(
-  flights: [Flight],
-  aboard: [Int],
-  visited: [City],
-  ready: Int,
-  goal: City,
-) -> List<List<Size>> {
-  here = visited[visited.size - 1]
-  if here == goal { return [[]] }
-  var chains = List<List<Size>>()
-  for at, flight in flights {
-    if visited.size > 3 or flight.from != here or flight.departs < ready { continue }
-    if visited.has(flight.to) or aboard[at] == flight.model.seats { continue }
-    for rest in open_chains(flights, aboard, visited + [flight.to], flight.arrives + 30, goal) {
-      chains.push([at] + rest)
+  for from in City.all {
+    for to in City.all {
+      expect day.journey(from, to) == Journey {
+        wanted: crowd.count(it => it.from == from and it.to == to),
+        flew: plain.tickets.count(it => it.person.from == from and it.person.to == to),
+        turned_away: plain.turned_away.count(it => it.from == from and it.to == to),
+      }
     }
   }
 
-  chains
+  expect day.travelers() == plain.tickets.size
+  expect day.changers() == plain.tickets.count(ticket => ticket.legs.size > 1)
+  day
 }
 
 test "any airline fills as it does in a plain model" (trips: List<(Name, Model, City, City, u8)>) {
   set_time_limit(2m)
-  airline = generated_airline(trips)
-  expect fly(airline, ordinary_crowd).aboard == plainly_aboard(airline.flights(), ordinary_crowd)
+  fly_beside_plain_model(generated_airline(trips), ordinary_crowd)
 }
 
 test "so does the largest airline, on a day so busy that people are turned away" {
+  set_time_limit(2m)
   crowd = travelers.crowd(1, season.Outlook { percent: 200, festival: :brinsea })
-  day = fly(largest_airline(), crowd)
+  day = fly_beside_plain_model(largest_airline(), crowd)
   expect day.journeys.any(journey => journey.turned_away > 0)
-  expect day.aboard == plainly_aboard(day.flights, crowd)
+}
+
+test "so does one with no hub, and its own fares" (seed: u32) {
+  set_time_limit(2m)
+  fly_beside_plain_model(roving_airline(seed), travelers.crowd(seed, season.Outlook {}))
+}
+
+test "most airlines with no hub sell journeys of three legs, and turn people away" {
+  days = List.filled_by(10, seed => fly(roving_airline(seed), ordinary_crowd))
+  expect days.count(day => day.sales.any(it => it.count > 0 and it.offer.legs.size == 3)) > 5
+  expect days.count(day => day.journeys.any(it => it.turned_away > 0)) > 5
 }

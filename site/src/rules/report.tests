@@ -1,4 +1,7 @@
-import ./samples { airline_of, keen }
+import ./plain_day { PlainDay }
+import ./samples { airline_of, keen, roving_airline }
+import ./season
+import ./travelers
 
 // Each flight costs $1,750. Everyone from Aldermouth goes on to Brinsea, for $75 and $78, and the
 // locals fill the rest of the Brinsea flights at $105.
@@ -65,4 +68,57 @@ test "each of three legs feeds the other two, and both changes are counted" {
     Transfer { inbound: 0, onward: 1, count: 10 },
     Transfer { inbound: 1, onward: 2, count: 10 },
   ]
+}
+
+// What the people aboard some flights paid for some flights, which may be the same ones.
+fn paid(plain: PlainDay, aboard: [Size], paid_for: [Size]) -> Int {
+  aboard
+    .flat_map(leg => plain.aboard(leg))
+    .sum(ticket => paid_for.sum(leg => plain.paid_on(leg, ticket)))
+}
+
+fn plain_figures(plain: PlainDay, legs: [Size]) -> Figures {
+  (tickets, takings) = (legs.flat_map(leg => plain.aboard(leg)), paid(plain, legs, legs))
+  Figures {
+    flights: legs.size,
+    seats: legs.sum(leg => plain.flights[leg].model.seats),
+    aboard: tickets.size,
+    changers: tickets.count(ticket => ticket.legs.size > 1),
+    takings,
+    cost: legs.sum(leg => plain_cost(plain.flights[leg])),
+    feed: tickets.sum(ticket => ticket.fare) - takings,
+  }
+}
+
+fn plain_cost(flight: Flight) -> Int {
+  is_rush_hour = 420 <= flight.departs < 540 or 1020 <= flight.departs < 1140
+  (flight.arrives - flight.departs) * flight.model.running_cost
+    + if is_rush_hour { 600 } else { 350 }
+}
+
+test "any day's report is what the plain model's tickets add up to" (seed: u32) {
+  set_time_limit(2m)
+  (airline, crowd) = (roving_airline(seed), travelers.crowd(seed, season.Outlook {}))
+  (flown, plain) = (day.fly(airline, crowd), PlainDay(airline.flights(), airline.levels, crowd))
+  expect by_flight(flown) == List.filled_by(plain.flights.size, leg => plain_figures(plain, [leg]))
+
+  var routes = Map<Route, List<Size>>()
+  for leg, flight in plain.flights {
+    routes.get_or_insert(Route(flight.from, flight.to), []).push(leg)
+  }
+
+  expect by_route(flown)
+    == Map.of(routes.keys(), route => (route, plain_figures(plain, routes[route])))
+  for route, legs in routes {
+    feeds = routes
+      .map((other, others) => Feed { route: other, dollars: paid(plain, legs, others) })
+      .filter(feed => feed.route != route and feed.dollars > 0)
+    expect Set.of(fed_by(flights_on(route, flown), flown)) == Set.of(feeds)
+  }
+
+  changes = plain.tickets.flat_map(
+    it => List.filled_by(it.legs.size - 1, at => (it.legs[at], it.legs[at + 1]))
+  )
+  expect transfers(flown).flat_map(it => List.filled(it.count, (it.inbound, it.onward))).sorted()
+    == changes.sorted()
 }

@@ -1,7 +1,8 @@
 // Ways for tests to write planes down, and to read them back.
+import random
 import ./aircraft { Model, Name }
 import ./airline { Airline }
-import ./cities { City }
+import ./cities { City, Route }
 import ./clock
 import ./plane { Plane, Stop }
 import ./scheduling
@@ -65,6 +66,28 @@ pub fn largest_airline() -> Airline {
     }
 
     built = built.with_plane(busy)
+  }
+
+  built
+}
+
+// Planes of any model that wander from city to city, at any fares. Nobody changes twice in an
+// airline with one hub, so it takes one like this to try journeys of three legs.
+pub fn roving_airline(seed: Int) -> Airline {
+  var rng = random.new(seed), built = Airline()
+  for name in Name.all[..5] {
+    idle = Plane(name, Model.all[rng.below(Model.all.size)], :halfway)
+    var stops = List<Stop>()
+    for leaves in clock.opening + clock.step * rng.below(12)..clock.curfew by 20 {
+      stop = Stop { city: City.all[rng.below(cities.city_count)], leaves }
+      if stops.is_empty() or idle.with_stops(stops + [stop]) is not none { stops.push(stop) }
+    }
+
+    rover = idle.with_stops(stops) else panic("each stop was tried")
+    built = built.with_plane(rover)
+    for flight in rover.flights() {
+      built = built.with_level(Route(flight.from, flight.to), 60 + 10 * rng.below(11))
+    }
   }
 
   built
