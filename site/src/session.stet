@@ -45,13 +45,10 @@ live crowd = typical_crowd(@outlook)
 pub live saved_forecast = forecast_for(@current.plan)
 pub live forecast = if @plan == @current.plan { @saved_forecast } else { forecast_for(@plan) }
 
-// Yesterday is flown again from these alone, so a change of plan doesn't redo the work.
-live last_flown = (@current.owned, @current.seed, @current.log.size)
+// Yesterday is flown again from this alone, so a change of plan doesn't redo the work.
+live last_flown = @current.last_flown()
 
-pub live yesterday: Day? = match @last_flown {
-  (_, _, 0) => none
-  (owned, seed, number) => day.fly(owned, game.crowd_on(seed, number))
-}
+pub live yesterday = @last_flown?.fly_again()
 
 pub live is_dragging = @drag is not none
 pub live can_undo = @history.can_undo()

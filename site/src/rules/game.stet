@@ -90,6 +90,18 @@ pub fn Game.fly(edit self) -> ignorable Day {
   // Tomorrow's planes are found where today's plan left them.
   claim identical(@owned, old @plan) and identical(@plan, old @plan)
 
+  // Tomorrow's report is of this very day.
+  claim @last_flown() is some(last) and last.fly_again() == result
+
+  // The plan costs what the player was shown, and the log accounts for every other dollar.
+  claim @log.size == old @log.size + 1 and @log[..old @log.size] == old @log
+  claim @log.last() is some(last)
+    and last.profit == result.profit()
+    and @bank == old @cash() + last.profit + last.grant()
+
+  // A grant is only paid for a goal that the day met, and never twice.
+  claim if @log.last()?.goal is some(goal) { goal.is_met(result) and not (old self).has_met(goal) }
+
   flown = day.fly(@plan, crowd_on(@seed, @today()))
   entry = Entry {
     profit: flown.profit(),
@@ -104,7 +116,16 @@ pub fn Game.fly(edit self) -> ignorable Day {
   flown
 }
 
-// The people who really turn up. A day isn't saved, since it can be flown again with these.
+// A Day isn't saved, since it can be flown again from these.
+pub data PastDay { airline: Airline, seed: u32, number: Int }
+
+pub fn Game.last_flown(self) -> PastDay? {
+  if @log.is_empty() { none } else { PastDay { airline: @owned, seed: @seed, number: @log.size } }
+}
+
+pub fn PastDay.fly_again(self) -> Day { day.fly(@airline, crowd_on(@seed, @number)) }
+
+// The people who really turn up.
 pub fn crowd_on(seed: u32, number: Int) -> List<Traveler> {
   travelers.crowd((number << 32) + seed, season.outlook(seed, number))
 }

@@ -89,3 +89,38 @@ test "however the plan changes between days, a plane leaves from where it last l
     owned = plan
   }
 }
+
+test "the empty flight comes out of the bank on the day that it's flown, and not again" {
+  var game = Game(1)
+  expect game.replan(
+    game.plan.with_plane(scheduling.first_flight_last(ada(game)) else panic("it fits"))
+  )
+  for _ in 0..2 {
+    game.fly()
+    expect game.bank == 30_000 - 70 * 20 + game.log.sum(entry => entry.profit + entry.grant())
+  }
+}
+
+test "each day has its own travelers, and so do the forecast and another game" {
+  // Demand has stopped growing by these days, and they have no festival.
+  (days, outlook) = ([21, 22, 23, 26], Outlook { percent: 200 })
+  var crowds: List<List<Traveler>> = [typical_crowd(outlook)]
+  for seed in [u32(0), 1] {
+    expect days.all(number => season.outlook(seed, number) == outlook)
+    for number in days { crowds.push(crowd_on(seed, number)) }
+  }
+
+  expect Set.of(crowds).size == 9
+}
+
+test "the day that's flown has the demand and the festival that were announced" {
+  var game = Game(1)
+  for _ in 0..6 {
+    outlook = game.outlook()
+    flown = game.fly()
+    for city in City.all {
+      expected = travelers.demand(hub, city, outlook)
+      expect F64(flown.journey(hub, city).wanted).is_near(expected, expected * 0.15 + 0.5)
+    }
+  }
+}

@@ -3,6 +3,7 @@
 // hour.
 import test_tabs { css, open_tab }
 import ../player { early_flight, open_game, text_of }
+import ../rules/cities { Route }
 import ../rules/game { Game }
 import ./money { signed }
 
@@ -63,6 +64,23 @@ test "a flown day opens its report, until the plan changes" {
   expect tab.texts(css(".report td:nth-child(3)")) == results.map(signed)
   tab.press_in(early_flight, "right")
   expect text_of(tab, ".segmented [aria-pressed=true]") == "Today’s forecast"
+}
+
+test "yesterday's report is of the day that was paid for, whatever has changed since" {
+  var saved = Game(1)
+  saved.fly()
+  expect saved.replan(saved.plan.with_level(Route(:halfway, :aldermouth), 140))
+  bank = saved.bank
+  flown = saved.fly()
+  expect saved.replan(saved.plan.with_level(Route(:halfway, :aldermouth), 70).without_plane(:bea))
+
+  tab = open_game(saved)
+  tab.click("Routes")
+  tab.click("Yesterday")
+  results = report.by_route(flown).values().map(it => it.on_paper()).sorted().reversed()
+  expect tab.texts(css(".report td:nth-child(3)")) == results.map(signed)
+  tab.click("Books")
+  expect text_of(tab, "#accounts div:last-child") == "Profit {signed(saved.bank - bank)}"
 }
 
 test "a route's page closes when its last flight is canceled" {
