@@ -3,8 +3,9 @@
 import ./airline { Airline }
 import ./airports
 import ./cities { City }
+import ./clock
 import ./day
-import ./plane { Flight, Plane }
+import ./plane { Flight, Plane, is_unbroken, turnaround }
 
 pub const resale_percent = 75
 
@@ -32,7 +33,33 @@ fn parked(plane: Plane, owned: Airline) -> City? {
 
 // The empty flights that take planes from where they last landed to where the plan begins.
 pub fn positioning_flights(owned: Airline, plan: Airline) -> List<Flight> {
-  plan.planes.filter_map(plane => plane.positioning_flight(try parked(plane, owned)))
+  // With these, each plane that's kept carries on from where yesterday's timetable ended.
+  claim every today in plan.planes { carries_on(today, owned, result) }
+
+  var flights = List<Flight>()
+  for at, today in plan.planes {
+    invariant every i in 0..at { carries_on(plan.planes[i], owned, flights) }
+    invariant every flight in flights {
+      any i in 0..at { plan.planes[i].name == flight.plane }
+    }
+
+    prove flights.filter(it => it.plane == today.name).is_empty()
+    if parked(today, owned) is some(city) and today.positioning_flight(city) is some(flight) {
+      flights.push(flight)
+    }
+  }
+
+  flights
+}
+
+spec fn carries_on(today: Plane, owned: Airline, before_dawn: [Flight]) -> Bool {
+  every yesterday in owned.planes {
+    if yesterday.name == today.name and yesterday.model == today.model {
+      own = before_dawn.filter(it => it.plane == today.name)
+      is_unbroken(own, yesterday.home, today.home)
+        and every flight in own { flight.arrives + turnaround <= clock.opening }
+    }
+  }
 }
 
 // What the planes and slots would sell for.
