@@ -1,4 +1,4 @@
-import ./samples { flying, minute }
+import ./samples { flying, minute, roving_airline }
 
 fn at_the_hub(days: [Str]) -> List<Stay> { stays_at(:halfway, days.map(day => flying(day))) }
 
@@ -32,4 +32,22 @@ test "the gates that are drawn are the gates that are paid for" (spans: List<(u8
   stays = spans.map(((from, length)) => Stay { from, until: Int(from) + length + turnaround })
   expect by_gate(stays).size == gates_needed(stays)
   expect by_gate(stays).sum(gate => gate.size) == stays.size
+}
+
+// Where a plane holds a gate at some time. It's none while it's in the air, or towed away.
+fn standing_at(time: Int, flights: [plane.Flight]) -> City? {
+  (first, last) = (try flights.first(), try flights.last())
+  if time < first.departs - 30 or time >= last.arrives + 30 { return none }
+  latest = flights.last_where(flight => flight.departs <= time) else return first.from
+  if time < latest.arrives { none } else { latest.to }
+}
+
+test "any airline rents as many gates as a count at every minute finds it using" (seed: u32) {
+  set_time_limit(2m)
+  airline = roving_airline(seed)
+  days = airline.planes.map(plane => plane.flights())
+  standing = List.filled_by(clock.midnight, time => days.filter_map(day => standing_at(time, day)))
+  for city in City.all {
+    expect airline.gates_at(city) == standing.map(now => now.count(it => it == city)).max()
+  }
 }
