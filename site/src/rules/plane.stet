@@ -51,6 +51,10 @@ fn can_leave(model: Model, stops: [Stop], at: Size) -> Bool {
 
 // The same plane with another day, or none if it couldn't fly that.
 pub fn Plane.with_stops(self, stops: [Stop]) -> Plane? {
+  claim if result is some(it) {
+    it.name == @name and it.model == @model and it.stops == stops
+  }
+
   if not (every at in 0..stops.size { can_leave(@model, stops, at) }) { return none }
   Plane { name: @name, model: @model, home: stops.first()?.city else @home, stops }
 }
@@ -78,6 +82,10 @@ pub spec fn is_unbroken(flights: [Flight], start: City, end: City) -> Bool {
 
 pub fn Plane.flights(self) -> List<Flight> {
   claim result.size == @stops.size
+  claim every at, flight in result {
+    flight.from == @stops[at].city and flight.departs == @stops[at].leaves
+  }
+
   claim is_unbroken(result, @home, @home)
   claim every flight in result {
     clock.opening <= flight.departs < flight.arrives <= clock.curfew

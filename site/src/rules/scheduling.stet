@@ -25,12 +25,21 @@ fn latest(model: Model, stops: [Stop], at: Size) -> Minute {
 // Makes the stops fit if it can. It delays those that come too soon, and then brings forward any
 // that would run past the curfew.
 fn fitted(plane: Plane, take stops: List<Stop>) -> Plane? {
+  claim if result is some(it) {
+    it.name == plane.name and it.model == plane.model and is_same_tour(it.stops, old stops)
+  }
+
   for at in 0..stops.size {
     stops[at].leaves = max(stops[at].leaves, earliest(plane.model, stops, at))
   }
 
   bring_forward(plane.model, edit stops, stops.size)
   plane.with_stops(stops)
+}
+
+// The same cities in the same order, at whatever times.
+spec fn is_same_tour(stops: [Stop], others: [Stop]) -> Bool {
+  stops.size == others.size and every at in 0..stops.size { stops[at].city == others[at].city }
 }
 
 fn bring_forward(model: Model, edit stops: List<Stop>, before: Size) {
@@ -41,6 +50,10 @@ fn bring_forward(model: Model, edit stops: List<Stop>, before: Size) {
 
 // Moves a flight as near to `wanted` as the day allows, and pushes the others out of its way.
 pub fn retimed(plane: Plane, at: Size, wanted: Int) -> Plane {
+  claim result.name == plane.name
+    and result.model == plane.model
+    and is_same_tour(result.stops, plane.stops)
+
   var stops = plane.stops
   stops[at].leaves = wanted.clamp(clock.opening, clock.curfew)
   bring_forward(plane.model, edit stops, at)
@@ -122,5 +135,9 @@ pub fn last_flight_first(plane: Plane) -> Plane? {
 }
 
 pub fn with_model(plane: Plane, model: Model) -> Plane? {
+  claim if result is some(it) {
+    it.name == plane.name and it.model == model and is_same_tour(it.stops, plane.stops)
+  }
+
   fitted(Plane(plane.name, model, plane.home), plane.stops)
 }

@@ -1,5 +1,5 @@
 // From Halfway, a Pipit takes 70 minutes to Aldermouth, Brinsea or Corvane, and 115 to Ivory Sound.
-import ./samples { day_of, flying, minute }
+import ./samples { day_of, flying, minute, roving_airline }
 
 const two_trips = "HAL 07:00, ALD 09:00, HAL 15:00, BRI 17:00"
 
@@ -85,5 +85,27 @@ test "retiming never fails, and keeps the cities in order" (
   for (at, wanted) in moves {
     plane = retimed(plane, Int(at) % plane.stops.size, wanted)
     expect plane.stops.map(stop => stop.city) == order
+  }
+}
+
+test "any flight goes as near to the time that's wanted as the day allows, and others only give way" (
+  seed: u32,
+  pick: u8,
+  wanted: Minute,
+) {
+  for plane in roving_airline(seed).planes {
+    (flights, at) = (plane.flights(), Int(pick) % plane.stops.size)
+    busy = flights.map(flight => flight.minutes() + 30)
+    leaves = wanted.clamp(minute("06:00") + busy[..at].sum(), minute("23:30") - busy[at..].sum())
+    for other, stop in retimed(plane, at, wanted).stops {
+      expect stop.leaves
+        == if other < at {
+          min(flights[other].departs, leaves - busy[other..at].sum())
+        } else if other > at {
+          max(flights[other].departs, leaves + busy[at..other].sum())
+        } else {
+          leaves
+        }
+    }
   }
 }
