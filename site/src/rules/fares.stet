@@ -73,7 +73,6 @@ pub fn divide(fare: Size, weights: [Size]) -> List<Int> {
     due = fare * part + carried
     prove due / whole == share_at(at, fare, weights) by {
       is_quotient(shares.sum(), fare * weights[..at].sum(), whole)
-      is_quotient(shares.sum() + due / whole, fare * weights[..at + 1].sum(), whole)
     }
 
     shares.push(due / whole)

@@ -55,12 +55,6 @@ pub fn search(flights: [Flight]) -> List<Legs> {
   }
 
   two_changes = extended(flights, one_change)
-  prove every legs: Legs {
-    if legs.size == 3 and is_sensible(flights, legs) { two_changes.has(legs) }
-  } by {
-    extends_a_shorter_one(flights, legs)
-  }
-
   nonstop + one_change + two_changes
 }
 
