@@ -1,4 +1,4 @@
-import test_tabs { css, wait }
+import test_tabs { css, open_tab, wait }
 import ./map/contrails
 import ./map/geometry { Curve }
 import ./player { early_flight, hold_and_move, open_game, rich_game, sky_at, text_of, weather_at }
@@ -51,6 +51,18 @@ test "a double click flies one day, and a reload neither loses nor repeats it" {
   tab.double_click("Fly the day")
   tab.reload()
   expect text_of(tab, "#day") == "2 of 21"
+}
+
+test "two tabs that both fly are each paid for a day of their own" {
+  var expected = Game(1)
+  for _ in 0..2 { expected.fly() }
+  (first, second) = (open_game(Game(1)), open_tab("/"))
+  first.click("Fly the day")
+  second.click("Fly the day")
+  second.click("Skip")
+  for tab in [first, second] {
+    expect text_of(tab, "#day, #cash") == "3 of 21 | {dollars(expected.bank)}"
+  }
 }
 
 test "the plan can't change in the air, and a flown day can't be undone" {

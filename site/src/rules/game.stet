@@ -71,6 +71,8 @@ pub fn Game.price_of(self, other: Airline) -> Int {
 
 // An airline that's in debt can still make any plan that pays for itself.
 pub fn Game.can_afford(self, other: Airline) -> Bool {
+  claim result == (purchases.bill(@owned, other) <= @bank or purchases.bill(@owned, other) <= 0)
+
   purchases.bill(@owned, other) <= max(@bank, 0)
 }
 

@@ -29,6 +29,12 @@ test "a plane that costs more than there is in the bank is refused" {
   expect game == Game(1)
 }
 
+test "the last dollar can be spent, and no more" {
+  wanted = with_trip_to(:corvane, Game(1))
+  expect Game { ..Game(1), bank: 7200 }.can_afford(wanted)
+  expect not Game { ..Game(1), bank: 7199 }.can_afford(wanted)
+}
+
 test "an airline in debt can retime and sell, but not buy" {
   game = Game { ..Game(1), bank: -500 }
   expect game.can_afford(game.plan.with_plane(scheduling.retimed(ada(game), 2, 660)))
@@ -70,6 +76,12 @@ test "the first goal isn't met until the planes do, and its grant is paid once" 
 
 test "a new airline is worth its cash, and three quarters of its planes and slots" {
   expect Game(1).worth() == 30_000 + 90_000 + 8 * 4000 * 3 / 4
+}
+
+test "a plan that hasn't been paid for adds nothing to the airline's worth" {
+  var game = Game(1)
+  expect game.replan(with_trip_to(:corvane, game))
+  expect game.worth() == Game(1).worth()
 }
 
 test "however the plan changes between days, a plane leaves from where it last landed" (

@@ -7,3 +7,17 @@ test "each goal measures its own part of a day" {
   expect Goal.all.map(goal => "{goal.name} {goal.progress(flown)}").join(", ")
     == "meeting 1, network 2, feeder 1, busy_hub 20, every_city 3, great_hub 20, everywhere 2"
 }
+
+test "two planes only meet if people change between them in both directions" {
+  airline = airline_of(["ALD 09:00, HAL 11:00", "BRI 09:00, HAL 11:00", "COR 09:00, HAL 11:00"])
+  outward = keen(1, :aldermouth, :brinsea)
+  expect not Goal.meeting.is_met(day.fly(airline, outward + keen(1, :aldermouth, :corvane)))
+  expect Goal.meeting.is_met(day.fly(airline, outward + keen(1, :brinsea, :aldermouth)))
+}
+
+test "a flight that feeds less than it loses isn't a feeder" {
+  // Each flight costs $1,750, which takes twelve fares of $153.
+  airline = airline_of(["ALD 09:00, HAL 11:00", "BRI 09:00, HAL 11:00"])
+  expect not Goal.feeder.is_met(day.fly(airline, keen(11, :aldermouth, :brinsea)))
+  expect Goal.feeder.is_met(day.fly(airline, keen(12, :aldermouth, :brinsea)))
+}

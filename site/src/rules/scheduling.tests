@@ -42,6 +42,7 @@ test "a round trip needs a plane that's there, and has the time" {
 test "an idle plane can start anywhere" {
   trip = round_trip(Plane(:ada, :pipit, :halfway), :brinsea, :halfway) else panic("it fits")
   expect trip.plane.home == :brinsea
+  expect day_of(trip.plane) == "BRI 06:00, HAL 07:40"
 }
 
 test "leaving out a stop cancels a round trip, or joins two flights" {

@@ -49,3 +49,4 @@ expect [-5, 299_999, 300_000, 9_000_000].map(worth => Int(rank(worth))) == [0, 0
 expect [1, 2, 21, 40].map(day => outlook(7, day).percent) == [100, 105, 200, 200]
 expect [3, 4, 5, 6, 9].filter(day => outlook(7, day).festival is not none) == [4, 5, 9]
 expect outlook(7, 4).festival == next_festival(7, 1).city
+expect Set.of(List.filled_by(500, day => next_festival(7, day + 1).city)).size == 11

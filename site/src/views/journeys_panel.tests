@@ -1,5 +1,7 @@
 import test_tabs { css, open_tab }
-import ../player { text_of }
+import ../player { open_game, rich_game, text_of }
+import ../rules/game { Game }
+import ../rules/samples { airline_of }
 
 with test_tabs
 
@@ -21,4 +23,24 @@ test "the arrow keys step over the diagonal, to a journey that can't be made" {
   expect tab.is_focused("Corvane to Aldermouth: 0")
   expect text_of(tab, "#outcomes")
     == "Of 34 travelers, 0 fly, 0 find no seat and 34 prefer the boat. No flights of yours connect these cities."
+}
+
+test "a journey with two changes names both, and shows all three shares" {
+  var saved = rich_game()
+  expect saved.replan(airline_of(["KES 06:00, ALD 08:00, HAL 10:00, BRI 12:00"]))
+  tab = open_game(saved)
+  tab.click("Journeys")
+  tab.click(css("#journey-{cities.pair(:kestrelle, :brinsea)}"))
+  expect text_of(tab, "#itineraries li div")
+    == "06:00–11:10 for $174 5h 10m via ALD and HAL · legs get $47 + $62 + $65"
+}
+
+test "the forecast's travelers double over the season" {
+  var saved = Game(1)
+  for _ in 0..20 { saved.fly() }
+  tab = open_game(saved)
+  tab.click("Journeys")
+
+  // On the first day, about forty want to go from Aldermouth to Brinsea.
+  expect text_of(tab, "#outcomes").words().list()[1].to_int() is some(68..=92)
 }
