@@ -60,6 +60,20 @@ test "a change in another tab ends a drag, and can't be undone from this one" {
   expect second.is_visible("Bea, Brinsea to Halfway, 12:45")
 }
 
+test "a tab that hasn't yet heard of another's new plane doesn't sell it by moving a flight" {
+  var elsewhere = rich_game()
+  expect elsewhere.replan(elsewhere.plan.with_plane(Plane(:cleo, :curlew, :halfway)))
+  elsewhere.fly()
+  tab = open_game(rich_game())
+  tab.store(:local, "game", json.encode(elsewhere), is_heard: false)
+  tab.press_in(early_flight, "right")
+  expect text_of(tab, "#day, .lane b") == "2 of 21 | Ada | Bea | Cleo"
+  expect tab.is_visible("The airline has just changed in another tab, so try that again.")
+  expect tab.is_visible(early_flight) and tab.is_disabled("Undo")
+  tab.press_in(early_flight, "right")
+  expect tab.is_visible("Ada, Halfway to Aldermouth, 10:25")
+}
+
 test "a new player is shown which flight to move, and how to play" {
   tab = open_tab("/")
   expect tab.name_of(css(".beckoning")) == early_flight

@@ -1,3 +1,4 @@
+import json
 import test_tabs { css, open_tab, wait }
 import ./map/contrails
 import ./map/geometry { Curve }
@@ -63,6 +64,16 @@ test "two tabs that both fly are each paid for a day of their own" {
   for tab in [first, second] {
     expect text_of(tab, "#day, #cash") == "3 of 21 | {dollars(expected.bank)}"
   }
+}
+
+test "a tab that hasn't yet heard of another's flight doesn't fly a day that it never showed" {
+  var elsewhere = Game(1)
+  elsewhere.fly()
+  tab = open_game(Game(1))
+  tab.store(:local, "game", json.encode(elsewhere), is_heard: false)
+  tab.click("Fly the day")
+  tab.reload()
+  expect text_of(tab, "#day") == "2 of 21"
 }
 
 test "the plan can't change in the air, and a flown day can't be undone" {

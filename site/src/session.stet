@@ -79,10 +79,16 @@ fn save_plan(wanted: Airline) -> ignorable Bool {
     return false
   }
 
-  if @saved.change(it => it.replan(wanted)) { return true }
-  toasts.show(
-    "That costs {dollars(@current.price_of(wanted))}, and you have {dollars(@current.cash())}."
-  )
+  // `wanted` was made from the plan that this tab shows, so it would undo any newer one.
+  before = copy @current
+  match @saved.change(it => if it == before { some(it.replan(wanted)) } else { none }) {
+    some(true) => return true
+    some(false) => toasts.show(
+      "That costs {dollars(@current.price_of(wanted))}, and you have {dollars(@current.cash())}."
+    )
+    none => toasts.show("The airline has just changed in another tab, so try that again.")
+  }
+
   false
 }
 
