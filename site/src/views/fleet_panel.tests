@@ -1,5 +1,5 @@
 import test_tabs { css, open_tab }
-import ../player { open_game, rich_game, text_of }
+import ../player { early_flight, open_game, rich_game, text_of }
 
 with test_tabs
 
@@ -41,4 +41,20 @@ test "the hangar holds eight" {
   tab.click("Fleet")
   for _ in 0..6 { tab.press_in("Buy the Pipit", "enter") }
   expect tab.count(css(".lane")) == 8 and tab.count(css("#models button")) == 0
+}
+
+test "a plane whose flights are all canceled stays where it landed, at no cost" {
+  tab = open_tab("/")
+  tab.click(early_flight)
+  tab.click("Cancel round trip")
+  tab.click("Ada, Halfway to Aldermouth, 07:00")
+  tab.click("More changes")
+  tab.click("Move Ada’s first flight to the end of the day")
+  tab.click("Ada, Aldermouth to Halfway, 08:40")
+  tab.click("Cancel round trip")
+  tab.click("Fleet")
+
+  // Her four slots sell for $3,000 each.
+  expect text_of(tab, "#cash") == "$42,000"
+  expect text_of(tab, "#fleet li:first-child") == "Ada Pipit 0 flights · sleeps at Halfway Trade"
 }
