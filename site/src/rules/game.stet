@@ -83,6 +83,17 @@ pub fn Game.replan(edit self, other: Airline) -> Bool {
   // Buying never puts an airline in debt, or deeper in it.
   claim if result { @cash() >= min(@bank, 0) }
 
+  // Whatever edits led to the plan, a plane with nothing to fly isn't sent anywhere.
+  claim if result {
+    every plane in @plan.planes {
+      every kept in @owned.planes {
+        if plane.stops.is_empty() and (plane.name, plane.model) == (kept.name, kept.model) {
+          plane.home == kept.home
+        }
+      }
+    }
+  }
+
   if not @can_afford(other) { return false }
   @plan = other
   true
