@@ -80,6 +80,27 @@ pub fn Airline.with_level(self, route: Route, level: Level) -> Airline {
   Airline { planes: @planes, levels }
 }
 
+// Where a plane last landed. It's none for a new plane, which is delivered to its first stop.
+pub fn Airline.parked(self, plane: Plane) -> City? {
+  @planes.first_where(it => it.name == plane.name and it.model == plane.model)?.home
+}
+
+// A plane with no flights has no reason to move, so it stays where `owned` left it.
+pub fn Airline.with_idle_parked(self, owned: Airline) -> Airline {
+  claim identical(result.levels, @levels) and result.planes.size == @planes.size
+  claim every at, plane in @planes {
+    after = result.planes[at]
+    after.name == plane.name and after.model == plane.model and after.stops == plane.stops
+  }
+
+  planes = @planes.map(plane => match owned.parked(plane) {
+    some(city) if plane.stops.is_empty() => Plane(plane.name, plane.model, city)
+    else => plane
+  })
+
+  Airline { planes, levels: @levels }
+}
+
 pub fn Airline.unused_name(self) -> Name? { Name.all.first_where(name => @plane(name) is none) }
 
 pub fn Airline.departures_from(self, city: City) -> Int {

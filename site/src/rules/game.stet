@@ -64,21 +64,31 @@ pub fn Game.has_met(self, goal: Goal) -> Bool { @log.any(entry => entry.goal == 
 // The council sets one goal at a time.
 pub fn Game.goal(self) -> Goal? { Goal.all.first_where(goal => not @has_met(goal)) }
 
+fn Game.bill_for(self, other: Airline) -> Int {
+  purchases.bill(@owned, other.with_idle_parked(@owned))
+}
+
 // What changing to another plan would take from the cash.
 pub fn Game.price_of(self, other: Airline) -> Int {
-  purchases.bill(@owned, other) - purchases.bill(@owned, @plan)
+  @bill_for(other) - purchases.bill(@owned, @plan)
 }
 
 // An airline that's in debt can still make any plan that pays for itself.
 pub fn Game.can_afford(self, other: Airline) -> Bool {
-  claim result == (purchases.bill(@owned, other) <= @bank or purchases.bill(@owned, other) <= 0)
+  claim result == (@bill_for(other) <= @bank or @bill_for(other) <= 0)
 
-  purchases.bill(@owned, other) <= max(@bank, 0)
+  @bill_for(other) <= max(@bank, 0)
 }
 
 pub fn Game.replan(edit self, other: Airline) -> Bool {
   claim result == (old self).can_afford(other)
-  claim identical(self, if result { Game { ..old self, plan: other } } else { old self })
+  claim identical(
+    self,
+    if result { Game { ..old self, plan: other.with_idle_parked(@owned) } } else { old self },
+  )
+
+  // The cash changes by the price that the player was shown.
+  claim if result { @cash() == old @cash() - (old self).price_of(other) }
 
   // Buying never puts an airline in debt, or deeper in it.
   claim if result { @cash() >= min(@bank, 0) }
@@ -95,7 +105,7 @@ pub fn Game.replan(edit self, other: Airline) -> Bool {
   }
 
   if not @can_afford(other) { return false }
-  @plan = other
+  @plan = other.with_idle_parked(@owned)
   true
 }
 

@@ -59,6 +59,18 @@ test "a plane whose day now starts elsewhere flies there once, and pays for it" 
   expect purchases.positioning_flights(game.owned, game.plan).is_empty()
 }
 
+test "a plane that's sold and bought back before take-off is still where it landed" {
+  var game = Game(1)
+  expect game.replan(game.plan.with_plane(flying("ALD 07:00, HAL 09:00")))
+  game.fly()
+  expect game.replan(game.plan.without_plane(:ada))
+  bought_back = game.plan.with_plane(Plane(:ada, :pipit, hub))
+  expect game.price_of(bought_back) == 45_000
+  expect game.replan(bought_back)
+  game.fly()
+  expect ada(game).home == :aldermouth
+}
+
 test "a new plane is delivered to its first stop" {
   plan = Game(1).plan.with_plane(flying("COR 07:00, HAL 09:00", name: :cleo))
   expect purchases.positioning_flights(Game(1).owned, plan).is_empty()

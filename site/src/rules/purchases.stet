@@ -23,12 +23,7 @@ pub fn bill(owned: Airline, plan: Airline) -> Int {
 }
 
 fn price_of_new_planes(before: Airline, after: Airline) -> Int {
-  after.planes.filter(plane => parked(plane, before) is none).sum(plane => plane.model.price)
-}
-
-// Where a plane last landed. It's none for a new plane, which is delivered to its first stop.
-fn parked(plane: Plane, owned: Airline) -> City? {
-  owned.planes.first_where(it => it.name == plane.name and it.model == plane.model)?.home
+  after.planes.filter(plane => before.parked(plane) is none).sum(plane => plane.model.price)
 }
 
 // The empty flights that take planes from where they last landed to where the plan begins.
@@ -44,7 +39,7 @@ pub fn positioning_flights(owned: Airline, plan: Airline) -> List<Flight> {
     }
 
     prove flights.filter(it => it.plane == today.name).is_empty()
-    if parked(today, owned) is some(city) and today.positioning_flight(city) is some(flight) {
+    if owned.parked(today) is some(city) and today.positioning_flight(city) is some(flight) {
       flights.push(flight)
     }
   }
