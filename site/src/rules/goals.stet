@@ -1,7 +1,7 @@
 // The milestones for which the islands' council pays a grant. In order, they teach the game.
 import json { Json }
 import ./cities { City }
-import ./day { Day }
+import ./day { Day, Sale }
 import ./report
 
 pub table Goal | title: Str                       | target: Int | grant: Int {
@@ -37,7 +37,26 @@ pub fn Goal.progress(self, flown: Day) -> Int {
   }
 }
 
-pub fn Goal.is_met(self, flown: Day) -> Bool { @progress(flown) >= @target }
+pub fn Goal.is_met(self, flown: Day) -> Bool {
+  // Two planes haven't met unless people went from one plane to another, both there and back.
+  claim if self == :meeting and result {
+    any there in flown.sales {
+      any back in flown.sales {
+        (back.offer.from, back.offer.to) == (there.offer.to, there.offer.from)
+          and was_flown_on_two_planes(there, flown)
+          and was_flown_on_two_planes(back, flown)
+      }
+    }
+  }
+
+  @progress(flown) >= @target
+}
+
+spec fn was_flown_on_two_planes(sale: Sale, flown: Day) -> Bool {
+  sale.count > 0 and any one in sale.offer.legs {
+    any other in sale.offer.legs { flown.flights[one].plane != flown.flights[other].plane }
+  }
+}
 
 // It's 2 if people change planes in both directions between some pair of cities.
 fn most_directions_connected(flown: Day) -> Int {
