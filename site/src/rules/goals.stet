@@ -2,6 +2,7 @@
 import json { Json }
 import ./cities { City }
 import ./day { Day, Sale }
+import ./plane { Flight }
 import ./report
 
 pub table Goal | title: Str                       | target: Int | grant: Int {
@@ -38,18 +39,22 @@ pub fn Goal.progress(self, flown: Day) -> Int {
 }
 
 pub fn Goal.is_met(self, flown: Day) -> Bool {
-  // Two planes haven't met unless people went from one plane to another, both there and back.
-  claim if self == :meeting and result {
-    any there in flown.sales {
-      any back in flown.sales {
-        (back.offer.from, back.offer.to) == (there.offer.to, there.offer.from)
-          and was_flown_on_two_planes(there, flown)
-          and was_flown_on_two_planes(back, flown)
-      }
-    }
-  }
+  claim if self == :meeting and result { have_planes_met(flown) }
 
   @progress(flown) >= @target
+}
+
+// People went from one plane to another, both there and back.
+spec fn have_planes_met(flown: Day) -> Bool {
+  opaque
+
+  any there in flown.sales {
+    any back in flown.sales {
+      (back.offer.from, back.offer.to) == (there.offer.to, there.offer.from)
+        and was_flown_on_two_planes(there, flown)
+        and was_flown_on_two_planes(back, flown)
+    }
+  }
 }
 
 spec fn was_flown_on_two_planes(sale: Sale, flown: Day) -> Bool {
@@ -58,8 +63,26 @@ spec fn was_flown_on_two_planes(sale: Sale, flown: Day) -> Bool {
   }
 }
 
-// It's 2 if people change planes in both directions between some pair of cities.
+// It's 2 if people change planes in both directions between some pair of cities. Those who stay
+// with one plane all the way don't count.
 fn most_directions_connected(flown: Day) -> Int {
-  journeys = flown.sales_with_a_change().map(sale => (sale.offer.from, sale.offer.to))
-  if journeys.any(((from, to)) => journeys.has((to, from))) { 2 } else { min(journeys.size, 1) }
+  claim if result >= 2 { have_planes_met(flown) }
+
+  sales =
+    flown.sales_with_a_change().filter(sale => takes_another_plane(sale.offer.legs, flown.flights))
+  prove every sale in sales {
+    flown.sales.has(sale) and was_flown_on_two_planes(sale, flown)
+  }
+
+  is_both_ways = sales.any(
+    there => sales.any(
+      back => back.offer.from == there.offer.to and back.offer.to == there.offer.from
+    )
+  )
+
+  if is_both_ways { 2 } else { min(sales.size, 1) }
+}
+
+fn takes_another_plane(legs: [Size], flights: [Flight]) -> Bool {
+  legs.any(leg => flights[leg].plane != flights[legs[0]].plane)
 }

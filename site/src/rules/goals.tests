@@ -15,6 +15,19 @@ test "two planes only meet if people change between them in both directions" {
   expect Goal.meeting.is_met(day.fly(airline, outward + keen(1, :brinsea, :aldermouth)))
 }
 
+test "a direction counts if either of its changes is to another plane, and not if neither is" {
+  // Ada goes out to Brinsea by herself, and hands over to Bea at the last change of the way back.
+  airline = airline_of([
+    "KES 06:00, ALD 08:00, HAL 10:00, BRI 12:00, HAL 14:00, ALD 20:00",
+    "ALD 16:00, KES 18:00",
+  ])
+
+  (there, back) = (keen(1, :kestrelle, :brinsea), keen(1, :brinsea, :kestrelle))
+  expect day.fly(airline, there + back).travelers() == 2
+  expect [there, back].map(crowd => Goal.meeting.progress(day.fly(airline, crowd))) == [0, 1]
+  expect not Goal.meeting.is_met(day.fly(airline, there + back))
+}
+
 test "a flight that feeds less than it loses isn't a feeder" {
   // Each flight costs $1,750, which takes twelve fares of $153.
   airline = airline_of(["ALD 09:00, HAL 11:00", "BRI 09:00, HAL 11:00"])
