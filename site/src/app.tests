@@ -95,6 +95,19 @@ test "every panel fits a phone" {
   }
 }
 
+test "whatever has a tooltip can take the focus, so that the keys can show it too" {
+  var saved = Game(1)
+  for _ in 0..21 { saved.fly() }
+  tab = open_game(saved)
+  out_of_reach = css("[data-tip]:not(button):not([tabindex]), [title]")
+  expect tab.count(css("dialog [data-tip]")) > 0 and tab.count(out_of_reach) == 0
+  tab.click("Keep flying")
+  for control in [early_flight, "Routes", "HAL–ALD", "Journeys", "Fleet", "Books", "City", "Help"] {
+    tab.click(control)
+    expect tab.count(out_of_reach) == 0
+  }
+}
+
 test "holding the key that flies a day doesn't burn through the season" {
   tab = open_game(Game(1))
   tab.key_down("f")
