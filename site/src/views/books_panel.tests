@@ -40,7 +40,7 @@ test "each day's profit can be read with the keys alone" {
   tab = open_game(saved)
   tab.click("Books")
   tab.focus("Today’s forecast")
-  for (key, number) in [("tab", 3), ("right", 3), ("left", 2), ("home", 1), ("right", 2)] {
+  for (key, number) in [("tab", 3), ("left", 2), ("end", 3), ("right", 1), ("right", 2)] {
     tab.press(key)
     wait(1s)
     expect tab.texts(role(:tooltip)) == ["Day {number}: {signed(saved.log[number - 1].profit)}"]

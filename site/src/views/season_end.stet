@@ -38,7 +38,7 @@ view Verdict() {
           <dd>"{@log.count(entry => entry.goal is not none)} of {Goal.all.size}"</dd>
         </div>
       </dl>
-      <ProfitChart/>
+      <ProfitChart id="verdict"/>
       <footer>
         <button on.click={start_again()}>"Start a new airline"</button>
         <button class="primary" autofocus on.click={@is_open = false}>"Keep flying"</button>

@@ -1,6 +1,7 @@
-import test_tabs { css }
+import test_tabs { css, wait }
 import ../player { open_game, rich_game, text_of }
 import ../rules/game { Game }
+import ./money { signed }
 
 with test_tabs
 
@@ -23,6 +24,15 @@ test "the last day brings a verdict, after which the airline can keep flying" {
   tab.click("Fly the day")
   tab.click("Skip")
   expect text_of(tab, "#day") == "23" and tab.count(css("dialog")) == 0
+}
+
+test "the verdict's chart can be read with the keys" {
+  var saved = Game(1)
+  for _ in 0..season.length { saved.fly() }
+  tab = open_game(saved)
+  for key in ["shift+tab", "shift+tab", "left"] { tab.press(key) }
+  wait(1s)
+  expect text_of(tab, "[role=tooltip]") == "Day 20: {signed(saved.log[19].profit)}"
 }
 
 test "starting again asks first, and stops a day that's being flown" {
