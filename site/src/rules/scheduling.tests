@@ -1,4 +1,5 @@
 // From Halfway, a Pipit takes 70 minutes to Aldermouth, Brinsea or Corvane, and 115 to Ivory Sound.
+import random
 import ./samples { day_of, flying, minute, roving_airline }
 
 const two_trips = "HAL 07:00, ALD 09:00, HAL 15:00, BRI 17:00"
@@ -107,6 +108,65 @@ test "any flight goes as near to the time that's wanted as the day allows, and o
         } else {
           leaves
         }
+    }
+  }
+}
+
+// Whether a plane could fly these hops between 06:00 and 23:00, with 30 minutes between each two.
+fn has_time_for(model: Model, hops: [(City, City)]) -> Bool {
+  hops.sum(((from, to)) => model.minutes(from, to) + 30) - 30 <= 17 * 60
+}
+
+fn hops_of(plane: Plane) -> List<(City, City)> { plane.flights().map(it => (it.from, it.to)) }
+
+test "over a long run of edits, each does what it says, and is only refused for lack of time" (
+  seed: u32,
+) {
+  var rng = random.new(seed), plane = roving_airline(seed).planes[0]
+  for _ in 0..100 {
+    (hops, to) = (hops_of(plane), City.all[rng.below(City.all.size)])
+    at = rng.below(max(hops.size, 1))
+    from = hops.get(at)?.0 else plane.home
+    match if hops.is_empty() { 0 } else { rng.below(8) } {
+      0 | 1 => {
+        (found, added) = (round_trip(plane, from, to), [(from, to), (to, from)])
+        expect (found is not none) == (from != to and has_time_for(plane.model, hops + added))
+        trip = found else continue
+        plane = trip.plane
+        expect hops_of(plane) == hops[..trip.at] + added + hops[trip.at..]
+      }
+      2 => {
+        neighbors = [hops[(at + 1) % hops.size], hops[(at + hops.size - 1) % hops.size]]
+        found = without_round_trip(plane, at)
+        expect (found is not none) == neighbors.has((hops[at].1, from))
+        lighter = found else continue
+        gone = plane.flights().filter(it => not lighter.flights().has(it))
+        expect lighter.stops.size == hops.size - 2 and gone.size == 2
+        expect gone.has(plane.flight(at)) and gone[0].route() == gone[1].route()
+        plane = lighter
+      }
+      3 => {
+        (before, after) = (hops[(at + hops.size - 1) % hops.size].0, hops[at].1)
+        plane = without_stop(plane, at) else panic("a shortcut never takes longer")
+        shortcut: List<(City, City)> = if before == after { [] } else { [(before, after)] }
+        expect Set.of(hops_of(plane) + [(before, from), (from, after)]) == Set.of(hops + shortcut)
+        expect plane.stops.size == hops.size - 2 + shortcut.size
+      }
+      4 => {
+        plane = first_flight_last(plane) else panic("it's the same flying")
+        expect hops_of(plane) == hops[1..] + hops[..1]
+      }
+      5 => {
+        plane = last_flight_first(plane) else panic("it's the same flying")
+        expect hops_of(plane) == hops[hops.size - 1..] + hops[..hops.size - 1]
+      }
+      6 => {
+        model = Model.all[rng.below(Model.all.size)]
+        found = with_model(plane, model)
+        expect (found is not none) == has_time_for(model, hops)
+        plane = found else plane
+      }
+      else => plane = moved(plane, at, clock.step * rng.between(-100, 100))
     }
   }
 }
