@@ -3,8 +3,9 @@ import test_tabs { css, open_tab, wait }
 import ./map/contrails
 import ./map/geometry { Curve }
 import ./player { early_flight, hold_and_move, open_game, rich_game, sky_at, text_of, weather_at }
-import ./rules/game { Game }
-import ./rules/samples { largest_airline }
+import ./rules/day
+import ./rules/game { Game, typical_crowd }
+import ./rules/samples { airline_of, largest_airline }
 import ./rules/scheduling
 
 with test_tabs
@@ -113,4 +114,15 @@ test "the largest airline can be retimed and flown at the season's busiest" {
   tab.click("Fly the day")
   wait(20s)
   expect text_of(tab, "#day") == "21 of 21"
+}
+
+test "people who stay in their seats made a connection, and aren't said to have changed planes" {
+  var saved = Game(1)
+  expect saved.replan(airline_of(["ALD 07:00, HAL 08:40, BRI 10:20, HAL 12:00"]))
+  forecast = day.fly(saved.plan, typical_crowd(saved.outlook()))
+  expect (forecast.travelers(), forecast.changers()) == (111, 33)
+  tab = open_game(saved)
+  tab.click("Fly the day")
+  tab.click("Skip")
+  expect text_of(tab, "#last-day > span") == "107 flew, and 32 made a connection"
 }
