@@ -4,6 +4,7 @@ import ./player { early_flight, hold_and_move, open_game, rich_game, text_of }
 import ./rules/game { Game }
 import ./rules/plane { Plane }
 import ./rules/airline { Airline }
+import ./rules/samples { airline_of }
 
 with test_tabs
 
@@ -158,4 +159,31 @@ test "an airline with no flights can open every panel, and fly an empty day" {
 test "random use never breaks the page" {
   set_time_limit(2m)
   open_game(rich_game()).run_random_steps(60)
+}
+
+test "an airline with one plane is told of its connections, and nowhere of a change of planes" {
+  var saved = Game(1)
+  expect saved.replan(airline_of(["ALD 07:00, HAL 08:40, BRI 10:20, HAL 12:00"]))
+  for _ in 0..21 { saved.fly() }
+  tab = open_game(saved)
+  ending = tab.texts(css("dialog dl div"))
+  var words = tab.screen()
+  for control in [
+    "Keep flying",
+    "Ada, Halfway to Brinsea, 08:40",
+    "Routes",
+    "HAL–ALD",
+    "Journeys",
+    "Fleet",
+    "Books",
+    "Help",
+  ] {
+    tab.click(control)
+    words.add(tab.screen())
+  }
+
+  untrue = ["changed planes", "changing planes", "change planes", "change of plane"]
+  expect untrue.filter(phrase => words.lower_ascii().contains(phrase)) == []
+  expect ending.has("Made a connection {saved.log.sum(it => it.changers).with_commas()}")
+  expect text_of(tab, "#last-day").ends_with(" {saved.log[20].changers} made a connection")
 }
