@@ -22,7 +22,7 @@ test "a day plays to its end, and then its profit is in the bank" {
   wait(4s)
   expect text_of(tab, "#day, #cash") == "2 of 21 | {dollars(30_000 + flown.profit())}"
   expect text_of(tab, "#last-day")
-    == "Day 1: {dollars(flown.profit())} {flown.travelers()} flew, and {flown.changers()} changed planes"
+    == "Day 1: {dollars(flown.profit())} {flown.travelers()} flew, and {flown.changers()} made a connection"
 }
 
 test "a flight leaves a contrail, which is still there the next morning" {
@@ -125,4 +125,14 @@ test "people who stay in their seats made a connection, and aren't said to have 
   tab.click("Fly the day")
   tab.click("Skip")
   expect text_of(tab, "#last-day > span") == "107 flew, and 32 made a connection"
+}
+
+test "the strip of a busy day fits a phone" {
+  var saved = rich_game(bank: 9_000_000)
+  expect saved.replan(largest_airline())
+  for _ in 0..20 { saved.fly() }
+  tab = open_game(saved)
+  tab.resize(360, 740)
+  strip = tab.bounding_box(css("#last-day"))
+  expect strip.x + strip.width <= 360.0 and not tab.overflows_horizontally(css("#last-day"))
 }

@@ -18,6 +18,7 @@
 .strip span { color: var(--muted-foreground); }
 .clock { font-size: 1.3rem; color: var(--primary); }
 #takings { min-width: 7.2rem; }
+#last-day { flex-wrap: wrap; row-gap: 0; }
 
 @media (width < 28rem) {
   .strip { left: 0.3rem; font-size: 0.75rem; }

@@ -21,7 +21,7 @@ pub view DayStrip() {
       <p class="strip" id="last-day">
         <b>"Day {session.current.log.size}: "<Result amount={entry.profit}/></b>
         <span>
-          "{entry.travelers.with_commas()} flew, and {entry.changers.with_commas()} changed planes"
+          "{entry.travelers.with_commas()} flew, and {entry.changers.with_commas()} made a connection"
         </span>
       </p>
     }

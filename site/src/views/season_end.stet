@@ -31,7 +31,7 @@ view Verdict() {
         <div><dt>"Worth"</dt><dd>{dollars(session.current.worth())}</dd></div>
         <div><dt>"Travelers"</dt><dd>{@log.sum(entry => entry.travelers).with_commas()}</dd></div>
         <div>
-          <dt>"Changed planes"</dt><dd>{@log.sum(entry => entry.changers).with_commas()}</dd>
+          <dt>"Made a connection"</dt><dd>{@log.sum(entry => entry.changers).with_commas()}</dd>
         </div>
         <div>
           <dt>"Goals"</dt>
