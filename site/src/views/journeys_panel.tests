@@ -44,3 +44,14 @@ test "the forecast's travelers double over the season" {
   // On the first day, about forty want to go from Aldermouth to Brinsea.
   expect text_of(tab, "#outcomes").words().list()[1].to_int() is some(68..=92)
 }
+
+test "cities that only four legs would connect are said to have no journey with two changes" {
+  var saved = rich_game()
+  expect saved.replan(airline_of(["ALD 07:00, HAL 08:40, BRI 10:20, COR 11:55, GUL 13:40"]))
+  tab = open_game(saved)
+  tab.click("Journeys")
+  tab.click("Aldermouth to Gullhaven: 0")
+  expect tab.count(css("#itineraries li")) == 0
+  expect text_of(tab, "#outcomes")
+    .ends_with(" prefer the boat. No journey with at most two changes connects these cities.")
+}
