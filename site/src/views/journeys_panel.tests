@@ -1,7 +1,8 @@
 import test_tabs { css, open_tab }
 import ../player { open_game, rich_game, text_of }
 import ../rules/game { Game }
-import ../rules/samples { airline_of }
+import ../rules/plane { Flight }
+import ../rules/samples { airline_of, roving_airline }
 
 with test_tabs
 
@@ -54,4 +55,40 @@ test "cities that only four legs would connect are said to have no journey with 
   expect tab.count(css("#itineraries li")) == 0
   expect text_of(tab, "#outcomes")
     .ends_with(" prefer the boat. No journey with at most two changes connects these cities.")
+}
+
+// Whether someone who's in a city at this minute could get to another in so many legs.
+fn can_reach(from: City, to: City, minute: Int, legs: Int, flights: [Flight]) -> Bool {
+  from == to
+    or legs > 0
+      and flights.any(
+        it => it.from == from
+          and it.departs >= minute
+          and can_reach(it.to, to, it.arrives + 30, legs - 1, flights)
+      )
+}
+
+test "the note on two changes is shown just where three legs won't do, in an airline with no hub" {
+  set_time_limit(2m)
+  var saved = rich_game(bank: 9_000_000), needing_four = 0
+  expect saved.replan(roving_airline(each(1, 2)))
+  flights = saved.plan.flights()
+  tab = open_game(saved)
+  tab.click("Journeys")
+  for from in City.all {
+    for to in City.all {
+      if from == to { continue }
+      is_in_reach = can_reach(from, to, 0, 3, flights)
+      if not is_in_reach and can_reach(from, to, 0, 4, flights) { needing_four += 1 }
+      tab.click(css("#journey-{cities.pair(from, to)}"))
+      expect text_of(tab, "#outcomes").cut_text("boat.").1
+        == if is_in_reach {
+          ""
+        } else {
+          " No journey with at most two changes connects these cities."
+        }
+    }
+  }
+
+  expect needing_four > 0
 }
