@@ -88,7 +88,9 @@ view Itineraries(from: City, to: City, shown: Day) {
     <h3><CityName city={from}/>" → "<CityName city={to}/></h3>
     <p class="muted" id="outcomes">
       "Of {@journey.wanted} travelers, {@journey.flew} fly, {@journey.turned_away} find no seat and {@journey.wanted - @journey.flew - @journey.turned_away} prefer the boat."
-      if @sales.is_empty() { " No flights of yours connect these cities." }
+      if @sales.is_empty() {
+        " No journey with at most two changes connects these cities."
+      }
     </p>
     <ul class="rows" id="itineraries">
       for at, sale in @sales key at {

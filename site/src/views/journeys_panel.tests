@@ -23,7 +23,7 @@ test "the arrow keys step over the diagonal, to a journey that can't be made" {
   tab.press("left")
   expect tab.is_focused("Corvane to Aldermouth: 0")
   expect text_of(tab, "#outcomes")
-    == "Of 34 travelers, 0 fly, 0 find no seat and 34 prefer the boat. No flights of yours connect these cities."
+    == "Of 34 travelers, 0 fly, 0 find no seat and 34 prefer the boat. No journey with at most two changes connects these cities."
 }
 
 test "a journey with two changes names both, and shows all three shares" {
