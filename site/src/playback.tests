@@ -73,6 +73,8 @@ test "a tab that hasn't yet heard of another's flight doesn't fly a day that it 
   tab = open_game(Game(1))
   tab.store(:local, "game", json.encode(elsewhere), is_heard: false)
   tab.click("Fly the day")
+  expect tab.is_visible("The airline has just changed in another tab, so try that again.")
+  expect tab.count(css(".clock")) == 0
   tab.reload()
   expect text_of(tab, "#day") == "2 of 21"
 }
