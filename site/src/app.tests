@@ -75,6 +75,30 @@ test "a tab that hasn't yet heard of another's new plane doesn't sell it by movi
   expect tab.is_visible("Ada, Halfway to Aldermouth, 10:25")
 }
 
+test "however a tab that's behind tries to change the game, it saves nothing and says why" {
+  var elsewhere = rich_game()
+  elsewhere.fly()
+  tab = open_game(rich_game())
+
+  // This leaves something to undo, and something to redo.
+  tab.focus("Bea, Brinsea to Halfway, 12:40")
+  for key in ["right", "right", "ctrl+z"] { tab.press(key) }
+  tab.store(:local, "game", json.encode(elsewhere), is_heard: false)
+  match each("Fly the day", "Add a trip for Ada", "Undo", "Redo", "key", "drag") {
+    "key" => tab.press("f")
+    "drag" => {
+      hold_and_move(tab, early_flight, 40.0)
+      tab.pointer_up()
+    }
+    button => tab.click(button)
+  }
+
+  expect tab.stored(:local, "game") == json.encode(elsewhere)
+  expect tab.is_visible("The airline has just changed in another tab, so try that again.")
+  tab.click("Fly the day")
+  expect text_of(tab, "#day, #takings") == "2 of 21 | $0 in fares"
+}
+
 test "a new player is shown which flight to move, and how to play" {
   tab = open_tab("/")
   expect tab.name_of(css(".beckoning")) == early_flight
