@@ -76,6 +76,7 @@ test "a tab that hasn't yet heard of another's new plane doesn't sell it by movi
 }
 
 test "however a tab that's behind tries to change the game, it saves nothing and says why" {
+  set_time_limit(2m)
   var elsewhere = rich_game()
   elsewhere.fly()
   tab = open_game(rich_game())

@@ -11,6 +11,8 @@ import ./rules/report { Transfer }
 import ./rules/scheduling
 import ./views/money { dollars }
 
+const changed_elsewhere = "The airline has just changed in another tab, so try that again."
+
 // A flight that's being dragged. `plane` is as it was before, so that flights which were pushed out
 // of the way spring back.
 data Drag { plane: Plane, at: Size, minutes: Int = 0 }
@@ -86,7 +88,7 @@ fn save_plan(wanted: Airline) -> ignorable Bool {
     some(false) => toasts.show(
       "That costs {dollars(@current.price_of(wanted))}, and you have {dollars(@current.cash())}."
     )
-    none => toasts.show("The airline has just changed in another tab, so try that again.")
+    none => toasts.show(changed_elsewhere)
   }
 
   false
@@ -102,11 +104,16 @@ pub fn redo_change() {
   if @history.redo(edit later) { save_plan(later) }
 }
 
-// Returns false if a day is already being shown, or another tab has changed the game meanwhile.
+// Returns false if a day is already being shown. If another tab has changed the game meanwhile, it
+// returns false and says so.
 pub fn fly_day() -> Bool {
   if @is_flying { return false }
   before = copy @current
-  flown = @saved.change(it => if it == before { some(it.fly()) } else { none }) else return false
+  flown = @saved.change(it => if it == before { some(it.fly()) } else { none }) else {
+    toasts.show(changed_elsewhere)
+    return false
+  }
+
   forget_work()
   positioning = purchases.positioning_flights(before.owned, before.plan)
   @replay = Replay { before, positioning, transfers: report.transfers(flown), flown }
