@@ -1,7 +1,7 @@
 // The first forecast has 4, 29, 20 and 15 people on Ada's flights, at $104. Sixteen of the 29 go on
 // to Brinsea, and their $153 divides as $75 and $78. A flight costs $1,750, or $2,000 in the rush
 // hour.
-import test_tabs { css, open_tab }
+import test_tabs { BrowserTab, css, open_tab }
 import ../player { early_flight, open_game, text_of }
 import ../rules/cities { Route }
 import ../rules/game { Game }
@@ -93,4 +93,18 @@ test "a route's page closes when its last flight is canceled" {
   }
 
   expect text_of(tab, ".report .link") == "HAL–BRI"
+}
+
+// No column has to be scrolled to, and nothing is wider than its cell.
+fn is_report_whole(tab: BrowserTab) -> Bool {
+  not tab.overflows_horizontally(css("html, .panel, .report, .report :is(th, td), .report th *"))
+}
+
+test "the report's last column is whole on a phone, in the overview and for one route" {
+  tab = open_tab("/")
+  tab.resize(360, 740)
+  tab.click("Routes")
+  expect is_report_whole(tab)
+  tab.click("HAL–ALD")
+  expect is_report_whole(tab)
 }
