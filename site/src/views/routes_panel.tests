@@ -2,9 +2,14 @@
 // to Brinsea, and their $153 divides as $75 and $78. A flight costs $1,750, or $2,000 in the rush
 // hour.
 import test_tabs { BrowserTab, css, open_tab }
-import ../player { early_flight, open_game, text_of }
+import ../player { early_flight, open_game, rich_game, text_of }
+import ../rules/aircraft { Name }
+import ../rules/airline { Airline }
 import ../rules/cities { Route }
 import ../rules/game { Game }
+import ../rules/plane { Plane }
+import ../rules/samples { largest_airline }
+import ../rules/scheduling
 import ./money { signed }
 
 with test_tabs
@@ -107,4 +112,42 @@ test "the report's last column is whole on a phone, in the overview and for one 
   expect is_report_whole(tab)
   tab.click("HAL–ALD")
   expect is_report_whole(tab)
+}
+
+// Eight of the dearest planes shuttle on one route all day, which makes the longest figures.
+fn most_wasteful_airline() -> Airline {
+  var built = Airline()
+  for name in Name.all {
+    var shuttle = Plane(name, :albatross, :halfway)
+    while scheduling.round_trip(shuttle, :halfway, :dunmarrow) is some(trip) {
+      shuttle = trip.plane
+    }
+
+    built = built.with_plane(shuttle)
+  }
+
+  built
+}
+
+test "every column is whole at any width, with the longest figures and in any order" {
+  set_time_limit(3m)
+  var saved = rich_game(bank: 9_000_000)
+  for _ in 0..19 { saved.fly() }
+  expect saved.replan(if each(true, false) { most_wasteful_airline() } else { largest_airline() })
+  tab = open_game(saved)
+  tab.click("Routes")
+  for page in ["HAL–DUN", "All routes"] {
+    // The desk is at its narrowest beside the map at 1,000 pixels.
+    for width in [1000, 360] {
+      tab.resize(width, 740)
+      expect is_report_whole(tab)
+    }
+
+    for column in ["Full", "On paper", "Feeds", "Role"] {
+      tab.click(column)
+      expect is_report_whole(tab)
+    }
+
+    tab.click(page)
+  }
 }
