@@ -119,12 +119,14 @@ body { font-variant-numeric: tabular-nums; }
 .panel .segmented button { flex: 1; }
 .panel .segmented { width: 100%; }
 
-.report { margin: 0 -0.3rem; }
+/* Each column is as wide as its figures need, so that all five fit a phone. */
+.report { margin: 0 -0.3rem; padding: 0; }
 .report :is(table, tr, th, td) { background: var(--background); }
 .report .link { white-space: nowrap; color: var(--foreground); font-weight: 600; }
-.report table { font-size: 0.88rem; }
+.report table { table-layout: auto; min-width: 0; font-size: 0.88rem; }
 .report :is(th, td) { height: 2rem; padding: 0 0.3rem; }
 .report th, .report th button { font-size: 0.76rem; }
+.report th button { margin-inline: 0; padding-inline: 0; }
 .verdict { font-weight: 600; }
 .is-earner { color: var(--earner); }
 .is-feeder { color: var(--feeder); }

@@ -22,11 +22,11 @@ pub fn Line.new(at: Int, label: Str, figures: Figures) -> Line {
 
 pub view ReportTable(lines: List<Line>, subject: Str, order: Str, on.pick: Int) {
   live columns = [
-    data_table.column("label", subject, width: 88),
-    data_table.column("full", "Full", width: 48),
-    data_table.column("on_paper", "On paper", width: 84),
-    data_table.column("feed", "Feeds", width: 66),
-    data_table.column("verdict", "Role", width: 58),
+    data_table.column("label", subject),
+    data_table.column("full", "Full"),
+    data_table.column("on_paper", "On paper"),
+    data_table.column("feed", "Feeds"),
+    data_table.column("verdict", "Role"),
   ]
   live table =
     data_table.table(lines, line => "{line.at}", @columns, default_sort: order, is_paged: false)
