@@ -96,7 +96,7 @@ spec fn is_index(by_journey: [List<Size>], offers: [Offer]) -> Bool {
     }
 }
 
-fn index(offers: [Offer]) -> List<List<Size>> {
+pub fn index(offers: [Offer]) -> List<List<Size>> {
   claim is_index(result, offers)
 
   var by_journey = List.filled(cities.pair_count, List<Size>())

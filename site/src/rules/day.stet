@@ -14,8 +14,10 @@ pub data Journey { wanted: Int = 0, flew: Int = 0, turned_away: Int = 0 }
 pub data Sale { offer: Offer, count: Int }
 
 // `aboard` and `takings` have an item for each flight, and `journeys` for each `cities.pair`.
+// `crowd` has everyone who came to buy, in order.
 pub type Day {
   pub readonly flights: List<Flight>,
+  pub readonly crowd: List<Traveler>,
   pub readonly aboard: List<Int>,
   pub readonly takings: List<Int>,
   pub readonly sales: List<Sale>,
@@ -40,7 +42,7 @@ spec fn seats_on(leg: Int, offer: Offer) -> Int {
 }
 
 pub fn fly(airline: Airline, crowd: [Traveler]) -> Day {
-  claim result.flights == airline.flights()
+  claim result.flights == airline.flights() and result.crowd == crowd
 
   // What was on sale is all that the search finds, at the airline's own fares.
   claim result.sales.map(sale => sale.offer) == Desk(airline.flights(), airline.levels).offers
@@ -75,6 +77,7 @@ pub fn fly(airline: Airline, crowd: [Traveler]) -> Day {
 
   Day {
     flights: desk.flights,
+    crowd,
     aboard: desk.aboard,
     takings,
     sales,

@@ -1,5 +1,8 @@
 // A slow, plain model of a day, for tests to compare with. It's written from the README, and takes
-// only the distances and the tables of seats and of travelers from the code that it checks.
+// only the distances, the gates and the tables of planes and of travelers from the code that it
+// checks.
+import ./airline { Airline }
+import ./airports
 import ./cities { City, Route, distance }
 import ./fares { Levels }
 import ./plane { Flight }
@@ -67,4 +70,22 @@ pub fn PlainDay.paid_on(self, leg: Size, ticket: Ticket) -> Int {
   at = ticket.legs.find(leg) else return 0
   legs = ticket.legs.map(it => @flights[it])
   ticket.fare * km(legs[..at + 1]) / km(legs) - ticket.fare * km(legs[..at]) / km(legs)
+}
+
+pub fn cost(flight: Flight) -> Int {
+  is_rush_hour = 420 <= flight.departs < 540 or 1020 <= flight.departs < 1140
+  (flight.arrives - flight.departs) * flight.model.running_cost
+    + if is_rush_hour { 600 } else { 350 }
+}
+
+// The day is flown afresh from a timetable that doesn't list these flights, with the same gates.
+pub fn profit_without(withdrawn: [Size], airline: Airline, crowd: [Traveler]) -> Int {
+  var others = List<Flight>()
+  for at, flight in airline.flights() {
+    if not withdrawn.has(at) { others.push(flight) }
+  }
+
+  PlainDay(others, airline.levels, crowd).tickets.sum(ticket => ticket.fare)
+    - others.sum(cost)
+    - City.all.sum(city => airports.gate_rent(airline.gates_at(city)))
 }

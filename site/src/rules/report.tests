@@ -85,15 +85,9 @@ fn plain_figures(plain: PlainDay, legs: [Size]) -> Figures {
     aboard: tickets.size,
     changers: tickets.count(ticket => ticket.legs.size > 1),
     takings,
-    cost: legs.sum(leg => plain_cost(plain.flights[leg])),
+    cost: legs.sum(leg => plain_day.cost(plain.flights[leg])),
     feed: tickets.sum(ticket => ticket.fare) - takings,
   }
-}
-
-fn plain_cost(flight: Flight) -> Int {
-  is_rush_hour = 420 <= flight.departs < 540 or 1020 <= flight.departs < 1140
-  (flight.arrives - flight.departs) * flight.model.running_cost
-    + if is_rush_hour { 600 } else { 350 }
 }
 
 test "any day's report is what the plain model's tickets add up to" (seed: u32) {
