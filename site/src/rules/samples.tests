@@ -35,6 +35,14 @@ pub fn airline_of(days: [Str]) -> Airline {
   built
 }
 
+// On the first day's forecast, this has two earners, a feeder to Corvane and a drain to Dunmarrow.
+pub fn four_spokes() -> Airline {
+  airline_of([
+    "HAL 07:00, COR 08:40, HAL 10:20, BRI 12:00",
+    "HAL 08:00, DUN 09:40, HAL 11:20, ALD 13:00",
+  ])
+}
+
 // People who'll fly at any price.
 pub fn keen(count: Size, from: City, to: City) -> List<Traveler> {
   List.filled(count, Traveler { from, to, kind: :family, wanted: clock.opening, limit: 1_000_000 })
@@ -50,6 +58,22 @@ pub fn generated_airline(trips: [(Name, Model, City, City, u8)]) -> Airline {
       else continue
     built =
       built.with_plane(scheduling.retimed(trip.plane, trip.at, clock.opening + 4 * Int(delay)))
+  }
+
+  built
+}
+
+// Three Pipits that each fly two round trips from Halfway, near enough in time for many to meet.
+pub fn small_hub(seed: Int) -> Airline {
+  var rng = random.new(seed), built = Airline()
+  for name in Name.all[..3] {
+    var busy = Plane(name, :pipit, :halfway)
+    for _ in 0..2 {
+      to = City.all[rng.between(1, cities.city_count - 1)]
+      busy = (scheduling.round_trip(busy, :halfway, to) else panic("two trips fit")).plane
+    }
+
+    built = built.with_plane(scheduling.moved(busy, rng.below(4), clock.step * rng.below(12)))
   }
 
   built

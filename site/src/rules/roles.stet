@@ -1,0 +1,34 @@
+// Which routes and flights pay their way. One that loses on paper is judged by the day without it.
+import ./cities { Route }
+import ./day { Day }
+import ./report { Verdict }
+import ./resale { Resale }
+
+// `adds` is the day's profit with it, less the profit without it. An earner isn't judged, so has
+// none.
+pub data Role { verdict: Verdict, adds: Int? = none }
+
+// `flights` has an item for each of the day's flights, and `routes` for each route that they fly.
+pub type Roles { pub readonly flights: List<Role>, pub readonly routes: Map<Route, Role> }
+
+pub fn Roles.new(flown: Day) -> Roles {
+  resale = Resale(flown)
+  flights = List.filled_by(flown.flights.size, leg => judge([leg], flown, resale))
+  var routes = Map<Route, Role>()
+  for flight in flown.flights {
+    route = flight.route()
+    if not routes.has(route) {
+      routes[route] = judge(report.flights_on(route, flown), flown, resale)
+    }
+  }
+
+  Roles { flights, routes }
+}
+
+// Judges these flights together.
+fn judge(legs: [Size], flown: Day, resale: Resale) -> Role {
+  takings = legs.sum(leg => flown.takings[leg])
+  if takings >= legs.sum(leg => day.cost(flown.flights[leg])) { return Role { verdict: :earner } }
+  adds = flown.profit() - resale.profit_without(legs)
+  Role { verdict: if adds >= 0 { :feeder } else { :drain }, adds }
+}
