@@ -2,8 +2,10 @@
 import json
 import test_tabs { BrowserTab, TestColor, css, open_blank_tab }
 import ./map/geometry { Point }
+import ./rules/airline { Airline }
 import ./rules/cities
 import ./rules/game { Game }
+import ./rules/samples { airline_of }
 
 // The flight that a new player has to move, so that the two planes meet.
 pub const early_flight = "Ada, Halfway to Aldermouth, 10:20"
@@ -37,6 +39,15 @@ fn color_at(tab: BrowserTab, canvas: Str, point: Point) -> TestColor {
 }
 
 // A new game, but with money to spare.
-pub fn rich_game(bank: Int = 1_000_000) -> Game {
-  json.decode<Game>(json.encode(Game(1)).replace(`"bank":30000`, "\"bank\":{bank}"))
+pub fn rich_game(bank: Int = 1_000_000, seed: u32 = 1) -> Game {
+  json.decode<Game>(json.encode(Game(seed)).replace(`"bank":30000`, "\"bank\":{bank}"))
+}
+
+// A game on its third day, whose goal is "Fly a feeder".
+pub fn feeder_game(plan: Airline, seed: u32 = 1) -> Game {
+  var game = rich_game(bank: 9_000_000, seed: seed)
+  expect game.replan(airline_of(["ALD 07:00, HAL 08:40", "BRI 07:00, HAL 08:40", "COR 07:00, HAL 08:40", "DUN 07:00, HAL 08:40"]))
+  for _ in 0..2 { game.fly() }
+  expect game.goal() == :feeder and game.replan(plan)
+  game
 }

@@ -3,7 +3,7 @@ import json { Json }
 import ./cities { City }
 import ./day { Day, Sale }
 import ./plane { Flight }
-import ./report
+import ./roles { Roles }
 
 pub table Goal | title: Str                       | target: Int | grant: Int {
   meeting      | "Make two planes meet"           | 2           | 10_000
@@ -21,7 +21,7 @@ pub table hint(goal: Goal) -> Str {
   :meeting    => "Travelers need 30 minutes to change at Halfway. Drag flights along the timetable, until each plane waits for the other’s passengers."
   :network    => "Pick a city on the map and add a round trip. Timed well, it sells journeys to every city you already serve."
   :busy_hub   => "Land together and leave together. Short changes sell more tickets than long ones."
-  :feeder     => "A feeder loses on paper, but fills your other flights. Try a short hop from Eskerby or Fennick that lands just before a wave."
+  :feeder     => "A feeder loses on paper, but the day would make no more without it. Try a short hop from Eskerby or Fennick that lands just before a wave with seats to spare."
   :every_city => "When your planes’ days are full, buy another under Fleet."
   :great_hub  => "Bigger waves make more connections, but every plane in a wave needs its own gate."
   :everywhere => "A plane that sleeps in a far city brings people in before the first wave leaves."
@@ -33,7 +33,7 @@ pub fn Goal.progress(self, flown: Day) -> Int {
     :meeting => most_directions_connected(flown)
     :network | :everywhere => flown.journeys_sold()
     :busy_hub | :great_hub => flown.changers()
-    :feeder => report.by_flight(flown).count(figures => figures.verdict() == :feeder)
+    :feeder => Roles(flown).flights.count(role => role.verdict == :feeder)
     :every_city => City.all.count(city => flown.flights.any(flight => flight.to == city))
   }
 }

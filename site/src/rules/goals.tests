@@ -34,3 +34,9 @@ test "a flight that feeds less than it loses isn't a feeder" {
   expect not Goal.feeder.is_met(day.fly(airline, keen(11, :aldermouth, :brinsea)))
   expect Goal.feeder.is_met(day.fly(airline, keen(12, :aldermouth, :brinsea)))
 }
+
+test "nor is one whose travelers only take seats that others would have bought" {
+  airline = airline_of(["ALD 09:00, HAL 11:00", "BRI 09:00, HAL 11:00"])
+  crowd = keen(12, :aldermouth, :brinsea) + keen(36, :halfway, :brinsea)
+  expect not Goal.feeder.is_met(day.fly(airline, crowd))
+}

@@ -43,13 +43,11 @@ test "canceling that drain gains what it cost and a gate, and the feeder then ad
 }
 
 test "a flight that feeds nearly twice what it loses can be a drain" {
-  airline = airline_of(["HAL 08:00, BRI 09:40, HAL 11:20, ESK 12:45", "HAL 07:00, ESK 08:25"])
-  expect flight_at("11:20", forecast(airline, number: 3)) == (-407, 792, drain(-266))
+  expect flight_at("11:20", forecast(samples.false_feeder(), number: 3)) == (-407, 792, drain(-266))
 }
 
 test "a flight can be a feeder on a route that's a drain" {
-  airline = airline_of(["HAL 07:00, FEN 08:25, HAL 09:50, COR 11:30", "HAL 08:00, ESK 09:25"])
-  flown = forecast(airline, number: 3)
+  flown = forecast(samples.true_feeder(), number: 3)
   expect flight_at("08:25", flown) == (-369, 1050, feeder(366))
   expect route_to(:fennick, flown).0 == -1577 and route_to(:fennick, flown).2 == drain(-842)
 }

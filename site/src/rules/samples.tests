@@ -43,6 +43,16 @@ pub fn four_spokes() -> Airline {
   ])
 }
 
+// On the third day's forecast, Ada's 11:20 feeds more than it loses, but is a drain.
+pub fn false_feeder() -> Airline {
+  airline_of(["HAL 08:00, BRI 09:40, HAL 11:20, ESK 12:45", "HAL 07:00, ESK 08:25"])
+}
+
+// On the third day's forecast, Ada's 08:25 is a feeder, though its route is a drain.
+pub fn true_feeder() -> Airline {
+  airline_of(["HAL 07:00, FEN 08:25, HAL 09:50, COR 11:30", "HAL 08:00, ESK 09:25"])
+}
+
 // People who'll fly at any price.
 pub fn keen(count: Size, from: City, to: City) -> List<Traveler> {
   List.filled(count, Traveler { from, to, kind: :family, wanted: clock.opening, limit: 1_000_000 })

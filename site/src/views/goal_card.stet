@@ -21,7 +21,8 @@ pub view GoalCard() {
 }
 
 view Progress(goal: Goal) {
-  live done = goal.progress(session.forecast)
+  // Judging flights is too slow to do at each move of a drag, so that goal waits for the drop.
+  live done = goal.progress(if goal == :feeder { session.saved_forecast } else { session.forecast })
 
   <small>"Goal {Int(goal) + 1} of {Goal.all.size} · {dollars(goal.grant)} grant"</small>
   <h2>{goal.title}</h2>

@@ -1,7 +1,8 @@
+import json
 import test_tabs
-import ../player { early_flight, open_game, text_of }
+import ../player { early_flight, feeder_game, open_game, text_of }
 import ../rules/game { Game }
-import ../rules/samples { airline_of }
+import ../rules/samples { airline_of, false_feeder, true_feeder }
 
 with test_tabs
 
@@ -26,4 +27,33 @@ test "one plane that carries people through the hub both ways hasn't met another
   tab.click("Fly the day")
   tab.click("Skip")
   expect text_of(tab, ".goal h2") == "Make two planes meet"
+}
+
+test "a flight that the day would do better without doesn't count as a feeder" {
+  // The grant goes by the real travelers. With them it adds −$397 in one game, and $139 in another.
+  (seed, next_goal) = each((u32(3), "Fly a feeder"), (u32(1), "Connect 120 travelers in a day"))
+  tab = open_game(feeder_game(false_feeder(), seed: seed))
+  expect text_of(tab, ".goal h2, .progress") == "Fly a feeder | Forecast: 0 of 1"
+  tab.click("Fly the day")
+  tab.click("Skip")
+  expect text_of(tab, ".goal h2") == next_goal
+}
+
+test "one that pays its way does, even if its route doesn't" {
+  tab = open_game(feeder_game(true_feeder()))
+  expect text_of(tab, ".goal h2, .progress") == "Fly a feeder | On course. Fly the day!"
+  tab.click("Fly the day")
+  tab.click("Skip")
+  expect tab.is_visible("Goal met! The council pays you $15,000.")
+}
+
+test "a grant for what was once called a feeder stays paid" {
+  var saved = feeder_game(false_feeder(), seed: 3)
+  saved.fly()
+  expect saved.goal() == :feeder
+
+  // The old rule put the goal in the last day of the log, which ends the save.
+  paid = (json.encode(saved).strip_suffix(`}]}`) else panic("no log")) + `,"goal":"feeder"}]}`
+  tab = open_game(json.decode<Game>(paid))
+  expect text_of(tab, "#cash, .goal h2") == "{dollars(saved.bank)} | Connect 120 travelers in a day"
 }
