@@ -36,6 +36,15 @@ pub live reported = if @is_looking_back and session.yesterday is some(flown) {
   session.forecast
 }
 
+pub live reported_roles = if @is_looking_back and session.yesterdays_roles is some(roles) {
+  roles
+} else {
+  session.forecast_roles
+}
+
+// The day that those roles are of, which is the reported one except during a drag.
+pub live judged = if @is_looking_back { @reported } else { session.saved_forecast }
+
 var wanted_route: Route? = none
 
 pub live route = if @reported.flights.any(flight => flight.route() == @wanted_route) {

@@ -8,6 +8,7 @@ import ./rules/game { Game, typical_crowd }
 import ./rules/plane { Flight, Plane }
 import ./rules/purchases
 import ./rules/report { Transfer }
+import ./rules/roles { Roles }
 import ./rules/scheduling
 import ./views/money { dollars }
 
@@ -51,6 +52,11 @@ pub live forecast = if @plan == @current.plan { @saved_forecast } else { forecas
 live last_flown = @current.last_flown()
 
 pub live yesterday = @last_flown?.fly_again()
+
+// Judging is too slow to do at each move of a drag, so the forecast's roles wait for the drop. They
+// fit the dragged plan meanwhile, since that has the same flights in the same order.
+pub live forecast_roles = Roles(@saved_forecast)
+pub live yesterdays_roles = @yesterday.map(flown => Roles(flown))
 
 pub live is_dragging = @drag is not none
 pub live can_undo = @history.can_undo()

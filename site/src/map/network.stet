@@ -3,7 +3,8 @@ import browser
 import math
 import ../rules/cities { City, Route }
 import ../rules/day { Day }
-import ../rules/report { Feed, Figures, Verdict }
+import ../rules/report { Feed, Figures }
+import ../rules/roles { Roles, Verdict }
 import ../views/money { signed }
 import ./geometry { Curve, Point, place, toward }
 import ./drawing { Pen, city_color, disc, stroke_curve, write }
@@ -18,13 +19,13 @@ table verdict_color(verdict: Verdict) -> Str {
 const dimmed = 0.22
 
 // A route is wider the more people it carries. If any are `featured`, the others are dimmed.
-pub fn paint_routes(pen: Pen, routes: Map<Route, Figures>, featured: [Route]) {
+pub fn paint_routes(pen: Pen, routes: Map<Route, Figures>, roles: Roles, featured: [Route]) {
   for route, figures in routes {
     curve = Curve(route.first, route.second)
     width = 1.5 + F64(figures.aboard).sqrt() / 4.5
     pen.global_alpha = if featured.is_empty() or featured.has(route) { 1.0 } else { dimmed }
     stroke_curve(pen, curve, width + 2.5, "rgb(6 20 36 / 0.45)")
-    stroke_curve(pen, curve, width, verdict_color(figures.verdict()))
+    stroke_curve(pen, curve, width, verdict_color(roles.routes[route].verdict))
   }
 
   pen.global_alpha = 1

@@ -16,25 +16,10 @@ pub data Figures {
   feed: Int = 0,
 }
 
-pub table Verdict | title: Str {
-  earner          | "Earner"
-  feeder          | "Feeder"
-  drain           | "Drain"
-}
-
 pub fn Figures.on_paper(self) -> Int { @takings - @cost }
 
 pub fn Figures.percent_full(self) -> Int {
   if @seats == 0 { 0 } else { @aboard * 100 / @seats }
-}
-
-pub fn Figures.verdict(self) -> Verdict {
-  claim (result == :earner) == (@takings >= @cost)
-
-  // Nothing is called a drain if its travelers paid the airline as much as it cost.
-  claim (result == :drain) == (@takings < @cost and @takings + @feed < @cost)
-
-  if @on_paper() >= 0 { :earner } else if @on_paper() + @feed >= 0 { :feeder } else { :drain }
 }
 
 fn Figures.add(edit self, other: Figures) {

@@ -15,7 +15,7 @@ fn aldermouth_route(flown: Day) -> Figures {
   by_route(flown).get(Route(:halfway, :aldermouth)) else panic("it's flown")
 }
 
-test "a route that loses on paper is a feeder if its travelers make that up elsewhere" {
+test "a route that loses on paper can feed more than it loses" {
   figures = aldermouth_route(with_changers(23))
   expect figures == Figures {
     flights: 2,
@@ -28,16 +28,10 @@ test "a route that loses on paper is a feeder if its travelers make that up else
   }
 
   expect (figures.on_paper(), figures.percent_full()) == (-1775, 31)
-  expect figures.verdict() == :feeder
-}
-
-test "with one traveler fewer, it's a drain" {
-  expect aldermouth_route(with_changers(22)).verdict() == :drain
 }
 
 test "the routes' results and the gates add up to the day's profit" {
   flown = with_changers(23)
-  expect by_route(flown).values().map(it => it.verdict()) == [:feeder, :earner]
   expect by_route(flown).values().sum(it => it.on_paper()) - flown.gate_rent == flown.profit()
 }
 
@@ -47,12 +41,6 @@ test "the report names the routes that are fed, and the flights that people chan
     == [Feed { route: Route(:halfway, :brinsea), dollars: 1794 }]
   expect transfers(flown) == [Transfer { inbound: 0, onward: 3, count: 23 }]
   expect transfers(with_changers(0)).is_empty()
-}
-
-test "breaking even is enough, on paper or with the feed" {
-  expect Figures { takings: 1750, cost: 1750 }.verdict() == :earner
-  expect Figures { takings: 1749, cost: 1750, feed: 1 }.verdict() == :feeder
-  expect Figures { takings: 1748, cost: 1750, feed: 1 }.verdict() == :drain
 }
 
 test "each of three legs feeds the other two, and both changes are counted" {

@@ -1,8 +1,14 @@
 // Which routes and flights pay their way. One that loses on paper is judged by the day without it.
 import ./cities { Route }
 import ./day { Day }
-import ./report { Verdict }
+import ./report
 import ./resale { Resale }
+
+pub table Verdict | title: Str {
+  earner          | "Earner"
+  feeder          | "Feeder"
+  drain           | "Drain"
+}
 
 // `adds` is the day's profit with it, less the profit without it. An earner isn't judged, so has
 // none.

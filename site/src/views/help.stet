@@ -37,9 +37,9 @@ pub view Help() {
         <b class="is-earner">"earner"</b>
         " covers its own costs. A "
         <b class="is-feeder">"feeder"</b>
-        " doesn’t, but its travelers make that up on your other flights. A "
+        " doesn’t, but the day would make no more without it, even once others took its travelers’ seats. Without a "
         <b class="is-drain">"drain"</b>
-        " does neither. Pick a route there to set its fare."
+        ", the day would make more. Each is judged alone. Pick a route there to set its fare."
       </Point>
       <Point title="The forecast">
         "It follows every change, using a typical day’s travelers. The real ones differ a little. Until you fly, anything can be undone for free."

@@ -1,7 +1,8 @@
 // The table of figures that the route report uses for both routes and flights.
 import fields
 import extra/data_table
-import ../rules/report { Figures, Verdict }
+import ../rules/report { Figures }
+import ../rules/roles { Role, Verdict }
 import ./money { Result, dollars }
 
 // `at` is the line's position in its caller's list.
@@ -9,14 +10,14 @@ pub data Line { at: Int, label: Text, full: Int, on_paper: Int, feed: Int, verdi
 
 pub Line is fields.Fields
 
-pub fn Line.new(at: Int, label: Str, figures: Figures) -> Line {
+pub fn Line.new(at: Int, label: Str, figures: Figures, role: Role) -> Line {
   Line {
     at,
     label,
     full: figures.percent_full(),
     on_paper: figures.on_paper(),
     feed: figures.feed,
-    verdict: figures.verdict(),
+    verdict: role.verdict,
   }
 }
 

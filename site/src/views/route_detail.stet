@@ -5,6 +5,7 @@ import ../rules/clock { time_text }
 import ../rules/day { Day }
 import ../rules/fares { Level }
 import ../rules/report
+import ../rules/roles { Roles }
 import ../selection
 import ../session
 import ./money { dollars }
@@ -12,7 +13,7 @@ import ./report_table { Line, ReportTable }
 
 const level_step = 10
 
-pub view RouteDetail(route: Route, shown: Day) {
+pub view RouteDetail(route: Route, shown: Day, roles: Roles) {
   live legs = report.flights_on(route, shown)
   live figures = report.by_flight(shown)
   live lines = @legs.map(
@@ -20,6 +21,7 @@ pub view RouteDetail(route: Route, shown: Day) {
       at,
       "{time_text(shown.flights[at].departs)} ›{shown.flights[at].to.code}",
       @figures[at],
+      roles.flights[at],
     )
   )
 

@@ -2,6 +2,7 @@
 import ../rules/clock { time_text }
 import ../rules/day { Day }
 import ../rules/report
+import ../rules/roles { Roles }
 import ../selection
 import ../session
 import ./money { dollars }
@@ -11,8 +12,12 @@ import ./route_detail { RouteDetail }
 pub view RoutesPanel() {
   <WhichDay/>
   match selection.route {
-    some(route) => <RouteDetail route={route} shown={selection.reported}/>
-    none => <Overview shown={selection.reported}/>
+    some(route) => <RouteDetail
+      route={route}
+      shown={selection.reported}
+      roles={selection.reported_roles}
+    />
+    none => <Overview shown={selection.reported} roles={selection.reported_roles}/>
   }
 }
 
@@ -36,9 +41,12 @@ pub view WhichDay() {
   </div>
 }
 
-view Overview(shown: Day) {
+view Overview(shown: Day, roles: Roles) {
   live routes = report.by_route(shown).map((route, figures) => (route, figures))
-  live lines = List.filled_by(@routes.size, at => Line(at, @routes[at].0.code(), @routes[at].1))
+  live lines = List.filled_by(
+    @routes.size,
+    at => Line(at, @routes[at].0.code(), @routes[at].1, roles.routes[@routes[at].0]),
+  )
 
   <section>
     <ReportTable
@@ -54,18 +62,18 @@ view Overview(shown: Day) {
       <b>"Feeds"</b>" is what the same travelers paid your other routes."
     </p>
   </section>
-  <Feeders shown={shown}/>
+  <Feeders shown={selection.judged} roles={roles}/>
 }
 
-view Feeders(shown: Day) {
+view Feeders(shown: Day, roles: Roles) {
   live figures = report.by_flight(shown)
 
-  if @figures.any(it => it.verdict() == :feeder) {
+  if roles.flights.any(role => role.verdict == :feeder) {
     <section>
       <h3>"Losing flights that earn their keep"</h3>
       <ul class="rows" id="feeders">
         for at, flight in shown.flights key at {
-          if @figures[at].verdict() != :feeder { continue }
+          if roles.flights[at].verdict != :feeder { continue }
           fed = report.fed_by([at], shown).map(feed => feed.route.code()).join(", ")
           <li>
             <div>

@@ -1,14 +1,15 @@
 // The first forecast has 4, 29, 20 and 15 people on Ada's flights, at $104. Sixteen of the 29 go on
 // to Brinsea, and their $153 divides as $75 and $78. A flight costs $1,750, or $2,000 in the rush
 // hour.
+import json
 import test_tabs { BrowserTab, css, open_tab }
-import ../player { early_flight, open_game, rich_game, text_of }
+import ../player { early_flight, feeder_game, hold_and_move, open_game, rich_game, text_of }
 import ../rules/aircraft { Name }
 import ../rules/airline { Airline }
 import ../rules/cities { Route }
 import ../rules/game { Game }
 import ../rules/plane { Plane }
-import ../rules/samples { largest_airline }
+import ../rules/samples { false_feeder, four_spokes, largest_airline, true_feeder }
 import ../rules/scheduling
 import ./money { signed }
 
@@ -41,10 +42,9 @@ test "a higher fare empties seats, and stops at its limit" {
   expect tab.is_disabled("Raise the fare")
 
   // Four people pay $166, and seven pay $198 to go on, which divides as $97 and $101.
-  expect tab.texts(css(".report tr"))[2] == "08:40 ›HAL 30% −$657 $707 Feeder"
+  expect tab.texts(css(".report tr"))[2] == "08:40 ›HAL 30% −$657 $707 Drain"
   tab.click("All routes")
-  expect text_of(tab, "#feeders li")
-    == "08:40 Aldermouth → Halfway Loses $657, but feeds $707 to HAL–BRI"
+  expect tab.count(css("#feeders")) == 0
 }
 
 test "a fare that's been set outlasts a change of timetable, and a reload" {
@@ -98,6 +98,69 @@ test "a route's page closes when its last flight is canceled" {
   }
 
   expect text_of(tab, ".report .link") == "HAL–BRI"
+}
+
+fn open_four_spokes() -> BrowserTab {
+  var saved = Game(1)
+  expect saved.replan(four_spokes())
+  tab = open_game(saved)
+  tab.click("Routes")
+  tab
+}
+
+fn row(tab: BrowserTab, label: Str) -> Text {
+  tab.texts(css(".report tr")).first_where(it => it.starts_with(label)) else panic("no such row")
+}
+
+test "a route that the airline would do better without is a drain, whatever it feeds" {
+  tab = open_four_spokes()
+  expect text_of(tab, "#forecast") == "+$2,948 a day"
+  expect text_of(tab, ".report .link") == "HAL–ALD | HAL–BRI | HAL–COR | HAL–DUN"
+  expect text_of(tab, ".verdict") == "Earner | Earner | Feeder | Drain"
+  tab.click("HAL–DUN")
+  expect row(tab, "09:40").contains(" +$17 ") and row(tab, "09:40").ends_with(" Earner")
+}
+
+test "only a flight that pays its way is listed as earning its keep" {
+  tab = open_game(feeder_game(false_feeder()))
+  tab.click("Routes")
+  expect tab.count(css("#feeders")) == 0
+  other = open_game(feeder_game(true_feeder()))
+  other.click("Routes")
+  expect text_of(other, "#feeders li")
+    == "08:25 Fennick → Halfway Loses $369, but feeds $1,050 to HAL–COR"
+}
+
+test "yesterday is judged with its own timetable, fares and travelers" {
+  // With the real travelers the 11:20 is a feeder, though it's a drain in the forecast.
+  var saved = feeder_game(false_feeder())
+  saved.fly()
+  expect saved.replan(true_feeder().with_level(Route(:halfway, :brinsea), 160))
+  tab = open_game(saved)
+  tab.click("Routes")
+  tab.click("Yesterday")
+  expect text_of(tab, "#feeders b") == "11:20 Halfway → Eskerby"
+  tab.click("HAL–ESK")
+  expect text_of(tab, ".verdict") == "Drain | Drain | Feeder | Drain"
+}
+
+test "the figures follow a drag, and the roles catch up when it's dropped" {
+  tab = open_tab("/")
+  tab.click("Routes")
+  hold_and_move(tab, early_flight, 40.0)
+  expect tab.count(css(".report .gain")) == 2 and text_of(tab, ".verdict") == "Feeder | Feeder"
+  tab.pointer_up()
+  expect tab.count(css(".report .gain")) == 2 and text_of(tab, ".verdict") == "Earner | Earner"
+}
+
+test "the report outlasts another tab's selling the plane that's being dragged" {
+  var elsewhere = Game(1)
+  expect elsewhere.replan(elsewhere.plan.without_plane(:ada))
+  tab = open_game(Game(1))
+  tab.click("Routes")
+  hold_and_move(tab, early_flight, 40.0)
+  tab.store(:local, "game", json.encode(elsewhere))
+  expect text_of(tab, ".report .link, .verdict") == "HAL–BRI | Drain"
 }
 
 // No column has to be scrolled to, and nothing is wider than its cell.

@@ -1,12 +1,14 @@
 import test_tabs { TestColor, open_tab, wait }
 import ../map/geometry { Curve, Point, place }
-import ../player { early_flight, open_game, sky_at, text_of }
+import ../player { early_flight, hold_and_move, open_game, sky_at, text_of }
 import ../rules/game { Game }
+import ../rules/samples { four_spokes }
 
 with test_tabs
 
 const amber = TestColor { r: 255, g: 200, b: 87, a: 255 }
 const green = TestColor { r: 111, g: 227, b: 176, a: 255 }
+const red = TestColor { r: 255, g: 133, b: 133, a: 255 }
 const white = TestColor { r: 255, g: 255, b: 255, a: 255 }
 
 fn spoke(city: City, share: F64) -> Point { Curve(:halfway, city).at(share) }
@@ -21,6 +23,36 @@ test "a route is drawn in the color of its verdict" {
 
   // The two planes now leave together, so Bea is halfway when Ada is.
   expect sky_at(tab, spoke(:brinsea, 0.5)) == white
+}
+
+test "a route that the airline would do better without is red, whatever it feeds" {
+  var saved = Game(1)
+  expect saved.replan(four_spokes())
+  tab = open_game(saved)
+  tab.click("Routes")
+  expect [City.brinsea, :corvane, :dunmarrow].map(city => sky_at(tab, spoke(city, 0.25)))
+    == [green, amber, red]
+}
+
+test "the colors catch up when a dragged flight is dropped" {
+  tab = open_tab("/")
+  hold_and_move(tab, early_flight, 40.0)
+  expect sky_at(tab, spoke(:brinsea, 0.25)) == amber
+  tab.pointer_up()
+  expect sky_at(tab, spoke(:brinsea, 0.25)) == green
+}
+
+test "the colors are yesterday's beside its report, and the forecast's beside a city" {
+  var saved = Game(1)
+  saved.fly()
+  expect saved.replan(saved.plan.without_plane(:ada))
+  tab = open_game(saved)
+  tab.click("Routes")
+  tab.click("Yesterday")
+  expect text_of(tab, ".report tr:has(.is-earner) .link") == "HAL–BRI"
+  expect sky_at(tab, spoke(:brinsea, 0.25)) == green
+  tab.click("City")
+  expect sky_at(tab, spoke(:brinsea, 0.25)) == red
 }
 
 test "picking a journey dims the routes that it doesn't use" {
