@@ -125,9 +125,12 @@ body { font-variant-numeric: tabular-nums; }
 .report .link { white-space: nowrap; color: var(--foreground); font-weight: 600; }
 .report table { table-layout: auto; min-width: 0; font-size: 0.88rem; }
 .report :is(th, td) { height: 2rem; padding: 0 0.3rem; }
+.report td { height: 2.4rem; padding-block: 0.2rem; line-height: 1.2; }
 .report th, .report th button { font-size: 0.76rem; }
 .report th button { margin-inline: 0; padding-inline: 0; }
-.verdict { font-weight: 600; }
+.verdict { display: block; font-weight: 600; }
+.adds { display: block; font-size: 0.76rem; white-space: normal; color: var(--muted-foreground); }
+.adds span { white-space: nowrap; }
 .is-earner { color: var(--earner); }
 .is-feeder { color: var(--feeder); }
 .is-drain { color: var(--drain); }

@@ -39,7 +39,7 @@ pub view Help() {
         <b class="is-feeder">"feeder"</b>
         " doesn’t, but the day would make no more without it, even once others took its travelers’ seats. Without a "
         <b class="is-drain">"drain"</b>
-        ", the day would make more. Each is judged alone. Pick a route there to set its fare."
+        ", the day would make more. The report gives what each adds, judged alone. Pick a route there to set its fare."
       </Point>
       <Point title="The forecast">
         "It follows every change, using a typical day’s travelers. The real ones differ a little. Until you fly, anything can be undone for free."

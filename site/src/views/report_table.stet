@@ -6,7 +6,7 @@ import ../rules/roles { Role, Verdict }
 import ./money { Result, dollars }
 
 // `at` is the line's position in its caller's list.
-pub data Line { at: Int, label: Text, full: Int, on_paper: Int, feed: Int, verdict: Verdict }
+pub data Line { at: Int, label: Text, full: Int, on_paper: Int, feed: Int, verdict: Verdict, adds: Int? }
 
 pub Line is fields.Fields
 
@@ -18,6 +18,7 @@ pub fn Line.new(at: Int, label: Str, figures: Figures, role: Role) -> Line {
     on_paper: figures.on_paper(),
     feed: figures.feed,
     verdict: role.verdict,
+    adds: role.adds,
   }
 }
 
@@ -45,7 +46,10 @@ pub view ReportTable(lines: List<Line>, subject: Str, order: Str, on.pick: Int) 
         "full" => "{line.full}%"
         "on_paper" => <Result amount={line.on_paper}/>
         "feed" => "{dollars(line.feed)}"
-        else => <span class="verdict is-{line.verdict.name}">{line.verdict.title}</span>
+        else => {
+          <span class="verdict is-{line.verdict.name}">{line.verdict.title}</span>
+          if line.adds is some(adds) { <small class="adds">"adds "<span>{dollars(adds)}</span></small> }
+        }
       }
     }
   </data_table.Table>

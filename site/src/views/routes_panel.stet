@@ -2,7 +2,7 @@
 import ../rules/clock { time_text }
 import ../rules/day { Day }
 import ../rules/report
-import ../rules/roles { Roles }
+import ../rules/roles { Role, Roles }
 import ../selection
 import ../session
 import ./money { dollars }
@@ -59,7 +59,8 @@ view Overview(shown: Day, roles: Roles) {
       "A fare is divided among its legs by distance. "
       <b>"On paper"</b>
       " is a route’s share, less the cost of its flights. "
-      <b>"Feeds"</b>" is what the same travelers paid your other routes."
+      <b>"Feeds"</b>" is what the same travelers paid your other routes. What a losing route "
+      <b>"adds"</b>" is the day’s profit with it, less the profit without it, gates aside."
     </p>
   </section>
   <Feeders shown={selection.judged} roles={roles}/>
@@ -73,13 +74,14 @@ view Feeders(shown: Day, roles: Roles) {
       <h3>"Losing flights that earn their keep"</h3>
       <ul class="rows" id="feeders">
         for at, flight in shown.flights key at {
-          if roles.flights[at].verdict != :feeder { continue }
+          Role { verdict: :feeder, adds: some(adds) } = roles.flights[at] else continue
           fed = report.fed_by([at], shown).map(feed => feed.route.code()).join(", ")
           <li>
             <div>
               <b>"{time_text(flight.departs)} {flight.from.title} → {flight.to.title}"</b>
               <small>
-                "Loses {dollars(-@figures[at].on_paper())}, but feeds {dollars(@figures[at].feed)} to {fed}"
+                "Loses {dollars(-@figures[at].on_paper())} on paper, but adds {dollars(adds)}."
+                if not fed.is_empty() { " Feeds {dollars(@figures[at].feed)} to {fed}." }
               </small>
             </div>
           </li>

@@ -2,7 +2,7 @@
 // to Brinsea, and their $153 divides as $75 and $78. A flight costs $1,750, or $2,000 in the rush
 // hour.
 import json
-import test_tabs { BrowserTab, css, open_tab }
+import test_tabs { BrowserTab, css, open_blank_tab, open_tab }
 import ../player { early_flight, feeder_game, hold_and_move, open_game, rich_game, text_of }
 import ../rules/aircraft { Name }
 import ../rules/airline { Airline }
@@ -20,13 +20,13 @@ test "the report shows that a losing route feeds the other, and which flight doe
   tab.click("Routes")
   expect tab.is_disabled("Yesterday")
   expect tab.texts(css(".report tr"))[1..]
-    == ["HAL–BRI 47% −$542 $1,200 Feeder", "HAL–ALD 47% −$892 $1,248 Feeder"]
+    == ["HAL–BRI 47% −$542 $1,200 Feeder adds $658", "HAL–ALD 47% −$892 $1,248 Feeder adds $356"]
   tab.click("HAL–ALD")
   expect tab.texts(css(".report tr"))[1..] == [
-    "07:00 ›ALD 11% −$1,584 $0 Drain",
+    "07:00 ›ALD 11% −$1,584 $0 Drain adds −$2,000",
     "08:40 ›HAL 80% +$552 $1,248 Earner",
     "10:20 ›ALD 55% +$330 $0 Earner",
-    "12:00 ›HAL 41% −$190 $0 Drain",
+    "12:00 ›HAL 41% −$190 $0 Drain adds −$869",
   ]
   expect text_of(tab, "#fed li") == "HAL–BRI $1,248"
   tab.click("08:40 ›HAL")
@@ -42,7 +42,7 @@ test "a higher fare empties seats, and stops at its limit" {
   expect tab.is_disabled("Raise the fare")
 
   // Four people pay $166, and seven pay $198 to go on, which divides as $97 and $101.
-  expect tab.texts(css(".report tr"))[2] == "08:40 ›HAL 30% −$657 $707 Drain"
+  expect tab.texts(css(".report tr"))[2] == "08:40 ›HAL 30% −$657 $707 Drain adds −$282"
   tab.click("All routes")
   expect tab.count(css("#feeders")) == 0
 }
@@ -100,12 +100,10 @@ test "a route's page closes when its last flight is canceled" {
   expect text_of(tab, ".report .link") == "HAL–BRI"
 }
 
-fn open_four_spokes() -> BrowserTab {
-  var saved = Game(1)
-  expect saved.replan(four_spokes())
-  tab = open_game(saved)
-  tab.click("Routes")
-  tab
+fn four_spokes_game() -> Game {
+  var game = Game(1)
+  expect game.replan(four_spokes())
+  game
 }
 
 fn row(tab: BrowserTab, label: Str) -> Text {
@@ -113,7 +111,8 @@ fn row(tab: BrowserTab, label: Str) -> Text {
 }
 
 test "a route that the airline would do better without is a drain, whatever it feeds" {
-  tab = open_four_spokes()
+  tab = open_game(four_spokes_game())
+  tab.click("Routes")
   expect text_of(tab, "#forecast") == "+$2,948 a day"
   expect text_of(tab, ".report .link") == "HAL–ALD | HAL–BRI | HAL–COR | HAL–DUN"
   expect text_of(tab, ".verdict") == "Earner | Earner | Feeder | Drain"
@@ -121,14 +120,36 @@ test "a route that the airline would do better without is a drain, whatever it f
   expect row(tab, "09:40").contains(" +$17 ") and row(tab, "09:40").ends_with(" Earner")
 }
 
+test "what a losing route adds is written under its role, and follows the plan" {
+  tab = open_game(four_spokes_game())
+  tab.click("Routes")
+  expect row(tab, "HAL–DUN").ends_with(" −$266 $276 Drain adds −$406")
+  expect row(tab, "HAL–COR").ends_with(" −$140 $1,047 Feeder adds $227")
+  expect tab.count(css(".adds")) == 2
+  tab.click("Bea, Halfway to Dunmarrow, 08:00")
+  tab.click("Cancel round trip")
+  expect text_of(tab, "#forecast") == "+$3,554 a day"
+  expect row(tab, "HAL–COR").ends_with(" −$140 $1,047 Feeder adds $907")
+}
+
+test "so is what a losing flight adds, whatever its route does" {
+  tab = open_game(feeder_game(true_feeder()))
+  tab.click("Routes")
+  expect row(tab, "HAL–FEN").ends_with(" −$1,577 $1,050 Drain adds −$842")
+  tab.click("HAL–FEN")
+  expect row(tab, "08:25").ends_with(" −$369 $1,050 Feeder adds $366")
+}
+
 test "only a flight that pays its way is listed as earning its keep" {
   tab = open_game(feeder_game(false_feeder()))
   tab.click("Routes")
   expect tab.count(css("#feeders")) == 0
+  tab.click("HAL–ESK")
+  expect row(tab, "11:20").ends_with(" −$407 $792 Drain adds −$266")
   other = open_game(feeder_game(true_feeder()))
   other.click("Routes")
   expect text_of(other, "#feeders li")
-    == "08:25 Fennick → Halfway Loses $369, but feeds $1,050 to HAL–COR"
+    == "08:25 Fennick → Halfway Loses $369 on paper, but adds $366. Feeds $1,050 to HAL–COR."
 }
 
 test "yesterday is judged with its own timetable, fares and travelers" {
@@ -142,6 +163,7 @@ test "yesterday is judged with its own timetable, fares and travelers" {
   expect text_of(tab, "#feeders b") == "11:20 Halfway → Eskerby"
   tab.click("HAL–ESK")
   expect text_of(tab, ".verdict") == "Drain | Drain | Feeder | Drain"
+  expect row(tab, "11:20").ends_with(" −$260 $1,008 Feeder adds $139")
 }
 
 test "the figures follow a drag, and the roles catch up when it's dropped" {
@@ -177,6 +199,20 @@ test "the report's last column is whole on a phone, in the overview and for one 
   expect is_report_whole(tab)
 }
 
+test "on a phone with no mouse, all three roles and what each loser adds can be read" {
+  tab = open_blank_tab()
+  tab.add_touch_screen()
+  tab.resize(360, 740)
+  tab.store(:local, "game", json.encode(four_spokes_game()))
+  tab.visit("/")
+  tab.tap("Routes")
+  expect text_of(tab, ".verdict, .adds")
+    == "Earner | Earner | Feeder | adds $227 | Drain | adds −$406"
+  expect is_report_whole(tab)
+  tab.tap("HAL–DUN")
+  expect tab.count(css(".adds")) == 1 and is_report_whole(tab)
+}
+
 // Eight of the dearest planes shuttle on one route all day, which makes the longest figures.
 fn most_wasteful_airline() -> Airline {
   var built = Airline()
@@ -197,7 +233,12 @@ test "every column is whole at any width, with the longest figures and in any or
   var saved = rich_game(bank: 9_000_000)
   for _ in 0..19 { saved.fly() }
   expect saved.replan(if each(true, false) { most_wasteful_airline() } else { largest_airline() })
-  tab = open_game(saved)
+  tab = open_blank_tab()
+
+  // A touch screen has larger controls.
+  if each(true, false) { tab.add_touch_screen() }
+  tab.store(:local, "game", json.encode(saved))
+  tab.visit("/")
   tab.click("Routes")
   for page in ["HAL–DUN", "All routes"] {
     // The desk is at its narrowest beside the map at 1,000 pixels.
@@ -206,6 +247,8 @@ test "every column is whole at any width, with the longest figures and in any or
       expect is_report_whole(tab)
     }
 
+    // No sum is parted from its minus sign, onto a second line.
+    expect tab.bounding_boxes(css(".adds span")).all(box => box.height < 20.0)
     for column in ["Full", "On paper", "Feeds", "Role"] {
       tab.click(column)
       expect is_report_whole(tab)
@@ -213,4 +256,24 @@ test "every column is whole at any width, with the longest figures and in any or
 
     tab.click(page)
   }
+}
+
+test "every flight of the busiest route can be read on a phone" {
+  set_time_limit(2m)
+  var saved = rich_game(bank: 9_000_000)
+  expect saved.replan(most_wasteful_airline())
+  tab = open_game(saved)
+  tab.resize(360, 740)
+  tab.click("Routes")
+  tab.click("HAL–DUN")
+
+  // The table only draws the rows in view, and a sum that wraps makes its row taller than others.
+  tab.focus(css(".report tr[aria-rowindex='2'] .link"))
+  for _ in 1..saved.plan.flights().size {
+    tab.press("tab")
+    expect tab.count(css(".report tr:focus-within:has(.loss):not(:has(.adds))")) == 0
+  }
+
+  last = tab.bounding_box(css(".report tr[aria-rowindex='97']:focus-within"))
+  expect 0.0 < last.y < 740.0 and is_report_whole(tab)
 }
