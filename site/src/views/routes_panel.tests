@@ -152,6 +152,16 @@ test "only a flight that pays its way is listed as earning its keep" {
     == "08:25 Fennick → Halfway Loses $369 on paper, but adds $366. Feeds $1,050 to HAL–COR."
 }
 
+test "a flight can earn its keep by freeing seats on another, though it feeds nothing" {
+  var saved = rich_game()
+  expect saved.replan(samples.small_hub(53))
+  tab = open_game(saved)
+  tab.click("Routes")
+  expect tab.texts(css("#feeders li")).any(
+    line => line.starts_with("12:35 Aldermouth → Halfway") and line.ends_with("but adds $221.")
+  )
+}
+
 test "yesterday is judged with its own timetable, fares and travelers" {
   // With the real travelers the 11:20 is a feeder, though it's a drain in the forecast.
   var saved = feeder_game(false_feeder())
