@@ -33,7 +33,7 @@ pub fn Goal.progress(self, flown: Day) -> Int {
     :meeting => most_directions_connected(flown)
     :network | :everywhere => flown.journeys_sold()
     :busy_hub | :great_hub => flown.changers()
-    :feeder => Roles(flown).flights.count(role => role.verdict == :feeder)
+    :feeder => Roles(flown).feeder_flights()
     :every_city => City.all.count(city => flown.flights.any(flight => flight.to == city))
   }
 }

@@ -31,6 +31,8 @@ pub fn Roles.new(flown: Day) -> Roles {
   Roles { flights, routes }
 }
 
+pub fn Roles.feeder_flights(self) -> Int { @flights.count(role => role.verdict == :feeder) }
+
 // Judges these flights together.
 fn judge(legs: [Size], flown: Day, resale: Resale) -> Role {
   takings = legs.sum(leg => flown.takings[leg])

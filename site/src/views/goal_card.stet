@@ -21,8 +21,12 @@ pub view GoalCard() {
 }
 
 view Progress(goal: Goal) {
-  // Judging flights is too slow to do at each move of a drag, so that goal waits for the drop.
-  live done = goal.progress(if goal == :feeder { session.saved_forecast } else { session.forecast })
+  // Feeders are counted from the report's roles, so that a drag doesn't judge them at each move.
+  live done = if goal == :feeder {
+    session.forecast_roles.feeder_flights()
+  } else {
+    goal.progress(session.forecast)
+  }
 
   <small>"Goal {Int(goal) + 1} of {Goal.all.size} · {dollars(goal.grant)} grant"</small>
   <h2>{goal.title}</h2>

@@ -1,6 +1,6 @@
 import json
 import test_tabs
-import ../player { early_flight, feeder_game, open_game, text_of }
+import ../player { early_flight, feeder_game, hold_and_move, open_game, text_of }
 import ../rules/game { Game }
 import ../rules/samples { airline_of, false_feeder, true_feeder }
 
@@ -45,6 +45,14 @@ test "one that pays its way does, even if its route doesn't" {
   tab.click("Fly the day")
   tab.click("Skip")
   expect tab.is_visible("Goal met! The council pays you $15,000.")
+}
+
+test "the goal's feeders are counted again when a dragged flight is dropped, and not before" {
+  tab = open_game(feeder_game(true_feeder()))
+  hold_and_move(tab, "Ada, Fennick to Halfway, 08:25", 600.0)
+  expect text_of(tab, ".progress") == "On course. Fly the day!"
+  tab.pointer_up()
+  expect text_of(tab, ".progress") == "Forecast: 0 of 1"
 }
 
 test "a grant for what was once called a feeder stays paid" {
