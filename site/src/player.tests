@@ -46,7 +46,12 @@ pub fn rich_game(bank: Int = 1_000_000, seed: u32 = 1) -> Game {
 // A game on its third day, whose goal is "Fly a feeder".
 pub fn feeder_game(plan: Airline, seed: u32 = 1) -> Game {
   var game = rich_game(bank: 9_000_000, seed: seed)
-  expect game.replan(airline_of(["ALD 07:00, HAL 08:40", "BRI 07:00, HAL 08:40", "COR 07:00, HAL 08:40", "DUN 07:00, HAL 08:40"]))
+  expect game.replan(airline_of([
+    "ALD 07:00, HAL 08:40",
+    "BRI 07:00, HAL 08:40",
+    "COR 07:00, HAL 08:40",
+    "DUN 07:00, HAL 08:40",
+  ]))
   for _ in 0..2 { game.fly() }
   expect game.goal() == :feeder and game.replan(plan)
   game

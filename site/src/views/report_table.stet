@@ -6,7 +6,15 @@ import ../rules/roles { Role, Verdict }
 import ./money { Result, dollars }
 
 // `at` is the line's position in its caller's list.
-pub data Line { at: Int, label: Text, full: Int, on_paper: Int, feed: Int, verdict: Verdict, adds: Int? }
+pub data Line {
+  at: Int,
+  label: Text,
+  full: Int,
+  on_paper: Int,
+  feed: Int,
+  verdict: Verdict,
+  adds: Int?,
+}
 
 pub Line is fields.Fields
 
@@ -48,7 +56,9 @@ pub view ReportTable(lines: List<Line>, subject: Str, order: Str, on.pick: Int) 
         "feed" => "{dollars(line.feed)}"
         else => {
           <span class="verdict is-{line.verdict.name}">{line.verdict.title}</span>
-          if line.adds is some(adds) { <small class="adds">"adds "<span>{dollars(adds)}</span></small> }
+          if line.adds is some(adds) {
+            <small class="adds">"adds "<span>{dollars(adds)}</span></small>
+          }
         }
       }
     }
