@@ -39,7 +39,7 @@ pub fn burden(offer: Offer, traveler: Traveler) -> Int {
 }
 
 // The claims weigh offers with this, so that a slip in `burden` can't change what they mean.
-spec fn fare_and_time(offer: Offer, traveler: Traveler) -> Int {
+pub spec fn fare_and_time(offer: Offer, traveler: Traveler) -> Int {
   opaque
 
   gap = max(offer.departs - traveler.wanted, traveler.wanted - offer.departs)
@@ -86,7 +86,7 @@ pub fn Desk.new(flights: [Flight], levels: Levels) -> Desk {
   }
 }
 
-spec fn is_index(by_journey: [List<Size>], offers: [Offer]) -> Bool {
+pub spec fn is_index(by_journey: [List<Size>], offers: [Offer]) -> Bool {
   by_journey.size == cities.pair_count
     and (every at, offer in offers { by_journey[cities.pair(offer.from, offer.to)].has(at) })
     and every pair, found in by_journey {
@@ -105,7 +105,7 @@ pub fn index(offers: [Offer]) -> List<List<Size>> {
 }
 
 // Whether the offer goes the traveler's way, and beats the boat.
-spec fn suits(offer: Offer, traveler: Traveler) -> Bool {
+pub spec fn suits(offer: Offer, traveler: Traveler) -> Bool {
   offer.from == traveler.from
     and offer.to == traveler.to
     and fare_and_time(offer, traveler) <= traveler.limit
