@@ -3,6 +3,7 @@ import json { Json }
 import ./cities { City }
 import ./day { Day, Sale }
 import ./plane { Flight }
+import ./resale
 import ./roles { Roles }
 
 pub table Goal | title: Str                       | target: Int | grant: Int {
@@ -29,19 +30,44 @@ pub table hint(goal: Goal) -> Str {
 
 // How near a day comes to the goal's target.
 pub fn Goal.progress(self, flown: Day) -> Int {
+  claim if self == :feeder { (result > 0) == has_flown_a_feeder(flown) }
+
   match self {
     :meeting => most_directions_connected(flown)
     :network | :everywhere => flown.journeys_sold()
     :busy_hub | :great_hub => flown.changers()
-    :feeder => Roles(flown).feeder_flights()
+    :feeder => count_feeders(flown)
     :every_city => City.all.count(city => flown.flights.any(flight => flight.to == city))
   }
 }
 
 pub fn Goal.is_met(self, flown: Day) -> Bool {
   claim if self == :meeting and result { have_planes_met(flown) }
+  claim if self == :feeder { result == has_flown_a_feeder(flown) }
 
   @progress(flown) >= @target
+}
+
+fn count_feeders(flown: Day) -> Int {
+  claim (result > 0) == has_flown_a_feeder(flown)
+
+  judged = Roles(flown)
+  prove every leg, flight in flown.flights {
+    (judged.flights[leg].verdict == :feeder)
+      == (flown.takings[leg] < day.cost(flight)
+        and resale.profit_of(flown, [Size(leg)]) <= flown.profit())
+  }
+
+  judged.feeder_flights()
+}
+
+// Some flight lost on paper, though the day would have made no more without it.
+spec fn has_flown_a_feeder(flown: Day) -> Bool {
+  opaque
+
+  any leg, flight in flown.flights {
+    flown.takings[leg] < day.cost(flight) and resale.profit_of(flown, [Size(leg)]) <= flown.profit()
+  }
 }
 
 // People went from one plane to another, both there and back.

@@ -120,6 +120,8 @@ pub data Feed { key route: Route, dollars: Int }
 
 // The positions of a route's flights among the day's.
 pub fn flights_on(route: Route, flown: Day) -> List<Size> {
+  claim result == range_list(0, flown.flights.size).filter(at => flown.flights[at].route() == route)
+
   var found = List<Size>()
   for at, flight in flown.flights {
     if flight.route() == route { found.push(at) }

@@ -2,7 +2,7 @@
 import ./cities { Route }
 import ./day { Day }
 import ./report
-import ./resale { Resale }
+import ./resale { Resale, profit_of }
 
 pub table Verdict | title: Str {
   earner          | "Earner"
@@ -18,6 +18,13 @@ pub data Role { verdict: Verdict, adds: Int? = none }
 pub type Roles { pub readonly flights: List<Role>, pub readonly routes: Map<Route, Role> }
 
 pub fn Roles.new(flown: Day) -> Roles {
+  claim result.flights.size == flown.flights.size
+  claim every leg, role in result.flights { is_deserved(role, [Size(leg)], flown) }
+  claim every flight in flown.flights { result.routes.has(flight.route()) }
+  claim every route, role in result.routes {
+    is_deserved(role, report.flights_on(route, flown), flown)
+  }
+
   resale = Resale(flown)
   flights = List.filled_by(flown.flights.size, leg => judge([leg], flown, resale))
   var routes = Map<Route, Role>()
@@ -31,10 +38,25 @@ pub fn Roles.new(flown: Day) -> Roles {
   Roles { flights, routes }
 }
 
+spec fn is_deserved(role: Role, legs: [Size], flown: Day) -> Bool {
+  if not loses_on_paper(legs, flown) { return role.verdict == :earner and role.adds is none }
+  (role.verdict == :feeder) == (profit_of(flown, legs) <= flown.profit())
+    and role.verdict != :earner
+    and role.adds is some(adds)
+    and adds == flown.profit() - profit_of(flown, legs)
+}
+
+spec fn loses_on_paper(legs: [Size], flown: Day) -> Bool {
+  legs.sum(leg => flown.takings[leg]) < legs.sum(leg => day.cost(flown.flights[leg]))
+}
+
 pub fn Roles.feeder_flights(self) -> Int { @flights.count(role => role.verdict == :feeder) }
 
 // Judges these flights together.
 fn judge(legs: [Size], flown: Day, resale: Resale) -> Role {
+  proved require resale.flown == flown and every leg in legs { leg < flown.flights.size }
+  claim is_deserved(result, legs, flown)
+
   takings = legs.sum(leg => flown.takings[leg])
   if takings >= legs.sum(leg => day.cost(flown.flights[leg])) { return Role { verdict: :earner } }
   adds = flown.profit() - resale.profit_without(legs)
