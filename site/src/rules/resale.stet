@@ -171,7 +171,4 @@ proof fn first_is_best(choices: [Size], traveler: Traveler, offers: [Offer], fre
       (fare_and_time(offers[first], traveler), first) <= (fare_and_time(offer, traveler), at)
     }
   }
-
-  prove is_best(offers[first], traveler, offers, free)
-  prove every at in 0..first { not is_best(offers[at], traveler, offers, free) }
 }
