@@ -1,17 +1,36 @@
-// All that the player decides: the fleet, its timetable and the fares.
+// All that the player decides: the fleet, its timetable, the waves and the fares.
 import json { Json }
 import ./aircraft { Name }
 import ./airports
 import ./cities { City, Route }
+import ./clock { Wave }
 import ./fares { Level, Levels, level_of }
 import ./plane { Flight, Plane }
 
-pub type Airline { pub readonly planes: List<Plane>, pub readonly levels: Levels = Map() }
+// The least time between two waves.
+pub const wave_gap = 30
+
+pub type Airline {
+  pub readonly planes: List<Plane>,
+  pub readonly levels: Levels = Map(),
+  pub readonly waves: List<Wave> = [],
+}
   // The planes are in the order of their names, so no plane is listed twice, with two days to fly.
   // allow(slow-guard): There are eight names, so a longer list fails by its ninth plane.
   claim every later in 0..@planes.size {
     every earlier in 0..later { Int(@planes[earlier].name) < Int(@planes[later].name) }
   }
+  // allow(slow-guard): A day has room for 35 waves, so a longer list fails by its 36th.
+  claim every later in 0..@waves.size {
+    every earlier in 0..later { @waves[earlier] + wave_gap <= @waves[later] }
+  }
+  // allow(slow-guard): The claims above bound the planes and the waves, and a day bounds its stops.
+  claim every plane in @planes { are_among(@waves, plane) }
+
+// Whether the waves that a plane's flights are in are all among these.
+fn are_among(waves: [Wave], plane: Plane) -> Bool {
+  plane.stops.all(stop => stop.wave is none or waves.any(wave => stop.wave == wave))
+}
 
 pub Airline is Json
 
@@ -51,33 +70,54 @@ pub fn Airline.plane(self, name: Name) -> Plane? { @planes.first_where(it => it.
 
 // Puts the plane in place of the one that has its name, or else adds it.
 pub fn Airline.with_plane(self, plane: Plane) -> Airline {
-  claim result.planes.has(plane) and identical(result.levels, @levels)
+  require are_among(@waves, plane)
+  claim result.planes.has(plane) and identical(result.levels, @levels) and result.waves == @waves
   claim every other: Plane {
     other.name == plane.name or result.planes.has(other) == @planes.has(other)
   }
 
   planes = @without_plane(plane.name).planes + [plane]
-  Airline { planes: planes.sorted_by(it => Int(it.name)), levels: @levels }
+  Airline { ..self, planes: planes.sorted_by(it => Int(it.name)) }
 }
 
 pub fn Airline.without_plane(self, name: Name) -> Airline {
-  claim identical(result.levels, @levels)
+  claim identical(result.levels, @levels) and result.waves == @waves
   claim every other: Plane {
     result.planes.has(other) == (@planes.has(other) and other.name != name)
   }
 
-  Airline { planes: @planes.filter(it => it.name != name), levels: @levels }
+  Airline { ..self, planes: @planes.filter(it => it.name != name) }
 }
 
 pub fn Airline.with_level(self, route: Route, level: Level) -> Airline {
-  claim result.planes == @planes and level_of(result.levels, route) == level
+  claim result.planes == @planes
+    and result.waves == @waves
+    and level_of(result.levels, route) == level
   claim every other: Route {
     other == route or level_of(result.levels, other) == level_of(@levels, other)
   }
 
   var levels = @levels
   levels[route] = level
-  Airline { planes: @planes, levels }
+  Airline { ..self, levels }
+}
+
+pub fn Airline.has_room_for(self, wave: Wave) -> Bool {
+  @waves.all(other => (other - wave).abs() >= wave_gap)
+}
+
+// It's none if another wave is too near.
+pub fn Airline.with_wave(self, wave: Wave) -> Airline? {
+  if not @has_room_for(wave) { return none }
+  Airline { ..self, waves: (@waves + [wave]).sorted() }
+}
+
+pub fn Airline.without_wave(self, wave: Wave) -> Airline {
+  Airline {
+    ..self,
+    planes: @planes.map(plane => plane.without_wave(wave)),
+    waves: @waves.filter(other => other != wave),
+  }
 }
 
 // Where a plane last landed. It's none for a new plane, which is delivered to its first stop.
@@ -88,6 +128,7 @@ pub fn Airline.parked(self, plane: Plane) -> City? {
 // A plane with no flights has no reason to move, so it stays where `owned` left it.
 pub fn Airline.with_idle_parked(self, owned: Airline) -> Airline {
   claim identical(result.levels, @levels) and result.planes.size == @planes.size
+  claim result.waves == @waves
   claim every at, plane in @planes {
     after = result.planes[at]
     after.name == plane.name and after.model == plane.model and after.stops == plane.stops
@@ -98,7 +139,7 @@ pub fn Airline.with_idle_parked(self, owned: Airline) -> Airline {
     else => plane
   })
 
-  Airline { planes, levels: @levels }
+  Airline { ..self, planes }
 }
 
 pub fn Airline.unused_name(self) -> Name? { Name.all.first_where(name => @plane(name) is none) }

@@ -12,6 +12,9 @@ pub const step = 5
 
 pub type Minute = Int where 0 <= it <= midnight
 
+// A wave is known by the time that its flights leave the hub.
+pub type Wave = Minute where opening <= it <= curfew and it % step == 0
+
 pub fn time_text(minute: Int) -> Text {
   "{(minute / hour % 24).zero_pad(2)}:{(minute % hour).zero_pad(2)}"
 }

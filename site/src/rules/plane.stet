@@ -5,13 +5,17 @@
 // runs back to the first, so there's no way to write down a flight that starts anywhere else.
 import json { Json }
 import ./aircraft { Model, Name }
-import ./cities { City, Route }
-import ./clock { Minute }
+import ./cities { City, Route, hub }
+import ./clock { Minute, Wave }
 
 // The least time that a plane spends on the ground between two flights.
 pub const turnaround = 30
 
-pub data Stop { city: City, leaves: Minute }
+// A wave's flights land at the hub this long before the others leave.
+pub const wave_minutes = 30
+
+// `wave` is the one that the flight from this stop is in. It's none for a loose flight.
+pub data Stop { city: City, leaves: Minute, wave: Wave? = none }
 
 pub Stop is Json
 
@@ -29,6 +33,7 @@ pub type Plane {
 }
   claim @stops.is_empty() or @stops[0].city == @home
   claim every at in 0..@stops.size { can_leave(@model, @stops, at) }
+  claim every at in 0..@stops.size { keeps_its_wave(@model, @stops, at) }
 
 pub Plane is Json
 
@@ -49,6 +54,17 @@ fn can_leave(model: Model, stops: [Stop], at: Size) -> Bool {
     and stop.leaves + model.minutes(stop.city, to) <= deadline
 }
 
+// When a flight has to leave to be in a wave. It's none unless it's to or from the hub.
+pub fn departure_for(wave: Wave, model: Model, from: City, to: City) -> Minute? {
+  if from == hub { return wave }
+  if to == hub { wave - wave_minutes - model.minutes(from, to) } else { none }
+}
+
+fn keeps_its_wave(model: Model, stops: [Stop], at: Size) -> Bool {
+  wave = stops[at].wave else return true
+  departure_for(wave, model, stops[at].city, city_after(stops, at)) == stops[at].leaves
+}
+
 // The same plane with another day, or none if it couldn't fly that.
 pub fn Plane.with_stops(self, stops: [Stop]) -> Plane? {
   claim if result is some(it) {
@@ -56,7 +72,14 @@ pub fn Plane.with_stops(self, stops: [Stop]) -> Plane? {
   }
 
   if not (every at in 0..stops.size { can_leave(@model, stops, at) }) { return none }
+  if not (every at in 0..stops.size { keeps_its_wave(@model, stops, at) }) { return none }
   Plane { name: @name, model: @model, home: stops.first()?.city else @home, stops }
+}
+
+// The same day, with the flights that were in this wave left loose.
+pub fn Plane.without_wave(self, wave: Wave) -> Plane {
+  stops = @stops.map(stop => if stop.wave == wave { Stop { ..stop, wave: none } } else { stop })
+  Plane { ..self, stops }
 }
 
 pub fn Plane.flight(self, at: Size) -> Flight {

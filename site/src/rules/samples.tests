@@ -3,17 +3,21 @@ import random
 import ./aircraft { Model, Name }
 import ./airline { Airline }
 import ./cities { City, Route }
-import ./clock
+import ./clock { Wave }
+import ./day { Day }
+import ./game { Game }
 import ./plane { Plane, Stop }
 import ./scheduling
 import ./travelers { Traveler }
 
-// Reads a day such as "HAL 06:00, ALD 08:00", which says when the plane leaves each stop.
+// Reads a day such as "HAL 06:00, ALD 09:20 [11:00]", which says when the plane leaves each stop. A
+// time in brackets is that flight's wave.
 pub fn flying(day: Str, name: Name = :ada, model: Model = :pipit) -> Plane {
   var stops = List<Stop>()
   for part in day.split_text(", ") {
     city = City.all.first_where(it => it.code == part[..3]) else panic("no such city")
-    stops.push(Stop { city, leaves: minute(part[4..]) })
+    in_wave = part.cut('[').1.map(time => wave(time[..5]))
+    stops.push(Stop { city, leaves: minute(part[4..9]), wave: in_wave })
   }
 
   Plane(name, model, :halfway).with_stops(stops) else panic("that day can't be flown")
@@ -23,16 +27,44 @@ pub fn minute(time: Str) -> Int {
   (time[..2].to_int() else panic("no hour")) * 60 + (time[3..].to_int() else panic("no minute"))
 }
 
+pub fn wave(time: Str) -> Wave { minute(time) }
+
 pub fn day_of(plane: Plane?) -> Text {
   found = plane else return "refused"
-  found.stops.map(stop => "{stop.city.code} {clock.time_text(stop.leaves)}").join(", ")
+  found.stops.map(stop_text).join(", ")
 }
 
+fn stop_text(stop: Stop) -> Text {
+  in_wave = stop.wave.map(it => " [{clock.time_text(it)}]") else ""
+  "{stop.city.code} {clock.time_text(stop.leaves)}{in_wave}"
+}
+
+pub fn days_of(plan: Airline) -> List<Text> { plan.planes.map(plane => day_of(plane)) }
+pub fn waves_of(plan: Airline) -> Text { plan.waves.map(it => clock.time_text(it)).join(", ") }
+
+// The forecast for a game's first day.
+pub fn first_forecast(plan: Airline) -> Day { day.fly(plan, game.typical_crowd(Game(1).outlook())) }
+
 // An airline of Pipits, each with one of these days.
-pub fn airline_of(days: [Str]) -> Airline {
+pub fn airline_of(days: [Str], waves: [Str] = []) -> Airline {
   var built = Airline()
+  for time in waves {
+    built = built.with_wave(wave(time)) else panic("that wave is too near")
+  }
+
   for at, day in days { built = built.with_plane(flying(day, name: Name.all[at])) }
   built
+}
+
+// A new game's planes, once they meet in a wave.
+pub fn one_wave() -> Airline {
+  airline_of(
+    [
+      "HAL 07:00, ALD 09:20 [11:00], HAL 11:00 [11:00], ALD 12:40",
+      "HAL 07:40, BRI 09:20 [11:00], HAL 11:00 [11:00], BRI 12:40",
+    ],
+    waves: ["11:00"],
+  )
 }
 
 // On the first day's forecast, this has two earners, a feeder to Corvane and a drain to Dunmarrow.

@@ -122,7 +122,7 @@ fn turns_back_at(plane: Plane, at: Size) -> Bool {
 // Moves the day's first flight to its end, so that the plane sleeps at its second stop.
 pub fn first_flight_last(plane: Plane) -> Plane? {
   first = try plane.stops.first()
-  fitted(plane, plane.stops[1..] + [Stop { city: first.city, leaves: clock.opening }])
+  fitted(plane, plane.stops[1..] + [Stop { city: first.city, leaves: clock.opening, wave: none }])
 }
 
 // Moves the day's last flight to its start, so that the plane sleeps at its last stop.
@@ -130,7 +130,8 @@ pub fn last_flight_first(plane: Plane) -> Plane? {
   last = try plane.stops.last()
   fitted(
     plane,
-    [Stop { city: last.city, leaves: clock.opening }] + plane.stops[..plane.stops.size - 1],
+    [Stop { city: last.city, leaves: clock.opening, wave: none }]
+      + plane.stops[..plane.stops.size - 1],
   )
 }
 
