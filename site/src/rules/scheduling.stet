@@ -2,8 +2,8 @@
 // `Plane.with_stops` decides whether that can be flown.
 import ./aircraft { Model }
 import ./cities { City }
-import ./clock { Minute }
-import ./plane { Plane, Stop, city_after, turnaround }
+import ./clock { Minute, Wave }
+import ./plane { Plane, Stop, city_after, departure_for, turnaround }
 
 // How long after leaving this stop the plane could leave the next.
 fn busy_minutes(model: Model, stops: [Stop], at: Size) -> Int {
@@ -22,15 +22,19 @@ fn latest(model: Model, stops: [Stop], at: Size) -> Minute {
   max(next - busy_minutes(model, stops, at), 0)
 }
 
-// Makes the stops fit if it can. It delays those that come too soon, and then brings forward any
-// that would run past the curfew.
+// Makes the stops fit if it can. It puts the flights that are in waves on their times, and delays
+// the loose ones that come too soon. Then it brings forward any that would run into a flight in a
+// wave, or past the curfew.
 fn fitted(plane: Plane, take stops: List<Stop>) -> Plane? {
   claim if result is some(it) {
     it.name == plane.name and it.model == plane.model and is_same_tour(it.stops, old stops)
   }
 
   for at in 0..stops.size {
-    stops[at].leaves = max(stops[at].leaves, earliest(plane.model, stops, at))
+    stops[at].leaves = match stops[at].wave {
+      some(wave) => try departure_for(wave, plane.model, stops[at].city, city_after(stops, at))
+      none => max(stops[at].leaves, earliest(plane.model, stops, at))
+    }
   }
 
   bring_forward(plane.model, edit stops, stops.size)
@@ -44,12 +48,15 @@ spec fn is_same_tour(stops: [Stop], others: [Stop]) -> Bool {
 
 fn bring_forward(model: Model, edit stops: List<Stop>, before: Size) {
   for at in reverse 0..before {
+    if stops[at].wave is not none { continue }
     stops[at].leaves = min(stops[at].leaves, latest(model, stops, at))
   }
 }
 
-// Moves a flight as near to `wanted` as the day allows, and pushes the others out of its way.
+// Moves a loose flight as near to `wanted` as the day allows, and pushes other loose ones out of
+// its way.
 pub fn retimed(plane: Plane, at: Size, wanted: Int) -> Plane {
+  require plane.stops[at].wave is none
   claim result.name == plane.name
     and result.model == plane.model
     and is_same_tour(result.stops, plane.stops)
@@ -62,6 +69,20 @@ pub fn retimed(plane: Plane, at: Size, wanted: Int) -> Plane {
 
 pub fn moved(plane: Plane, at: Size, minutes: Int) -> Plane {
   retimed(plane, at, plane.stops[at].leaves + minutes)
+}
+
+// Puts a flight in a wave, in place of any other. It's none if the flight isn't to or from the hub,
+// or if the plane's other flights can't fit around it.
+pub fn joined(plane: Plane, at: Size, wave: Wave) -> Plane? {
+  var stops = plane.stops
+  stops[at].wave = wave
+  fitted(plane, stops)
+}
+
+pub fn loosened(plane: Plane, at: Size) -> Plane {
+  var stops = plane.stops
+  stops[at].wave = none
+  plane.with_stops(stops) else panic("nothing has moved")
 }
 
 // A plane with a new round trip, whose outward flight is at `at`. `moved` counts the flights that
@@ -95,12 +116,13 @@ fn round_trip_at(plane: Plane, at: Size, from: City, to: City) -> Trip? {
 }
 
 // Leaves out a stop, so that the plane flies straight on to the next. If it only went there and
-// back, both flights go.
+// back, both flights go. Otherwise the flight that now lands somewhere else becomes loose.
 pub fn without_stop(plane: Plane, at: Size) -> Plane? {
   previous = (at + plane.stops.size - 1) % plane.stops.size
   var stops = List<Stop>()
   for index, stop in plane.stops {
-    if index != at and not (index == previous and turns_back_at(plane, at)) { stops.push(stop) }
+    if index == at or (index == previous and turns_back_at(plane, at)) { continue }
+    stops.push(if index == previous { Stop { ..stop, wave: none } } else { stop })
   }
 
   fitted(plane, stops)

@@ -1,6 +1,7 @@
 // From Halfway, a Pipit takes 70 minutes to Aldermouth, Brinsea or Corvane, and 115 to Ivory Sound.
 import random
-import ./samples { day_of, flying, minute, roving_airline }
+import ./game { Game }
+import ./samples { day_of, flying, minute, roving_airline, wave }
 
 const two_trips = "HAL 07:00, ALD 09:00, HAL 15:00, BRI 17:00"
 
@@ -71,6 +72,71 @@ test "a plane can spend the night at another stop" {
 test "a slower model delays the flights that it has to" {
   jet = flying("HAL 06:00, ALD 07:20", model: :albatross)
   expect day_of(with_model(jet, :pipit)) == "HAL 06:00, ALD 07:40"
+}
+
+const in_one_wave = "HAL 07:00, ALD 09:20 [11:00], HAL 11:00 [11:00], ALD 12:40"
+const in_two_waves = "ALD 06:20 [08:00], HAL 08:00 [08:00], COR 09:40 [11:20], HAL 11:20 [11:20]"
+
+test "a flight that joins a wave lands 30 minutes before it or leaves with it, and pushes the rest" {
+  landing = joined(Game(1).plan.planes[0], 1, wave("11:00")) else panic("it fits")
+  expect day_of(landing) == "HAL 07:00, ALD 09:20 [11:00], HAL 11:00, ALD 12:40"
+  expect day_of(joined(landing, 2, wave("11:00"))) == in_one_wave
+  expect day_of(joined(flying(two_trips), 2, wave("10:00")))
+    == "HAL 06:40, ALD 08:20, HAL 10:00 [10:00], BRI 17:00"
+}
+
+test "a flight can't join if the others don't fit, or if it isn't to or from Halfway" {
+  expect joined(flying(in_one_wave), 0, wave("11:00")) is none
+  expect joined(flying(two_trips), 2, wave("09:15")) is none
+  expect joined(flying(two_trips), 2, wave("20:15")) is none
+  expect joined(flying("HAL 07:00, ALD 09:00, BRI 17:00"), 1, wave("11:00")) is none
+}
+
+test "a flight that joins a second wave leaves the first, and one that's loosened stays put" {
+  expect day_of(joined(flying(in_one_wave), 2, wave("14:00")))
+    == "HAL 07:00, ALD 09:20 [11:00], HAL 14:00 [14:00], ALD 15:40"
+  expect day_of(loosened(flying(in_one_wave), 1))
+    == "HAL 07:00, ALD 09:20, HAL 11:00 [11:00], ALD 12:40"
+}
+
+test "a loose flight stops short of one that's in a wave" {
+  expect day_of(moved(flying(in_one_wave), 0, 600)) == in_one_wave.replace("07:00", "07:40")
+  expect day_of(moved(flying(in_one_wave), 3, -600)) == in_one_wave
+}
+
+test "a round trip goes around the flights that are in waves" {
+  trip = round_trip(flying(in_one_wave), :aldermouth, :corvane) else panic("it fits")
+  expect day_of(trip.plane)
+    == "HAL 07:00, ALD 09:20 [11:00], HAL 11:00 [11:00], ALD 12:40, COR 15:00, ALD 17:20"
+  expect round_trip(flying(in_two_waves), :halfway, :eskerby) is none
+}
+
+test "another model keeps its waves, or can't be had" {
+  expect day_of(with_model(flying(in_one_wave), :curlew))
+    == "HAL 07:00, ALD 09:30 [11:00], HAL 11:00 [11:00], ALD 12:40"
+  tight = flying("HAL 08:00 [08:00], ALD 09:30 [11:00]", model: :curlew)
+  expect with_model(tight, :pipit) is none
+  expect day_of(with_model(loosened(tight, 0), :pipit)) == "HAL 07:40, ALD 09:20 [11:00]"
+  expect day_of(with_model(loosened(tight, 1), :pipit)) == "HAL 08:00 [08:00], ALD 09:40"
+}
+
+test "only a flight whose cities change is loosened by leaving out a stop" {
+  expect day_of(without_round_trip(flying(in_two_waves), 1))
+    == "ALD 06:20 [08:00], HAL 11:20 [11:20]"
+  expect day_of(without_stop(flying(in_two_waves), 1))
+    == "ALD 06:20, COR 09:40 [11:20], HAL 11:20 [11:20]"
+
+  // This one still leaves Halfway at the wave's time, but for another city.
+  expect day_of(without_stop(flying("HAL 08:00 [08:00], ALD 10:00, BRI 13:00 [14:40]"), 1))
+    == "HAL 08:00, BRI 13:00 [14:40]"
+}
+
+test "a flight that's moved to the other end of the day is loose, and can't push one in a wave" {
+  expect day_of(first_flight_last(flying(in_two_waves)))
+    == "HAL 08:00 [08:00], COR 09:40 [11:20], HAL 11:20 [11:20], ALD 13:00"
+  expect last_flight_first(flying(in_two_waves)) is none
+  expect day_of(last_flight_first(flying("HAL 08:00 [08:00], ALD 09:40 [11:20]")))
+    == "ALD 06:00, HAL 08:00 [08:00]"
 }
 
 test "retiming never fails, and keeps the cities in order" (
