@@ -85,6 +85,11 @@ pub fn loosened(plane: Plane, at: Size) -> Plane {
   plane.with_stops(stops) else panic("nothing has moved")
 }
 
+// Retimes the flights of one wave for another time. It's none if the plane can't fly that.
+pub fn with_wave_moved(plane: Plane, from: Wave, to: Wave) -> Plane? {
+  fitted(plane, plane.stops.map(it => if it.wave == from { Stop { ..it, wave: to } } else { it }))
+}
+
 // A plane with a new round trip, whose outward flight is at `at`. `moved` counts the flights that
 // had to make room.
 pub data Trip { plane: Plane, at: Size, moved: Int }

@@ -1,0 +1,49 @@
+// Moving things along the timetable, where a wave takes the flights of several planes with it.
+import ./aircraft { Name }
+import ./airline { Airline }
+import ./clock { Wave }
+import ./scheduling
+
+// Something that can be picked and moved: a flight by its place in its plane's day, or a wave by
+// its place among the waves. No move changes those places.
+pub type Piece = flight(Name, Size) | wave(Size)
+
+// `stopped_by` has the planes that kept a wave from going as far as was wanted.
+pub data Move { plan: Airline, stopped_by: List<Name> = [] }
+
+// A flight that's in a wave moves the whole wave.
+pub fn moved(plan: Airline, piece: Piece, minutes: Int) -> Move {
+  match piece {
+    :wave(at) => moved_wave(plan, plan.waves[at], minutes)
+    :flight(name, at) => {
+      plane = plan.plane(name) else panic("the flight is one of the plan's")
+      match plane.stops[at].wave {
+        some(wave) => moved_wave(plan, wave, minutes)
+        none => Move { plan: plan.with_plane(scheduling.moved(plane, at, minutes)) }
+      }
+    }
+  }
+}
+
+fn moved_wave(plan: Airline, wave: Wave, minutes: Int) -> Move {
+  others = plan.without_wave(wave)
+  members = plan.planes.filter(plane => plane.stops.any(stop => stop.wave == wave))
+  var time = wave, stopped_by = List<Name>()
+  for _ in 0..minutes.abs() / clock.step {
+    next = Wave.of(time + if minutes < 0 { -clock.step } else { clock.step }) else break
+    stopped_by = members
+      .filter(plane => scheduling.with_wave_moved(plane, wave, next) is none)
+      .map(plane => plane.name)
+    if not stopped_by.is_empty() or not others.has_room_for(next) { break }
+    time = next
+  }
+
+  var changed = others.with_wave(time) else panic("there was room at each step")
+  for plane in members {
+    changed = changed.with_plane(
+      scheduling.with_wave_moved(plane, wave, time) else panic("it could fly each step")
+    )
+  }
+
+  Move { plan: changed, stopped_by }
+}

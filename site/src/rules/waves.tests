@@ -1,0 +1,56 @@
+import ./samples { airline_of, days_of, first_forecast, one_wave, waves_of }
+
+test "a wave goes as early as its planes can start, and leaves their later flights alone" {
+  early = moved(one_wave(), :wave(0), -600)
+  expect days_of(early.plan) == [
+    "HAL 06:00, ALD 07:40 [09:20], HAL 09:20 [09:20], ALD 12:40",
+    "HAL 06:00, BRI 07:40 [09:20], HAL 09:20 [09:20], BRI 12:40",
+  ]
+  expect early.stopped_by == [Name.ada, :bea] and first_forecast(early.plan).profit() == -567
+}
+
+test "a wave goes as late as its planes can land by the curfew" {
+  late = moved(one_wave(), :wave(0), 900).plan
+  expect waves_of(late) == "20:10" and first_forecast(late).profit() == -753
+  expect late.planes.map(plane => clock.time_text(plane.flight(3).arrives)) == ["23:00", "23:00"]
+}
+
+test "a flight takes its whole wave with it, until a plane couldn't make its next wave" {
+  plan = airline_of(
+    [
+      "HAL 07:00, ALD 09:20 [11:00], HAL 11:00 [11:00], ALD 12:50 [14:30]",
+      "HAL 07:40, BRI 09:20 [11:00], HAL 11:00 [11:00], BRI 12:40",
+    ],
+    waves: ["11:00", "14:30"],
+  )
+
+  later = moved(plan, :flight(:bea, 2), 60)
+  expect days_of(later.plan) == [
+    "HAL 07:00, ALD 09:30 [11:10], HAL 11:10 [11:10], ALD 12:50 [14:30]",
+    "HAL 07:40, BRI 09:30 [11:10], HAL 11:10 [11:10], BRI 12:50",
+  ]
+  expect later.stopped_by == [Name.ada]
+  expect [plan, later.plan].map(it => first_forecast(it).profit()) == [986, 1195]
+
+  // No plane has stopped a wave that went as far as was wanted.
+  expect moved(plan, :flight(:bea, 2), 10) == Move { plan: later.plan }
+}
+
+test "a wave stops 30 minutes short of another, and at the ends of the day, with no plane to blame" {
+  plan = airline_of([], waves: ["08:00", "12:00"])
+  (at, minutes, expected) = each(
+    (0, 900, "11:30, 12:00"),
+    (1, -900, "08:00, 08:30"),
+    (0, -900, "06:00, 12:00"),
+    (1, 900, "08:00, 23:00"),
+  )
+
+  move = moved(plan, :wave(at), minutes)
+  expect waves_of(move.plan) == expected and move.stopped_by.is_empty()
+}
+
+test "a loose flight moves no wave" {
+  move = moved(one_wave(), :flight(:ada, 0), 600)
+  expect days_of(move.plan) == days_of(one_wave()).map(day => day.replace("07:00", "07:40"))
+  expect waves_of(move.plan) == "11:00" and move.stopped_by.is_empty()
+}
