@@ -158,3 +158,23 @@ pub fn roving_airline(seed: Int) -> Airline {
 
   built
 }
+
+// The same airline with up to eight waves, which some of its flights have joined.
+pub fn with_random_waves(plan: Airline, seed: Int) -> Airline {
+  var rng = random.new(seed), built = plan
+  for _ in 0..8 {
+    time = Wave(clock.opening + clock.step * rng.below(205))
+    built = built.with_wave(time) else continue
+    for plane in copy built.planes {
+      if plane.stops.is_empty() { continue }
+      for _ in 0..3 {
+        at = rng.below(plane.stops.size)
+        if scheduling.joined(built.plane(plane.name) else plane, at, time) is some(changed) {
+          built = built.with_plane(changed)
+        }
+      }
+    }
+  }
+
+  built
+}

@@ -1,0 +1,168 @@
+// A slow, plain model of waves, which works from bounds on each flight and never pushes one.
+import json
+import random
+import ./aircraft { Model }
+import ./airline { Airline }
+import ./cities { City }
+import ./clock { Wave }
+import ./plane { Plane }
+import ./purchases
+import ./samples { first_forecast, roving_airline, small_hub, with_random_waves }
+import ./scheduling
+import ./waves
+
+// `held` is a departure that can't give way.
+data Leg { from: City, to: City, departs: Int, minutes: Int, wave: Int?, held: Int? = none }
+
+fn legs_of(plane: Plane) -> List<Leg> {
+  List.filled_by(plane.stops.size, at => {
+    flight = plane.flight(at)
+    Leg {
+      from: flight.from,
+      to: flight.to,
+      departs: flight.departs,
+      minutes: flight.minutes(),
+      wave: plane.stops[at].wave.map(it => Int(it)),
+    }
+  })
+}
+
+fn fixed_time(leg: Leg) -> Int? {
+  wave = leg.wave else return leg.held
+  if leg.from == :halfway { wave } else { wave - 30 - leg.minutes }
+}
+
+fn busy(legs: [Leg]) -> Int { legs.sum(leg => leg.minutes + 30) }
+
+// The earliest and the latest that a leg could leave.
+fn bounds(legs: [Leg], at: Size) -> (Int, Int) {
+  var low = 6 * 60 + busy(legs[..at]), high = 23 * 60 + 30 - busy(legs[at..])
+  for other, leg in legs {
+    time = fixed_time(leg) else continue
+    if other <= at { low = max(low, time + busy(legs[other..at])) }
+    if other >= at { high = min(high, time - busy(legs[at..other])) }
+  }
+
+  (low, high)
+}
+
+// Each leg goes to the nearest time that it can have. It's none if one can have no time.
+fn settled(legs: [Leg]) -> List<Leg>? {
+  var found = List<Leg>()
+  for at, leg in legs {
+    (low, high) = bounds(legs, at)
+    if low > high or (leg.wave is not none and not [leg.from, leg.to].has(:halfway)) { return none }
+    found.push(Leg { ..leg, departs: leg.departs.clamp(low, high), held: none })
+  }
+
+  found
+}
+
+fn rewaved(plane: Plane, from: Int, to: Int) -> List<Leg>? {
+  settled(legs_of(plane).map(leg => if leg.wave == from { Leg { ..leg, wave: to } } else { leg }))
+}
+
+fn replaced<T: Copy>(items: [T], at: Size, item: T) -> List<T> {
+  items[..at] + [item] + items[at + 1..]
+}
+
+fn any_airline(seed: u32) -> Airline {
+  with_random_waves(if seed % 2 == 0 { small_hub(seed) } else { roving_airline(seed) }, seed)
+}
+
+test "any flight joins any wave just if it fits, and the others only give way" (seed: u32) {
+  plan = any_airline(seed)
+  for plane in plan.planes {
+    for at, leg in legs_of(plane) {
+      for wave in plan.waves {
+        expect scheduling.joined(plane, at, wave).map(it => legs_of(it))
+          == settled(replaced(legs_of(plane), at, Leg { ..leg, wave: Int(wave) }))
+      }
+    }
+  }
+}
+
+test "any loose flight goes as far as it can without pushing one in a wave" (seed: u32, steps: i8) {
+  for plane in any_airline(seed).planes {
+    for at, leg in legs_of(plane) {
+      if leg.wave is not none { continue }
+      (low, high) = bounds(legs_of(plane), at)
+      held = (leg.departs + 5 * Int(steps)).clamp(low, high)
+      expect legs_of(scheduling.moved(plane, at, 5 * Int(steps)))
+        == settled(replaced(legs_of(plane), at, Leg { ..leg, held }))
+    }
+  }
+}
+
+test "any wave goes to the nearest time that it can have, and just the planes that stop it are named" (
+  seed: u32,
+  steps: i8,
+) {
+  plan = any_airline(seed)
+  for at, wave in plan.waves {
+    first = if at == 0 { 6 * 60 } else { plan.waves[at - 1] + 30 }
+    last = plan.waves.get(at + 1).map(next => next - 30) else (23 * 60)
+    wanted = wave + 5 * Int(steps)
+    time = range_of(first, last)
+        .filter(it => plan.planes.all(plane => rewaved(plane, wave, it) is not none))
+        .min_by(it => (it - wanted).abs())
+      else panic("it can stay where it is")
+    move = waves.moved(plan, :wave(at), 5 * Int(steps))
+    expect move.plan.waves == replaced(plan.waves, at, Wave(time))
+    expect move.plan.planes.map(it => some(legs_of(it)))
+      == plan.planes.map(plane => rewaved(plane, wave, time))
+    next = (time + (wanted - time).clamp(-5, 5)).clamp(6 * 60, 23 * 60)
+    expect move.stopped_by
+      == plan.planes.filter(plane => rewaved(plane, wave, next) is none).map(plane => plane.name)
+  }
+}
+
+fn range_of(first: Int, last: Int) -> List<Int> {
+  List.filled_by((last - first) / 5 + 1, at => first + 5 * at)
+}
+
+test "any plane can be another model just if that can keep its waves" (seed: u32, model: Model) {
+  for plane in any_airline(seed).planes {
+    legs = legs_of(plane).map(leg => Leg { ..leg, minutes: model.minutes(leg.from, leg.to) })
+    expect scheduling.with_model(plane, model).map(it => it.stops.map(stop => stop.wave))
+      == settled(legs).map(_ => plane.stops.map(stop => stop.wave))
+  }
+}
+
+test "over a long run of the old edits, a flight only leaves its wave when the rules say" (
+  seed: u32,
+) {
+  var rng = random.new(seed), plan = any_airline(seed)
+  for _ in 0..40 {
+    plane = plan.planes[rng.below(plan.planes.size)]
+    legs = legs_of(plane)
+    if legs.is_empty() { continue }
+    at = rng.below(legs.size)
+    (found, touched): (Plane?, List<Int>) = match rng.below(5) {
+      0 => (scheduling.without_stop(plane, at), [at, (at + legs.size - 1) % legs.size])
+      1 => (scheduling.first_flight_last(plane), [0])
+      2 => (scheduling.last_flight_first(plane), [legs.size - 1])
+      else => (scheduling.round_trip(plane, legs[at].from, City.all[rng.below(12)])?.plane, [])
+    }
+
+    changed = found else continue
+    expect legs_of(changed).filter(leg => leg.wave is not none)
+      == legs.filter(leg => leg.wave is not none and touched.all(other => legs[other] != leg))
+    plan = plan.with_plane(changed)
+    expect json.try_decode<Airline>(json.encode(plan)) == plan
+  }
+}
+
+test "the same flights sell the same tickets and cost the same, in waves or loose" (seed: u32) {
+  plan = any_airline(seed)
+  var loose = plan
+  for wave in plan.waves { loose = loose.without_wave(wave) }
+  expect first_forecast(plan) == first_forecast(loose)
+  expect purchases.bill(loose, plan) == 0
+  expect purchases.bill(Airline(), plan) == purchases.bill(Airline(), loose)
+}
+
+test "the generated airlines have plenty of flights in waves, and plenty that are loose" {
+  legs = [u32(0), 1, 2, 3].flat_map(seed => any_airline(seed).planes.flat_map(it => legs_of(it)))
+  expect legs.count(leg => leg.wave is not none) >= 15 and legs.count(leg => leg.wave is none) >= 15
+}
