@@ -21,6 +21,6 @@ pub fn run(order: Order) {
     :let_go => session.cancel_drag()
   }
 
-  // After any of these, another flight may be in the picked one's place.
-  selection.drop_flight()
+  // After any of these, another flight or wave may be in the picked one's place.
+  selection.let_go()
 }

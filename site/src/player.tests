@@ -5,7 +5,7 @@ import ./map/geometry { Point }
 import ./rules/airline { Airline }
 import ./rules/cities
 import ./rules/game { Game }
-import ./rules/samples { airline_of }
+import ./rules/samples { airline_of, days_of, one_wave, waves_of }
 
 // The flight that a new player has to move, so that the two planes meet.
 pub const early_flight = "Ada, Halfway to Aldermouth, 10:20"
@@ -41,6 +41,19 @@ fn color_at(tab: BrowserTab, canvas: Str, point: Point) -> TestColor {
 // A new game, but with money to spare.
 pub fn rich_game(bank: Int = 1_000_000, seed: u32 = 1) -> Game {
   json.decode<Game>(json.encode(Game(seed)).replace(`"bank":30000`, "\"bank\":{bank}"))
+}
+
+// A game with money to spare, whose plan has waves.
+pub fn wave_game(plan: Airline = one_wave()) -> Game {
+  var game = rich_game(bank: 9_000_000)
+  expect game.replan(plan)
+  game
+}
+
+// The saved plan, as each plane's day and then the waves.
+pub fn saved_plan(tab: BrowserTab) -> List<Text> {
+  plan = json.decode<Game>(tab.stored(:local, "game") else panic("nothing is saved")).plan
+  days_of(plan) + [waves_of(plan)]
 }
 
 // A game on its third day, whose goal is "Fly a feeder".

@@ -1,8 +1,8 @@
 // What the player is looking at. None of it is saved.
-import ./rules/aircraft { Name }
 import ./rules/airline { Airline }
 import ./rules/cities { City, Route }
 import ./rules/plane { Flight, Plane }
+import ./rules/waves { Piece }
 import ./session
 
 // A flight of the plan, with its plane and its place in that plane's day.
@@ -20,7 +20,8 @@ pub var topic = Topic.city
 pub var city = City.corvane
 pub var journey = (City.aldermouth, City.brinsea)
 
-var flight_place: (Name, Size)? = none
+// The flight or the wave that's picked on the timetable.
+pub var piece: Piece? = none
 
 pub live pick = find_pick()
 
@@ -54,20 +55,20 @@ pub live route = if @reported.flights.any(flight => flight.route() == @wanted_ro
 }
 
 fn find_pick() -> Pick? {
-  (name, at) = try @flight_place
+  some(:flight(name, at)) = @piece else return none
   found = try session.plan.plane(name)
   Pick { flight: try found.flights().get(at), plane: found, at }
 }
 
-pub fn pick_flight(name: Name, at: Size) { @flight_place = (name, at) }
+pub fn pick_piece(picked: Piece) { @piece = picked }
 
 // One of yesterday's flights may have been moved or canceled since.
 pub fn pick_if_planned(flight: Flight) {
   planned = session.plan.plane(flight.plane)?.flights() else []
-  @flight_place = planned.find(flight).map(at => (flight.plane, at))
+  @piece = planned.find(flight).map(at => Piece.flight(flight.plane, at))
 }
 
-pub fn drop_flight() { @flight_place = none }
+pub fn let_go() { @piece = none }
 
 pub fn pick_city(picked: City) {
   @city = picked

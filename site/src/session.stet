@@ -2,6 +2,7 @@
 import storage
 import extra/undo
 import widgets/toasts
+import ./rules/aircraft { Name }
 import ./rules/airline { Airline }
 import ./rules/day { Day }
 import ./rules/game { Game, typical_crowd }
@@ -9,14 +10,14 @@ import ./rules/plane { Flight, Plane }
 import ./rules/purchases
 import ./rules/report { Transfer }
 import ./rules/roles { Roles }
-import ./rules/scheduling
+import ./rules/waves { Move, Piece }
 import ./views/money { dollars }
 
 const changed_elsewhere = "The airline has just changed in another tab, so try that again."
 
-// A flight that's being dragged. `plane` is as it was before, so that flights which were pushed out
-// of the way spring back.
-data Drag { plane: Plane, at: Size, minutes: Int = 0 }
+// A flight or a wave that's being dragged. `plan` is as it was before, so that flights which were
+// pushed out of the way spring back.
+data Drag { plan: Airline, piece: Piece, minutes: Int = 0 }
 
 // A day that's being shown. It has already been flown and saved, so a reload can't lose or repeat
 // it, but the page goes on showing the game as it was `before` until the day is over.
@@ -29,17 +30,20 @@ pub var replay: Replay? = none
 var unsaved_game = new_game()
 var history = undo.History<Airline>.new(max_steps: 200)
 var drag: Drag? = none
+var last_stopped_by: List<Name> = []
 
 live saved = storage.slot("game", @unsaved_game, on.outside_change: forget_work())
 
 pub live current = @replay?.before else @saved.value
 pub live is_flying = @replay is not none
 
+live dragged = @drag.map(held => waves.moved(held.plan, held.piece, held.minutes))
+
 // The plan as it's shown, which follows a drag before that's saved.
-pub live plan = match @drag {
-  some(held) => @current.plan.with_plane(scheduling.moved(held.plane, held.at, held.minutes))
-  none => @current.plan
-}
+pub live plan = @dragged?.plan else @current.plan
+
+// The planes that are stopping the dragged wave, or that stopped the last change if it moved one.
+pub live stopped_by = @dragged?.stopped_by else @last_stopped_by
 
 pub live outlook = @current.outlook()
 
@@ -78,10 +82,17 @@ pub fn replan(wanted: Airline) -> ignorable Bool {
   true
 }
 
-pub fn replan_plane(changed: Plane) -> ignorable Bool { replan(@current.plan.with_plane(changed)) }
+// `changed` is made from the plan that's shown, whose waves may be in the middle of a drag.
+pub fn replan_plane(changed: Plane) -> ignorable Bool { replan(@plan.with_plane(changed)) }
+
+pub fn move_by(piece: Piece, minutes: Int) { make(waves.moved(@plan, piece, minutes)) }
+
+fn make(move: Move) {
+  if replan(move.plan) { @last_stopped_by = move.stopped_by }
+}
 
 fn save_plan(wanted: Airline) -> ignorable Bool {
-  @drag = none
+  cancel_drag()
   if @is_flying {
     toasts.show("The plan can’t change while the planes are flying it.")
     return false
@@ -139,11 +150,11 @@ pub fn start_again() {
 fn forget_work() {
   @history.clear()
   @replay = none
-  @drag = none
+  cancel_drag()
 }
 
-pub fn begin_drag(held: Plane, at: Size) {
-  if not @is_flying { @drag = Drag { plane: held, at } }
+pub fn begin_drag(piece: Piece) {
+  if not @is_flying { @drag = Drag { plan: @plan, piece } }
 }
 
 pub fn drag_by(minutes: Int) {
@@ -151,7 +162,10 @@ pub fn drag_by(minutes: Int) {
 }
 
 pub fn finish_drag() {
-  if @is_dragging { replan(copy @plan) }
+  if copy @dragged is some(move) { make(move) }
 }
 
-pub fn cancel_drag() { @drag = none }
+pub fn cancel_drag() {
+  @drag = none
+  @last_stopped_by = []
+}

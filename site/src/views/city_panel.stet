@@ -62,7 +62,7 @@ view NewTrip(trip: Trip) {
   live journeys = @forecast.journeys_sold() - session.saved_forecast.journeys_sold()
 
   fn add() {
-    if session.replan(@wanted) { selection.pick_flight(trip.plane.name, trip.at) }
+    if session.replan(@wanted) { selection.pick_piece(:flight(trip.plane.name, trip.at)) }
   }
 
   <li>

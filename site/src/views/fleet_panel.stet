@@ -72,7 +72,7 @@ view ForSale(model: Model) {
 
   fn buy() {
     bought = copy @new_plane else return
-    if session.replan_plane(bought) {
+    if session.replan(session.current.plan.with_plane(bought)) {
       toasts.show("{bought.name.title} is yours. Pick a city on the map to give her a trip.")
     }
   }

@@ -6,6 +6,7 @@ import ../rules/itineraries
 import ../rules/plane { Plane }
 import ../rules/report
 import ../rules/scheduling
+import ../rules/waves { Piece }
 import ../selection { Pick }
 import ../session
 import ./money { Result, dollars }
@@ -51,22 +52,15 @@ view Controls(pick: Pick) {
     .min_by(miss => miss.minutes_short)
   live next_stop = (pick.at + 1) % pick.plane.stops.size
 
-  fn move_by(minutes: Int) {
-    session.replan_plane(scheduling.moved(pick.plane, pick.at, minutes))
-  }
+  live piece = Piece.flight(pick.plane.name, pick.at)
 
   <div class="controls">
-    if @nearest_miss is some(miss) and can_move(pick, miss.minutes_short) {
-      <button class="small wait" on.click={move_by(miss.minutes_short)}>
+    if @nearest_miss is some(miss) and can_wait(pick, miss.minutes_short) {
+      <button class="small wait" on.click={session.move_by(@piece, miss.minutes_short)}>
         "Wait {miss.minutes_short} min for {miss.inbound.from.code}"
       </button>
     }
-    <button class="small icon" aria-label="Five minutes earlier" on.click={move_by(-clock.step)}>
-      <Icon name={icons.chevron_left}/>
-    </button>
-    <button class="small icon" aria-label="Five minutes later" on.click={move_by(clock.step)}>
-      <Icon name={icons.chevron_right}/>
-    </button>
+    <Steps piece={@piece}/>
     if scheduling.without_round_trip(pick.plane, pick.at) is some(lighter) {
       <button class="small" on.click={reshape(lighter)}>"Cancel round trip"</button>
     }
@@ -85,6 +79,23 @@ view Controls(pick: Pick) {
   </div>
 }
 
+view Steps(piece: Piece) {
+  <button
+    class="small icon"
+    aria-label="Five minutes earlier"
+    on.click={session.move_by(piece, -clock.step)}
+  >
+    <Icon name={icons.chevron_left}/>
+  </button>
+  <button
+    class="small icon"
+    aria-label="Five minutes later"
+    on.click={session.move_by(piece, clock.step)}
+  >
+    <Icon name={icons.chevron_right}/>
+  </button>
+}
+
 // `to` is none if the plane couldn't fly its day after the change.
 view Change(to: Plane?, children: view()) {
   <menus.MenuItem disabled={to is none} on.click={reshape(to else return)}>
@@ -92,12 +103,14 @@ view Change(to: Plane?, children: view()) {
   </menus.MenuItem>
 }
 
-fn can_move(pick: Pick, minutes: Int) -> Bool {
+// A flight in a wave can't wait without the rest, and they might push the one that it waits for.
+fn can_wait(pick: Pick, minutes: Int) -> Bool {
+  if pick.plane.stops[pick.at].wave is not none { return false }
   scheduling.moved(pick.plane, pick.at, minutes).flight(pick.at).departs
     == pick.flight.departs + minutes
 }
 
 // These changes renumber the plane's flights, so the pick can't be kept.
 fn reshape(changed: Plane) {
-  if session.replan_plane(changed) { selection.drop_flight() }
+  if session.replan_plane(changed) { selection.let_go() }
 }

@@ -57,7 +57,7 @@ pub action start_again() {
     is_destructive: true,
   ) {
     session.start_again()
-    selection.drop_flight()
+    selection.let_go()
     selection.open(:city)
   }
 }

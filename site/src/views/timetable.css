@@ -4,6 +4,7 @@
   --block: 1.65rem;
   --thread-opacity: 0.7;
   grid-area: timetable;
+  position: relative;
   border-top: 1px solid var(--border);
   background: var(--card);
 }
@@ -14,6 +15,22 @@
   #timetable { --lane: 2.2rem; --block: 1.45rem; }
   #timetable.crowded { --lane: 1.45rem; --block: 1.1rem; }
 }
+
+/* This lies over the foot of the map, so that nothing shifts under a drag. */
+#stopped {
+  position: absolute;
+  bottom: calc(100% + 0.4rem);
+  inset-inline: 0.6rem;
+  width: fit-content;
+  margin: 0 auto;
+  padding: 0.25rem 0.7rem;
+  border: 1px solid var(--drain);
+  border-radius: 0.6rem;
+  background: var(--background);
+  pointer-events: none;
+}
+
+.stopping { color: var(--drain); }
 
 .scroller { overflow-x: auto; }
 .board { position: relative; min-width: 48rem; padding: 1.5rem 0 0.4rem; user-select: none; }

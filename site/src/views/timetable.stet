@@ -6,16 +6,13 @@ import ../rules/clock { hour, time_text }
 import ../rules/goals
 import ../rules/itineraries
 import ../rules/plane { Flight, Plane }
-import ../rules/scheduling
-import ../selection
+import ../rules/aircraft { Name }
 import ../session
 import ./flight_bar { FlightBar }
 import ./gates { Gates }
+import ./handle { Handle }
 import ./threads { Threads }
 import ./timeline { left_of, width_of }
-
-// With Shift held, an arrow key moves a flight by this many minutes.
-const long_step = 30
 
 // Until the first goal is in sight, the flight that needs moving draws attention to itself.
 live beckoning: Flight? = if session.current.goal() == :meeting
@@ -27,6 +24,11 @@ live beckoning: Flight? = if session.current.goal() == :meeting
 
 pub view Timetable() {
   <section id="timetable" aria-label="Timetable" class.crowded={session.plan.planes.size > 4}>
+    <div role="status">
+      if not session.stopped_by.is_empty() {
+        <p id="stopped">"{listed(session.stopped_by)} can’t take this wave any further."</p>
+      }
+    </div>
     <div class="scroller">
       <div class="board">
         <Hours/>
@@ -40,6 +42,14 @@ pub view Timetable() {
     <FlightBar/>
   </section>
 }
+
+fn listed(names: [Name]) -> Text {
+  titles = names.map(name => name.title)
+  last = titles.size - 1
+  if last == 0 { titles[0] } else { "{titles[..last].join(", ")} and {titles[last]}" }
+}
+
+expect listed([:ada]) == "Ada" and listed([:ada, :bea, :dot]) == "Ada, Bea and Dot"
 
 view Hours() {
   <div class="hours" aria-hidden="true">
@@ -60,7 +70,9 @@ view Hours() {
 
 view Lane(plane: Plane) {
   <div class="lane" role="group" aria-label={plane.name.title}>
-    <p class="name"><b>{plane.name.title}</b>" "<small>{plane.model.title}</small></p>
+    <p class="name" class.stopping={session.stopped_by.has(plane.name)}>
+      <b>{plane.name.title}</b>" "<small>{plane.model.title}</small>
+    </p>
     <div class="track">
       if plane.stops.is_empty() {
         <p class="idle">"Pick a city on the map to give {plane.name.title} a trip."</p>
@@ -71,64 +83,21 @@ view Lane(plane: Plane) {
 }
 
 view Block(plane: Plane, at: Size, flight: Flight) {
-  // The press that began a drag of this flight.
-  var grip: PointerEvent? = none
-
   live aboard = session.forecast.aboard_on(flight)
 
-  fn grab(event: PointerEvent) {
-    if event.button != 0 or session.is_dragging { return }
-    @grip = event
-    selection.pick_flight(plane.name, at)
-    session.begin_drag(plane, at)
-  }
-
-  fn slide(event: PointerEvent) {
-    start = @grip else return
-    if event.id != start.id { return }
-    minutes = (event.client_x - start.client_x) / start.width * F64(flight.minutes())
-    session.drag_by((minutes / F64(clock.step)).round().to_int_clamped() * clock.step)
-  }
-
-  fn release(event: PointerEvent, is_dropped: Bool) {
-    if @grip?.id != event.id { return }
-    @grip = none
-    if is_dropped { session.finish_drag() } else { session.cancel_drag() }
-  }
-
-  fn nudge(event: KeyEvent) {
-    direction = match event.key {
-      "ArrowLeft" => -1
-      "ArrowRight" => 1
-      else => return
-    }
-
-    event.prevent_default()
-    selection.pick_flight(plane.name, at)
-    minutes = direction * (if event.shift { long_step } else { clock.step })
-    session.replan_plane(scheduling.moved(plane, at, minutes))
-  }
-
-  <button
+  <Handle
+    piece={:flight(plane.name, at)}
+    start={flight.departs}
+    minutes={flight.minutes()}
     class="plain flight"
     class.beckoning={@beckoning == flight}
     aria-label="{plane.name.title}, {flight.from.title} to {flight.to.title}, {time_text(flight.departs)}"
-    aria-pressed={selection.pick?.flight == flight}
-    style.left="{left_of(flight.departs)}%"
-    style.width="{width_of(flight.minutes())}%"
     style.--from={color_end(flight.from, flight.to).hue}
     style.--to={color_end(flight.to, flight.from).hue}
     style.--load="{@aboard * 100 / flight.model.seats}%"
-    on.pointerdown={grab(event)}
-    on.pointermove={slide(event)}
-    on.pointerup={release(event, true)}
-    on.pointercancel={release(event, false)}
-    on.lostpointercapture={release(event, false)}
-    on.click={selection.pick_flight(plane.name, at)}
-    on.keydown={nudge(event)}
   >
     if flight.to == hub { "{flight.from.code}›" } else { "›{flight.to.code}" }
-  </button>
+  </Handle>
 }
 
 // Nearly every flight touches the hub, so it's the other city's color that tells them apart.
