@@ -22,6 +22,7 @@
   --earner: #6fe3b0;
   --feeder: #ffc857;
   --drain: #ff8585;
+  --wave: #a8dcff;
 }
 
 body { font-variant-numeric: tabular-nums; }

@@ -10,7 +10,11 @@ pub const all = [
   Command { id: Order.fly, label: "Fly the day, or skip to its end", keys: "f" },
   Command { id: Order.undo, label: "Undo", keys: "mod+z" },
   Command { id: Order.redo, label: "Redo", keys: "mod+shift+z" },
-  Command { id: Order.let_go, label: "Cancel a drag, or let go of a flight", keys: "escape" },
+  Command {
+    id: Order.let_go,
+    label: "Cancel a drag, or let go of a flight or a wave",
+    keys: "escape",
+  },
 ]
 
 pub fn run(order: Order) {

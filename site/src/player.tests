@@ -12,12 +12,19 @@ pub const early_flight = "Ada, Halfway to Aldermouth, 10:20"
 
 pub fn text_of(tab: BrowserTab, selector: Str) -> Text { tab.texts(css(selector)).join(" | ") }
 
-// Presses on a flight of 70 minutes, and moves it without letting go.
-pub fn hold_and_move(tab: BrowserTab, flight: Str, minutes: F64) {
-  width = tab.bounding_box(flight).width
-  tab.point_at(flight, 10.0, 10.0)
+// Presses on a flight or a wave, and moves it without letting go.
+pub fn hold_and_move(tab: BrowserTab, piece: Str, minutes: F64) {
+  hour = tab.bounding_box(css(".hours div", text: "10")).width
+  tab.point_at(piece, 10.0, 10.0)
   tab.pointer_down()
-  tab.point_at(flight, 10.0 + width * minutes / 70.0, 10.0)
+  tab.point_at(piece, 10.0 + hour * minutes / 60.0, 10.0)
+}
+
+pub fn add_wave(tab: BrowserTab, time: Str) {
+  tab.click("Add a wave")
+  tab.type("Hour", time[..2])
+  tab.type("Minute", time[3..])
+  tab.click("Add")
 }
 
 pub fn open_game(saved: Game) -> BrowserTab {

@@ -1,6 +1,7 @@
 // What the player is looking at. None of it is saved.
 import ./rules/airline { Airline }
 import ./rules/cities { City, Route }
+import ./rules/clock { Wave }
 import ./rules/plane { Flight, Plane }
 import ./rules/waves { Piece }
 import ./session
@@ -24,6 +25,7 @@ pub var journey = (City.aldermouth, City.brinsea)
 pub var piece: Piece? = none
 
 pub live pick = find_pick()
+pub live wave: Wave? = if @piece is some(:wave(at)) { session.plan.waves.get(at) } else { none }
 
 // The reports are about yesterday only while the plan is still this one, since someone who has just
 // changed it wants to see what that does.

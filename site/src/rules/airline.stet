@@ -77,7 +77,7 @@ pub fn Airline.with_plane(self, plane: Plane) -> Airline {
   }
 
   planes = @without_plane(plane.name).planes + [plane]
-  Airline { ..self, planes: planes.sorted_by(it => Int(it.name)) }
+  Airline { ..copy self, planes: planes.sorted_by(it => Int(it.name)) }
 }
 
 pub fn Airline.without_plane(self, name: Name) -> Airline {
@@ -86,7 +86,7 @@ pub fn Airline.without_plane(self, name: Name) -> Airline {
     result.planes.has(other) == (@planes.has(other) and other.name != name)
   }
 
-  Airline { ..self, planes: @planes.filter(it => it.name != name) }
+  Airline { ..copy self, planes: @planes.filter(it => it.name != name) }
 }
 
 pub fn Airline.with_level(self, route: Route, level: Level) -> Airline {

@@ -1,7 +1,8 @@
-// The strip under the timetable, with the picked flight's figures and what can be done to it.
+// The strip under the timetable, with the figures of the picked flight or wave, and what can be
+// done to it.
 import icons { Icon }
 import widgets/menus
-import ../rules/clock { time_text }
+import ../rules/clock { Wave, time_text }
 import ../rules/itineraries
 import ../rules/plane { Plane }
 import ../rules/report
@@ -16,6 +17,12 @@ pub view FlightBar() {
     if selection.pick is some(pick) {
       <Summary pick={pick}/>
       <Controls pick={pick}/>
+    } else if selection.wave is some(wave) and selection.piece is some(piece) {
+      <WaveSummary wave={wave}/>
+      <div class="controls">
+        <Steps piece={piece}/>
+        <button class="small" on.click={remove(wave)}>"Remove wave"</button>
+      </div>
     } else {
       <p class="muted">"Drag a flight to retime it, or pick one to see how it does."</p>
       <p class="legend muted">
@@ -43,6 +50,12 @@ view Summary(pick: Pick) {
         " on paper · feeds {dollars(figures.feed)}"
       </small>
     }
+  </p>
+}
+
+view WaveSummary(wave: Wave) {
+  <p class="summary">
+    <b>"Wave at {time_text(wave)}"</b>
   </p>
 }
 
@@ -113,4 +126,8 @@ fn can_wait(pick: Pick, minutes: Int) -> Bool {
 // These changes renumber the plane's flights, so the pick can't be kept.
 fn reshape(changed: Plane) {
   if session.replan_plane(changed) { selection.let_go() }
+}
+
+fn remove(wave: Wave) {
+  if session.replan(session.plan.without_wave(wave)) { selection.let_go() }
 }

@@ -13,6 +13,7 @@ import ./gates { Gates }
 import ./handle { Handle }
 import ./threads { Threads }
 import ./timeline { left_of, width_of }
+import ./wave_row { WaveBands, WaveRow }
 
 // Until the first goal is in sight, the flight that needs moving draws attention to itself.
 live beckoning: Flight? = if session.current.goal() == :meeting
@@ -32,7 +33,9 @@ pub view Timetable() {
     <div class="scroller">
       <div class="board">
         <Hours/>
+        <WaveRow/>
         <div class="lanes">
+          <WaveBands/>
           <Threads/>
           for plane in session.plan.planes key plane.name { <Lane plane={plane}/> }
         </div>
