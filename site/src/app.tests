@@ -1,6 +1,6 @@
 import json
 import test_tabs { css, open_blank_tab, open_tab }
-import ./player { early_flight, hold_and_move, open_game, rich_game, text_of }
+import ./player { early_flight, hold_and_move, open_game, rich_game, text_of, wave_game }
 import ./rules/game { Game }
 import ./rules/plane { Plane }
 import ./rules/airline { Airline }
@@ -158,6 +158,34 @@ test "so does a save whose two planes are both Ada" {
   tab.visit("/")
   expect text_of(tab, "#cash, .lane b") == "$30,000 | Ada | Bea"
   expect tab.is_visible("Your saved airline couldn’t be read, so this is a new one.")
+}
+
+test "and so does a save with a flight that's off its wave's time" {
+  tab = open_blank_tab()
+  (on_time, early) =
+    (`"aldermouth","leaves":560,"wave":660`, `"aldermouth","leaves":555,"wave":660`)
+  tab.store(:local, "game", json.encode(wave_game()).replace(on_time, early))
+  tab.visit("/")
+  expect text_of(tab, "#cash, .wave") == "$30,000"
+  expect tab.is_visible("Your saved airline couldn’t be read, so this is a new one.")
+}
+
+test "a save from before there were waves opens with none, and the same forecast" {
+  plan = `{"planes":[{"name":"ada","model":"pipit","home":"halfway","stops":[`
+    + `{"city":"halfway","leaves":420},{"city":"aldermouth","leaves":560},`
+    + `{"city":"halfway","leaves":660},{"city":"aldermouth","leaves":760}]},`
+    + `{"name":"bea","model":"pipit","home":"halfway","stops":[`
+    + `{"city":"halfway","leaves":460},{"city":"brinsea","leaves":560},`
+    + `{"city":"halfway","leaves":660},{"city":"brinsea","leaves":760}]}],"levels":[]}`
+  tab = open_blank_tab()
+  tab.store(
+    :local,
+    "game",
+    "\{\"seed\":1,\"bank\":12345,\"owned\":{plan},\"plan\":{plan},\"log\":[]}",
+  )
+  tab.visit("/")
+  expect text_of(tab, "#cash, #forecast") == "$12,345 | +$882 a day"
+  expect tab.count(css(".wave, .pin")) == 0
 }
 
 test "the game goes on when the browser won't save it" {

@@ -1,5 +1,6 @@
 import test_tabs { css, open_tab }
-import ../player { early_flight, open_game, rich_game, text_of }
+import ../player { early_flight, open_game, rich_game, saved_plan, text_of, wave_game }
+import ../rules/samples { flying, one_wave, wave }
 
 with test_tabs
 
@@ -34,6 +35,18 @@ test "a plane can be swapped or sold, but not the last one" {
   tab.click("Trade Ada")
   expect text_of(tab, "[role=menuitem]")
     == "Swap for the Pipit (+$85,000) | Swap for the Albatross (−$130,000)"
+}
+
+test "a swapped plane keeps its waves, and can't be swapped for one that's too slow for them" {
+  tight = flying("HAL 08:00 [08:00], ALD 09:30 [11:00]", name: :bea, model: :curlew)
+  plan = one_wave().with_wave(wave("08:00")) else panic("there's room")
+  tab = open_game(wave_game(plan.with_plane(tight)))
+  tab.click("Fleet")
+  tab.click("Trade Ada")
+  tab.click("Swap for the Curlew (−$85,000)")
+  expect saved_plan(tab)[0] == "HAL 07:00, ALD 09:30 [11:00], HAL 11:00 [11:00], ALD 12:40"
+  tab.click("Trade Bea")
+  expect tab.is_disabled("The Pipit is too slow for this day")
 }
 
 test "the hangar holds eight" {

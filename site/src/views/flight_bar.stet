@@ -2,6 +2,7 @@
 // done to it.
 import icons { Icon }
 import widgets/menus
+import ../rules/cities { hub }
 import ../rules/clock { Wave, time_text }
 import ../rules/itineraries
 import ../rules/plane { Plane }
@@ -74,6 +75,7 @@ view Controls(pick: Pick) {
       </button>
     }
     <Steps piece={@piece}/>
+    if pick.flight.from == hub or pick.flight.to == hub { <WaveMenu pick={pick}/> }
     if scheduling.without_round_trip(pick.plane, pick.at) is some(lighter) {
       <button class="small" on.click={reshape(lighter)}>"Cancel round trip"</button>
     }
@@ -90,6 +92,35 @@ view Controls(pick: Pick) {
       </Change>
     </menus.Menu>
   </div>
+}
+
+view WaveMenu(pick: Pick) {
+  live own = pick.plane.stops[pick.at].wave
+
+  <menus.Menu id="wave-menu" class="small">
+    view label() {
+      if @own is some(wave) { "In {time_text(wave)} wave" } else { "Join a wave" }
+    }
+    if @own is some(wave) {
+      <menus.MenuItem on.click={session.replan_plane(scheduling.loosened(pick.plane, pick.at))}>
+        "Leave the {time_text(wave)} wave"
+      </menus.MenuItem>
+    }
+    for wave in session.plan.waves if wave != @own {
+      if scheduling.joined(pick.plane, pick.at, wave) is some(changed) {
+        <menus.MenuItem on.click={session.replan_plane(changed)}>
+          "Join the {time_text(wave)} wave"
+        </menus.MenuItem>
+      } else {
+        <menus.MenuItem disabled>
+          "{pick.plane.name.title}’s day can’t fit it in the {time_text(wave)} wave"
+        </menus.MenuItem>
+      }
+    }
+    if session.plan.waves.is_empty() {
+      <menus.MenuItem disabled>"First add a wave, above the timetable"</menus.MenuItem>
+    }
+  </menus.Menu>
 }
 
 view Steps(piece: Piece) {

@@ -1,4 +1,5 @@
 // A flight or a wave on the timetable, as a button that's moved by dragging or by the arrow keys.
+import widgets/menus
 import ../rules/clock
 import ../rules/waves { Piece }
 import ../selection
@@ -35,7 +36,13 @@ pub view Handle(piece: Piece, start: Int, minutes: Int, children: view(), ...but
     if is_dropped { session.finish_drag() } else { session.cancel_drag() }
   }
 
-  fn nudge(event: KeyEvent) {
+  fn hear(event: KeyEvent) {
+    // The bar's menu can be a hundred presses of Tab away.
+    if event.key is "w" | "W" and not (event.ctrl or event.meta or event.alt) {
+      selection.pick_piece(piece)
+      return menus.open_menu("wave-menu")
+    }
+
     direction = match event.key {
       "ArrowLeft" => -1
       "ArrowRight" => 1
@@ -57,7 +64,7 @@ pub view Handle(piece: Piece, start: Int, minutes: Int, children: view(), ...but
     on.pointercancel={release(event, false)}
     on.lostpointercapture={release(event, false)}
     on.click={selection.pick_piece(piece)}
-    on.keydown={nudge(event)}
+    on.keydown={hear(event)}
     ...
   >
     children()

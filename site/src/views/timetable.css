@@ -126,6 +126,20 @@
 .flight:active { cursor: grabbing; }
 .flight[aria-pressed="true"] { box-shadow: 0 0 0 2px var(--card), 0 0 0 4px white; }
 
+/* A flight that's in a wave is pinned to that wave's band. */
+.pin {
+  position: absolute;
+  z-index: 2;
+  top: -0.15rem;
+  width: 0.6rem;
+  height: 0.6rem;
+  translate: -50% -30%;
+  rotate: 45deg;
+  border: 1.5px solid var(--card);
+  background: var(--wave);
+  pointer-events: none;
+}
+
 .beckoning[aria-pressed="false"] { box-shadow: 0 0 0 2px var(--primary); }
 
 @media (prefers-reduced-motion: no-preference) {

@@ -87,6 +87,8 @@ view Lane(plane: Plane) {
 
 view Block(plane: Plane, at: Size, flight: Flight) {
   live aboard = session.forecast.aboard_on(flight)
+  live wave = plane.stops[at].wave
+  live in_wave = @wave.map(it => ", in the {time_text(it)} wave") else ""
 
   <Handle
     piece={:flight(plane.name, at)}
@@ -94,13 +96,16 @@ view Block(plane: Plane, at: Size, flight: Flight) {
     minutes={flight.minutes()}
     class="plain flight"
     class.beckoning={@beckoning == flight}
-    aria-label="{plane.name.title}, {flight.from.title} to {flight.to.title}, {time_text(flight.departs)}"
+    aria-label="{plane.name.title}, {flight.from.title} to {flight.to.title}, {time_text(flight.departs)}{@in_wave}"
     style.--from={color_end(flight.from, flight.to).hue}
     style.--to={color_end(flight.to, flight.from).hue}
     style.--load="{@aboard * 100 / flight.model.seats}%"
   >
     if flight.to == hub { "{flight.from.code}›" } else { "›{flight.to.code}" }
   </Handle>
+  if @wave is not none {
+    <i class="pin" style.left="{left_of(if flight.from == hub { flight.departs } else { flight.arrives })}%"></i>
+  }
 }
 
 // Nearly every flight touches the hub, so it's the other city's color that tells them apart.

@@ -1,0 +1,128 @@
+import test_tabs { BrowserTab, css, open_blank_tab, open_tab }
+import ../player { add_wave, early_flight, open_game, saved_plan, text_of, wave_game }
+import ../rules/samples { airline_of, days_of, one_wave }
+
+with test_tabs
+
+// What a new game's four flights are called, as each one's turn comes to join a wave at 11:00.
+const joiners = [
+  "Ada, Aldermouth to Halfway, 08:40",
+  "Ada, Halfway to Aldermouth, 11:00",
+  "Bea, Brinsea to Halfway, 09:20",
+  "Bea, Halfway to Brinsea, 11:00",
+]
+
+fn has_one_wave(tab: BrowserTab) -> Bool {
+  saved_plan(tab) == days_of(one_wave()) + ["11:00"]
+    and text_of(tab, ".wave, .gates b") == "11:00 | 2 HAL gates"
+    and tab.count(css(".pin")) == 4
+}
+
+test "four flights join a wave, and are still in it after a reload and after the day is flown" {
+  tab = open_tab("/")
+  add_wave(tab, "11:00")
+  for flight in joiners {
+    tab.click(flight)
+    tab.click("Join a wave")
+    tab.click("Join the 11:00 wave")
+  }
+
+  expect has_one_wave(tab) and text_of(tab, "#cash, #forecast") == "$30,000 | +$882 a day"
+  expect tab.is_visible("Ada, Aldermouth to Halfway, 09:20, in the 11:00 wave")
+  tab.reload()
+  expect has_one_wave(tab)
+  tab.click("Fly the day")
+  tab.click("Skip")
+  expect has_one_wave(tab)
+}
+
+// Presses a key until the focus is on the target.
+fn press_until(tab: BrowserTab, key: Str, target: Str) {
+  for _ in 0..60 {
+    if tab.is_focused(target) { return }
+    tab.press(key)
+  }
+
+  panic("the keys don't reach {target}")
+}
+
+test "that can be done by the keys alone, through the bar or with W" {
+  set_time_limit(2m)
+  has_shortcut = each(false, true)
+  tab = open_tab("/")
+  press_until(tab, "tab", "Add a wave")
+  tab.press("enter")
+  press_until(tab, "tab", "Add")
+  tab.press("enter")
+  for flight in joiners {
+    press_until(tab, if has_shortcut or flight == joiners[0] { "tab" } else { "shift+tab" }, flight)
+    if has_shortcut {
+      tab.press("w")
+    } else {
+      tab.press("enter")
+      press_until(tab, "tab", "Join a wave")
+      tab.press("enter")
+    }
+
+    press_until(tab, "down", "Join the 11:00 wave")
+    tab.press("enter")
+  }
+
+  expect has_one_wave(tab)
+}
+
+test "or by touch on a phone, where a finger can also drag the wave" {
+  tab = open_blank_tab()
+  tab.add_touch_screen()
+  tab.resize(360, 740)
+  tab.visit("/")
+  tab.tap("Add a wave")
+  form = tab.bounding_box(css("form"))
+  expect form.x >= 0.0 and form.x + form.width <= 360.0
+  tab.tap("Add")
+  for flight in joiners {
+    for control in [flight, "Join a wave", "Join the 11:00 wave"] { tab.tap(control) }
+    expect not tab.overflows_horizontally(css("html, #flight-bar"))
+  }
+
+  expect has_one_wave(tab)
+  tab.finger_down("Wave at 11:00", 10.0, 10.0)
+  tab.finger_move("Wave at 11:00", 10.0 - tab.bounding_box("Wave at 11:00").width, 10.0)
+  tab.finger_up()
+  expect text_of(tab, ".wave") == "10:00" and not tab.overflows_horizontally(css("#flight-bar"))
+  tab.tap("Remove wave")
+  expect tab.count(css(".wave, .pin")) == 0
+}
+
+test "a flight that can't fit in a wave is told so, and one that leaves a wave doesn't move" {
+  tab = open_game(wave_game())
+  tab.click("Ada, Halfway to Aldermouth, 07:00")
+  tab.click("Join a wave")
+  expect text_of(tab, "[role=menuitem]") == "Ada’s day can’t fit it in the 11:00 wave"
+  expect tab.is_disabled(css("[role=menuitem]"))
+  tab.press("escape")
+  tab.click("Ada, Aldermouth to Halfway, 09:20, in the 11:00 wave")
+  tab.click("In 11:00 wave")
+  tab.click("Leave the 11:00 wave")
+  expect saved_plan(tab)[0] == "HAL 07:00, ALD 09:20, HAL 11:00 [11:00], ALD 12:40"
+  expect tab.count(css(".pin")) == 3 and tab.is_visible("Join a wave")
+}
+
+test "there's nothing to join until a wave is added, or for a flight that misses Halfway" {
+  tab = open_game(wave_game(airline_of(["HAL 07:00, ALD 09:00, BRI 17:00"])))
+  tab.click("Ada, Aldermouth to Brinsea, 09:00")
+  expect not tab.is_visible("Join a wave")
+  tab.click("Ada, Halfway to Aldermouth, 07:00")
+  tab.click("Join a wave")
+  expect text_of(tab, "[role=menuitem]") == "First add a wave, above the timetable"
+}
+
+test "only a loose flight offers to wait for one that it just misses" {
+  tab = open_tab("/")
+  add_wave(tab, "10:20")
+  tab.click(early_flight)
+  expect tab.is_visible("Wait 40 min for BRI")
+  tab.click("Join a wave")
+  tab.click("Join the 10:20 wave")
+  expect tab.count(css(".wait")) == 0
+}
