@@ -26,6 +26,13 @@ pub var piece: Piece? = none
 
 pub live pick = find_pick()
 pub live wave: Wave? = if @piece is some(:wave(at)) { session.plan.waves.get(at) } else { none }
+pub live wave_flights = @wave.map(it => waves.flights_in(session.plan, it)) else []
+
+pub live wave_changes = if @wave is none {
+  []
+} else {
+  waves.changes_among(@wave_flights, session.forecast)
+}
 
 // The reports are about yesterday only while the plan is still this one, since someone who has just
 // changed it wants to see what that does.

@@ -67,6 +67,17 @@ pub fn one_wave() -> Airline {
   )
 }
 
+// Two planes that sleep away from Halfway, and meet there twice.
+pub fn two_waves() -> Airline {
+  airline_of(
+    [
+      "ALD 06:20 [08:00], HAL 08:00 [08:00], COR 09:40 [11:20], HAL 11:20 [11:20]",
+      "BRI 06:20 [08:00], HAL 08:00 [08:00], DUN 09:40 [11:20], HAL 11:20 [11:20]",
+    ],
+    waves: ["08:00", "11:20"],
+  )
+}
+
 // On the first day's forecast, this has two earners, a feeder to Corvane and a drain to Dunmarrow.
 pub fn four_spokes() -> Airline {
   airline_of([
@@ -174,6 +185,29 @@ pub fn with_random_waves(plan: Airline, seed: Int) -> Airline {
         }
       }
     }
+  }
+
+  built
+}
+
+// Eight of the fastest planes, which all meet in each of six waves.
+pub fn eight_in_waves() -> Airline {
+  var built = airline_of([], waves: ["07:30", "10:20", "13:10", "16:00", "18:50", "21:40"])
+  for name in Name.all {
+    var stops = List<Stop>()
+    for turn in 0..5 {
+      to = City.all[1 + (Int(name) + turn) % 6]
+      (out, back) = (built.waves[turn], built.waves[turn + 1])
+      stops.push(Stop { city: :halfway, leaves: out, wave: out })
+      stops.push(Stop {
+        city: to,
+        leaves: back - 30 - Model.albatross.minutes(to, :halfway),
+        wave: back,
+      })
+    }
+
+    built =
+      built.with_plane(Plane(name, :albatross, :halfway).with_stops(stops) else panic("it fits"))
   }
 
   built

@@ -1,7 +1,10 @@
-// Moving things along the timetable, where a wave takes the flights of several planes with it.
+// Waves, which tie the flights of several planes together: moving them, and who changes in them.
 import ./aircraft { Name }
 import ./airline { Airline }
 import ./clock { Wave }
+import ./day { Day }
+import ./plane { Flight }
+import ./report { Transfer }
 import ./scheduling
 
 // Something that can be picked and moved: a flight by its place in its plane's day, or a wave by
@@ -46,4 +49,23 @@ fn moved_wave(plan: Airline, wave: Wave, minutes: Int) -> Move {
   }
 
   Move { plan: changed, stopped_by }
+}
+
+pub fn flights_in(plan: Airline, wave: Wave) -> List<Flight> {
+  var found = List<Flight>()
+  for plane in plan.planes {
+    for at, stop in plane.stops {
+      if stop.wave == wave { found.push(plane.flight(at)) }
+    }
+  }
+
+  found
+}
+
+// The people who land on one of a wave's flights, and leave on another of them in another plane.
+pub fn changes_among(members: [Flight], flown: Day) -> List<Transfer> {
+  report.transfers(flown).filter(transfer => {
+    (inbound, onward) = (flown.flights[transfer.inbound], flown.flights[transfer.onward])
+    inbound.plane != onward.plane and members.has(inbound) and members.has(onward)
+  })
 }

@@ -1,4 +1,4 @@
-import ./samples { airline_of, days_of, first_forecast, one_wave, waves_of }
+import ./samples { airline_of, days_of, first_forecast, one_wave, two_waves, waves_of }
 
 test "a wave goes as early as its planes can start, and leaves their later flights alone" {
   early = moved(one_wave(), :wave(0), -600)
@@ -53,4 +53,26 @@ test "a loose flight moves no wave" {
   move = moved(one_wave(), :flight(:ada, 0), 600)
   expect days_of(move.plan) == days_of(one_wave()).map(day => day.replace("07:00", "07:40"))
   expect waves_of(move.plan) == "11:00" and move.stopped_by.is_empty()
+}
+
+fn changers(plan: Airline) -> List<Int> {
+  plan.waves.map(
+    wave => changes_among(flights_in(plan, wave), first_forecast(plan)).sum(it => it.count)
+  )
+}
+
+test "a wave counts those who land with it and leave with it on another plane" {
+  expect changers(one_wave()) == [42] and changers(two_waves()) == [15, 11]
+  expect first_forecast(two_waves()).profit() == 5855
+}
+
+test "a loose flight isn't counted, even if it's at the wave's time" {
+  plan = one_wave().with_plane(scheduling.loosened(one_wave().planes[0], 1))
+  from_brinsea = first_forecast(plan).journey(:brinsea, :aldermouth).flew
+  expect 0 < from_brinsea < 42 and changers(plan) == [from_brinsea]
+}
+
+test "canceling a trip between two waves leaves the plane in both" {
+  ada = scheduling.without_round_trip(two_waves().planes[0], 1) else panic("it's a round trip")
+  expect first_forecast(two_waves().with_plane(ada)).profit() == 4787
 }

@@ -5,7 +5,7 @@ import widgets/menus
 import ../rules/cities { hub }
 import ../rules/clock { Wave, time_text }
 import ../rules/itineraries
-import ../rules/plane { Plane }
+import ../rules/plane { Plane, wave_minutes }
 import ../rules/report
 import ../rules/scheduling
 import ../rules/waves { Piece }
@@ -55,8 +55,20 @@ view Summary(pick: Pick) {
 }
 
 view WaveSummary(wave: Wave) {
+  live landing = selection.wave_flights.count(flight => flight.to == hub)
+  live changers = selection.wave_changes.sum(transfer => transfer.count)
+
   <p class="summary">
-    <b>"Wave at {time_text(wave)}"</b>
+    <b>
+      "{time_text(wave)} wave: {@changers.with_noun("traveler changes", "travelers change")} planes"
+    </b>
+    <small>
+      if selection.wave_flights.is_empty() {
+        "Pick a flight to join it to this wave."
+      } else {
+        "{@landing} in at {time_text(wave - wave_minutes)} · {selection.wave_flights.size - @landing} out at {time_text(wave)}"
+      }
+    </small>
   </p>
 }
 

@@ -29,6 +29,8 @@ test "four flights join a wave, and are still in it after a reload and after the
 
   expect has_one_wave(tab) and text_of(tab, "#cash, #forecast") == "$30,000 | +$882 a day"
   expect tab.is_visible("Ada, Aldermouth to Halfway, 09:20, in the 11:00 wave")
+  tab.click("Wave at 11:00")
+  expect text_of(tab, ".summary b") == "11:00 wave: 42 travelers change planes"
   tab.reload()
   expect has_one_wave(tab)
   tab.click("Fly the day")

@@ -22,12 +22,14 @@ pub view Threads() {
     preserveAspectRatio="none"
     aria-hidden="true"
     class.has-pick={@picked is not none}
+    class.has-wave={selection.wave is not none}
   >
     for at, transfer in report.transfers(session.forecast) key at {
       (inbound, onward) = (@flights[transfer.inbound], @flights[transfer.onward])
       <path
         class="transfer"
         class.picked={@picked == inbound or @picked == onward}
+        class.in-wave={selection.wave_changes.has(transfer)}
         d={curve(inbound, onward)}
         stroke-width={0.4 + F64(transfer.count).sqrt() * 0.6}
       />

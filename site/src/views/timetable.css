@@ -123,6 +123,7 @@
   touch-action: none;
 }
 
+.flight.dimmed { opacity: 0.55; }
 .flight:active { cursor: grabbing; }
 .flight[aria-pressed="true"] { box-shadow: 0 0 0 2px var(--card), 0 0 0 4px white; }
 
@@ -130,10 +131,9 @@
 .pin {
   position: absolute;
   z-index: 2;
-  top: -0.15rem;
-  width: 0.6rem;
-  height: 0.6rem;
-  translate: -50% -30%;
+  width: calc(var(--block) * 0.4);
+  aspect-ratio: 1;
+  translate: -50% -40%;
   rotate: 45deg;
   border: 1.5px solid var(--card);
   background: var(--wave);

@@ -7,6 +7,7 @@ import ../rules/goals
 import ../rules/itineraries
 import ../rules/plane { Flight, Plane }
 import ../rules/aircraft { Name }
+import ../selection
 import ../session
 import ./flight_bar { FlightBar }
 import ./gates { Gates }
@@ -96,6 +97,7 @@ view Block(plane: Plane, at: Size, flight: Flight) {
     minutes={flight.minutes()}
     class="plain flight"
     class.beckoning={@beckoning == flight}
+    class.dimmed={selection.wave is not none and @wave != selection.wave}
     aria-label="{plane.name.title}, {flight.from.title} to {flight.to.title}, {time_text(flight.departs)}{@in_wave}"
     style.--from={color_end(flight.from, flight.to).hue}
     style.--to={color_end(flight.to, flight.from).hue}
@@ -104,7 +106,10 @@ view Block(plane: Plane, at: Size, flight: Flight) {
     if flight.to == hub { "{flight.from.code}›" } else { "›{flight.to.code}" }
   </Handle>
   if @wave is not none {
-    <i class="pin" style.left="{left_of(if flight.from == hub { flight.departs } else { flight.arrives })}%"></i>
+    <i
+      class="pin"
+      style.left="{left_of(if flight.from == hub { flight.departs } else { flight.arrives })}%"
+    ></i>
   }
 }
 

@@ -54,3 +54,4 @@
 
 form { display: flex; flex-direction: row; align-items: end; gap: 0.5rem; }
 form label { flex: 1; }
+form button { align-self: end; }

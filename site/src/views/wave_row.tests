@@ -1,6 +1,7 @@
 import test_tabs { css, open_tab }
 import ../player { add_wave, hold_and_move, open_game, saved_plan, text_of, wave_game }
-import ../rules/samples { airline_of, days_of, one_wave }
+import ../rules/samples { airline_of, days_of, eight_in_waves, first_forecast, one_wave, two_waves }
+import ../rules/waves
 
 with test_tabs
 
@@ -8,7 +9,8 @@ test "a wave is free, moves nothing, and is refused if it's too near another or 
   tab = open_tab("/")
   add_wave(tab, "11:00")
   expect text_of(tab, "#cash, #forecast, .wave") == "$30,000 | −$2,034 a day | 11:00"
-  expect text_of(tab, ".summary b") == "Wave at 11:00"
+  expect text_of(tab, ".summary")
+    == "11:00 wave: 0 travelers change planes Pick a flight to join it to this wave."
   add_wave(tab, "11:25")
   expect tab.is_visible("A wave at 11:25 would be less than 30 minutes from another.")
   tab.press("escape")
@@ -16,7 +18,8 @@ test "a wave is free, moves nothing, and is refused if it's too near another or 
   expect tab.is_visible("A wave is between 06:00 and 23:00.")
   tab.press("escape")
   add_wave(tab, "06:00")
-  expect text_of(tab, ".wave, .summary b") == "06:00 | 11:00 | Wave at 06:00"
+  expect text_of(tab, ".wave") == "06:00 | 11:00"
+    and text_of(tab, ".wave[aria-pressed=true]") == "06:00"
 }
 
 test "a click on the row adds a wave at that time, whose band covers the half hour before" {
@@ -78,4 +81,33 @@ test "another tab sees a wave move, and its own drag of that wave ends if the wa
     expect text_of(tab, ".wave, .summary") == ""
     expect tab.is_visible("Ada, Halfway to Aldermouth, 11:05")
   }
+}
+
+test "picking a wave counts those who change planes in it, and picks out its flights and threads" {
+  tab = open_game(wave_game(two_waves()))
+  expect tab.count(css("path.in-wave, .dimmed")) == 0
+  tab.click("Wave at 08:00")
+  expect text_of(tab, ".summary")
+    == "08:00 wave: 15 travelers change planes 2 in at 07:30 · 2 out at 08:00"
+  tab.click("Wave at 11:20")
+  expect text_of(tab, ".summary b") == "11:20 wave: 11 travelers change planes"
+  expect tab.count(css(".flight:not(.dimmed)[aria-label$='in the 11:20 wave']")) == 4
+  expect tab.count(css(".dimmed")) == 4
+
+  // Both run from minute 650 to 680, and from one lane to the other.
+  expect tab.count(css("path.in-wave")) == 2
+  for curve in ["M 650 5 C 680 5 650 15 680 15", "M 650 15 C 680 15 650 5 680 5"] {
+    expect tab.count(css("path.in-wave[d='{curve}']")) == 1
+  }
+}
+
+test "eight planes follow a dragged wave, and so does its count" {
+  set_time_limit(2m)
+  tab = open_game(wave_game(eight_in_waves()))
+  hold_and_move(tab, "Wave at 13:10", 60.0)
+  moved = waves.moved(eight_in_waves(), :wave(2), 60).plan
+  changes = waves.changes_among(waves.flights_in(moved, moved.waves[2]), first_forecast(moved))
+  expect text_of(tab, ".summary b")
+    == "13:20 wave: {changes.sum(it => it.count)} travelers change planes"
+  expect tab.count(css("path.in-wave")) == changes.size and changes.size > 20
 }
