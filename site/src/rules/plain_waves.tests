@@ -9,6 +9,7 @@ import ./plane { Plane }
 import ./purchases
 import ./samples { first_forecast, roving_airline, small_hub, with_random_waves }
 import ./scheduling
+import ./trips
 import ./waves
 
 // `held` is a departure that can't give way.
@@ -150,6 +151,64 @@ test "over a long run of the old edits, a flight only leaves its wave when the r
       == legs.filter(leg => leg.wave is not none and touched.all(other => legs[other] != leg))
     plan = plan.with_plane(changed)
     expect json.try_decode<Airline>(json.encode(plan)) == plan
+  }
+}
+
+// The legs in order of time, if each leaves from where the last landed and none has to move.
+fn as_they_are(legs: [Leg]) -> List<Leg>? {
+  day = legs.sorted_by(leg => leg.departs)
+  is_loop = every at in 0..day.size { day[at].to == day[(at + 1) % day.size].from }
+  is_spaced = every at in 1..day.size {
+    day[at - 1].departs + day[at - 1].minutes + 30 <= day[at].departs
+  }
+
+  if is_loop and is_spaced { day } else { none }
+}
+
+test "any plane is offered just the trips in waves that the rules give" (seed: u32, to: City) {
+  plan = any_airline(seed)
+  lighter = plan.planes.filter_map(plane => scheduling.without_round_trip(plane, 0))
+  for plane in plan.planes + lighter + [Plane(:hope, :curlew, :lorrimer)] {
+    minutes = plane.model.minutes(:halfway, to)
+    outs =
+      plan.waves.map(wave => Leg { from: :halfway, to, departs: wave, minutes, wave: Int(wave) })
+    backs = plan.waves.map(wave => Leg {
+      from: to,
+      to: :halfway,
+      departs: wave - 30 - minutes,
+      minutes,
+      wave: Int(wave),
+    })
+
+    var pairs = List<(Leg?, Leg?)>()
+    for out in outs {
+      pairs.push((out, backs.first_where(it => it.departs >= out.departs + minutes + 30)))
+    }
+
+    if plane.home == :halfway or plane.stops.is_empty() {
+      pairs.push(
+        (
+          outs.last_where(it => it.departs + minutes <= 23 * 60),
+          backs.first_where(it => it.departs >= 6 * 60),
+        )
+      )
+    }
+
+    var expected = List<List<Leg>>()
+    for at, pair in pairs {
+      (some(out), some(back)) = pair else continue
+      day = as_they_are(legs_of(plane) + [out, back]) else continue
+      is_night = day[0] == back and day[day.size - 1] == out
+      is_trip = if at < outs.size {
+        day.find(back) == day.find(out).map(it => it + 1)
+      } else {
+        is_night
+      }
+
+      if is_trip and to != :halfway { expected.push(day) }
+    }
+
+    expect trips.in_waves(plane, plan.waves, to).map(trip => legs_of(trip.plane)) == expected
   }
 }
 

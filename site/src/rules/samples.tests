@@ -78,6 +78,12 @@ pub fn two_waves() -> Airline {
   )
 }
 
+// Four waves, with Ada at Halfway from the first to the last, and Bea there with nothing to do.
+pub fn four_waves() -> Airline {
+  airline_of(["ALD 06:20 [08:00], HAL 21:20 [21:20]"], waves: ["08:00", "11:20", "14:40", "21:20"])
+    .with_plane(Plane(:bea, :pipit, :halfway))
+}
+
 // On the first day's forecast, this has two earners, a feeder to Corvane and a drain to Dunmarrow.
 pub fn four_spokes() -> Airline {
   airline_of([

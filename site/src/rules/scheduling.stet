@@ -94,6 +94,9 @@ pub fn with_wave_moved(plane: Plane, from: Wave, to: Wave) -> Plane? {
 // had to make room.
 pub data Trip { plane: Plane, at: Size, moved: Int }
 
+// The place of the flight back, which is the day's first if the plane stays the night.
+pub fn Trip.back_at(self) -> Size { (@at + 1) % @plane.stops.size }
+
 // Adds a round trip, wherever it disturbs the fewest flights. It's none if the plane is never at
 // `from`, or has no time. A plane with nothing to do can start anywhere.
 pub fn round_trip(plane: Plane, from: City, to: City) -> Trip? {
