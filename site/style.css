@@ -72,6 +72,7 @@ body { font-variant-numeric: tabular-nums; }
 
 .origin { display: flex; align-items: center; gap: 0.6rem; white-space: nowrap; }
 .origin select { flex: 1; min-width: 0; }
+.rows .in-waves { color: var(--wave); }
 .too-dear { border-style: dashed; color: var(--muted-foreground); }
 
 .city-name { white-space: nowrap; }

@@ -50,11 +50,10 @@ pub fn rich_game(bank: Int = 1_000_000, seed: u32 = 1) -> Game {
   json.decode<Game>(json.encode(Game(seed)).replace(`"bank":30000`, "\"bank\":{bank}"))
 }
 
-// A game with money to spare, whose plan has waves.
+// A game on its first day, with money to spare, which already owns an airline that has waves.
 pub fn wave_game(plan: Airline = one_wave()) -> Game {
-  var game = rich_game(bank: 9_000_000)
-  expect game.replan(plan)
-  game
+  game = rich_game(bank: 9_000_000)
+  json.decode<Game>(json.encode(game).replace(json.encode(game.plan), json.encode(plan)))
 }
 
 // The saved plan, as each plane's day and then the waves.

@@ -47,7 +47,7 @@ pub live stopped_by = @dragged?.stopped_by else @last_stopped_by
 
 pub live outlook = @current.outlook()
 
-live crowd = typical_crowd(@outlook)
+pub live crowd = typical_crowd(@outlook)
 
 pub live saved_forecast = forecast_for(@current.plan)
 pub live forecast = if @plan == @current.plan { @saved_forecast } else { forecast_for(@plan) }
@@ -72,7 +72,7 @@ task warn_of_lost_save {
   }
 }
 
-pub fn forecast_for(wanted: Airline) -> Day { day.fly(wanted, @crowd) }
+fn forecast_for(wanted: Airline) -> Day { day.fly(wanted, @crowd) }
 
 // Returns false, and says why, if the plan is refused.
 pub fn replan(wanted: Airline) -> ignorable Bool {

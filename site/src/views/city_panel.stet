@@ -3,6 +3,8 @@ import ../rules/airports
 import ../rules/cities { City, hub }
 import ../rules/clock { time_text }
 import ../rules/scheduling { Trip }
+import ../rules/trips { Prospect }
+import ../rules/waves { Piece }
 import ../selection
 import ../session
 import ./city_name { CityName }
@@ -28,7 +30,7 @@ view NewTrips(to: City) {
   var from = if to == hub { City.aldermouth } else { hub }
 
   live planes = session.current.plan.planes
-  live trips = @planes.filter_map(plane => scheduling.round_trip(plane, @from, to))
+  live prospects = trips.prospects(session.current.plan, @from, to, session.crowd)
 
   <section>
     <label class="origin">
@@ -41,7 +43,7 @@ view NewTrips(to: City) {
         }
       </select>
     </label>
-    if @trips.is_empty() {
+    if @prospects.is_empty() {
       <p id="no-trips" class="muted">
         if @planes.any(plane => plane.stops.any(stop => stop.city == @from)) {
           "No plane that calls at {@from.title} has time for this trip. Cancel another, or buy a plane under Fleet."
@@ -51,43 +53,55 @@ view NewTrips(to: City) {
       </p>
     }
     <ul class="rows" id="trips" tabindex="-1">
-      for trip in @trips key trip.plane.name { <NewTrip trip={trip}/> }
+      for prospect in @prospects key (prospect.trip.plane.name, waves_note(prospect.trip)) {
+        <NewTrip prospect={prospect}/>
+      }
     </ul>
   </section>
 }
 
-view NewTrip(trip: Trip) {
-  live wanted = session.current.plan.with_plane(trip.plane)
-  live forecast = session.forecast_for(@wanted)
-  live journeys = @forecast.journeys_sold() - session.saved_forecast.journeys_sold()
+view NewTrip(prospect: Prospect) {
+  live trip = prospect.trip
+  live wanted = session.current.plan.with_plane(@trip.plane)
+  live journeys = prospect.journeys - session.saved_forecast.journeys_sold()
+  live note = waves_note(@trip)
 
   fn add() {
-    if session.replan(@wanted) { selection.pick_piece(:flight(trip.plane.name, trip.at)) }
+    piece = Piece.flight(@trip.plane.name, @trip.at)
+    if session.replan(@wanted) { selection.pick_piece(piece) }
   }
 
   <li>
     <div>
       <span>
-        <b>{trip.plane.name.title}</b>
-        " {time_text(trip.plane.flight(trip.at).departs)}–{time_text(trip.plane.flight(trip.at + 1).arrives)}"
+        <b>{@trip.plane.name.title}</b>
+        " {time_text(@trip.plane.flight(@trip.at).departs)}–{time_text(@trip.plane.flight(@trip.back_at()).arrives)}"
       </span>
+      if @note is some(note) { <small class="in-waves">{note}</small> }
       <small>
-        <Result amount={@forecast.profit() - session.saved_forecast.profit()}/>" a day"
+        <Result amount={prospect.profit - session.saved_forecast.profit()}/>" a day"
         if @journeys > 0 { " · {@journeys.with_noun("more journey", "more journeys")}" }
       </small>
-      if trip.moved > 0 {
-        <small>"Moves {trip.moved.with_noun("other flight", "other flights")}"</small>
+      if @trip.moved > 0 {
+        <small>"Moves {@trip.moved.with_noun("other flight", "other flights")}"</small>
       }
     </div>
     <button
       class="small"
       class.too-dear={not session.current.can_afford(@wanted)}
-      aria-label="Add a trip for {trip.plane.name.title}"
+      aria-label="Add a trip for {@trip.plane.name.title}{@note.map(note => ": {note}") else ""}"
       on.click={add()}
     >
       "Add for {dollars(session.current.price_of(@wanted))}"
     </button>
   </li>
+}
+
+// It's none for a loose trip.
+fn waves_note(trip: Trip) -> Text? {
+  (out, back) = (try trip.plane.stops[trip.at].wave, try trip.plane.stops[trip.back_at()].wave)
+  kind = if trip.back_at() == 0 { "Overnight, waves" } else { "Waves" }
+  "{kind} {time_text(out)} and {time_text(back)}"
 }
 
 view Destinations(city: City) {

@@ -1,5 +1,7 @@
 import test_tabs { css, open_tab }
-import ../player { text_of }
+import ../player { open_game, saved_plan, text_of, wave_game }
+import ../rules/samples { first_forecast, four_waves }
+import ./money { signed }
 
 with test_tabs
 
@@ -31,4 +33,43 @@ test "a trip is no longer offered once the planes’ days are full" {
   tab.click("Ivory Sound")
   for plane in ["Ada", "Ada", "Bea", "Bea"] { tab.click("Add a trip for {plane}") }
   expect tab.has_text(css("#no-trips"), "No plane that calls at Halfway has time")
+}
+
+test "trips in waves are listed among the loose ones, best first, with their prices" {
+  tab = open_game(wave_game(four_waves()))
+  expect tab.texts(css("#trips li")) == [
+    "Ada 14:40–20:50 Waves 14:40 and 21:20 +$2,984 a day · 3 more journeys Add for $7,200",
+    "Ada 11:20–14:10 Waves 11:20 and 14:40 +$2,168 a day · 3 more journeys Add for $7,200",
+    "Bea 14:40–20:50 Waves 14:40 and 21:20 +$1,984 a day · 3 more journeys Add for $7,200",
+    "Ada 08:00–10:50 Waves 08:00 and 11:20 +$1,690 a day · 3 more journeys Add for $7,200",
+    "Ada 08:00–10:50 +$1,690 a day · 3 more journeys Add for $7,200",
+    "Bea 11:20–14:10 Waves 11:20 and 14:40 +$1,168 a day · 3 more journeys Add for $7,200",
+    "Bea 08:00–10:50 Waves 08:00 and 11:20 +$690 a day · 3 more journeys Add for $7,200",
+    "Bea 21:20–07:30 Overnight, waves 21:20 and 08:00 −$1,760 a day · 2 more journeys Add for $8,600",
+    "Bea 06:00–08:50 −$2,325 a day · 2 more journeys Add for $7,200",
+  ]
+}
+
+test "both flights of such a trip join their waves, and it adds what it promised" {
+  (offer, day, cost, change) = each(
+    ("Waves 11:20 and 14:40", "HAL 11:20 [11:20], COR 13:00 [14:40]", 7200, 1168),
+    ("Overnight, waves 21:20 and 08:00", "COR 06:20 [08:00], HAL 21:20 [21:20]", 8600, -1760),
+  )
+
+  saved = wave_game(four_waves())
+  tab = open_game(saved)
+  tab.click("Add a trip for Bea: {offer}")
+  expect saved_plan(tab)[..2] == ["ALD 06:20 [08:00], HAL 21:20 [21:20]", day]
+  expect text_of(tab, "#cash, #forecast")
+    == "{dollars(saved.cash() - cost)} | {signed(first_forecast(four_waves()).profit() + change)} a day"
+  expect text_of(tab, ".summary b").starts_with("Halfway → Corvane")
+}
+
+test "the offers follow a wave that's moved or removed" {
+  tab = open_game(wave_game(four_waves()))
+  tab.press_in("Wave at 14:40", "right")
+  expect tab.is_visible("Add a trip for Ada: Waves 14:45 and 21:20")
+  tab.click("Remove wave")
+  expect tab.is_visible("Add a trip for Ada: Waves 11:20 and 21:20")
+  expect tab.count(css("#trips li")) == 7
 }
