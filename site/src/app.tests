@@ -185,7 +185,7 @@ test "a save from before there were waves opens with none, and the same forecast
   )
   tab.visit("/")
   expect text_of(tab, "#cash, #forecast") == "$12,345 | +$882 a day"
-  expect tab.count(css(".wave, .pin")) == 0
+  expect tab.count(css(".wave, .pinned")) == 0
 }
 
 test "the game goes on when the browser won't save it" {

@@ -15,7 +15,7 @@ const joiners = [
 fn has_one_wave(tab: BrowserTab) -> Bool {
   saved_plan(tab) == days_of(one_wave()) + ["11:00"]
     and text_of(tab, ".wave, .gates b") == "11:00 | 2 HAL gates"
-    and tab.count(css(".pin")) == 4
+    and tab.count(css(".pinned")) == 4
 }
 
 test "four flights join a wave, and are still in it after a reload and after the day is flown" {
@@ -93,7 +93,7 @@ test "or by touch on a phone, where a finger can also drag the wave" {
   tab.finger_up()
   expect text_of(tab, ".wave") == "10:00" and not tab.overflows_horizontally(css("#flight-bar"))
   tab.tap("Remove wave")
-  expect tab.count(css(".wave, .pin")) == 0
+  expect tab.count(css(".wave, .pinned")) == 0
 }
 
 test "a flight that can't fit in a wave is told so, and one that leaves a wave doesn't move" {
@@ -107,7 +107,7 @@ test "a flight that can't fit in a wave is told so, and one that leaves a wave d
   tab.click("In 11:00 wave")
   tab.click("Leave the 11:00 wave")
   expect saved_plan(tab)[0] == "HAL 07:00, ALD 09:20, HAL 11:00 [11:00], ALD 12:40"
-  expect tab.count(css(".pin")) == 3 and tab.is_visible("Join a wave")
+  expect tab.count(css(".pinned")) == 3 and tab.is_visible("Join a wave")
 }
 
 test "there's nothing to join until a wave is added, or for a flight that misses Halfway" {

@@ -102,6 +102,7 @@
 
 /* The bar along a flight's foot shows how full it's expected to be. */
 .flight, .flight:hover {
+  --tone: 80% 72%;
   position: absolute;
   z-index: 1;
   display: grid;
@@ -109,11 +110,10 @@
   height: 100%;
   min-height: 0;
   padding: 0 0 3px;
-  overflow: hidden;
   border-radius: 3px 9px 9px 3px;
   background:
     linear-gradient(90deg, white var(--load), rgb(0 0 0 / 0.55) 0) bottom / 100% 3px no-repeat,
-    linear-gradient(90deg, hsl(var(--from) 80% 72%), hsl(var(--to) 80% 72%));
+    linear-gradient(90deg, hsl(var(--from) var(--tone)), hsl(var(--to) var(--tone)));
   color: #0a1624;
   font-size: 0.68rem;
   font-weight: 700;
@@ -123,22 +123,25 @@
   touch-action: none;
 }
 
-.flight.dimmed { opacity: 0.55; }
+.flight.dimmed { --tone: 18% 52%; }
 .flight:active { cursor: grabbing; }
 .flight[aria-pressed="true"] { box-shadow: 0 0 0 2px var(--card), 0 0 0 4px white; }
 
 /* A flight that's in a wave is pinned to that wave's band. */
-.pin {
+.pinned::after {
+  content: "";
   position: absolute;
-  z-index: 2;
+  top: 0;
+  left: 0;
   width: calc(var(--block) * 0.4);
   aspect-ratio: 1;
   translate: -50% -40%;
   rotate: 45deg;
   border: 1.5px solid var(--card);
   background: var(--wave);
-  pointer-events: none;
 }
+
+.pinned.inbound::after { left: 100%; }
 
 .beckoning[aria-pressed="false"] { box-shadow: 0 0 0 2px var(--primary); }
 

@@ -2,7 +2,7 @@
 import ../playback
 import ../rules/airports
 import ../rules/cities { City, hub }
-import ../rules/clock { hour, time_text }
+import ../rules/clock { Wave, hour, time_text }
 import ../rules/goals
 import ../rules/itineraries
 import ../rules/plane { Flight, Plane }
@@ -81,36 +81,34 @@ view Lane(plane: Plane) {
       if plane.stops.is_empty() {
         <p class="idle">"Pick a city on the map to give {plane.name.title} a trip."</p>
       }
-      for at, flight in plane.flights() key at { <Block plane={plane} at={at} flight={flight}/> }
+      for at, flight in plane.flights() key at {
+        <Block at={at} flight={flight} wave={plane.stops[at].wave}/>
+      }
     </div>
   </div>
 }
 
-view Block(plane: Plane, at: Size, flight: Flight) {
+view Block(at: Size, flight: Flight, wave: Wave?) {
   live aboard = session.forecast.aboard_on(flight)
-  live wave = plane.stops[at].wave
-  live in_wave = @wave.map(it => ", in the {time_text(it)} wave") else ""
+  live is_dimmed = selection.wave is not none and wave != selection.wave
+  live in_wave = wave.map(it => ", in the {time_text(it)} wave") else ""
 
   <Handle
-    piece={:flight(plane.name, at)}
+    piece={:flight(flight.plane, at)}
     start={flight.departs}
     minutes={flight.minutes()}
     class="plain flight"
     class.beckoning={@beckoning == flight}
-    class.dimmed={selection.wave is not none and @wave != selection.wave}
-    aria-label="{plane.name.title}, {flight.from.title} to {flight.to.title}, {time_text(flight.departs)}{@in_wave}"
+    class.pinned={wave is not none}
+    class.inbound={flight.to == hub}
+    class.dimmed={@is_dimmed}
+    aria-label="{flight.plane.title}, {flight.from.title} to {flight.to.title}, {time_text(flight.departs)}{@in_wave}"
     style.--from={color_end(flight.from, flight.to).hue}
     style.--to={color_end(flight.to, flight.from).hue}
     style.--load="{@aboard * 100 / flight.model.seats}%"
   >
     if flight.to == hub { "{flight.from.code}›" } else { "›{flight.to.code}" }
   </Handle>
-  if @wave is not none {
-    <i
-      class="pin"
-      style.left="{left_of(if flight.from == hub { flight.departs } else { flight.arrives })}%"
-    ></i>
-  }
 }
 
 // Nearly every flight touches the hub, so it's the other city's color that tells them apart.
