@@ -19,7 +19,7 @@ pub view RouteDetail(route: Route, shown: Day, roles: Roles) {
   live lines = @legs.map(
     at => Line(
       at,
-      "{time_text(shown.flights[at].departs)} ›{shown.flights[at].to.code}",
+      "{time_text(shown.flights[at].departs)}\n{shown.flights[at].from.code}→{shown.flights[at].to.code}",
       @figures[at],
       roles.flights[at],
     )

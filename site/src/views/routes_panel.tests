@@ -23,13 +23,13 @@ test "the report shows that a losing route feeds the other, and which flight doe
     == ["HAL–BRI 47% −$542 $1,200 Feeder adds $658", "HAL–ALD 47% −$892 $1,248 Feeder adds $356"]
   tab.click("HAL–ALD")
   expect tab.texts(css(".report tr"))[1..] == [
-    "07:00 ›ALD 11% −$1,584 $0 Drain adds −$2,000",
-    "08:40 ›HAL 80% +$552 $1,248 Earner",
-    "10:20 ›ALD 55% +$330 $0 Earner",
-    "12:00 ›HAL 41% −$190 $0 Drain adds −$869",
+    "07:00 HAL→ALD 11% −$1,584 $0 Drain adds −$2,000",
+    "08:40 ALD→HAL 80% +$552 $1,248 Earner",
+    "10:20 HAL→ALD 55% +$330 $0 Earner",
+    "12:00 ALD→HAL 41% −$190 $0 Drain adds −$869",
   ]
   expect text_of(tab, "#fed li") == "HAL–BRI $1,248"
-  tab.click("08:40 ›HAL")
+  tab.click("08:40 ALD→HAL")
   expect text_of(tab, ".summary b") == "Aldermouth → Halfway, 08:40–09:50"
 }
 
@@ -42,7 +42,7 @@ test "a higher fare empties seats, and stops at its limit" {
   expect tab.is_disabled("Raise the fare")
 
   // Four people pay $166, and seven pay $198 to go on, which divides as $97 and $101.
-  expect tab.texts(css(".report tr"))[2] == "08:40 ›HAL 30% −$657 $707 Drain adds −$282"
+  expect tab.texts(css(".report tr"))[2] == "08:40 ALD→HAL 30% −$657 $707 Drain adds −$282"
   tab.click("All routes")
   expect tab.count(css("#feeders")) == 0
 }

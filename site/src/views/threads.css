@@ -15,5 +15,6 @@ path { fill: none; vector-effect: non-scaling-stroke; }
 .has-pick .picked { opacity: 1; }
 
 /* With eight planes there are hundreds of threads, so all but the picked wave's nearly vanish. */
+.has-wave { z-index: 2; }
 .has-wave path { opacity: calc(var(--thread-opacity) / 6); }
 .has-wave .in-wave { opacity: 1; }

@@ -9,11 +9,11 @@
   background: var(--card);
 }
 
-#timetable.crowded { --lane: 1.7rem; --block: 1.25rem; --thread-opacity: 0.25; }
+#timetable.crowded { --lane: 1.7rem; --block: 1.45rem; --thread-opacity: 0.25; }
 
 @media (height < 46rem) {
   #timetable { --lane: 2.2rem; --block: 1.45rem; }
-  #timetable.crowded { --lane: 1.45rem; --block: 1.1rem; }
+  #timetable.crowded { --lane: 1.5rem; --block: 1.35rem; }
 }
 
 /* This lies over the foot of the map, so that nothing shifts under a drag. */
@@ -33,7 +33,7 @@
 .stopping { color: var(--drain); }
 
 .scroller { overflow-x: auto; }
-.board { position: relative; min-width: 48rem; padding: 1.5rem 0 0.4rem; user-select: none; }
+.board { position: relative; min-width: 55rem; padding: 1.5rem 0 0.4rem; user-select: none; }
 
 .hours { position: absolute; inset: 0 0 0 var(--names); overflow: hidden; }
 
@@ -100,13 +100,16 @@
   background: var(--card);
 }
 
-/* The bar along a flight's foot shows how full it's expected to be. */
+/* The bar along a flight's foot shows how full it's expected to be. Its two cities take a line each
+   if they don't fit on one. */
 .flight, .flight:hover {
   --tone: 80% 72%;
   position: absolute;
   z-index: 1;
-  display: grid;
+  display: flex;
+  flex-wrap: wrap;
   place-content: center;
+  gap: 0;
   height: 100%;
   min-height: 0;
   padding: 0 0 3px;
@@ -115,33 +118,31 @@
     linear-gradient(90deg, white var(--load), rgb(0 0 0 / 0.55) 0) bottom / 100% 3px no-repeat,
     linear-gradient(90deg, hsl(var(--from) var(--tone)), hsl(var(--to) var(--tone)));
   color: #0a1624;
-  font-size: 0.68rem;
+  font-size: 0.63rem;
   font-weight: 700;
-  line-height: 1;
+  line-height: 0.92;
   white-space: nowrap;
   cursor: grab;
   touch-action: none;
 }
 
+.flight.brief { font-size: 0.56rem; }
 .flight.dimmed { --tone: 18% 52%; }
 .flight:active { cursor: grabbing; }
 .flight[aria-pressed="true"] { box-shadow: 0 0 0 2px var(--card), 0 0 0 4px white; }
 
-/* A flight that's in a wave is pinned to that wave's band. */
+/* A flight that's in a wave has a clip on the end that meets the wave's band. */
 .pinned::after {
   content: "";
   position: absolute;
-  top: 0;
-  left: 0;
-  width: calc(var(--block) * 0.4);
-  aspect-ratio: 1;
-  translate: -50% -40%;
-  rotate: 45deg;
-  border: 1.5px solid var(--card);
+  inset: -1px auto -1px -5px;
+  width: 4px;
   background: var(--wave);
 }
 
-.pinned.inbound::after { left: 100%; }
+.pinned.inbound::after { left: auto; right: -5px; }
+.pinned.dimmed::after { background: #56748e; }
+.pinned.inbound { border-radius: 3px; }
 
 .beckoning[aria-pressed="false"] { box-shadow: 0 0 0 2px var(--primary); }
 

@@ -101,13 +101,14 @@ view Block(at: Size, flight: Flight, wave: Wave?) {
     class.beckoning={@beckoning == flight}
     class.pinned={wave is not none}
     class.inbound={flight.to == hub}
+    class.brief={flight.minutes() < hour}
     class.dimmed={@is_dimmed}
     aria-label="{flight.plane.title}, {flight.from.title} to {flight.to.title}, {time_text(flight.departs)}{@in_wave}"
     style.--from={color_end(flight.from, flight.to).hue}
     style.--to={color_end(flight.to, flight.from).hue}
     style.--load="{@aboard * 100 / flight.model.seats}%"
   >
-    if flight.to == hub { "{flight.from.code}›" } else { "›{flight.to.code}" }
+    <span>{flight.from.code}</span><span>"→{flight.to.code}"</span>
   </Handle>
 }
 

@@ -1,5 +1,8 @@
 import test_tabs { css, open_tab }
-import ../player { early_flight, hold_and_move, text_of }
+import ../player { early_flight, hold_and_move, open_game, text_of, wave_game }
+import ../rules/aircraft { Model, Name }
+import ../rules/airline { Airline }
+import ../rules/samples { airline_of, flying }
 
 with test_tabs
 
@@ -59,4 +62,27 @@ test "a flight is drawn between the right hours, with a bar for how full it is" 
   expect block.x.is_near(hour_box.x + hour_box.width / 3.0, 0.5)
   expect block.width.is_near(hour_box.width * 70.0 / 60.0, 0.5)
   expect (tab.attribute(early_flight, "style") else "").contains("--load: 55%")
+}
+
+test "a flight's label has both its ends" {
+  tab = open_game(wave_game(airline_of(["HAL 07:00, ALD 09:00, BRI 17:00"])))
+  expect tab.texts(css(".flight")).map(label => label.replace(" ", ""))
+    == ["HAL→ALD", "ALD→BRI", "BRI→HAL"]
+}
+
+test "the label is whole on the shortest flights of each model, in the lowest lanes of a phone" {
+  var plan = Airline()
+  for at, name in Name.all {
+    day = "HAL 06:00, FEN 08:00, DUN 10:00, HAL 12:00, ESK 14:00, COR 16:00, IVO 18:00, GUL 20:00"
+    plan = plan.with_plane(flying(day, name: name, model: Model.all[at % 3]))
+  }
+
+  tab = open_game(wave_game(plan))
+  tab.resize(360, 640)
+  blocks = tab.bounding_boxes(css(".flight"))
+  for at, word in tab.bounding_boxes(css(".flight span")) {
+    block = blocks[at / 2]
+    expect block.x <= word.x and word.x + word.width <= block.x + block.width
+    expect block.y <= word.y and word.y + word.height <= block.y + block.height
+  }
 }
