@@ -70,6 +70,10 @@ body { font-variant-numeric: tabular-nums; }
 .panel h3 { font-size: 0.92rem; }
 .panel :is(hgroup p, p.muted) { font-size: 0.85rem; }
 
+/* Picking a city scrolls to just its first offers, since all of them may be taller than the panel. */
+.new-trips { position: relative; }
+#best-trips { position: absolute; height: min(100%, 14rem); }
+
 .origin { display: flex; align-items: center; gap: 0.6rem; white-space: nowrap; }
 .origin select { flex: 1; min-width: 0; }
 .rows .in-waves { color: var(--wave); }

@@ -32,7 +32,8 @@ view NewTrips(to: City) {
   live planes = session.current.plan.planes
   live prospects = trips.prospects(session.current.plan, @from, to, session.crowd)
 
-  <section>
+  <section class="new-trips">
+    <span id="best-trips"></span>
     <label class="origin">
       <h3>"Add a round trip from"</h3>
       <select value={edit @from}>

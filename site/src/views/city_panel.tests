@@ -73,3 +73,14 @@ test "the offers follow a wave that's moved or removed" {
   expect tab.is_visible("Add a trip for Ada: Waves 11:20 and 21:20")
   expect tab.count(css("#trips li")) == 7
 }
+
+test "picking a city shows its name and its best offer, however many there are" {
+  (width, height) = each((1366, 768), (360, 740))
+  tab = open_game(wave_game(four_waves()))
+  tab.resize(width, height)
+  tab.click("Brinsea")
+  (title, best) =
+    (tab.bounding_box(css(".panel h2")), tab.bounding_box(css("#trips li:first-child")))
+  expect title.y >= tab.bounding_box(css(".panel")).y and title.y >= 80.0
+  expect best.y + best.height <= F64(height)
+}

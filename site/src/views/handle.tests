@@ -4,7 +4,7 @@ import ../rules/samples { airline_of, days_of, one_wave }
 
 with test_tabs
 
-const beas_eleven = ".lane:nth-of-type(2) .flight:nth-of-type(3)"
+const beas_eleven = ".lane[aria-label=Bea] .flight:nth-of-type(3)"
 
 test "dragging a flight in a wave moves the wave, and the page names the plane that stops it" {
   tab = open_game(
@@ -59,4 +59,14 @@ test "an edit by the keys in the middle of a wave's drag keeps the wave where it
   tab.press_in("Cancel round trip", "enter")
   tab.pointer_up()
   expect saved_plan(tab)[1..] == ["HAL 07:40, BRI 10:20 [12:00]", "12:00"]
+}
+
+test "on a phone, the plane that stops a wave is named in view however far the page is scrolled" {
+  tab = open_game(wave_game())
+  tab.resize(360, 400)
+  tab.focus(css(beas_eleven))
+  for _ in 0..4 { tab.press("shift+left") }
+  tab.focus("More changes")
+  notice = tab.bounding_box(css("#stopped"))
+  expect notice.y > 100.0 and notice.y + notice.height <= 400.0 and notice.x + notice.width <= 360.0
 }

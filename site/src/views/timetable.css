@@ -30,6 +30,11 @@
   pointer-events: none;
 }
 
+/* In a window that scrolls, the map's foot may be out of sight. */
+@media (width < 62rem), (height < 32rem) {
+  #stopped { position: fixed; z-index: 4; bottom: 0.6rem; }
+}
+
 .stopping { color: var(--drain); }
 
 .scroller { overflow-x: auto; }

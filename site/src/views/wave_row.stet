@@ -73,7 +73,7 @@ view Marker(at: Size, wave: Wave) {
 
 // Each wave's half hour at the hub, as a band behind the lanes.
 pub view WaveBands() {
-  <div class="bands" aria-hidden="true">
+  <span class="bands" aria-hidden="true">
     for at, wave in session.plan.waves key at {
       <i
         class.picked={selection.piece == :wave(at)}
@@ -81,7 +81,7 @@ pub view WaveBands() {
         style.width="{width_of(wave_minutes)}%"
       ></i>
     }
-  </div>
+  </span>
 }
 
 // Returns false, and says why, if the wave is refused.

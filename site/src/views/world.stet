@@ -41,7 +41,7 @@ view Place(city: City) {
     selection.pick_city(city)
 
     // On a phone, the desk is far enough down that nothing would seem to happen.
-    Window.scroll_into_view("trips")
+    Window.scroll_into_view("best-trips")
   }
 
   <button
