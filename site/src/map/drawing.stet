@@ -2,7 +2,7 @@
 import browser
 import math
 import ../rules/cities { City, map_height, map_width }
-import ./geometry { Curve, Point }
+import ./geometry { Area, Curve, Point }
 
 pub type Pen = CanvasRenderingContext2D
 
@@ -53,6 +53,11 @@ pub fn stroke_curve(pen: Pen, curve: Curve, width: F64, color: Str) {
   pen.move_to(curve.start.x, curve.start.y)
   pen.quadratic_curve_to(curve.control.x, curve.control.y, curve.end.x, curve.end.y)
   pen.stroke()
+}
+
+// The most that `write` covers, which allows for a wide font.
+pub fn area_of(text: Str, center: Point) -> Area {
+  Area { center, reach: Point { x: 5.5 * F64(text.char_count()) + 2.0, y: 10.0 } }
 }
 
 // The dark outline keeps the text readable over land, sea or cloud.

@@ -13,6 +13,16 @@ pub fn Point.turned_right(self) -> Point { Point { x: -@y, y: @x } }
 
 pub fn toward(angle: F64) -> Point { Point { x: angle.cos(), y: angle.sin() } }
 
+// An upright rectangle. `reach` is half its width and half its height.
+pub data Area { center: Point, reach: Point }
+
+pub fn Area.is_clear_of(self, others: [Area]) -> Bool {
+  others.all(other => {
+    (gap, reach) = (@center - other.center, @reach + other.reach)
+    gap.x.abs() >= reach.x or gap.y.abs() >= reach.y
+  })
+}
+
 // How far a curve bows to one side, as a share of its length.
 const bow = 0.1
 

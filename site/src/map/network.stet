@@ -6,7 +6,7 @@ import ../rules/day { Day }
 import ../rules/report { Feed, Figures }
 import ../rules/roles { Roles, Verdict }
 import ../views/money { signed }
-import ./geometry { Curve, Point, place, toward }
+import ./geometry { Area, Curve, Point, place, toward }
 import ./drawing { Pen, city_color, disc, stroke_curve, write }
 
 // These match the style sheet's colors for the same verdicts.
@@ -17,6 +17,7 @@ table verdict_color(verdict: Verdict) -> Str {
 }
 
 const dimmed = 0.22
+const line_height = 17.0
 
 // A route is wider the more people it carries. If any are `featured`, the others are dimmed.
 pub fn paint_routes(pen: Pen, routes: Map<Route, Figures>, roles: Roles, featured: [Route]) {
@@ -43,16 +44,16 @@ pub fn paint_connections(pen: Pen, city: City, flown: Day) {
   pen.set_line_dash(List<F64>())
 }
 
-// Each sum is written over its route's second city, which is never the crowded hub.
-pub fn paint_feeds(pen: Pen, feeds: [Feed]) {
-  for at, feed in feeds {
-    line = feeds[..at].count(other => other.route.second == feed.route.second)
-    write(
-      pen,
-      signed(feed.dollars),
-      place(feed.route.second) - Point { y: 22.0 + 17.0 * F64(line) },
-      "white",
-    )
+// Each sum is written over its route's second city, which is never the crowded hub. A stack of them
+// skips the lines that have one of the cities' `names`.
+pub fn paint_feeds(pen: Pen, feeds: [Feed], names: [Area]) {
+  var next_spots = City.all.map(city => place(city) - Point { y: 22.0 })
+  for feed in feeds {
+    text = signed(feed.dollars)
+    edit spot = next_spots[Int(feed.route.second)]
+    while not drawing.area_of(text, spot).is_clear_of(names) { spot.y -= line_height }
+    write(pen, text, spot, "white")
+    spot.y -= line_height
   }
 }
 

@@ -7,7 +7,7 @@ import ../rules/plane { Flight }
 import ../rules/report { Transfer }
 import ../views/money { signed }
 import ./drawing { Pen, city_color, disc, flood }
-import ./geometry { Curve, Point, place, toward }
+import ./geometry { Area, Curve, Point, place, toward }
 import ./network { radius_of }
 
 // This outline points to the right, and is about 24 units long.
@@ -96,15 +96,31 @@ pub fn paint_waiting(pen: Pen, flights: [Flight], transfers: [Transfer], minute:
 }
 
 const takings_minutes = 70.0
+const takings_rise = 18.0
+
+// Where a flight's takings start out, so that they cover none of the cities' `names` as they rise.
+// If the whole approach is too near one, they go above the city, since its name is below it.
+pub fn takings_spot(flight: Flight, text: Str, names: [Area]) -> Point {
+  curve = Curve(flight.from, flight.to)
+  spots = [0.7, 0.6, 0.8, 0.5, 0.4].map(share => curve.at(share) - Point { y: 10.0 })
+  spots.first_where(spot => is_clear(text, spot, names)) else (curve.end - Point { y: 22.0 })
+}
+
+pub fn is_clear(text: Str, spot: Point, names: [Area]) -> Bool {
+  [0.0, takings_rise].all(
+    rise => drawing.area_of(text, spot - Point { y: rise }).is_clear_of(names)
+  )
+}
 
 // A flight's takings float up from its approach for a while after it lands.
-pub fn paint_takings(pen: Pen, flown: Day, minute: F64) {
+pub fn paint_takings(pen: Pen, flown: Day, minute: F64, names: [Area]) {
   for at, flight in flown.flights {
     age = (minute - F64(flight.arrives)) / takings_minutes
     if age < 0.0 or age > 1.0 { continue }
-    spot = Curve(flight.from, flight.to).at(0.7) - Point { y: 10.0 + 18.0 * age }
+    text = signed(flown.takings[at])
+    spot = takings_spot(flight, text, names) - Point { y: takings_rise * age }
     pen.global_alpha = 1.0 - age * age
-    drawing.write(pen, signed(flown.takings[at]), spot, "#b8ffdf")
+    drawing.write(pen, text, spot, "#b8ffdf")
   }
 
   pen.global_alpha = 1

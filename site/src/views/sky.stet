@@ -1,6 +1,8 @@
 // The top canvas, which has the routes, the cities and the planes.
 import browser
+import page { Rect }
 import ../map/drawing { Pen }
+import ../map/geometry { Area, Point }
 import ../map/network
 import ../map/traffic
 import ../playback
@@ -63,7 +65,7 @@ fn paint_routes(pen: Pen) {
     :route(route) => {
       feeds = report.fed_by(report.flights_on(route, @shown), @shown)
       network.paint_routes(pen, @routes, @roles, [route] + feeds.map(feed => feed.route))
-      network.paint_feeds(pen, feeds)
+      network.paint_feeds(pen, feeds, city_names())
     }
     :journey(from, to) => {
       legs = @shown.sales_between(from, to)
@@ -78,5 +80,19 @@ fn paint_replay(pen: Pen, replay: Replay, minute: F64) {
   network.paint_cities(pen, session.plan.cities())
   traffic.paint_waiting(pen, replay.flown.flights, replay.transfers, minute)
   traffic.paint_planes(pen, replay.flights(), minute)
-  traffic.paint_takings(pen, replay.flown, minute)
+  traffic.paint_takings(pen, replay.flown, minute, city_names())
+}
+
+// The names don't shrink with the map, so how much of it they cover has to be measured.
+fn city_names() -> List<Area> {
+  map = page.rect(".places") else return []
+  City.all.filter_map(
+    city => page.rect(".place:nth-child({Int(city) + 1}) span").map(name => on_map(name, map))
+  )
+}
+
+fn on_map(box: Rect, map: Rect) -> Area {
+  scale = cities.map_width / map.width
+  reach = Point { x: box.width, y: box.height } * (scale / 2.0)
+  Area { center: Point { x: box.x - map.x, y: box.y - map.y } * scale + reach, reach }
 }

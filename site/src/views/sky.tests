@@ -1,8 +1,8 @@
-import test_tabs { TestColor, open_tab, wait }
+import test_tabs { BoundingBox, BrowserTab, TestColor, css, open_tab, wait }
 import ../map/geometry { Curve, Point, place }
-import ../player { early_flight, hold_and_move, open_game, sky_at, text_of }
+import ../player { early_flight, hold_and_move, open_game, sky_at, text_of, wave_game }
 import ../rules/game { Game }
-import ../rules/samples { four_spokes }
+import ../rules/samples { airline_of, flying, four_spokes }
 
 with test_tabs
 
@@ -73,4 +73,58 @@ test "people wait at the hub between their flights, in the color of where they'r
   wait(3200ms)
   expect "09:50" < text_of(tab, ".clock") < "10:25"
   expect sky_at(tab, first_seat) == TestColor { r: 104, g: 208, b: 243, a: 255 }
+}
+
+fn names_in(tab: BrowserTab) -> List<Area> {
+  map = as_rect(tab.bounding_box(css(".places")))
+  tab.bounding_boxes(css(".place span")).map(box => on_map(as_rect(box), map))
+}
+
+fn as_rect(box: BoundingBox) -> Rect {
+  Rect { x: box.x, y: box.y, width: box.width, height: box.height }
+}
+
+// Whether the top canvas has anything along the middle of an area.
+fn is_painted(tab: BrowserTab, area: Area) -> Bool {
+  [-0.6, -0.3, 0.0, 0.3, 0.6].any(
+    share => sky_at(tab, area.center + Point { x: area.reach.x * share }).a > 0
+  )
+}
+
+test "takings that would rise through Halfway's name are written further out" {
+  plan = airline_of(["FEN 06:00, HAL 20:00"])
+  tab = open_game(wave_game(plan))
+  tab.click("Fly the day")
+  wait(1600ms)
+  expect "06:55" < text_of(tab, ".clock") < "07:20"
+  names = names_in(tab)
+  spot = traffic.takings_spot(plan.flights()[0], "+$999", names)
+  expect is_painted(tab, drawing.area_of("+$999", spot - Point { y: 4.0 }))
+  expect not is_painted(tab, names[Int(City.halfway)])
+}
+
+test "no flight's takings cover any city's name, on a map of any size" {
+  tab = open_game(wave_game(samples.largest_airline()))
+  for (width, height) in [
+    (320, 640), (360, 740), (768, 1024), (1000, 600), (1366, 768), (1920, 1080),
+  ] {
+    tab.resize(width, height)
+    names = names_in(tab)
+    for from in City.all {
+      for to in City.all.filter(city => city != from) {
+        flight = flying("{from.code} 06:00, {to.code} 14:00").flight(0)
+        expect traffic.is_clear("+$28,888", traffic.takings_spot(flight, "+$28,888", names), names)
+      }
+    }
+  }
+}
+
+test "nor does the strip that adds them up" {
+  tab = open_game(wave_game(samples.largest_airline()))
+  tab.click("Fly the day")
+  for (width, height) in [(360, 740), (1000, 600), (1366, 768)] {
+    tab.resize(width, height)
+    strip = tab.bounding_box(css(".strip"))
+    expect tab.bounding_boxes(css(".place span")).all(name => not name.overlaps(strip))
+  }
 }
