@@ -123,7 +123,14 @@ body { font-variant-numeric: tabular-nums; }
 }
 
 .panel .segmented button { flex: 1; }
-.panel .segmented { width: 100%; }
+.panel .segmented { width: 100%; background: var(--card); }
+
+/* On a dark page, it's the lit half that reads as chosen. */
+.panel .segmented [aria-pressed="true"] {
+  background: var(--primary);
+  color: var(--primary-foreground);
+  font-weight: 600;
+}
 
 /* Each column is as wide as its figures need, so that all five fit a phone. */
 .report { margin: 0 -0.3rem; padding: 0; }
