@@ -21,10 +21,10 @@ pub Goal is Json
 pub table hint(goal: Goal) -> Str {
   :meeting    => "Travelers need 30 minutes to change at Halfway. Drag flights along the timetable, until each plane waits for the other’s passengers."
   :network    => "Pick a city on the map and add a round trip. Timed well, it sells journeys to every city you already serve."
-  :busy_hub   => "Land together and leave together. Short changes sell more tickets than long ones."
+  :busy_hub   => "Add a wave above the timetable, and join flights to it, so that they land together and leave together. Short changes sell more tickets than long ones."
   :feeder     => "A feeder loses on paper, but the day would make no more without it. Try a short hop from Eskerby or Fennick that lands just before a wave with seats to spare."
   :every_city => "When your planes’ days are full, buy another under Fleet."
-  :great_hub  => "Bigger waves make more connections, but every plane in a wave needs its own gate."
+  :great_hub  => "Add waves through the day, and pick cities for trips that leave with one and return for the next. Bigger waves make more connections, but every plane in one needs its own gate."
   :everywhere => "A plane that sleeps in a far city brings people in before the first wave leaves."
 }
 

@@ -45,11 +45,13 @@ test "one that pays its way does, even if its route doesn't" {
   tab.click("Fly the day")
   tab.click("Skip")
   expect tab.is_visible("Goal met! The council pays you $15,000.")
+  expect text_of(tab, ".goal h2 + p")
+    .starts_with("Add a wave above the timetable, and join flights")
 }
 
 test "the goal's feeders are counted again when a dragged flight is dropped, and not before" {
   tab = open_game(feeder_game(true_feeder()))
-  hold_and_move(tab, "Ada, Fennick to Halfway, 08:25", 600.0)
+  hold_and_move(tab, "Ada, Fennick to Halfway, 08:25", 470.0)
   expect text_of(tab, ".progress") == "On course. Fly the day!"
   tab.pointer_up()
   expect text_of(tab, ".progress") == "Forecast: 0 of 1"

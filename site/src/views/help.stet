@@ -4,7 +4,7 @@ import widgets/shortcuts
 import ../commands
 import ../rules/airports { gate_rent }
 import ../rules/itineraries { change_time }
-import ../rules/plane { turnaround }
+import ../rules/plane { turnaround, wave_minutes }
 import ../rules/season
 import ./money { dollars }
 
@@ -22,6 +22,12 @@ pub view Help() {
     <div class="points">
       <Point title="Build the day">
         "Pick a city to add a round trip, and drag its flights into place. The timetable repeats daily. Each departure needs a slot, bought once, and a place in the timetable at {dollars(airports.off_peak_fee)} a day, or {dollars(airports.peak_fee)} in the rush hours."
+      </Point>
+      <Point title="Waves">
+        "A wave is a time at Halfway. Add one above the timetable, then pick flights and join them to it. They land {wave_minutes} minutes before it or leave on it, so everyone has time to change. Drag the wave, or any flight in it, and they all move together. Nothing else pushes them."
+      </Point>
+      <Point title="Trips that connect">
+        "Once you have waves, a city also offers trips that leave with one and return for another, and nights away. Pick a wave to see how many travelers it takes from one plane to another."
       </Point>
       <Point title="Planes">
         "A plane leaves only from where it last landed, at least {turnaround} minutes later. A flight’s ⋯ menu changes where its plane sleeps, which takes one empty flight before dawn."
@@ -47,7 +53,7 @@ pub view Help() {
     </div>
     <details>
       <summary>"Keys"</summary>
-      <p>"The left and right arrows move a flight by five minutes, or by thirty with Shift."</p>
+      <p>"The left and right arrows move a flight or a wave by five minutes, or by thirty with Shift. On a flight, W lists the waves that it can join."</p>
       <shortcuts.Sheet commands={commands.all}/>
     </details>
     <button class="primary" on.click={@is_open = false}>"Got it"</button>
