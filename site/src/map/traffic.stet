@@ -112,12 +112,26 @@ pub fn is_clear(text: Str, spot: Point, names: [Area]) -> Bool {
   )
 }
 
+// Flights from one city that land in the same wave would be written over each other, so they're
+// added up.
+fn landings(flown: Day) -> List<(Flight, Int)> {
+  var found = Map<(City, City, Int), (Flight, Int)>()
+  for at, flight in flown.flights {
+    found.get_or_insert(
+      (flight.from, flight.to, flight.arrives),
+      (flight, 0),
+    ).1 += flown.takings[at]
+  }
+
+  found.values()
+}
+
 // A flight's takings float up from its approach for a while after it lands.
 pub fn paint_takings(pen: Pen, flown: Day, minute: F64, names: [Area]) {
-  for at, flight in flown.flights {
+  for (flight, takings) in landings(flown) {
     age = (minute - F64(flight.arrives)) / takings_minutes
     if age < 0.0 or age > 1.0 { continue }
-    text = signed(flown.takings[at])
+    text = signed(takings)
     spot = takings_spot(flight, text, names) - Point { y: takings_rise * age }
     pen.global_alpha = 1.0 - age * age
     drawing.write(pen, text, spot, "#b8ffdf")

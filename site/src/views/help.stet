@@ -53,7 +53,9 @@ pub view Help() {
     </div>
     <details>
       <summary>"Keys"</summary>
-      <p>"The left and right arrows move a flight or a wave by five minutes, or by thirty with Shift. On a flight, W lists the waves that it can join."</p>
+      <p>
+        "The left and right arrows move a flight or a wave by five minutes, or by thirty with Shift. On a flight, W lists the waves that it can join."
+      </p>
       <shortcuts.Sheet commands={commands.all}/>
     </details>
     <button class="primary" on.click={@is_open = false}>"Got it"</button>
