@@ -135,7 +135,7 @@ body { font-variant-numeric: tabular-nums; }
 /* Each column is as wide as its figures need, so that all five fit a phone. */
 .report { margin: 0 -0.3rem; padding: 0; }
 .report :is(table, tr, th, td) { background: var(--background); }
-.report .link { white-space: pre; text-align: start; color: var(--foreground); font-weight: 600; }
+.report .link { white-space: pre; text-align: start; line-height: 1.2; color: var(--foreground); font-weight: 600; }
 .report table { table-layout: auto; min-width: 0; font-size: 0.88rem; }
 .report :is(th, td) { height: 2rem; padding: 0 0.3rem; }
 .report td { height: 2.4rem; padding-block: 0.2rem; line-height: 1.2; }

@@ -216,6 +216,11 @@ test "random use never breaks the page" {
   open_game(rich_game()).run_random_steps(60)
 }
 
+test "nor does random use of a game with waves" {
+  set_time_limit(2m)
+  open_game(wave_game(samples.two_waves())).run_random_steps(60)
+}
+
 test "an airline with one plane is told of its connections, and nowhere of a change of planes" {
   var saved = Game(1)
   expect saved.replan(airline_of(["ALD 07:00, HAL 08:40, BRI 10:20, HAL 12:00"]))

@@ -109,6 +109,12 @@ view Controls(pick: Pick) {
 view WaveMenu(pick: Pick) {
   live own = pick.plane.stops[pick.at].wave
 
+  // The waves that it can join come first.
+  live choices = session.plan.waves
+    .filter(wave => wave != @own)
+    .map(wave => (wave, scheduling.joined(pick.plane, pick.at, wave)))
+    .sorted_by(choice => choice.1 is none)
+
   <menus.Menu id="wave-menu" class="small">
     view label() {
       if @own is some(wave) { "In {time_text(wave)} wave" } else { "Join a wave" }
@@ -118,8 +124,8 @@ view WaveMenu(pick: Pick) {
         "Leave the {time_text(wave)} wave"
       </menus.MenuItem>
     }
-    for wave in session.plan.waves if wave != @own {
-      if scheduling.joined(pick.plane, pick.at, wave) is some(changed) {
+    for (wave, joined) in @choices key wave {
+      if joined is some(changed) {
         <menus.MenuItem on.click={session.replan_plane(changed)}>
           "Join the {time_text(wave)} wave"
         </menus.MenuItem>

@@ -128,3 +128,14 @@ test "only a loose flight offers to wait for one that it just misses" {
   tab.click("Join the 10:20 wave")
   expect tab.count(css(".wait")) == 0
 }
+
+test "the waves that a flight can join are listed before those that it can't" {
+  tab = open_game(wave_game(airline_of(["HAL 07:00, ALD 09:20 [11:00]"], waves: [
+    "06:00", "11:00", "15:00",
+  ])))
+  tab.press_in("Ada, Aldermouth to Halfway, 09:20, in the 11:00 wave", "w")
+  expect text_of(tab, "[role=menuitem]")
+    == "Leave the 11:00 wave | Join the 15:00 wave | Ada’s day can’t fit it in the 06:00 wave"
+  tab.click("Join the 15:00 wave")
+  expect saved_plan(tab)[0] == "HAL 07:00, ALD 13:20 [15:00]"
+}

@@ -37,7 +37,7 @@
 
 .stopping { color: var(--drain); }
 
-.scroller { overflow-x: auto; }
+.scroller { overflow-x: auto; scroll-padding-left: var(--names); }
 .board { position: relative; min-width: 55rem; padding: 1.5rem 0 0.4rem; user-select: none; }
 
 .hours { position: absolute; inset: 0 0 0 var(--names); overflow: hidden; }

@@ -64,6 +64,7 @@ view Marker(at: Size, wave: Wave) {
     piece={:wave(at)}
     start={wave - wave_minutes}
     minutes={min(@room, 2 * wave_minutes)}
+    id="wave-{at}"
     class="plain wave"
     aria-label="Wave at {time_text(wave)}"
   >
@@ -97,6 +98,10 @@ fn add(minute: Int) -> ignorable Bool {
   }
 
   if not session.replan(wanted) { return false }
-  selection.pick_piece(:wave(wanted.waves.count(other => other < wave)))
+  at = wanted.waves.count(other => other < wave)
+  selection.pick_piece(:wave(at))
+
+  // A phone shows only some of the day.
+  Window.scroll_into_view("wave-{at}")
   true
 }

@@ -111,3 +111,13 @@ test "eight planes follow a dragged wave, and so does its count" {
     == "13:20 wave: {changes.sum(it => it.count)} travelers change planes"
   expect tab.count(css("path.in-wave")) == changes.size and changes.size > 20
 }
+
+test "a phone scrolls to each new wave" {
+  tab = open_tab("/")
+  tab.resize(360, 740)
+  for time in ["22:00", "07:00"] {
+    add_wave(tab, time)
+    (marker, names) = (tab.bounding_box("Wave at {time}"), tab.bounding_box(css(".adder")))
+    expect marker.x > names.width - 1.0 and marker.x + marker.width < 361.0
+  }
+}
