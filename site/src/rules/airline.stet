@@ -46,6 +46,8 @@ pub fn Airline.flights(self) -> List<Flight> {
     any plane in @planes { plane.name == flight.plane }
   }
 
+  claim result == @planes.map(plane => plane.flights()).flat_map(own => own)
+
   var flights = List<Flight>()
   for at, plane in @planes {
     invariant every i in 0..at {
@@ -108,16 +110,35 @@ pub fn Airline.has_room_for(self, wave: Wave) -> Bool {
 
 // It's none if another wave is too near.
 pub fn Airline.with_wave(self, wave: Wave) -> Airline? {
+  claim (result is none) == any other in @waves { other - 30 < wave < other + 30 }
+  claim if result is some(it) {
+    it.planes == @planes
+      and identical(it.levels, @levels)
+      and every other: Wave { it.waves.has(other) == (other == wave or @waves.has(other)) }
+  }
+
   if not @has_room_for(wave) { return none }
   Airline { ..self, waves: (@waves + [wave]).sorted() }
 }
 
 pub fn Airline.without_wave(self, wave: Wave) -> Airline {
+  claim result.flies_as(self)
+  claim every other: Wave {
+    result.waves.has(other) == (other != wave and @waves.has(other))
+  }
+
   Airline {
     ..self,
     planes: @planes.map(plane => plane.without_wave(wave)),
     waves: @waves.filter(other => other != wave),
   }
+}
+
+// The same planes with the same flights and fares, in whatever waves.
+pub spec fn Airline.flies_as(self, other: Airline) -> Bool {
+  identical(@levels, other.levels)
+    and @planes.size == other.planes.size
+    and every at, plane in @planes { plane.flies_as(other.planes[at]) }
 }
 
 // Where a plane last landed. It's none for a new plane, which is delivered to its first stop.

@@ -1,7 +1,7 @@
 // What airports charge for: slots, places in the timetable, and gates.
 import ./cities { City }
 import ./clock
-import ./plane { Plane, turnaround }
+import ./plane { Flight, Plane, turnaround }
 
 // A slot is the right to one departure a day, and is bought once.
 pub fn slot_price(city: City) -> Int { city.size * 400 }
@@ -33,18 +33,19 @@ pub fn Stay.covers(self, minute: Int) -> Bool { @from <= minute < @until }
 // The times that planes stand at a city's gates. At night they're towed away, so a plane holds its
 // gate for one turnaround before its first flight, and one after its last.
 pub fn stays_at(city: City, planes: [Plane]) -> List<Stay> {
-  var stays = List<Stay>()
-  for plane in planes {
-    flights = plane.flights()
-    if flights.first() is some(first) and first.from == city {
-      stays.push(Stay { from: first.departs - turnaround, until: first.departs })
-    }
+  planes.map(plane => plane.flights()).flat_map(flights => stays_of(flights, city))
+}
 
-    for at, flight in flights {
-      if flight.to != city { continue }
-      until = flights.get(at + 1)?.departs else (flight.arrives + turnaround)
-      stays.push(Stay { from: flight.arrives, until })
-    }
+fn stays_of(flights: [Flight], city: City) -> List<Stay> {
+  var stays = List<Stay>()
+  if flights.first() is some(first) and first.from == city {
+    stays.push(Stay { from: first.departs - turnaround, until: first.departs })
+  }
+
+  for at, flight in flights {
+    if flight.to != city { continue }
+    until = flights.get(at + 1)?.departs else (flight.arrives + turnaround)
+    stays.push(Stay { from: flight.arrives, until })
   }
 
   stays

@@ -3,7 +3,7 @@ import ./airline { Airline }
 import ./airports
 import ./booking { Desk, Offer }
 import ./cities { City }
-import ./fares
+import ./fares { Levels }
 import ./plane { Flight }
 import ./travelers { Traveler }
 
@@ -47,7 +47,19 @@ pub fn fly(airline: Airline, crowd: [Traveler]) -> Day {
   // What was on sale is all that the search finds, at the airline's own fares.
   claim result.sales.map(sale => sale.offer) == Desk(airline.flights(), airline.levels).offers
 
-  var desk = Desk(airline.flights(), airline.levels)
+  sell_out(airline.flights(), airline.levels, gate_rent_of(airline), crowd)
+}
+
+pub fn gate_rent_of(airline: Airline) -> Int {
+  City.all.sum(city => airports.gate_rent(airline.gates_at(city)))
+}
+
+// This isn't given the airline, so it can't know which flights are in waves.
+fn sell_out(flights: [Flight], levels: Levels, gate_rent: Int, crowd: [Traveler]) -> Day {
+  claim result.flights == flights and result.crowd == crowd
+  claim result.sales.map(sale => sale.offer) == Desk(flights, levels).offers
+
+  var desk = Desk(flights, levels)
   var journeys = List.filled(cities.pair_count, Journey {})
   for traveler in crowd {
     edit journey = journeys[cities.pair(traveler.from, traveler.to)]
@@ -75,15 +87,7 @@ pub fn fly(airline: Airline, crowd: [Traveler]) -> Day {
     sums_by_sale(sales, desk.offers, desk.tickets, offer => owed_to(leg, offer, desk.flights))
   }
 
-  Day {
-    flights: desk.flights,
-    crowd,
-    aboard: desk.aboard,
-    takings,
-    sales,
-    journeys,
-    gate_rent: City.all.sum(city => airports.gate_rent(airline.gates_at(city))),
-  }
+  Day { flights: desk.flights, crowd, aboard: desk.aboard, takings, sales, journeys, gate_rent }
 }
 
 fn tally(desk: Desk) -> List<Sale> {

@@ -78,8 +78,21 @@ pub fn Plane.with_stops(self, stops: [Stop]) -> Plane? {
 
 // The same day, with the flights that were in this wave left loose.
 pub fn Plane.without_wave(self, wave: Wave) -> Plane {
+  claim result.flies_as(self)
+  claim every at, stop in @stops {
+    result.stops[at].wave == if stop.wave == wave { none } else { stop.wave }
+  }
+
   stops = @stops.map(stop => if stop.wave == wave { Stop { ..stop, wave: none } } else { stop })
   Plane { ..self, stops }
+}
+
+// The same plane with the same flights at the same times, in whatever waves.
+pub spec fn Plane.flies_as(self, other: Plane) -> Bool {
+  (@name, @model, @home, @stops.size) == (other.name, other.model, other.home, other.stops.size)
+    and every at, stop in @stops {
+      stop.city == other.stops[at].city and stop.leaves == other.stops[at].leaves
+    }
 }
 
 pub fn Plane.flight(self, at: Size) -> Flight {
@@ -115,6 +128,14 @@ pub fn Plane.flights(self) -> List<Flight> {
   }
 
   claim every flight in result { flight.plane == @name and flight.model == @model }
+
+  // A flight in a wave leaves the hub at its time, or lands there exactly 30 minutes before.
+  claim every at, flight in result {
+    if @stops[at].wave is some(wave) {
+      (flight.from == hub and flight.departs == wave)
+        or (flight.to == hub and flight.arrives == wave - 30)
+    }
+  }
 
   List.filled_by(@stops.size, at => @flight(at))
 }

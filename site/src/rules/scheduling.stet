@@ -30,6 +30,8 @@ fn fitted(plane: Plane, take stops: List<Stop>) -> Plane? {
     it.name == plane.name and it.model == plane.model and is_same_tour(it.stops, old stops)
   }
 
+  claim if result is some(it) { has_same_waves(it.stops, old stops) }
+
   for at in 0..stops.size {
     stops[at].leaves = match stops[at].wave {
       some(wave) => try departure_for(wave, plane.model, stops[at].city, city_after(stops, at))
@@ -44,6 +46,10 @@ fn fitted(plane: Plane, take stops: List<Stop>) -> Plane? {
 // The same cities in the same order, at whatever times.
 spec fn is_same_tour(stops: [Stop], others: [Stop]) -> Bool {
   stops.size == others.size and every at in 0..stops.size { stops[at].city == others[at].city }
+}
+
+spec fn has_same_waves(stops: [Stop], others: [Stop]) -> Bool {
+  stops.size == others.size and every at in 0..stops.size { stops[at].wave == others[at].wave }
 }
 
 fn bring_forward(model: Model, edit stops: List<Stop>, before: Size) {
@@ -61,6 +67,10 @@ pub fn retimed(plane: Plane, at: Size, wanted: Int) -> Plane {
     and result.model == plane.model
     and is_same_tour(result.stops, plane.stops)
 
+  // It pushes no flight that's in a wave.
+  claim has_same_waves(result.stops, plane.stops)
+  claim every other, stop in plane.stops { stop.wave is none or result.stops[other] == stop }
+
   var stops = plane.stops
   stops[at].leaves = wanted.clamp(clock.opening, clock.curfew)
   bring_forward(plane.model, edit stops, at)
@@ -74,12 +84,26 @@ pub fn moved(plane: Plane, at: Size, minutes: Int) -> Plane {
 // Puts a flight in a wave, in place of any other. It's none if the flight isn't to or from the hub,
 // or if the plane's other flights can't fit around it.
 pub fn joined(plane: Plane, at: Size, wave: Wave) -> Plane? {
+  claim if result is some(it) {
+    is_same_tour(it.stops, plane.stops)
+      and it.stops[at].wave == wave
+      and every other, stop in plane.stops {
+        other == at
+          or (it.stops[other].wave == stop.wave and (stop.wave is none or it.stops[other] == stop))
+      }
+  }
+
   var stops = plane.stops
   stops[at].wave = wave
   fitted(plane, stops)
 }
 
 pub fn loosened(plane: Plane, at: Size) -> Plane {
+  claim result.flies_as(plane)
+  claim every other, stop in plane.stops {
+    result.stops[other].wave == if other == at { none } else { stop.wave }
+  }
+
   var stops = plane.stops
   stops[at].wave = none
   plane.with_stops(stops) else panic("nothing has moved")
@@ -87,6 +111,12 @@ pub fn loosened(plane: Plane, at: Size) -> Plane {
 
 // Retimes the flights of one wave for another time. It's none if the plane can't fly that.
 pub fn with_wave_moved(plane: Plane, from: Wave, to: Wave) -> Plane? {
+  claim if result is some(it) {
+    is_same_tour(it.stops, plane.stops) and every at, stop in plane.stops {
+      it.stops[at].wave == if stop.wave == from { some(to) } else { stop.wave }
+    }
+  }
+
   fitted(plane, plane.stops.map(it => if it.wave == from { Stop { ..it, wave: to } } else { it }))
 }
 
@@ -169,6 +199,8 @@ pub fn with_model(plane: Plane, model: Model) -> Plane? {
   claim if result is some(it) {
     it.name == plane.name and it.model == model and is_same_tour(it.stops, plane.stops)
   }
+
+  claim if result is some(it) { has_same_waves(it.stops, plane.stops) }
 
   fitted(Plane(plane.name, model, plane.home), plane.stops)
 }

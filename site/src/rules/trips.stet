@@ -27,6 +27,10 @@ pub fn prospects(plan: Airline, from: City, to: City, crowd: [Traveler]) -> List
 
 // The trips from the hub whose two flights are both in waves, and which move no other flight.
 pub fn in_waves(plane: Plane, waves: [Wave], to: City) -> List<Trip> {
+  claim every trip in result {
+    every stop in plane.stops { trip.plane.stops.has(stop) }
+  }
+
   var trips = waves.filter_map(wave => day_trip(plane, waves, to, wave))
   if night_away(plane, waves, to) is some(night) { trips.push(night) }
   trips

@@ -1,11 +1,14 @@
 // Waves, which tie the flights of several planes together: moving them, and who changes in them.
 import ./aircraft { Name }
 import ./airline { Airline }
+import ./cities { hub }
 import ./clock { Wave }
 import ./day { Day }
-import ./plane { Flight }
+import ./itineraries
+import ./plane { Flight, Plane }
 import ./report { Transfer }
 import ./scheduling
+import ./travelers { Traveler }
 
 // Something that can be picked and moved: a flight by its place in its plane's day, or a wave by
 // its place among the waves. No move changes those places.
@@ -68,4 +71,27 @@ pub fn changes_among(members: [Flight], flown: Day) -> List<Transfer> {
     (inbound, onward) = (flown.flights[transfer.inbound], flown.flights[transfer.onward])
     inbound.plane != onward.plane and members.has(inbound) and members.has(onward)
   })
+}
+
+// Whoever lands with a wave has time to change to any flight that leaves with it.
+pub proof fn leaves_time_to_change(one: Plane, landing: Size, other: Plane, leaving: Size) {
+  require landing < one.stops.size, leaving < other.stops.size
+  require one.stops[landing].wave is not none, one.stops[landing].wave == other.stops[leaving].wave
+  require one.flights()[landing].to == hub, other.flights()[leaving].from == hub
+  claim itineraries.connects(one.flights()[landing], other.flights()[leaving])
+}
+
+// Waves only set times. The same flights sell the same tickets and cost the same, in waves or
+// loose.
+pub proof fn only_set_times(one: Airline, other: Airline, crowd: [Traveler]) {
+  require one.flies_as(other)
+  claim if day.fly(one, crowd) returns flown {
+    if day.fly(other, crowd) returns again { flown == again }
+  }
+
+  prove every at, plane in one.planes { plane.flights() == other.planes[at].flights() }
+  prove one.planes.map(plane => plane.flights()) == other.planes.map(plane => plane.flights())
+  prove one.flights() == other.flights()
+  prove every city: cities.City { one.gates_at(city) == other.gates_at(city) }
+  prove day.gate_rent_of(one) == day.gate_rent_of(other)
 }
