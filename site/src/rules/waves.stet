@@ -91,7 +91,6 @@ pub proof fn only_set_times(one: Airline, other: Airline, crowd: [Traveler]) {
 
   prove every at, plane in one.planes { plane.flights() == other.planes[at].flights() }
   prove one.planes.map(plane => plane.flights()) == other.planes.map(plane => plane.flights())
-  prove one.flights() == other.flights()
   prove every city: cities.City { one.gates_at(city) == other.gates_at(city) }
   prove day.gate_rent_of(one) == day.gate_rent_of(other)
 }
