@@ -8,13 +8,13 @@ svg {
 }
 
 path { fill: none; vector-effect: non-scaling-stroke; }
-.transfer { stroke: var(--primary); opacity: var(--thread-opacity); }
+.transfer { stroke: var(--primary); stroke-opacity: var(--thread-opacity); }
 .miss { stroke: var(--drain); stroke-width: 1.5; stroke-dasharray: 3 3; }
 
-.has-pick path { opacity: calc(var(--thread-opacity) / 4); }
-.has-pick .picked { opacity: 1; }
+.has-pick path { stroke-opacity: calc(var(--thread-opacity) / 4); }
+.has-pick .picked { stroke-opacity: 1; }
 
 /* With eight planes there are hundreds of threads, so all but the picked wave's nearly vanish. */
 .has-wave { z-index: 2; }
-.has-wave path { opacity: calc(var(--thread-opacity) / 6); }
-.has-wave .in-wave { opacity: 1; }
+.has-wave path { stroke-opacity: calc(var(--thread-opacity) / 6); }
+.has-wave .in-wave { stroke-opacity: 1; }

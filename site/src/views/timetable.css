@@ -109,6 +109,7 @@
    if they don't fit on one. */
 .flight, .flight:hover {
   --tone: 80% 72%;
+  contain: size layout style;
   position: absolute;
   z-index: 1;
   display: flex;
