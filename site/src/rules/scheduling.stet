@@ -25,7 +25,7 @@ fn latest(model: Model, stops: [Stop], at: Size) -> Minute {
 // Makes the stops fit if it can. It puts the flights that are in waves on their times, and delays
 // the loose ones that come too soon. Then it brings forward any that would run into a flight in a
 // wave, or past the curfew.
-fn fitted(plane: Plane, take stops: List<Stop>) -> Plane? {
+pub fn fitted(plane: Plane, take stops: List<Stop>) -> Plane? {
   claim if result is some(it) {
     it.name == plane.name and it.model == plane.model and is_same_tour(it.stops, old stops)
   }
@@ -167,11 +167,16 @@ pub fn without_stop(plane: Plane, at: Size) -> Plane? {
 }
 
 // Cancels the flight at `at` along with its other half. It's none if the flight isn't half of a
-// round trip. One that could be half of either of two goes with the trip that leaves the hub and
-// returns.
+// round trip.
 pub fn without_round_trip(plane: Plane, at: Size) -> Plane? {
+  without_stop(plane, try turning_stop(plane, at))
+}
+
+// The stop where the round trip of the flight at `at` turns back. A flight that could be half of
+// either of two goes with the trip that leaves the hub and returns.
+pub fn turning_stop(plane: Plane, at: Size) -> Size? {
   ends = [(at + 1) % plane.stops.size, at].filter(stop => turns_back_at(plane, stop))
-  without_stop(plane, try ends.min_by(stop => plane.stops[stop].city == cities.hub))
+  ends.min_by(stop => plane.stops[stop].city == cities.hub)
 }
 
 // Whether the plane goes from this stop straight back to where it came from.
