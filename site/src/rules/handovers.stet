@@ -6,7 +6,7 @@ import ./plane { Flight, Plane }
 import ./scheduling
 
 // What can be done with a trip and another plane, going by her flights while it's away.
-pub type Choice = give(Outcome) | busy
+pub type Choice = give(Outcome) | swap(Outcome) | busy
 
 // `at` is the picked flight's place in its new plane's day.
 pub type Outcome = fits(plan: Airline, at: Size) | refused(Misfit)
@@ -48,8 +48,18 @@ fn trip_of(plane: Plane, at: Size) -> RoundTrip? {
 // flight has no trip.
 pub fn choice(plan: Airline, giver: Plane, at: Size, taker: Plane) -> Choice? {
   trip = try trip_of(giver, at)
-  if taker.flights().any(flight => trip.overlaps(flight)) { return :busy }
-  :give(given(plan, trip, at, taker) catch misfit { :refused(misfit) })
+  in_the_air = List
+    .filled_by(taker.stops.size, other => other)
+    .filter(other => trip.overlaps(taker.flight(other)))
+  if in_the_air.is_empty() {
+    return :give(given(plan, trip, at, taker) catch misfit { :refused(misfit) })
+  }
+
+  hers = in_the_air
+      .filter_map(other => trip_of(taker, other))
+      .first_where(it => in_the_air.all(other => other == it.out or other == it.back))
+    else return :busy
+  :swap(swapped(plan, trip, at, hers) catch misfit { :refused(misfit) })
 }
 
 fn given(plan: Airline, trip: RoundTrip, at: Size, taker: Plane) -> Outcome {
@@ -58,6 +68,28 @@ fn given(plan: Airline, trip: RoundTrip, at: Size, taker: Plane) -> Outcome {
     plan.with_plane(trip.rest()).with_plane(taken.plane),
     if at == trip.out { taken.out } else { taken.back },
   )
+}
+
+fn swapped(plan: Airline, trip: RoundTrip, at: Size, hers: RoundTrip) -> Outcome {
+  taken = in_place_of(hers, trip)
+  :fits(
+    plan.with_plane(in_place_of(trip, hers).plane).with_plane(taken.plane),
+    if at == trip.out { taken.out } else { taken.back },
+  )
+}
+
+// A night away has a place at each end of the day, so a trip takes the one that it overlaps.
+fn in_place_of(own: RoundTrip, trip: RoundTrip) -> RoundTrip {
+  rest = own.rest()
+  earlier = if not own.is_overnight() {
+    own.out
+  } else if trip.leaves() < own.returns() {
+    0
+  } else {
+    rest.stops.size
+  }
+
+  added(trip, rest, earlier)
 }
 
 // The trip as part of another plane's day, which has `earlier` flights before it. A night away goes

@@ -78,6 +78,14 @@ pub fn two_waves() -> Airline {
   )
 }
 
+// A Pipit and a Curlew, which each fly two trips between three waves.
+pub fn mixed_fleet() -> Airline {
+  ada = "HAL 08:00 [08:00], ALD 09:40 [11:20], HAL 11:20 [11:20], BRI 13:00 [14:40]"
+  bea = "HAL 08:00 [08:00], COR 09:50 [11:20], HAL 11:20 [11:20], ESK 13:25 [14:40]"
+  airline_of([ada], waves: ["08:00", "11:20", "14:40"])
+    .with_plane(flying(bea, name: :bea, model: :curlew))
+}
+
 // Four waves, with Ada at Halfway from the first to the last, and Bea there with nothing to do.
 pub fn four_waves() -> Airline {
   airline_of(["ALD 06:20 [08:00], HAL 21:20 [21:20]"], waves: ["08:00", "11:20", "14:40", "21:20"])
