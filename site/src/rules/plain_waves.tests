@@ -13,9 +13,9 @@ import ./trips
 import ./waves
 
 // `held` is a departure that can't give way.
-data Leg { from: City, to: City, departs: Int, minutes: Int, wave: Int?, held: Int? = none }
+pub data Leg { from: City, to: City, departs: Int, minutes: Int, wave: Int?, held: Int? = none }
 
-fn legs_of(plane: Plane) -> List<Leg> {
+pub fn legs_of(plane: Plane) -> List<Leg> {
   List.filled_by(plane.stops.size, at => {
     flight = plane.flight(at)
     Leg {
@@ -33,7 +33,7 @@ fn fixed_time(leg: Leg) -> Int? {
   if leg.from == :halfway { wave } else { wave - 30 - leg.minutes }
 }
 
-fn busy(legs: [Leg]) -> Int { legs.sum(leg => leg.minutes + 30) }
+pub fn busy(legs: [Leg]) -> Int { legs.sum(leg => leg.minutes + 30) }
 
 // The earliest and the latest that a leg could leave.
 fn bounds(legs: [Leg], at: Size) -> (Int, Int) {
@@ -48,7 +48,7 @@ fn bounds(legs: [Leg], at: Size) -> (Int, Int) {
 }
 
 // Each leg goes to the nearest time that it can have. It's none if one can have no time.
-fn settled(legs: [Leg]) -> List<Leg>? {
+pub fn settled(legs: [Leg]) -> List<Leg>? {
   var found = List<Leg>()
   for at, leg in legs {
     (low, high) = bounds(legs, at)
@@ -67,7 +67,7 @@ fn replaced<T: Copy>(items: [T], at: Size, item: T) -> List<T> {
   items[..at] + [item] + items[at + 1..]
 }
 
-fn any_airline(seed: u32) -> Airline {
+pub fn any_airline(seed: u32) -> Airline {
   with_random_waves(if seed % 2 == 0 { small_hub(seed) } else { roving_airline(seed) }, seed)
 }
 
