@@ -51,8 +51,8 @@ pub fn rich_game(bank: Int = 1_000_000, seed: u32 = 1) -> Game {
 }
 
 // A game on its first day, with money to spare, which already owns an airline that has waves.
-pub fn wave_game(plan: Airline = one_wave()) -> Game {
-  game = rich_game(bank: 9_000_000)
+pub fn wave_game(plan: Airline = one_wave(), bank: Int = 9_000_000) -> Game {
+  game = rich_game(bank: bank)
   json.decode<Game>(json.encode(game).replace(json.encode(game.plan), json.encode(plan)))
 }
 

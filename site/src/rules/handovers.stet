@@ -1,5 +1,5 @@
 // Handing a round trip from one plane to another, which changes who flies and never where.
-import ./aircraft { Name }
+import ./aircraft { Model, Name }
 import ./airline { Airline }
 import ./cities { City, hub }
 import ./plane { Flight, Plane }
@@ -12,7 +12,7 @@ pub type Choice = give(Outcome) | swap(Outcome) | busy
 pub type Outcome = fits(plan: Airline, at: Size) | refused(Misfit)
 
 // Why a plane can't fly a trip. `starts` is the city that she'd have to be in.
-pub type Misfit = elsewhere(Name, starts: City) | too_slow(Name) | no_room(Name)
+pub type Misfit = elsewhere(Name, starts: City) | too_slow(Name, Model) | no_room(Name)
 
 // Two flights of a plane's day, by their places in it.
 data RoundTrip { plane: Plane, out: Size, back: Size }
@@ -111,7 +111,7 @@ fn added(trip: RoundTrip, plane: Plane, earlier: Size) -> RoundTrip {
     fail Misfit.elsewhere(plane.name, out.city)
   }
 
-  if scheduling.fitted(plane, alone) is none { fail Misfit.too_slow(plane.name) }
+  if scheduling.fitted(plane, alone) is none { fail Misfit.too_slow(plane.name, plane.model) }
   busier = scheduling.fitted(plane, stops) else fail Misfit.no_room(plane.name)
   if trip.is_overnight() {
     RoundTrip { plane: busier, out: stops.size - 1, back: 0 }

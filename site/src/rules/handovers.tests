@@ -45,7 +45,7 @@ test "a faster plane leaves later, to land for the same wave" {
 test "a plane that's too slow for a trip's waves can take it once a flight has left them" {
   ada = flying("HAL 08:00 [08:00], ALD 09:30 [11:00]", model: :curlew)
   plan = airline_of([], waves: ["08:00", "11:00"]).with_plane(Plane(:bea, :pipit, hub))
-  expect offered(plan.with_plane(ada), 1) == :give(:refused(:too_slow(:bea)))
+  expect offered(plan.with_plane(ada), 1) == :give(:refused(:too_slow(:bea, :pipit)))
   loose = plan.with_plane(scheduling.loosened(ada, 1))
   expect days_of(after(loose, 1)) == ["", "HAL 08:00 [08:00], ALD 09:40"] and gain(loose, 1) == 1240
 }
@@ -116,7 +116,7 @@ test "a swap is refused if either plane can't fly her new trip, and says which" 
   expect offered(
     airline_of(["HAL 08:00, COR 09:40"], waves: ["08:00", "11:00"]).with_plane(tight),
     0,
-  ) == :swap(:refused(:too_slow(:ada)))
+  ) == :swap(:refused(:too_slow(:ada, :pipit)))
   long = airline_of(
     ["HAL 06:00, IVO 08:25", "HAL 06:00, BRI 07:40, HAL 09:20 [09:20], BRI 12:00"],
     waves: ["09:20"],

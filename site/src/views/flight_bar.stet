@@ -11,6 +11,7 @@ import ../rules/scheduling
 import ../rules/waves { Piece }
 import ../selection { Pick }
 import ../session
+import ./handover_menu { Handovers }
 import ./money { Result, dollars }
 
 pub view FlightBar() {
@@ -102,6 +103,7 @@ view Controls(pick: Pick) {
       <Change to={scheduling.last_flight_first(pick.plane)}>
         "Move {pick.plane.name.title}’s last flight to the start of the day"
       </Change>
+      <Handovers pick={pick}/>
     </menus.Menu>
   </div>
 }

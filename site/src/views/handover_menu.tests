@@ -1,0 +1,144 @@
+import test_tabs { BrowserTab, css, open_tab }
+import ../player { early_flight, open_game, saved_plan, text_of, wave_game }
+import ../rules/game { Game }
+import ../rules/plane { Plane }
+import ../rules/samples { airline_of, days_of, flying, mixed_fleet, one_wave }
+
+with test_tabs
+
+const first_flight = "Ada, Halfway to Aldermouth, 07:00"
+const picked = css(".flight[aria-pressed=true]")
+
+// Picks the flight, opens its menu and reads the choices.
+fn choices(tab: BrowserTab, flight: Str) -> List<Text> {
+  tab.click(flight)
+  tab.click("More changes")
+  tab.texts(css(".handover"))
+}
+
+fn choose(tab: BrowserTab, taker: Str) { tab.click(css(".handover", showing: taker)) }
+
+fn has_swapped_first_trips(tab: BrowserTab) -> Bool {
+  saved_plan(tab)[..2] == [
+    "HAL 07:40, BRI 09:20, HAL 11:00, ALD 12:40",
+    "HAL 07:00, ALD 08:40, HAL 11:00, BRI 12:40",
+  ]
+    and tab.attribute(picked, "aria-label") == "Bea, Halfway to Aldermouth, 07:00"
+    and text_of(tab, "#cash, #forecast") == "$30,000 | +$124 a day"
+}
+
+test "a swap adds what it promised, keeps the flight picked, and is taken back by one Undo" {
+  tab = open_tab("/")
+  expect choices(tab, "Ada, Aldermouth to Halfway, 08:40") == ["Swap trips with Bea +$2,158 a day"]
+  tab.press("escape")
+  expect choices(tab, first_flight) == ["Swap trips with Bea +$2,158 a day"]
+  choose(tab, "Bea")
+  expect has_swapped_first_trips(tab)
+  tab.click("Undo")
+  expect saved_plan(tab)[..2] == days_of(Game(1).plan) and tab.is_disabled("Undo")
+  expect text_of(tab, "#cash, #forecast") == "$30,000 | −$2,034 a day"
+}
+
+test "a plane with two trips in the air meanwhile is busy" {
+  tab = open_tab("/")
+  expect choices(tab, early_flight) == ["Bea is busy during this trip"]
+  expect tab.is_disabled(css(".handover"))
+}
+
+test "a flight with no trip has no such choices" {
+  tab = open_game(wave_game(Game(1).plan.with_plane(flying("HAL 07:00, ALD 08:40, DUN 10:20"))))
+  flight =
+    each(first_flight, "Ada, Aldermouth to Dunmarrow, 08:40", "Ada, Dunmarrow to Halfway, 10:20")
+  expect choices(tab, flight) == [] and tab.count(css("[role=menuitem]")) == 3
+}
+
+test "trips that two models swap keep their waves, and are the same after a reload" {
+  tab = open_game(wave_game(mixed_fleet()))
+  expect text_of(tab, "#forecast") == "−$1,408 a day"
+  expect choices(tab, "Ada, Brinsea to Halfway, 13:00, in the 14:40 wave")
+    == ["Swap trips with Bea +$1,152 a day"]
+  choose(tab, "Bea")
+  expect tab.attribute(picked, "aria-label") == "Bea, Brinsea to Halfway, 13:10, in the 14:40 wave"
+  expect text_of(tab, "#forecast") == "−$256 a day"
+  tab.reload()
+  expect text_of(tab, "#forecast") == "−$256 a day"
+    and saved_plan(tab) == [
+      "HAL 08:00 [08:00], ALD 09:40 [11:20], HAL 11:20 [11:20], ESK 13:15 [14:40]",
+      "HAL 08:00 [08:00], COR 09:50 [11:20], HAL 11:20 [11:20], BRI 13:10 [14:40]",
+      "08:00, 11:20, 14:40",
+    ]
+}
+
+test "the choices are in fleet order, and a plane that's just been bought takes a trip for nothing" {
+  tab = open_game(wave_game())
+  tab.click("Fleet")
+  tab.click("Buy the Curlew")
+  expect text_of(tab, "#cash") == "$8,870,000"
+  [bea, cleo] = choices(tab, "Ada, Aldermouth to Halfway, 09:20, in the 11:00 wave")
+    else panic("there are two other planes")
+  expect bea.starts_with("Swap trips with Bea") and cleo == "Give this trip to Cleo −$3,399 a day"
+  choose(tab, "Cleo")
+  expect saved_plan(tab) == [
+    "HAL 11:00 [11:00], ALD 12:40",
+    days_of(one_wave())[1],
+    "HAL 07:00, ALD 09:30 [11:00]",
+    "11:00",
+  ]
+  expect text_of(tab, "#cash, #forecast, .gates b") == "$8,870,000 | −$2,517 a day | 3 HAL gates"
+}
+
+test "a plane that's too slow for a trip's waves says so, until a flight leaves its wave" {
+  plan = airline_of([], waves: ["08:00", "11:00"])
+    .with_plane(flying("HAL 08:00 [08:00], ALD 09:30 [11:00]", model: :curlew))
+    .with_plane(Plane(:bea, :pipit, :halfway))
+  tab = open_game(wave_game(plan))
+  expect choices(tab, "Ada, Aldermouth to Halfway, 09:30, in the 11:00 wave")
+    == ["Give this trip to Bea Bea’s Pipit is too slow for those waves"]
+  expect tab.is_disabled(css(".handover"))
+  tab.press("escape")
+  tab.click("In 11:00 wave")
+  tab.click("Leave the 11:00 wave")
+  expect choices(tab, "Ada, Aldermouth to Halfway, 09:30")
+    == ["Give this trip to Bea +$1,240 a day"]
+  choose(tab, "Bea")
+  expect saved_plan(tab)[..2] == ["", "HAL 08:00 [08:00], ALD 09:40"]
+}
+
+test "a trip that's given is picked at its place in its new plane's day" {
+  tab = open_game(wave_game(airline_of([
+    "HAL 10:00, COR 11:40",
+    "HAL 06:00, BRI 07:40, HAL 12:50, ALD 14:30",
+  ])))
+  expect choices(tab, "Ada, Corvane to Halfway, 11:40") == ["Give this trip to Bea +$1,102 a day"]
+  choose(tab, "Bea")
+  expect saved_plan(tab)[1] == "HAL 06:00, BRI 07:40, HAL 10:00, COR 11:40, HAL 13:20, ALD 15:00"
+  expect tab.attribute(picked, "aria-label") == "Bea, Corvane to Halfway, 11:40"
+}
+
+test "a plane that's somewhere else, or has no room, says so" {
+  days = [
+    "HAL 06:00, COR 07:40",
+    "BRI 12:00, HAL 15:00, ALD 17:00, HAL 19:00",
+    "HAL 09:00 [09:00], BRI 12:00",
+  ]
+  tab = open_game(wave_game(airline_of(days, waves: ["09:00"])))
+  expect choices(tab, "Ada, Halfway to Corvane, 06:00") == [
+    "Give this trip to Bea Bea isn’t at Halfway then",
+    "Give this trip to Cleo Cleo’s day can’t fit it",
+  ]
+  expect tab.is_disabled(css(".handover", showing: "Bea"))
+    and tab.is_disabled(css(".handover", showing: "Cleo"))
+}
+
+test "a choice shows the price of any empty flight, and is disabled if that can't be paid" {
+  plan = airline_of(["HAL 10:00, COR 11:40"]).with_plane(Plane(:bea, :pipit, :brinsea))
+  flight = "Ada, Halfway to Corvane, 10:00"
+  poor = open_game(wave_game(plan, bank: 1399))
+  expect choices(poor, flight) == ["Give this trip to Bea You can’t afford $1,400 for flying empty"]
+  expect poor.is_disabled(css(".handover"))
+  poor.close()
+  tab = open_game(wave_game(plan, bank: 1400))
+  expect choices(tab, flight) == ["Give this trip to Bea $0 a day −$1,400 once, for flying empty"]
+  choose(tab, "Bea")
+  expect text_of(tab, "#cash") == "$0"
+}
