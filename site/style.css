@@ -51,6 +51,12 @@ body { font-variant-numeric: tabular-nums; }
 .gain { color: var(--earner); }
 .loss { color: var(--drain); }
 
+/* The keys can't scroll to a disabled choice, so this menu covers its button before it scrolls. */
+.floating-panel.more-changes {
+  --available-height: calc(100dvh - 10px) !important;
+  max-height: var(--available-height) !important;
+}
+
 /* The parts that the desk's panels share. */
 
 .panel {

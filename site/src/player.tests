@@ -20,6 +20,16 @@ pub fn hold_and_move(tab: BrowserTab, piece: Str, minutes: F64) {
   tab.point_at(piece, 10.0 + hour * minutes / 60.0, 10.0)
 }
 
+// Presses a key until the focus is on the target.
+pub fn press_until(tab: BrowserTab, key: Str, target: Str) {
+  for _ in 0..60 {
+    if tab.is_focused(target) { return }
+    tab.press(key)
+  }
+
+  panic("the keys don't reach {target}")
+}
+
 pub fn add_wave(tab: BrowserTab, time: Str) {
   tab.click("Add a wave")
   tab.type("Hour", time[..2])

@@ -92,7 +92,7 @@ view Controls(pick: Pick) {
     if scheduling.without_round_trip(pick.plane, pick.at) is some(lighter) {
       <button class="small" on.click={reshape(lighter)}>"Cancel round trip"</button>
     }
-    <menus.Menu class="small icon" aria-label="More changes">
+    <menus.Menu class="small icon" aria-label="More changes" popup_class="more-changes">
       view label() { <Icon name={icons.ellipsis}/> }
       <Change to={scheduling.without_stop(pick.plane, @next_stop)}>
         "Skip this stop at {pick.flight.to.title}"

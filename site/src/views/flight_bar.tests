@@ -1,5 +1,5 @@
 import test_tabs { BrowserTab, css, open_blank_tab, open_tab }
-import ../player { add_wave, early_flight, open_game, saved_plan, text_of, wave_game }
+import ../player { add_wave, early_flight, open_game, press_until, saved_plan, text_of, wave_game }
 import ../rules/samples { airline_of, days_of, one_wave }
 
 with test_tabs
@@ -36,16 +36,6 @@ test "four flights join a wave, and are still in it after a reload and after the
   tab.click("Fly the day")
   tab.click("Skip")
   expect has_one_wave(tab)
-}
-
-// Presses a key until the focus is on the target.
-fn press_until(tab: BrowserTab, key: Str, target: Str) {
-  for _ in 0..60 {
-    if tab.is_focused(target) { return }
-    tab.press(key)
-  }
-
-  panic("the keys don't reach {target}")
 }
 
 test "that can be done by the keys alone, through the bar or with W" {

@@ -6,7 +6,7 @@ import ../rules/day
 import ../rules/handovers { Misfit, Outcome }
 import ../selection { Pick }
 import ../session
-import ./money { Result, dollars, signed }
+import ./money { Result, dollars }
 
 // Each choice needs its own forecast, so this is only drawn while the menu is open.
 pub view Handovers(pick: Pick) {
@@ -45,11 +45,13 @@ view Handover(taker: Name, label: Str, outcome: Outcome) {
             " a day"
           </small>
           if price != 0 {
-            <small class="note">"{signed(-price)} once, for flying empty"</small>
+            <small class="note">
+              "Empty flights cost {dollars(price.abs())} {if price > 0 { "more" } else { "less" }} today"
+            </small>
           }
         </menus.MenuItem>
       } else {
-        <Refused label={label} why="You can’t afford {dollars(price)} for flying empty"/>
+        <Refused label={label} why="You can’t afford {dollars(price)} to fly empty first"/>
       }
     }
   }

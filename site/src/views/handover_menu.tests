@@ -1,5 +1,6 @@
-import test_tabs { BrowserTab, css, open_tab }
-import ../player { early_flight, open_game, saved_plan, text_of, wave_game }
+import json
+import test_tabs { BrowserTab, css, open_blank_tab, open_tab }
+import ../player { early_flight, open_game, press_until, saved_plan, text_of, wave_game }
 import ../rules/game { Game }
 import ../rules/plane { Plane }
 import ../rules/samples { airline_of, days_of, flying, mixed_fleet, one_wave }
@@ -24,7 +25,7 @@ fn has_swapped_first_trips(tab: BrowserTab) -> Bool {
     "HAL 07:00, ALD 08:40, HAL 11:00, BRI 12:40",
   ]
     and tab.attribute(picked, "aria-label") == "Bea, Halfway to Aldermouth, 07:00"
-    and text_of(tab, "#cash, #forecast") == "$30,000 | +$124 a day"
+    and text_of(tab, "#cash, #forecast span") == "$30,000 | +$124"
 }
 
 test "a swap adds what it promised, keeps the flight picked, and is taken back by one Undo" {
@@ -47,9 +48,14 @@ test "a plane with two trips in the air meanwhile is busy" {
 
 test "a flight with no trip has no such choices" {
   tab = open_game(wave_game(Game(1).plan.with_plane(flying("HAL 07:00, ALD 08:40, DUN 10:20"))))
-  flight =
-    each(first_flight, "Ada, Aldermouth to Dunmarrow, 08:40", "Ada, Dunmarrow to Halfway, 10:20")
-  expect choices(tab, flight) == [] and tab.count(css("[role=menuitem]")) == 3
+  for flight in [
+    first_flight,
+    "Ada, Aldermouth to Dunmarrow, 08:40",
+    "Ada, Dunmarrow to Halfway, 10:20",
+  ] {
+    expect choices(tab, flight) == [] and tab.count(css("[role=menuitem]")) == 3
+    tab.press("escape")
+  }
 }
 
 test "trips that two models swap keep their waves, and are the same after a reload" {
@@ -134,11 +140,83 @@ test "a choice shows the price of any empty flight, and is disabled if that can'
   plan = airline_of(["HAL 10:00, COR 11:40"]).with_plane(Plane(:bea, :pipit, :brinsea))
   flight = "Ada, Halfway to Corvane, 10:00"
   poor = open_game(wave_game(plan, bank: 1399))
-  expect choices(poor, flight) == ["Give this trip to Bea You can’t afford $1,400 for flying empty"]
+  expect choices(poor, flight)
+    == ["Give this trip to Bea You can’t afford $1,400 to fly empty first"]
   expect poor.is_disabled(css(".handover"))
   poor.close()
   tab = open_game(wave_game(plan, bank: 1400))
-  expect choices(tab, flight) == ["Give this trip to Bea $0 a day −$1,400 once, for flying empty"]
+  expect choices(tab, flight)
+    == ["Give this trip to Bea $0 a day Empty flights cost $1,400 more today"]
   choose(tab, "Bea")
   expect text_of(tab, "#cash") == "$0"
+  tab.click("More changes")
+  expect text_of(tab, ".handover")
+    == "Give this trip to Ada $0 a day Empty flights cost $1,400 less today"
+}
+
+test "the swap can be made by the keys alone" {
+  tab = open_tab("/")
+  press_until(tab, "tab", first_flight)
+  tab.press("enter")
+  press_until(tab, "tab", "More changes")
+  tab.press("enter")
+  press_until(tab, "down", css(".handover"))
+  tab.press("enter")
+  expect has_swapped_first_trips(tab) and tab.is_focused("More changes")
+}
+
+fn open_phone(saved: Game, height: Int) -> BrowserTab {
+  tab = open_blank_tab()
+  tab.add_touch_screen()
+  tab.resize(360, height)
+  tab.store(:local, "game", json.encode(saved))
+  tab.visit("/")
+  tab
+}
+
+test "or by touch on a phone" {
+  tab = open_phone(Game(1), 740)
+  for control in [first_flight, "More changes", css(".handover")] { tab.tap(control) }
+  expect has_swapped_first_trips(tab)
+}
+
+// Whether all of a plane's choice shows in the menu, and the menu in the window.
+fn can_read(tab: BrowserTab, taker: Name, height: Int) -> Bool {
+  choice = css(".handover", showing: taker.title)
+  (item, menu) = (tab.bounding_box(choice), tab.bounding_box(css(".floating-panel")))
+  0.0 <= menu.x <= item.x
+    and item.x + item.width <= menu.x + menu.width <= 360.0
+    and 0.0 <= menu.y <= item.y
+    and item.y + item.height <= menu.y + menu.height <= F64(height)
+    and not tab.overflows_horizontally(choice)
+}
+
+test "on a phone with eight planes, each of the seven choices can be read and made" {
+  set_time_limit(2m)
+  var plan = airline_of(["HAL 07:00, ALD 08:40"])
+  for name in Name.all[1..] { plan = plan.with_plane(Plane(name, :albatross, :lorrimer)) }
+  tab = open_phone(wave_game(plan), 400)
+  tab.tap(first_flight)
+  for taker in Name.all[1..] {
+    tab.tap("More changes")
+    expect tab.count(css(".handover")) == 7
+    if not can_read(tab, taker, 400) {
+      tab.finger_down(css(".floating-panel"), 100.0, 300.0)
+      tab.finger_move(css(".floating-panel"), 100.0, 50.0)
+      tab.finger_up()
+    }
+
+    expect can_read(tab, taker, 400)
+    tab.tap(css(".handover", showing: taker.title))
+    expect tab.attribute(picked, "aria-label") == "{taker.title}, Halfway to Aldermouth, 07:00"
+  }
+}
+
+test "the keys skip disabled choices, so the menu takes the window's height to show them all" {
+  days = ["HAL 07:00, ALD 08:40"] + List.filled(7, "BRI 12:00, HAL 15:00, ALD 17:00, HAL 19:00")
+  tab = open_game(wave_game(airline_of(days)))
+  tab.resize(360, 400)
+  tab.click(first_flight)
+  tab.press_in("More changes", "enter")
+  expect Name.all[1..].all(taker => can_read(tab, taker, 400))
 }
