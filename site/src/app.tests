@@ -107,6 +107,7 @@ test "a new player is shown which flight to move, and how to play" {
   expect tab.has_text(css("dialog"), "One costs $200, two $1,200, four $6,200 and eight $28,200.")
   expect tab.has_text(css("dialog"), "A feeder doesn’t, but the day would make no more without it")
   expect tab.has_text(css("dialog"), "They land 30 minutes before it or leave on it")
+  expect tab.has_text(css("dialog"), "A flight’s ⋯ menu gives its round trip to another plane")
   tab.click("Got it")
   tab.click(early_flight)
   tab.click("Wait 40 min for BRI")

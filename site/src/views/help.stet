@@ -32,6 +32,9 @@ pub view Help() {
       <Point title="Planes">
         "A plane leaves only from where it last landed, at least {turnaround} minutes later. A flight’s ⋯ menu changes where its plane sleeps, which takes one empty flight before dawn."
       </Point>
+      <Point title="Handing a trip over">
+        "A full trip wants the bigger plane. A flight’s ⋯ menu gives its round trip to another plane, or swaps it for the one that she’s flying then, and shows the change to the forecast. The flights keep their cities and their waves."
+      </Point>
       <Point title="Travelers">
         "Each buys the best mix of fare and time with a seat on every leg, or else takes the boat. They need {change_time} minutes to change, will change twice at most, and mind a little when they leave."
       </Point>
