@@ -1,9 +1,14 @@
 import json
 import test_tabs { BrowserTab, css, open_blank_tab, open_tab }
-import ../player { early_flight, open_game, press_until, saved_plan, text_of, wave_game }
+import ../player {
+  early_flight, hold_and_move, open_game, press_until, saved_plan, text_of, wave_game,
+}
 import ../rules/game { Game }
 import ../rules/plane { Plane }
-import ../rules/samples { airline_of, days_of, flying, mixed_fleet, one_wave }
+import ../rules/samples {
+  airline_of, days_of, eight_in_waves, first_forecast, flying, mixed_fleet, one_wave,
+}
+import ./money { signed }
 
 with test_tabs
 
@@ -219,4 +224,30 @@ test "the keys skip disabled choices, so the menu takes the window's height to s
   tab.click(first_flight)
   tab.press_in("More changes", "enter")
   expect Name.all[1..].all(taker => can_read(tab, taker, 400))
+}
+
+test "a handover by the keys in the middle of a drag keeps the wave where it's shown" {
+  tab = open_game(wave_game())
+  hold_and_move(tab, "Ada, Halfway to Aldermouth, 11:00, in the 11:00 wave", 60.0)
+  tab.press_in("More changes", "enter")
+  tab.press_in(css(".handover"), "enter")
+  tab.pointer_up()
+  expect saved_plan(tab) == [
+    "HAL 07:00, ALD 10:20 [12:00], HAL 12:00 [12:00], BRI 13:40",
+    "HAL 07:40, BRI 10:20 [12:00], HAL 12:00 [12:00], ALD 13:40",
+    "12:00",
+  ]
+}
+
+test "with eight full planes, a trip swaps with any of seven, and the forecast changes as promised" {
+  tab = open_game(wave_game(eight_in_waves()))
+  offers = choices(tab, "Ada, Halfway to Aldermouth, 07:30, in the 07:30 wave")
+  expect offers.map(it => it.split(' ').list()[..4].join(" "))
+    == Name.all[1..].map(name => "Swap trips with {name.title}")
+  choose(tab, "Flo")
+  changed = json.decode<Game>(tab.stored(:local, "game") else panic("it's saved")).plan
+  (before, after) = (first_forecast(eight_in_waves()).profit(), first_forecast(changed).profit())
+  expect changed != eight_in_waves()
+    and offers[4] == "Swap trips with Flo {signed(after - before)} a day"
+  expect text_of(tab, "#forecast span") == signed(after)
 }
