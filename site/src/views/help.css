@@ -1,4 +1,4 @@
-.help { width: 46rem; max-width: calc(100vw - 1.5rem); }
+.help { width: 62rem; max-width: calc(100vw - 1.5rem); }
 
 .points {
   display: grid;
