@@ -2,7 +2,8 @@
 import ./aircraft { Model, Name }
 import ./airline { Airline }
 import ./cities { City, hub }
-import ./plane { Flight, Plane }
+import ./clock { Wave }
+import ./plane { Flight, Plane, city_after }
 import ./scheduling
 
 // What can be done with a trip and another plane, going by her flights while it's away.
@@ -15,7 +16,21 @@ pub type Outcome = fits(plan: Airline, at: Size) | refused(Misfit)
 pub type Misfit = elsewhere(Name, starts: City) | too_slow(Name, Model) | no_room(Name)
 
 // Two flights of a plane's day, by their places in it.
-data RoundTrip { plane: Plane, out: Size, back: Size }
+type RoundTrip { plane: Plane, out: Size, back: Size }
+  claim @out < @plane.stops.size
+    and @back == if @out + 1 < @plane.stops.size { @out + 1 } else { 0 }
+  claim @out != @back and city_after(@plane.stops, @back) == @plane.stops[@out].city
+
+// Where a flight goes and the wave that it's in, whoever flies it.
+spec data Hop { from: City, to: City, wave: Wave? }
+
+spec fn hop(plane: Plane, at: Size) -> Hop {
+  Hop { from: plane.stops[at].city, to: city_after(plane.stops, at), wave: plane.stops[at].wave }
+}
+
+spec fn hops(plane: Plane) -> [Hop] { range_list(0, plane.stops.size).map(at => hop(plane, at)) }
+
+spec fn RoundTrip.hops(self) -> [Hop] { [hop(@plane, @out), hop(@plane, @back)] }
 
 // A night away leaves with the day's last flight, and is back with its first.
 fn RoundTrip.is_overnight(self) -> Bool { @back < @out }
@@ -31,9 +46,16 @@ fn RoundTrip.overlaps(self, flight: Flight) -> Bool {
 
 // The plane with all its other flights, at the same times.
 fn RoundTrip.rest(self) -> Plane {
+  claim result.name == @plane.name and result.model == @plane.model
+  claim every it: Hop {
+    hops(@plane).count_of(it) == hops(result).count_of(it) + @hops().count_of(it)
+  }
+
   stops = @plane.stops
   others = if @is_overnight() { copy stops[1..@out] } else { stops[..@out] + stops[@back + 1..] }
-  @plane.with_stops(others) else panic("it waits where the trip would have ended")
+  lighter = @plane.with_stops(others) else panic("it waits where the trip would have ended")
+  proof has_these_hops(self, lighter)
+  lighter
 }
 
 fn trip_of(plane: Plane, at: Size) -> RoundTrip? {
@@ -47,6 +69,14 @@ fn trip_of(plane: Plane, at: Size) -> RoundTrip? {
 // What `taker` can do about the trip of the flight at `at` in `giver`'s day. It's none if that
 // flight has no trip.
 pub fn choice(plan: Airline, giver: Plane, at: Size, taker: Plane) -> Choice? {
+  require plan.planes.has(giver), plan.planes.has(taker), giver.name != taker.name
+  require at < giver.stops.size
+  claim match result {
+    some(:give(outcome)) | some(:swap(outcome)) =>
+      only_changes_who_flies(plan, giver, at, taker, outcome)
+    else => true
+  }
+
   trip = try trip_of(giver, at)
   in_the_air = List
     .filled_by(taker.stops.size, other => other)
@@ -60,6 +90,33 @@ pub fn choice(plan: Airline, giver: Plane, at: Size, taker: Plane) -> Choice? {
       .first_where(it => in_the_air.all(other => other == it.out or other == it.back))
     else return :busy
   :swap(swapped(plan, trip, at, hers) catch misfit { :refused(misfit) })
+}
+
+// The two planes have the same flights between them, the picked one is the taker's, and the rest of
+// the plan is as it was.
+spec fn only_changes_who_flies(
+  plan: Airline,
+  giver: Plane,
+  at: Size,
+  taker: Plane,
+  outcome: Outcome,
+) -> Bool {
+  :fits(after, new_at) = outcome else return true
+  (some(one), some(other)) = (after.plane(giver.name), after.plane(taker.name)) else return false
+  (one.model, other.model) == (giver.model, taker.model)
+    and new_at < other.stops.size
+    and hop(other, new_at) == hop(giver, at)
+    and after.waves == plan.waves
+    and identical(after.levels, plan.levels)
+    and (every third: Plane {
+      third.name == giver.name
+        or third.name == taker.name
+        or after.planes.has(third) == plan.planes.has(third)
+    })
+    and every it: Hop {
+      hops(one).count_of(it) + hops(other).count_of(it)
+        == hops(giver).count_of(it) + hops(taker).count_of(it)
+    }
 }
 
 fn given(plan: Airline, trip: RoundTrip, at: Size, taker: Plane) -> Outcome {
@@ -95,6 +152,19 @@ fn in_place_of(own: RoundTrip, trip: RoundTrip) -> RoundTrip {
 // The trip as part of another plane's day, which has `earlier` flights before it. A night away goes
 // around them all.
 fn added(trip: RoundTrip, plane: Plane, earlier: Size) -> RoundTrip {
+  require earlier <= plane.stops.size
+  claim if succeeds {
+    result.plane.name == plane.name
+      and result.plane.model == plane.model
+      and result.hops() == trip.hops()
+  }
+
+  claim if succeeds {
+    every it: Hop {
+      hops(result.plane).count_of(it) == hops(plane).count_of(it) + trip.hops().count_of(it)
+    }
+  }
+
   (out, back) = (trip.plane.stops[trip.out], trip.plane.stops[trip.back])
   (alone, stops, waits_at) = if trip.is_overnight() {
     ([back, out], [back] + plane.stops + [out], plane.home)
@@ -113,9 +183,38 @@ fn added(trip: RoundTrip, plane: Plane, earlier: Size) -> RoundTrip {
 
   if scheduling.fitted(plane, alone) is none { fail Misfit.too_slow(plane.name, plane.model) }
   busier = scheduling.fitted(plane, stops) else fail Misfit.no_room(plane.name)
-  if trip.is_overnight() {
+  taken = if trip.is_overnight() {
     RoundTrip { plane: busier, out: stops.size - 1, back: 0 }
   } else {
     RoundTrip { plane: busier, out: earlier, back: earlier + 1 }
+  }
+
+  proof has_these_hops(taken, plane)
+  taken
+}
+
+// A day's flights are those of one of its trips, and those of the day that leaves out its stops.
+proof fn has_these_hops(trip: RoundTrip, rest: Plane) {
+  require trip.plane.stops.size == rest.stops.size + 2
+  require every at, stop in rest.stops {
+    same = trip.plane.stops[
+      if trip.is_overnight() { at + 1 } else if at < trip.out { at } else { at + 2 }
+    ]
+    stop.city == same.city and stop.wave == same.wave
+  }
+
+  claim every it: Hop {
+    hops(trip.plane).count_of(it) == hops(rest).count_of(it) + trip.hops().count_of(it)
+  }
+
+  (out, back) = (hop(trip.plane, trip.out), hop(trip.plane, trip.back))
+  if trip.is_overnight() {
+    prove every at in 0..rest.stops.size { hop(rest, at) == hop(trip.plane, at + 1) }
+    prove hops(trip.plane) == [back] + hops(rest) + [out]
+  } else {
+    prove every at in 0..trip.out { hop(rest, at) == hop(trip.plane, at) }
+    prove every at in trip.out..rest.stops.size { hop(rest, at) == hop(trip.plane, at + 2) }
+    prove hops(trip.plane) == hops(rest)[..trip.out] + [out, back] + hops(rest)[trip.out..]
+    prove hops(rest) == hops(rest)[..trip.out] + hops(rest)[trip.out..]
   }
 }
