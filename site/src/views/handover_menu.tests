@@ -251,3 +251,18 @@ test "with eight full planes, a trip swaps with any of seven, and the forecast c
     and offers[4] == "Swap trips with Flo {signed(after - before)} a day"
   expect text_of(tab, "#forecast span") == signed(after)
 }
+
+test "an open menu follows what another tab does to the plan" {
+  tab = open_game(wave_game(airline_of(["HAL 07:00, ALD 08:40", "HAL 07:40, BRI 09:20"])))
+  expect choices(tab, first_flight)[0].starts_with("Swap trips with Bea")
+  later = airline_of(["HAL 07:00, ALD 08:40", "HAL 15:00, BRI 17:00"])
+  tab.store(:local, "game", json.encode(wave_game(later)))
+  expect text_of(tab, ".handover").starts_with("Give this trip to Bea")
+  choose(tab, "Bea")
+  expect saved_plan(tab)[..2] == ["", "HAL 07:00, ALD 08:40, HAL 15:00, BRI 17:00"]
+
+  // The menu goes when its flight does.
+  tab.click("More changes")
+  tab.store(:local, "game", json.encode(wave_game(later.without_plane(:bea))))
+  expect tab.count(css("[role=menuitem]")) == 0
+}
