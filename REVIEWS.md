@@ -28,3 +28,39 @@ The first two follow from README.md's rule that a day of two flights is a trip w
 3. **Must the keys reach every disabled choice in a very short window?** At 640 by 320, with eight planes and all seven choices disabled, End stops at the menu's third item, and Gwen's and Hope's choices stay out of view.
 
 A balance near 2^63, put in a save by hand, still breaks the Books panel. README.md says so, and the owner has accepted it.
+
+## 2027-01-08, at 614b3e3
+
+The review above was mostly of handovers, so this one is of the rest. I read the rules, the session and the views, and tried these on the built site in Chromium:
+- Three games of 23 days, with 557 random edits: trips, cancels, skipped stops, planes, waves, retimings and fares. Each was undone and redone. The cash, costs, gate rent and worth always matched a separate model, and each price and each trip's change to the forecast came true. The Books, Routes and Journeys panels agreed, for the forecast and for yesterday.
+- Pressing the same spot again and again, at widths from 360 to 1,440 pixels, which found bug 1. Double clicks and a held Enter, which did nothing twice.
+- A search for days where a new trip pushes other flights, which found bug 2.
+- Two tabs that fly and start again, the Back button, two fingers at once, F and Escape in a drag, debt, a save at day 501, and the season's end while a dialog is open.
+
+### Bugs
+
+I found three. Undo mends what the first does, and the other two are small. The bug in the review above is still open.
+
+**1. On a phone, tapping "Five minutes later" again and again cancels the trip.**
+- Input: open a new game at 390 by 844, and tap Ada's 10:20, which is the flight that the game points out. Tap "Five minutes later" (›) nine times in the same spot, about a second apart.
+- Right answer: the flight leaves at 11:05. A button that's made to be tapped many times should stay under the finger, as it does in a wide window.
+- What it did: after the eighth tap, "Cancel round trip" was where › had been. The ninth canceled Ada's 11:00 and 12:40 without a word, and the cash went from $30,000 to $36,000. Undo brings them back, until the day is flown or the page is reloaded.
+- It happened at each width that I tried from 360 to 700 pixels, and not at 768 or more.
+- ‹ has the same trouble. Tap it on Bea's 11:00, and after nine taps "Wait 5 min for ALD" is in its place, which moves the flight the other way.
+
+**2. An offer's "Moves N other flights" can be wrong.**
+- Input: Ada, a Pipit, is HAL 08:20, ALD 10:00, HAL 11:40, COR 13:20, HAL 15:00, FEN 16:25, HAL 17:50, ESK 19:15. Pick Aldermouth, and add the trip that she's offered, 11:10–14:00.
+- Right answer: "Moves 8 other flights". Her day becomes HAL 07:50, ALD 09:30, HAL 11:10, ALD 12:50, HAL 14:30, COR 16:10, HAL 17:50, FEN 19:15, HAL 20:40, ESK 22:05, so none of the eight keeps its time.
+- What it did: it said "Moves 7 other flights".
+- With HAL 12:40, ESK 14:05, DUN 16:05, ESK 18:05, a trip from Eskerby to Brinsea says 3, and moves all 4.
+
+**3. The verdict's "Start a new airline" can do nothing.**
+- Input: fly day 21, press "New airline" while the planes are in the air, and leave its question unanswered until the day ends. The verdict opens over the question. Press its "Start a new airline".
+- Right answer: it asks whether to start again, as it does at any other time.
+- What it did: nothing. The first question can only be answered once the verdict is closed.
+
+### For the owner to decide
+
+1. **Should a route be a feeder if canceling it would save more in gates than it adds?** Three Pipits fly ESK 08:35, HAL 10:00; COR 08:20, HAL 10:00; and BRI 08:20, HAL 10:00. On day 1, HAL–ESK is a "Feeder" that "adds $109", but canceling it takes the forecast from −$906 to +$1,185. README.md and the report's note say that gates are left out. The help and the goal's hint just say that the day would make no more without it.
+2. **Should there always be a way back to the airline that last flew?** The help says "Until you fly, anything can be undone for free". But sell Bea in a new game and reload, and Undo is disabled. Undo also stops after 200 steps, and a held arrow key makes one for each five minutes. After selling Bea and 250 of those, it couldn't bring her back. She can be bought again, but her day has to be rebuilt by hand.
+3. **Should buying back a plane that's just been sold depend on which names are free?** With money to spare, buy a Curlew, Cleo, and fly a day. Selling her and buying a Curlew then costs nothing in all. If Ada was sold before that day, the same two steps cost $32,500, and the Curlew is named Ada. The button does show the higher price.
