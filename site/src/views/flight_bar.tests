@@ -1,5 +1,7 @@
-import test_tabs { BrowserTab, css, open_blank_tab, open_tab }
+import json
+import test_tabs { BoundingBox, BrowserTab, css, open_blank_tab, open_tab, wait }
 import ../player { add_wave, early_flight, open_game, press_until, saved_plan, text_of, wave_game }
+import ../rules/game { Game }
 import ../rules/samples { airline_of, days_of, one_wave }
 
 with test_tabs
@@ -128,4 +130,48 @@ test "the waves that a flight can join are listed before those that it can't" {
     == "Leave the 11:00 wave | Join the 15:00 wave | Ada’s day can’t fit it in the 06:00 wave"
   tab.click("Join the 15:00 wave")
   expect saved_plan(tab)[0] == "HAL 07:00, ALD 13:20 [15:00]"
+}
+
+const earlier = "Five minutes earlier"
+const later = "Five minutes later"
+
+fn open_touch_screen(saved: Game, width: Int) -> BrowserTab {
+  tab = open_blank_tab()
+  tab.add_touch_screen()
+  tab.resize(width, 844)
+  tab.store(:local, "game", json.encode(saved))
+  tab.visit("/")
+  tab.set_frame_rate(5)
+  tab
+}
+
+// Taps the middle of a place in the window, whatever is there by now. It takes its time, since the
+// page ignores a quick second tap that lands on another control.
+fn tap_spot(tab: BrowserTab, spot: BoundingBox) {
+  page = tab.bounding_box(css("main"))
+  (x, y) = (spot.x + spot.width / 2.0, spot.y + spot.height / 2.0)
+  tab.finger_down(css("main"), x - page.x, y - page.y)
+  tab.finger_up()
+  wait(1s)
+}
+
+test "nine taps on one spot make a flight 45 minutes later, though Wait goes meanwhile" {
+  set_time_limit(2m)
+  tab = open_touch_screen(Game(1), each(360, 390, 700, 1366))
+  tab.tap(early_flight)
+  expect tab.is_visible("Wait 40 min for BRI")
+  spot = tab.bounding_box(later)
+  for _ in 0..9 { tap_spot(tab, spot) }
+  expect saved_plan(tab)[0] == "HAL 07:00, ALD 08:40, HAL 11:05, ALD 12:45"
+  expect text_of(tab, "#cash") == "$30,000"
+}
+
+test "twelve taps on one spot make a flight an hour earlier, though Wait comes meanwhile" {
+  set_time_limit(2m)
+  tab = open_touch_screen(Game(1), each(360, 390, 700, 1366))
+  tab.tap("Bea, Halfway to Brinsea, 11:00")
+  spot = tab.bounding_box(earlier)
+  for _ in 0..12 { tap_spot(tab, spot) }
+  expect saved_plan(tab)[1] == "HAL 06:40, BRI 08:20, HAL 10:00, BRI 12:40"
+  expect tab.is_visible("Wait 20 min for ALD")
 }
