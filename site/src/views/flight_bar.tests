@@ -1,8 +1,9 @@
 import json
-import test_tabs { BoundingBox, BrowserTab, css, open_blank_tab, open_tab, wait }
+import test_tabs { BrowserTab, css, open_blank_tab, open_tab, wait }
 import ../player { add_wave, early_flight, open_game, press_until, saved_plan, text_of, wave_game }
 import ../rules/game { Game }
-import ../rules/samples { airline_of, days_of, one_wave }
+import ../rules/samples { airline_of, days_of, one_wave, waves_of }
+import ../rules/waves { Piece }
 
 with test_tabs
 
@@ -135,32 +136,39 @@ test "the waves that a flight can join are listed before those that it can't" {
 const earlier = "Five minutes earlier"
 const later = "Five minutes later"
 
-fn open_touch_screen(saved: Game, width: Int) -> BrowserTab {
+// Opens a game on a touch screen, picks a flight or a wave, and scrolls to its buttons.
+fn open_with_pick(saved: Game, picked: Str, width: Int, height: Int = 844) -> BrowserTab {
   tab = open_blank_tab()
   tab.add_touch_screen()
-  tab.resize(width, 844)
+  tab.resize(width, height)
   tab.store(:local, "game", json.encode(saved))
   tab.visit("/")
-  tab.set_frame_rate(5)
+  tab.set_frame_rate(2)
+  tab.tap(picked)
+  tab.focus(later)
   tab
 }
 
-// Taps the middle of a place in the window, whatever is there by now. It takes its time, since the
+// To the nearest pixel, since a button shrinks a little while it's pressed.
+fn middle_of(tab: BrowserTab, button: Str) -> (F64, F64) {
+  box = tab.bounding_box(button)
+  ((box.x + box.width / 2.0).round(), (box.y + box.height / 2.0).round())
+}
+
+// Taps a place in the window, whatever is there by now. It takes its time, since the
 // page ignores a quick second tap that lands on another control.
-fn tap_spot(tab: BrowserTab, spot: BoundingBox) {
+fn tap_spot(tab: BrowserTab, spot: (F64, F64)) {
   page = tab.bounding_box(css("main"))
-  (x, y) = (spot.x + spot.width / 2.0, spot.y + spot.height / 2.0)
-  tab.finger_down(css("main"), x - page.x, y - page.y)
+  tab.finger_down(css("main"), spot.0 - page.x, spot.1 - page.y)
   tab.finger_up()
   wait(1s)
 }
 
 test "nine taps on one spot make a flight 45 minutes later, though Wait goes meanwhile" {
   set_time_limit(2m)
-  tab = open_touch_screen(Game(1), each(360, 390, 700, 1366))
-  tab.tap(early_flight)
+  tab = open_with_pick(Game(1), early_flight, each(360, 390, 700, 1366))
   expect tab.is_visible("Wait 40 min for BRI")
-  spot = tab.bounding_box(later)
+  spot = middle_of(tab, later)
   for _ in 0..9 { tap_spot(tab, spot) }
   expect saved_plan(tab)[0] == "HAL 07:00, ALD 08:40, HAL 11:05, ALD 12:45"
   expect text_of(tab, "#cash") == "$30,000"
@@ -168,10 +176,51 @@ test "nine taps on one spot make a flight 45 minutes later, though Wait goes mea
 
 test "twelve taps on one spot make a flight an hour earlier, though Wait comes meanwhile" {
   set_time_limit(2m)
-  tab = open_touch_screen(Game(1), each(360, 390, 700, 1366))
-  tab.tap("Bea, Halfway to Brinsea, 11:00")
-  spot = tab.bounding_box(earlier)
+  tab = open_with_pick(Game(1), "Bea, Halfway to Brinsea, 11:00", each(360, 390, 700, 1366))
+  spot = middle_of(tab, earlier)
   for _ in 0..12 { tap_spot(tab, spot) }
   expect saved_plan(tab)[1] == "HAL 06:40, BRI 08:20, HAL 10:00, BRI 12:40"
   expect tab.is_visible("Wait 20 min for ALD")
+}
+
+fn steps_of(tab: BrowserTab) -> List<(F64, F64)> {
+  [earlier, later].map(button => middle_of(tab, button))
+}
+
+test "whatever is picked, ‹ and › stay put, and each tap on one moves just that, just that way" {
+  set_time_limit(2m)
+  (start, label, piece) = each(
+    (Game(1), early_flight, Piece.flight(:ada, 2)),
+    (wave_game(), "Ada, Halfway to Aldermouth, 11:00, in the 11:00 wave", Piece.flight(:ada, 2)),
+    (wave_game(), "Wave at 11:00", Piece.wave(0)),
+  )
+
+  tab = open_with_pick(start, label, each(480, 800))
+  spots = steps_of(tab)
+  var plan = start.plan
+  for (spot, minutes) in [(spots[1], 5), (spots[0], -5)] {
+    for _ in 0..9 {
+      tap_spot(tab, spot)
+      plan = waves.moved(plan, piece, minutes).plan
+      expect steps_of(tab) == spots
+      expect saved_plan(tab) == days_of(plan) + [waves_of(plan)]
+    }
+  }
+}
+
+// Anything above the buttons or beside them could wrap differently at just a few widths.
+test "at any width, ‹ and › are where they were after a move changes the figures and the offers" {
+  set_time_limit(2m)
+  from = each(360, 560, 760, 960)
+  tab = open_with_pick(Game(1), early_flight, from, height: 1000)
+  widths = List.filled_by(20, at => from + 10 * at)
+  before = widths.map(width => steps_at(tab, width))
+  tab.tap("Wait 40 min for BRI")
+  expect text_of(tab, "#forecast span, .wait") == "+$124"
+  for at, width in widths { expect (width, steps_at(tab, width)) == (width, before[at]) }
+}
+
+fn steps_at(tab: BrowserTab, width: Int) -> List<(F64, F64)> {
+  tab.resize(width, 1000)
+  steps_of(tab)
 }
