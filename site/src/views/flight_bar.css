@@ -38,4 +38,7 @@ p { margin: 0; }
 @media (width < 46rem) {
   #flight-bar { flex-wrap: wrap; height: auto; min-height: 3.4rem; padding-block: 0.5rem; }
   .controls { flex: 1 1 100%; flex-wrap: wrap; }
+
+  /* Wait comes and goes as a flight moves, so it's at the row's free end and shifts no other button. */
+  .wait { order: 1; }
 }
