@@ -19,7 +19,9 @@ h1 {
 
 h1 :global(svg) { color: var(--primary); fill: currentColor; }
 
-dl { display: flex; gap: 1.75rem; margin: 0; }
+/* Long figures use up their gaps. If they could wrap the bar, a move would shift the whole page. */
+dl { display: flex; flex: 1 0 23rem; gap: 1.75rem; margin: 0; }
+dl, dl div { min-width: 0; }
 
 dt {
   font-size: 0.66rem;
