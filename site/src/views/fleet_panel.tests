@@ -1,6 +1,7 @@
-import test_tabs { css, open_tab }
+import test_tabs { BrowserTab, css, open_tab }
 import ../player { early_flight, open_game, rich_game, saved_plan, text_of, wave_game }
-import ../rules/samples { flying, one_wave, wave }
+import ../rules/aircraft { Name }
+import ../rules/samples { airline_of, flying, one_wave, wave }
 
 with test_tabs
 
@@ -70,4 +71,65 @@ test "a plane whose flights are all canceled stays where it landed, at no cost" 
   // Her four slots sell for $3,000 each.
   expect text_of(tab, "#cash") == "$42,000"
   expect text_of(tab, "#fleet li:first-child") == "Ada Pipit 0 flights · sleeps at Halfway Trade"
+}
+
+fn sell(tab: BrowserTab, name: Str) {
+  tab.click("Trade {name}")
+  tab.click(css("[role=menuitem]", showing: "Sell"))
+}
+
+// The prices of a Pipit, a Curlew and an Albatross.
+fn prices(tab: BrowserTab) -> Text { text_of(tab, "#models button").replace("Buy for ", "") }
+
+test "a plane that's just been sold comes back for the same money, though an earlier name is free" {
+  fleet = rich_game().plan.without_plane(:ada).with_plane(Plane(:cleo, :curlew, :aldermouth))
+  tab = open_game(wave_game(fleet, bank: 500_000))
+  tab.click("Fleet")
+  sell(tab, "Cleo")
+  expect text_of(tab, "#cash") == "$597,500" and prices(tab) == "$60,000 | $97,500 | $260,000"
+  tab.reload()
+  tab.click("Fleet")
+  expect text_of(tab, "#models li:nth-child(2) button") == "Buy for $97,500"
+  tab.click("Buy the Curlew")
+  expect text_of(tab, "#cash, #fleet li:last-child")
+    == "$500,000 | Cleo Curlew 0 flights · sleeps at Aldermouth Trade"
+  expect prices(tab) == "$60,000 | $130,000 | $260,000"
+  tab.click("Buy the Curlew")
+  expect text_of(tab, "#cash, #fleet span") == "$370,000 | Ada Curlew | Bea Pipit | Cleo Curlew"
+}
+
+test "a new plane leaves a sold one's name free, so that she can still come back" {
+  tab = open_game(rich_game(bank: 500_000))
+  tab.click("Fleet")
+  sell(tab, "Ada")
+  expect text_of(tab, "#cash") == "$557,000" and prices(tab) == "$45,000 | $130,000 | $260,000"
+  tab.click("Buy the Curlew")
+  expect text_of(tab, "#fleet span") == "Bea Pipit | Cleo Curlew"
+  expect prices(tab) == "$45,000 | $130,000 | $260,000"
+  tab.click("Buy the Pipit")
+  expect text_of(tab, "#cash, #fleet li:first-child")
+    == "$382,000 | Ada Pipit 0 flights · sleeps at Halfway Trade"
+}
+
+test "once the day is flown, a sold plane is gone, and a new one can have her name" {
+  tab = open_game(rich_game(bank: 500_000))
+  tab.click("Fleet")
+  sell(tab, "Ada")
+  for control in ["Fly the day", "Skip", "Fleet"] { tab.click(control) }
+  expect prices(tab) == "$60,000 | $130,000 | $260,000"
+  tab.click("Buy the Pipit")
+  expect text_of(tab, "#fleet span") == "Ada Pipit | Bea Pipit"
+}
+
+test "the first of two sold planes comes back first, and a new one takes the only name that's left" {
+  var fleet = airline_of([])
+  for name in Name.all { fleet = fleet.with_plane(Plane(name, :pipit, hub)) }
+  tab = open_game(wave_game(fleet, bank: 500_000))
+  tab.click("Fleet")
+  for name in ["Dot", "Bea"] { sell(tab, name) }
+  tab.click("Buy the Pipit")
+  expect text_of(tab, "#cash") == "$545,000"
+  expect tab.texts(css("#fleet b"))[..4] == ["Ada", "Bea", "Cleo", "Edie"]
+  tab.click("Buy the Curlew")
+  expect text_of(tab, "#cash, #fleet li:nth-child(4) span") == "$415,000 | Dot Curlew"
 }
