@@ -163,8 +163,6 @@ pub fn Airline.with_idle_parked(self, owned: Airline) -> Airline {
   Airline { ..self, planes }
 }
 
-pub fn Airline.unused_name(self) -> Name? { Name.all.first_where(name => @plane(name) is none) }
-
 pub fn Airline.departures_from(self, city: City) -> Int {
   @planes.sum(plane => plane.stops.count(stop => stop.city == city))
 }

@@ -1,3 +1,4 @@
+import random
 import ./aircraft { Model }
 import ./samples { flying, generated_airline }
 import ./scheduling
@@ -69,6 +70,60 @@ test "a plane that's sold and bought back before take-off is still where it land
   expect game.replan(bought_back)
   game.fly()
   expect ada(game).home == :aldermouth
+}
+
+// Sells and buys at random over several days, and keeps its own list of who has been sold today.
+test "over any run of trades, a sold plane comes back for what she sold for, and others are new" (
+  seed: u32,
+) {
+  var rng = random.new(seed), game = Game { ..Game(1), bank: 100_000_000 }
+  var sold = List<(Plane, Int)>()
+  for _ in 0..100 {
+    (fleet, cash) = (copy game.plan.planes, game.cash())
+    free = Name.all.filter(name => fleet.all(it => it.name != name))
+    match rng.below(10) {
+      0 => {
+        // The day's travelers make no difference, so they're left out.
+        game = Game { ..game, bank: cash, owned: game.plan }
+        sold.clear()
+      }
+      1..=4 if not fleet.is_empty() => {
+        Plane { name, model, .. } = fleet[rng.below(fleet.size)]
+
+        // Her slots go first, so that what follows is the price of the plane alone.
+        expect game.replan(game.plan.with_plane(Plane(name, model, hub)))
+        without_slots = game.cash()
+        expect game.replan(game.plan.without_plane(name))
+        if game.owned.plane(name) is some(hers) and sold.all(it => it.0.name != name) {
+          sold.push((hers, game.cash() - without_slots))
+        }
+      }
+      else => {
+        model = Model.all[rng.below(Model.all.size)]
+        offer = purchases.for_sale(game.owned, game.plan, model)
+        expect (offer is none) == free.is_empty()
+        bought = offer else continue
+        expect game.replan(game.plan.with_plane(bought))
+        back = sold
+          .filter(it => it.0.model == model and free.has(it.0.name))
+          .min_by(it => Int(it.0.name))
+        if copy back is some((hers, price)) {
+          expect game.plan.plane(hers.name) == Plane(hers.name, model, hers.home)
+          expect bought.name == hers.name and cash - game.cash() == price
+          sold.retain(it => it.0.name != hers.name)
+        } else {
+          unused = free.filter(name => game.owned.plane(name) is none)
+          expect bought.name == (unused + free)[0] and cash - game.cash() == model.price
+        }
+
+        // A trip from anywhere gives her slots to sell, and a place of her own to sleep.
+        from = City.all[rng.below(City.all.size)]
+        if scheduling.round_trip(bought, from, hub) is some(trip) {
+          expect game.replan(game.plan.with_plane(trip.plane))
+        }
+      }
+    }
+  }
 }
 
 test "a new plane is delivered to its first stop" {

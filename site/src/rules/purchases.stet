@@ -1,8 +1,9 @@
 // What it costs to turn the airline that flew yesterday into the one that's planned. Only the two
 // ends count, so changing one's mind before take-off is free.
+import ./aircraft { Model, Name }
 import ./airline { Airline }
 import ./airports
-import ./cities { City }
+import ./cities { City, hub }
 import ./clock
 import ./day
 import ./plane { Flight, Plane, is_unbroken, turnaround }
@@ -24,6 +25,34 @@ pub fn bill(owned: Airline, plan: Airline) -> Int {
 
 fn price_of_new_planes(before: Airline, after: Airline) -> Int {
   after.planes.filter(plane => before.parked(plane) is none).sum(plane => plane.model.price)
+}
+
+// The plane that buying a model adds to the plan. It's none if the hangar is full.
+pub fn for_sale(owned: Airline, plan: Airline, model: Model) -> Plane? {
+  claim (result is none) == every name: Name { plan.plane(name) is not none }
+  claim if result is some(it) {
+    it.model == model and it.stops.is_empty() and plan.plane(it.name) is none
+  }
+
+  // While a sold plane's name is free, buying her model brings her back where she last landed, or
+  // else another such plane that's before her in the fleet.
+  claim every sold in owned.planes {
+    if sold.model == model and plan.plane(sold.name) is none {
+      result is some(it) and Int(it.name) <= Int(sold.name) and any kept in owned.planes {
+        (kept.name, kept.model, kept.home) == (it.name, it.model, it.home)
+      }
+    }
+  }
+
+  // A new plane doesn't stand in a sold one's way while there's any other name for her.
+  claim every name: Name {
+    if result is some(it) and plan.plane(name) is none and owned.plane(name) is none {
+      every sold in owned.planes { sold.name != it.name or sold.model == model }
+    }
+  }
+
+  name = try Name.all.first_where(it => plan.plane(it) is none)
+  Plane(name, model, hub)
 }
 
 // The empty flights that take planes from where they last landed to where the plan begins.

@@ -3,7 +3,6 @@ import widgets/menus
 import widgets/toasts
 import ../rules/aircraft { Model }
 import ../rules/airline { Airline }
-import ../rules/cities { hub }
 import ../rules/plane { Plane }
 import ../rules/purchases
 import ../rules/scheduling
@@ -67,7 +66,7 @@ view Trade(plan: Airline, label: Str) {
 }
 
 view ForSale(model: Model) {
-  live new_plane = session.current.plan.unused_name().map(name => Plane(name, model, hub))
+  live new_plane = purchases.for_sale(session.current.owned, session.current.plan, model)
   live wanted = @new_plane.map(plane => session.current.plan.with_plane(plane))
 
   fn buy() {

@@ -1,6 +1,7 @@
 import test_tabs { BrowserTab, css, open_tab }
 import ../player { early_flight, open_game, rich_game, saved_plan, text_of, wave_game }
 import ../rules/aircraft { Name }
+import ../rules/cities { hub }
 import ../rules/samples { airline_of, flying, one_wave, wave }
 
 with test_tabs
