@@ -51,7 +51,12 @@ pub fn for_sale(owned: Airline, plan: Airline, model: Model) -> Plane? {
     }
   }
 
-  name = try Name.all.first_where(it => plan.plane(it) is none)
+  free = Name.all.filter(name => plan.plane(name) is none)
+  if owned.planes.first_where(it => it.model == model and free.has(it.name)) is some(sold) {
+    return Plane(sold.name, model, sold.home)
+  }
+
+  name = free.first_where(it => owned.plane(it) is none) else try free.first()
   Plane(name, model, hub)
 }
 
