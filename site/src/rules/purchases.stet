@@ -15,12 +15,14 @@ fn resale(price: Int) -> Int { price * resale_percent / 100 }
 // The bill is negative if more is sold than bought.
 pub fn bill(owned: Airline, plan: Airline) -> Int {
   planes = price_of_new_planes(owned, plan) - resale(price_of_new_planes(plan, owned))
-  slots = City.all.sum(city => {
+  planes + price_of_slots(owned, plan) + positioning_flights(owned, plan).sum(day.running_cost)
+}
+
+fn price_of_slots(owned: Airline, plan: Airline) -> Int {
+  City.all.sum(city => {
     price = (plan.departures_from(city) - owned.departures_from(city)) * airports.slot_price(city)
     if price < 0 { resale(price) } else { price }
   })
-
-  planes + slots + positioning_flights(owned, plan).sum(day.running_cost)
 }
 
 fn price_of_new_planes(before: Airline, after: Airline) -> Int {
@@ -64,9 +66,12 @@ pub fn for_sale(owned: Airline, plan: Airline, model: Model) -> Plane? {
 pub fn positioning_flights(owned: Airline, plan: Airline) -> List<Flight> {
   // With these, each plane that's kept carries on from where yesterday's timetable ended.
   claim every today in plan.planes { carries_on(today, owned, result) }
+  claim result.sum(day.running_cost) == plan.planes.sum(today => positioning_cost(owned, today))
 
   var flights = List<Flight>()
   for at, today in plan.planes {
+    invariant flights.sum(day.running_cost)
+      == plan.planes[..at].sum(it => positioning_cost(owned, it))
     invariant every i in 0..at { carries_on(plan.planes[i], owned, flights) }
     invariant every flight in flights {
       any i in 0..at { plan.planes[i].name == flight.plane }
@@ -81,6 +86,11 @@ pub fn positioning_flights(owned: Airline, plan: Airline) -> List<Flight> {
   flights
 }
 
+spec fn positioning_cost(owned: Airline, today: Plane) -> Int {
+  city = owned.parked(today) else return 0
+  if today.positioning_flight(city) is some(flight) { day.running_cost(flight) } else { 0 }
+}
+
 spec fn carries_on(today: Plane, owned: Airline, before_dawn: [Flight]) -> Bool {
   every yesterday in owned.planes {
     if yesterday.name == today.name and yesterday.model == today.model {
@@ -93,3 +103,49 @@ spec fn carries_on(today: Plane, owned: Airline, before_dawn: [Flight]) -> Bool 
 
 // What the planes and slots would sell for.
 pub fn resale_value(owned: Airline) -> Int { -bill(owned, Airline()) }
+
+// A plane with no flights costs her full price if she's new. If she was sold today and comes back
+// where she landed, she costs the three quarters that she sold for.
+pub proof fn costs_what_she_sold_for(owned: Airline, plan: Airline, bought: Plane) {
+  require plan.plane(bought.name) is none, bought.stops.is_empty()
+  require owned.parked(bought) is none or owned.parked(bought) == bought.home
+  claim if plan.with_plane(bought) returns more {
+    bill(owned, more) - bill(owned, plan)
+      == if owned.parked(bought) is none { bought.model.price } else { bought.model.price * 3 / 4 }
+  }
+
+  more = plan.with_plane(bought)
+  prove plan.planes.filter(it => it.name != bought.name) == plan.planes
+  prove is_permutation(more.planes, plan.planes + [bought])
+  prove every city: City { more.departures_from(city) == plan.departures_from(city) }
+  prove price_of_slots(owned, more) == price_of_slots(owned, plan)
+  prove more.planes.sum(it => positioning_cost(owned, it))
+    == plan.planes.sum(it => positioning_cost(owned, it))
+  prove price_of_new_planes(owned, more) - price_of_new_planes(owned, plan)
+    == if owned.parked(bought) is none { bought.model.price } else { 0 }
+  prove every it in owned.planes {
+    (more.parked(it) is none)
+      == (plan.parked(it) is none and (it.name, it.model) != (bought.name, bought.model))
+  }
+
+  if owned.planes.find_where(it => it.name == bought.name and it.model == bought.model)
+      is some(at) {
+    others = owned.planes.without(at)
+    prove every it in others { it.name != bought.name }
+    prove others.sum(it => price_if_new(plan, it)) == others.sum(it => price_if_new(more, it))
+    sum_without(owned.planes, at, it => price_if_new(plan, it))
+    sum_without(owned.planes, at, it => price_if_new(more, it))
+    prove price_of_new_planes(plan, owned) == owned.planes.sum(it => price_if_new(plan, it))
+    prove price_of_new_planes(more, owned) == owned.planes.sum(it => price_if_new(more, it))
+    prove price_of_new_planes(plan, owned) == price_of_new_planes(more, owned) + bought.model.price
+    prove bought.model.price % 4 == 0 and price_of_new_planes(more, owned) >= 0
+    prove resale(price_of_new_planes(plan, owned))
+      == resale(price_of_new_planes(more, owned)) + bought.model.price * 3 / 4
+  } else {
+    prove price_of_new_planes(plan, owned) == price_of_new_planes(more, owned)
+  }
+}
+
+spec fn price_if_new(before: Airline, plane: Plane) -> Int {
+  if before.parked(plane) is none { plane.model.price } else { 0 }
+}
