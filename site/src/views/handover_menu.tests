@@ -266,3 +266,54 @@ test "an open menu follows what another tab does to the plan" {
   tab.store(:local, "game", json.encode(wave_game(later.without_plane(:bea))))
   expect tab.count(css("[role=menuitem]")) == 0
 }
+
+test "Undo after swapping two trips that are alike leaves the edit before" {
+  tab = open_tab("/")
+  for flight in [
+    first_flight,
+    early_flight,
+    "Bea, Halfway to Brinsea, 07:40",
+    "Bea, Halfway to Brinsea, 11:00",
+  ] {
+    tab.click(flight)
+    tab.click("Cancel round trip")
+  }
+
+  for control in ["Corvane", "Add a trip for Ada", "Add a trip for Bea"] { tab.click(control) }
+  expect choices(tab, "Ada, Halfway to Corvane, 06:00") == ["Swap trips with Bea $0 a day"]
+  choose(tab, "Bea")
+  tab.click("Undo")
+  expect saved_plan(tab)[..2] == ["HAL 06:00, COR 07:40", "HAL 06:00, COR 07:40"]
+  expect text_of(tab, "#cash") == "$41,600"
+  tab.click("Undo")
+  expect saved_plan(tab)[..2] == ["HAL 06:00, COR 07:40", ""] and text_of(tab, "#cash") == "$47,800"
+}
+
+test "so it does when two models swap trips that are in the same waves" {
+  plan = airline_of(["HAL 08:00 [08:00], ALD 09:40 [11:20]"], waves: ["08:00", "11:20"])
+    .with_plane(flying("HAL 08:00 [08:00], ALD 09:50 [11:20]", name: :bea, model: :curlew))
+  tab = open_game(wave_game(plan, bank: 500_000))
+  tab.click("Fleet")
+  tab.click("Buy the Pipit")
+  expect choices(tab, "Ada, Halfway to Aldermouth, 08:00, in the 08:00 wave")[0]
+    == "Swap trips with Bea $0 a day"
+  choose(tab, "Bea")
+  tab.click("Undo")
+  expect text_of(tab, "#cash, #fleet b") == "$440,000 | Ada | Bea | Cleo"
+}
+
+test "Undo after a handover in the middle of a drag leaves the drag, which is a step of its own" {
+  tab = open_game(wave_game())
+  hold_and_move(tab, "Ada, Halfway to Aldermouth, 11:00, in the 11:00 wave", 60.0)
+  tab.press_in("More changes", "enter")
+  tab.press_in(css(".handover"), "enter")
+  tab.pointer_up()
+  tab.click("Undo")
+  expect saved_plan(tab) == [
+    "HAL 07:00, ALD 10:20 [12:00], HAL 12:00 [12:00], ALD 13:40",
+    "HAL 07:40, BRI 10:20 [12:00], HAL 12:00 [12:00], BRI 13:40",
+    "12:00",
+  ]
+  tab.click("Undo")
+  expect saved_plan(tab) == days_of(one_wave()) + ["11:00"] and tab.is_disabled("Undo")
+}
