@@ -1,13 +1,16 @@
 import json
+import random
 import test_tabs { BrowserTab, css, open_blank_tab, open_tab }
 import ../player {
   early_flight, hold_and_move, open_game, press_until, saved_plan, text_of, wave_game,
 }
+import ../rules/aircraft { Model }
 import ../rules/game { Game }
 import ../rules/plane { Plane }
 import ../rules/samples {
   airline_of, days_of, eight_in_waves, first_forecast, flying, mixed_fleet, one_wave,
 }
+import ../rules/scheduling
 import ./money { signed }
 
 with test_tabs
@@ -316,4 +319,56 @@ test "Undo after a handover in the middle of a drag leaves the drag, which is a 
   ]
   tab.click("Undo")
   expect saved_plan(tab) == days_of(one_wave()) + ["11:00"] and tab.is_disabled("Undo")
+}
+
+// Four planes that each have one of a few days, so that many of their trips are alike.
+fn lookalikes(seed: Int) -> Airline {
+  days = [
+    "HAL 08:00, COR 09:40",
+    "HAL 08:00 [08:00], COR 09:40 [11:20]",
+    "HAL 08:00 [08:00], COR 09:40 [11:20], HAL 15:00, ALD 17:00",
+    "COR 06:20 [08:00], HAL 21:20",
+  ]
+  var rng = random.new(seed), built = airline_of([], waves: ["08:00", "11:20"])
+  for name in Name.all[..4] {
+    pipit = flying(days[rng.below(days.size)], name: name)
+    model = Model.all[rng.below(2)]
+    built = built.with_plane(scheduling.with_model(pipit, model) else panic("it's no slower"))
+  }
+
+  built
+}
+
+test "after any run of handovers, each Undo takes back just one, and each Redo makes it again" {
+  set_time_limit(2m)
+  tab = open_game(wave_game(lookalikes(each(0..3))))
+  var saves: List<Text?> = [tab.stored(:local, "game")]
+  for name in Name.all[..4] {
+    for taker in Name.all[..4] {
+      flight = css(".lane[aria-label={name.title}] .flight:first-child")
+      if taker == name or tab.count(flight) == 0 { continue }
+      tab.press_in(flight, "enter")
+      tab.press_in("More changes", "enter")
+      choice = css(".handover:not([aria-disabled=true], :disabled)", showing: taker.title)
+      if tab.count(choice) == 0 {
+        tab.press("escape")
+        continue
+      }
+
+      tab.press_in(choice, "enter")
+      saves.push(tab.stored(:local, "game"))
+    }
+  }
+
+  expect saves.size > 3
+  for save in saves.reversed()[1..] {
+    tab.click("Undo")
+    expect tab.stored(:local, "game") == save
+  }
+
+  expect tab.is_disabled("Undo")
+  for save in saves[1..] {
+    tab.click("Redo")
+    expect tab.stored(:local, "game") == save
+  }
 }
