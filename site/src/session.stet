@@ -85,6 +85,16 @@ pub fn replan(wanted: Airline) -> ignorable Bool {
 // `changed` is made from the plan that's shown, whose waves may be in the middle of a drag.
 pub fn replan_plane(changed: Plane) -> ignorable Bool { replan(@plan.with_plane(changed)) }
 
+// A handover is always a step of its own, even if it swaps two trips that are alike and so leaves
+// the plan as it was. `wanted` includes any drag that's under way, which is the step before.
+pub fn hand_over(wanted: Airline) -> Bool {
+  (before, shown) = (copy @current.plan, copy @plan)
+  if not save_plan(wanted) { return false }
+  if shown != before { @history.record(before) }
+  @history.record(shown)
+  true
+}
+
 pub fn move_by(piece: Piece, minutes: Int) { make(waves.moved(@plan, piece, minutes)) }
 
 fn make(move: Move) {

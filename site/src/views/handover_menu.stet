@@ -72,5 +72,5 @@ fn reason(misfit: Misfit) -> Text {
 }
 
 fn hand_over(plan: Airline, taker: Name, at: Size) {
-  if session.replan(plan) { selection.pick_piece(:flight(taker, at)) }
+  if session.hand_over(plan) { selection.pick_piece(:flight(taker, at)) }
 }
