@@ -1,6 +1,6 @@
 import test_tabs { css, open_tab }
 import ../player { open_game, saved_plan, text_of, wave_game }
-import ../rules/samples { first_forecast, four_waves }
+import ../rules/samples { airline_of, first_forecast, four_waves }
 import ./money { signed }
 
 with test_tabs
@@ -83,4 +83,24 @@ test "picking a city shows its name and its best offer, however many there are" 
     (tab.bounding_box(css(".panel h2")), tab.bounding_box(css("#trips li:first-child")))
   expect title.y >= tab.bounding_box(css(".panel")).y and title.y >= 80.0
   expect best.y + best.height <= F64(height)
+}
+
+test "a flight that's pushed to another's old time from the same city is counted as moved" {
+  tab = open_game(wave_game(airline_of(["HAL 12:40, ESK 14:05, DUN 16:05, ESK 18:05"])))
+  tab.click("Brinsea")
+  tab.type("Add a round trip from", "eskerby")
+  expect text_of(tab, "#trips div > span, #trips small:last-child")
+    == "Ada 13:55–17:35 | Moves 4 other flights"
+}
+
+test "a trip that moves every flight wherever it goes is offered at the start of the day" {
+  day = "HAL 08:20, ALD 10:00, HAL 11:40, COR 13:20, HAL 15:00, FEN 16:25, HAL 17:50, ESK 19:15"
+  tab = open_game(wave_game(airline_of([day])))
+  tab.click("Aldermouth")
+  expect text_of(tab, "#trips div > span, #trips small:last-child")
+    == "Ada 06:00–08:50 | Moves 8 other flights"
+  tab.click("Add a trip for Ada")
+  expect saved_plan(tab)[0]
+    == "HAL 06:00, ALD 07:40, HAL 09:20, ALD 11:00, HAL 12:40, COR 14:20, HAL 16:00, FEN 17:25, "
+      + "HAL 18:50, ESK 20:15"
 }
