@@ -130,6 +130,55 @@ test "any plane can be another model just if that can keep its waves" (seed: u32
   }
 }
 
+// The day with a loose trip before the leg at `at`, which leaves as soon as the plane is ready, or
+// sooner if it must.
+fn with_trip(plane: Plane, at: Size, from: City, to: City) -> List<Leg>? {
+  legs = legs_of(plane)
+  out = Leg { from, to, departs: 0, minutes: plane.model.minutes(from, to), wave: none }
+  longer = legs[..at] + [out, Leg { ..out, from: to, to: from }] + legs[at..]
+  ready = legs[..at].last().map(leg => leg.departs + leg.minutes + 30) else (6 * 60)
+  settled(replaced(longer, at, Leg { ..out, held: min(ready, bounds(longer, at).1) }))
+}
+
+// How many flights the trip moves, its place, and the day that it makes.
+fn best_trip(plane: Plane, from: City, to: City) -> (Int, Int, List<Leg>)? {
+  legs = legs_of(plane)
+  var best: (Int, Int, List<Leg>)? = none
+  for at in 0..=legs.size {
+    if from == to or legs[at % legs.size].from != from { continue }
+    day = with_trip(plane, at, from, to) else continue
+    var moved = 0
+    for other, leg in day[..at] + day[at + 2..] {
+      if leg.departs != legs[other].departs { moved += 1 }
+    }
+
+    if moved < (best?.0 else Int.max_value()) { best = (moved, at, day) }
+  }
+
+  best
+}
+
+// Each day is filled a trip at a time, since it's in a tight one that pushed flights take each
+// other's times.
+test "any loose trip goes at the first place where it moves the fewest flights, and says how many" (
+  seed: u32,
+) {
+  var rng = random.new(seed)
+  for start in any_airline(seed).planes {
+    var plane = start
+    for _ in 0..4 {
+      from = plane.stops[rng.below(plane.stops.size)].city
+      for to in City.all {
+        found = scheduling.round_trip(plane, from, to)
+        expect found.map(it => (it.moved, Int(it.at), legs_of(it.plane)))
+          == best_trip(plane, from, to)
+      }
+
+      plane = scheduling.round_trip(plane, from, City.all[rng.below(12)])?.plane else plane
+    }
+  }
+}
+
 test "over a long run of the old edits, a flight only leaves its wave when the rules say" (
   seed: u32,
 ) {
