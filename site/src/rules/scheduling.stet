@@ -127,8 +127,8 @@ pub data Trip { plane: Plane, at: Size, moved: Int }
 // The place of the flight back, which is the day's first if the plane stays the night.
 pub fn Trip.back_at(self) -> Size { (@at + 1) % @plane.stops.size }
 
-// Adds a round trip, wherever it disturbs the fewest flights. It's none if the plane is never at
-// `from`, or has no time. A plane with nothing to do can start anywhere.
+// Adds a round trip, at the first place where it moves the fewest flights. It's none if the plane is
+// never at `from`, or has no time. A plane with nothing to do can start anywhere.
 pub fn round_trip(plane: Plane, from: City, to: City) -> Trip? {
   var trips = List<Trip>()
   for at in 0..=plane.stops.size {
@@ -144,13 +144,14 @@ fn round_trip_at(plane: Plane, at: Size, from: City, to: City) -> Trip? {
   stops.insert(at, Stop { city: from, leaves: clock.opening })
   stops.insert(at + 1, Stop { city: to, leaves: clock.opening })
   busier = try fitted(plane, stops)
-  Trip {
-    plane: busier,
-    at,
-    moved: plane.stops.count(
-      stop => not busier.stops[..at].has(stop) and not busier.stops[at + 2..].has(stop)
-    ),
+
+  // Each flight is compared with itself, since it may be pushed to the time that another had.
+  var moved = 0
+  for other, stop in busier.stops[..at] + busier.stops[at + 2..] {
+    if stop.leaves != plane.stops[other].leaves { moved += 1 }
   }
+
+  Trip { plane: busier, at, moved }
 }
 
 // Leaves out a stop, so that the plane flies straight on to the next. If it only went there and
