@@ -1,4 +1,4 @@
-import test_tabs { css, wait }
+import test_tabs { BrowserTab, becomes_true, css, wait }
 import ../player { open_game, rich_game, text_of }
 import ../rules/game { Game }
 import ./money { signed }
@@ -44,4 +44,37 @@ test "starting again asks first, and stops a day that's being flown" {
   tab.click("New airline")
   tab.click("Start again")
   expect text_of(tab, "#day, #cash") == "1 of 21 | $30,000" and tab.is_enabled("Fly the day")
+}
+
+const question = "Start a new airline?"
+const verdict = "Puddle Jumper"
+
+fn open_last_day() -> BrowserTab {
+  var saved = Game(1)
+  for _ in 1..season.length { saved.fly() }
+  open_game(saved)
+}
+
+fn let_the_day_end(tab: BrowserTab) {
+  tab.set_frame_rate(4)
+  expect becomes_true(1m, () => text_of(tab, "#day") == "22")
+}
+
+fn dialogs(tab: BrowserTab) -> List<Text> { tab.texts(css("dialog h2")) }
+
+test "the verdict waits for the answer to a question that was asked while the last day flew" {
+  set_time_limit(2m)
+  tab = open_last_day()
+  tab.click("Fly the day")
+  tab.click("New airline")
+  let_the_day_end(tab)
+  expect dialogs(tab) == [question]
+  if each(false, true) {
+    tab.click("Cancel")
+    expect dialogs(tab) == [verdict]
+    tab.click("Start a new airline")
+  }
+
+  tab.click("Start again")
+  expect text_of(tab, "#day, #cash") == "1 of 21 | $30,000" and tab.count(css("dialog")) == 0
 }
