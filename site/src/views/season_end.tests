@@ -1,3 +1,5 @@
+import json
+import random
 import test_tabs { BrowserTab, becomes_true, css, wait }
 import ../player { open_game, rich_game, text_of }
 import ../rules/game { Game }
@@ -77,4 +79,40 @@ test "the verdict waits for the answer to a question that was asked while the la
 
   tab.click("Start again")
   expect text_of(tab, "#day, #cash") == "1 of 21 | $30,000" and tab.count(css("dialog")) == 0
+}
+
+type Stage = playing | waiting | shown | seen
+
+// The season is ended by another tab, which can happen at any moment.
+test "in any order of asking, answering and ending a season, each verdict shows once and covers no question" {
+  set_time_limit(2m)
+  var ended = Game(1)
+  for _ in 0..season.length { ended.fly() }
+  tab = open_game(Game(1))
+  var rng = random.new(each(0..3)), stage = Stage.playing, is_asking = false
+  for _ in 0..30 {
+    roll = rng.below(3)
+    if stage == :playing and roll == 0 {
+      tab.store(:local, "game", json.encode(ended))
+      stage = if is_asking { :waiting } else { :shown }
+    } else if is_asking {
+      is_asking = false
+      if roll == 1 {
+        tab.click("Start again")
+        stage = :playing
+      } else {
+        if roll == 0 { tab.press("escape") } else { tab.click("Cancel") }
+        if stage == :waiting { stage = :shown }
+      }
+    } else if stage == :shown and roll == 0 {
+      tab.click("Keep flying")
+      stage = :seen
+    } else {
+      tab.click(if stage == :shown { "Start a new airline" } else { "New airline" })
+      is_asking = true
+    }
+
+    expect dialogs(tab).has(verdict) == (stage == :shown)
+    expect dialogs(tab).has(question) == is_asking
+  }
 }
