@@ -14,11 +14,20 @@ pub view SeasonEnd() {
 view Verdict() {
   var is_open = true
 
+  // If the season ended while "Start a new airline?" was being asked, this mustn't cover it.
+  var is_waiting = start_again.running
+
   live log = session.current.log
   live rank = season.rank(session.current.worth())
   live stars = Int(@rank) + 1
 
-  if @is_open {
+  task stop_waiting {
+    run while not start_again.running
+
+    @is_waiting = false
+  }
+
+  if @is_open and not @is_waiting {
     <dialog.AlertDialog aria-label="The season is over" on.close={@is_open = false}>
       <div class="rank">
         <p class="muted">"After {season.length} days, your airline ranks as"</p>

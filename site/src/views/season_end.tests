@@ -22,7 +22,8 @@ test "the last day brings a verdict, after which the airline can keep flying" {
     saved.log.sum(it => it.changers).with_commas(),
     "0 of 7",
   ]
-  tab.click("Keep flying")
+  for control in ["Keep flying", "New airline", "Cancel"] { tab.click(control) }
+  expect tab.count(css("dialog")) == 0
   tab.click("Fly the day")
   tab.click("Skip")
   expect text_of(tab, "#day") == "23" and tab.count(css("dialog")) == 0
@@ -51,29 +52,20 @@ test "starting again asks first, and stops a day that's being flown" {
 const question = "Start a new airline?"
 const verdict = "Puddle Jumper"
 
-fn open_last_day() -> BrowserTab {
-  var saved = Game(1)
-  for _ in 1..season.length { saved.fly() }
-  open_game(saved)
-}
-
-fn let_the_day_end(tab: BrowserTab) {
-  tab.set_frame_rate(4)
-  expect becomes_true(1m, () => text_of(tab, "#day") == "22")
-}
-
 fn dialogs(tab: BrowserTab) -> List<Text> { tab.texts(css("dialog h2")) }
 
 test "the verdict waits for the answer to a question that was asked while the last day flew" {
   set_time_limit(2m)
-  tab = open_last_day()
+  var saved = Game(1)
+  for _ in 1..season.length { saved.fly() }
+  tab = open_game(saved)
   tab.click("Fly the day")
   tab.click("New airline")
-  let_the_day_end(tab)
+  expect becomes_true(1m, () => text_of(tab, "#day") == "22")
   expect dialogs(tab) == [question]
   if each(false, true) {
     tab.click("Cancel")
-    expect dialogs(tab) == [verdict]
+    expect dialogs(tab) == [verdict] and tab.is_focused("Keep flying")
     tab.click("Start a new airline")
   }
 
