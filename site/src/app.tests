@@ -51,6 +51,21 @@ test "the arrow keys move a flight, and the plan outlasts a reload" {
   expect tab.is_visible("Ada, Halfway to Aldermouth, 10:45")
 }
 
+test "Undo keeps 200 steps, and ends at a reload" {
+  set_time_limit(2m)
+  tab = open_game(
+    wave_game(airline_of([], waves: ["06:00"]).with_plane(Plane(:ada, :pipit, :halfway)))
+  )
+  tab.focus("Wave at 06:00")
+  for _ in 0..201 { tab.press("right") }
+  for _ in 0..200 { tab.press("ctrl+z") }
+  expect text_of(tab, ".wave") == "06:05" and tab.is_disabled("Undo")
+  tab.click("Redo")
+  expect tab.is_enabled("Undo")
+  tab.reload()
+  expect text_of(tab, ".wave") == "06:10" and tab.is_disabled("Undo")
+}
+
 test "a change in another tab ends a drag, and can't be undone from this one" {
   (first, second) = (open_tab("/"), open_tab("/"))
   first.press_in("Bea, Brinsea to Halfway, 12:40", "right")
