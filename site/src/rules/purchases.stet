@@ -114,6 +114,7 @@ pub proof fn costs_what_she_sold_for(owned: Airline, plan: Airline, bought: Plan
       == if owned.parked(bought) is none { bought.model.price } else { bought.model.price * 3 / 4 }
   }
 
+  // She needs no slots and no empty flight, so only the planes' part of the bill changes.
   more = plan.with_plane(bought)
   prove plan.planes.filter(it => it.name != bought.name) == plan.planes
   prove is_permutation(more.planes, plan.planes + [bought])
@@ -128,6 +129,7 @@ pub proof fn costs_what_she_sold_for(owned: Airline, plan: Airline, bought: Plan
       == (plan.parked(it) is none and (it.name, it.model) != (bought.name, bought.model))
   }
 
+  // If she's one of yesterday's, she's the only one that's no longer among those sold.
   if owned.planes.find_where(it => it.name == bought.name and it.model == bought.model)
       is some(at) {
     others = owned.planes.without(at)

@@ -127,8 +127,8 @@ pub data Trip { plane: Plane, at: Size, moved: Int }
 // The place of the flight back, which is the day's first if the plane stays the night.
 pub fn Trip.back_at(self) -> Size { (@at + 1) % @plane.stops.size }
 
-// Adds a round trip, at the first place where it moves the fewest flights. It's none if the plane is
-// never at `from`, or has no time. A plane with nothing to do can start anywhere.
+// Adds a round trip, at the first place where it moves the fewest flights. It's none if the plane
+// is never at `from`, or has no time. A plane with nothing to do can start anywhere.
 pub fn round_trip(plane: Plane, from: City, to: City) -> Trip? {
   var trips = List<Trip>()
   for at in 0..=plane.stops.size {
