@@ -134,3 +134,36 @@ test "the first of two sold planes comes back first, and a new one takes the onl
   tab.click("Buy the Curlew")
   expect text_of(tab, "#cash, #fleet li:nth-child(4) span") == "$415,000 | Dot Curlew"
 }
+
+test "a plane that's swapped and then sold comes back as the model that she began the day as" {
+  tab = open_game(rich_game(bank: 500_000))
+  for control in ["Fleet", "Trade Ada", "Swap for the Curlew (−$85,000)"] { tab.click(control) }
+  expect text_of(tab, "#cash") == "$415,000"
+  sell(tab, "Ada")
+  expect text_of(tab, "#cash") == "$557,000" and prices(tab) == "$45,000 | $130,000 | $260,000"
+  tab.click("Buy the Pipit")
+  expect text_of(tab, "#cash, #fleet li:first-child")
+    == "$512,000 | Ada Pipit 0 flights · sleeps at Halfway Trade"
+  for _ in 0..3 { tab.click("Undo") }
+  expect text_of(tab, "#cash, #fleet li:first-child")
+    == "$500,000 | Ada Pipit 4 flights · sleeps at Halfway Trade"
+}
+
+test "an airline in debt can buy back what it has just sold, and no more" {
+  tab = open_game(rich_game(bank: -500))
+  tab.click("Fleet")
+  sell(tab, "Bea")
+  expect text_of(tab, "#cash") == "$56,500"
+  tab.click("Buy the Pipit")
+  expect text_of(tab, "#cash") == "$11,500"
+  tab.click("Brinsea")
+  for _ in 0..2 {
+    expect tab.texts("Add a trip for Bea") == ["Add for $6,000"]
+    tab.click("Add a trip for Bea")
+  }
+
+  tab.click("Add a trip for Bea")
+  expect tab.is_visible("That costs $8,000, and you have −$500.")
+  expect saved_plan(tab)[1] == "HAL 06:00, BRI 07:40, HAL 09:20, BRI 11:00"
+  expect text_of(tab, "#cash") == "−$500"
+}

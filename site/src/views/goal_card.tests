@@ -1,5 +1,5 @@
 import json
-import test_tabs
+import test_tabs { open_tab }
 import ../player { early_flight, feeder_game, hold_and_move, open_game, text_of }
 import ../rules/game { Game }
 import ../rules/samples { airline_of, false_feeder, true_feeder }
@@ -66,4 +66,13 @@ test "a grant for what was once called a feeder stays paid" {
   paid = (json.encode(saved).strip_suffix(`}]}`) else panic("no log")) + `,"goal":"feeder"}]}`
   tab = open_game(json.decode<Game>(paid))
   expect text_of(tab, "#cash, .goal h2") == "{dollars(saved.bank)} | Connect 120 travelers in a day"
+}
+
+test "README.md's first day runs as it's shown there" {
+  tab = open_tab("/")
+  expect text_of(tab, "#forecast, #journeys") == "−$2,034 a day | 5 of 132"
+  tab.click(early_flight)
+  tab.click("Wait 40 min for BRI")
+  expect text_of(tab, "#forecast, #journeys") == "+$124 a day | 6 of 132"
+  expect text_of(tab, ".progress") == "On course. Fly the day!"
 }

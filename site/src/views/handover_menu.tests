@@ -162,6 +162,28 @@ test "a choice shows the price of any empty flight, and is disabled if that can'
     == "Give this trip to Ada $0 a day Empty flights cost $1,400 less today"
 }
 
+test "a night away that's added, given to another plane and canceled costs nothing in all" {
+  plan = airline_of(["HAL 11:20, ALD 13:00"], waves: ["08:00", "21:20"])
+    .with_plane(Plane(:bea, :curlew, :halfway))
+  tab = open_game(wave_game(plan, bank: 500_000))
+  offer = "Add a trip for Ada: Overnight, waves 21:20 and 08:00"
+  tab.click("Corvane")
+  expect tab.texts(offer) == ["Add for $8,600"]
+  tab.click(offer)
+  expect saved_plan(tab)[0] == "COR 06:20 [08:00], HAL 11:20, ALD 13:00, HAL 21:20 [21:20]"
+  expect tab.attribute(picked, "aria-label") == "Ada, Halfway to Corvane, 21:20, in the 21:20 wave"
+  tab.click("More changes")
+  expect text_of(tab, ".handover")
+    == "Give this trip to Bea −$2,307 a day Empty flights cost $880 more today"
+  choose(tab, "Bea")
+  expect saved_plan(tab)[1] == "COR 06:30 [08:00], HAL 21:20 [21:20]"
+  expect text_of(tab, "#cash") == "$490,520"
+  tab.click("Cancel round trip")
+  tab.click("Fleet")
+  expect text_of(tab, "#cash, #fleet li:last-child")
+    == "$500,000 | Bea Curlew 0 flights · sleeps at Halfway Trade"
+}
+
 test "the swap can be made by the keys alone" {
   tab = open_tab("/")
   press_until(tab, "tab", first_flight)

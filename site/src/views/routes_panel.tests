@@ -71,6 +71,26 @@ test "a flown day opens its report, until the plan changes" {
   expect text_of(tab, ".segmented [aria-pressed=true]") == "Today’s forecast"
 }
 
+test "the report is yesterday's again once a drag is canceled, or a move is undone" {
+  which_day = ".segmented [aria-pressed=true]"
+  tab = open_game(Game(1))
+  tab.click("Fly the day")
+  tab.click("Skip")
+  expect text_of(tab, which_day) == "Yesterday"
+  before = text_of(tab, ".report tr, #feeders li")
+  hold_and_move(tab, early_flight, 40.0)
+  expect text_of(tab, which_day) == "Today’s forecast"
+  expect text_of(tab, ".report tr, #feeders li") != before
+  tab.press("escape")
+  tab.pointer_up()
+  expect text_of(tab, which_day) == "Yesterday"
+  expect text_of(tab, ".report tr, #feeders li") == before
+  tab.press_in(early_flight, "right")
+  expect text_of(tab, which_day) == "Today’s forecast"
+  tab.click("Undo")
+  expect text_of(tab, which_day) == "Yesterday"
+}
+
 test "yesterday's report is of the day that was paid for, whatever has changed since" {
   var saved = Game(1)
   saved.fly()
@@ -183,6 +203,16 @@ test "the figures follow a drag, and the roles catch up when it's dropped" {
   expect tab.count(css(".report .gain")) == 2 and text_of(tab, ".verdict") == "Feeder | Feeder"
   tab.pointer_up()
   expect tab.count(css(".report .gain")) == 2 and text_of(tab, ".verdict") == "Earner | Earner"
+}
+
+test "the list of feeders keeps its times and figures during a drag" {
+  tab = open_game(feeder_game(true_feeder()))
+  tab.click("Routes")
+  before = text_of(tab, "#feeders li")
+  hold_and_move(tab, "Ada, Fennick to Halfway, 08:25", 470.0)
+  expect text_of(tab, "#feeders li") == before and before.starts_with("08:25 Fennick")
+  tab.pointer_up()
+  expect tab.count(css("#feeders")) == 0
 }
 
 test "the report outlasts another tab's selling the plane that's being dragged" {
