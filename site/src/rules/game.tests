@@ -2,11 +2,12 @@ import random
 import ./aircraft { Model }
 import ./samples { flying, generated_airline }
 import ./scheduling
+import ./trips
 
 fn ada(game: Game) -> Plane { game.plan.plane(:ada) else panic("she's in the fleet") }
 
 fn with_trip_to(city: City, game: Game) -> Airline {
-  game.plan.with_plane((scheduling.round_trip(ada(game), hub, city) else panic("it fits")).plane)
+  game.plan.with_plane((trips.loose(ada(game), hub, city) else panic("it fits")).plane)
 }
 
 test "a round trip costs a slot at each end, and is free to take back before it flies" {
@@ -118,7 +119,7 @@ test "over any run of trades, a sold plane comes back for what she sold for, and
 
         // A trip from anywhere gives her slots to sell, and a place of her own to sleep.
         from = City.all[rng.below(City.all.size)]
-        if scheduling.round_trip(bought, from, hub) is some(trip) {
+        if trips.loose(bought, from, hub) is some(trip) {
           expect game.replan(game.plan.with_plane(trip.plane))
         }
       }
@@ -155,8 +156,8 @@ test "however the plan changes between days, a plane leaves from where it last l
   plans: List<List<(Name, Model, City, City, u8)>>,
 ) {
   var owned = Airline(), landed = Map<(Name, Model), City>()
-  for trips in plans {
-    plan = generated_airline(trips)
+  for wanted in plans {
+    plan = generated_airline(wanted)
     landed.retain((plane, _) => plan.planes.any(it => (it.name, it.model) == plane))
     for flight in (plan.flights() + purchases.positioning_flights(owned, plan)).sorted_by(
       it => it.departs

@@ -1,10 +1,11 @@
 // Handing a round trip from one plane to another, which changes who flies and never where.
 import ./aircraft { Model, Name }
 import ./airline { Airline }
-import ./cities { City, hub }
+import ./cities { City }
 import ./clock { Wave }
-import ./plane { Flight, Plane, city_after }
+import ./plane { Plane, city_after }
 import ./scheduling
+import ./trips { Place, RoundTrip, trip_of }
 
 // What can be done with a trip and another plane, going by her flights while it's away.
 pub type Choice = give(Outcome) | swap(Outcome) | busy
@@ -15,12 +16,6 @@ pub type Outcome = fits(plan: Airline, at: Size) | refused(Misfit)
 // Why a plane can't fly a trip. `starts` is the city that she'd have to be in.
 pub type Misfit = elsewhere(Name, starts: City) | too_slow(Name, Model) | no_room(Name)
 
-// Two flights of a plane's day, by their places in it.
-type RoundTrip { plane: Plane, out: Size, back: Size }
-  claim @out < @plane.stops.size
-    and @back == if @out + 1 < @plane.stops.size { @out + 1 } else { 0 }
-  claim @out != @back and city_after(@plane.stops, @back) == @plane.stops[@out].city
-
 // Where a flight goes and the wave that it's in, whoever flies it.
 spec data Hop { from: City, to: City, wave: Wave? }
 
@@ -30,40 +25,21 @@ spec fn hop(plane: Plane, at: Size) -> Hop {
 
 spec fn hops(plane: Plane) -> [Hop] { range_list(0, plane.stops.size).map(at => hop(plane, at)) }
 
-spec fn RoundTrip.hops(self) -> [Hop] { [hop(@plane, @out), hop(@plane, @back)] }
-
-// A night away leaves with the day's last flight, and is back with its first.
-fn RoundTrip.is_overnight(self) -> Bool { @back < @out }
-
-fn RoundTrip.leaves(self) -> Int { @plane.stops[@out].leaves }
-fn RoundTrip.returns(self) -> Int { @plane.flight(@back).arrives }
-
-// Whether a flight is in the air after the trip leaves and before it's back.
-fn RoundTrip.overlaps(self, flight: Flight) -> Bool {
-  (is_after, is_before) = (flight.arrives > @leaves(), flight.departs < @returns())
-  if @is_overnight() { is_after or is_before } else { is_after and is_before }
+spec fn trip_hops(trip: RoundTrip) -> [Hop] {
+  [hop(trip.plane, trip.out), hop(trip.plane, trip.back)]
 }
 
-// The plane with all its other flights, at the same times.
-fn RoundTrip.rest(self) -> Plane {
-  claim result.name == @plane.name and result.model == @plane.model
+// The trip's plane with all its other flights, at the same times.
+fn without(trip: RoundTrip) -> Plane {
+  claim result.name == trip.plane.name and result.model == trip.plane.model
   claim every it: Hop {
-    hops(@plane).count_of(it) == hops(result).count_of(it) + @hops().count_of(it)
+    hops(trip.plane).count_of(it) == hops(result).count_of(it) + trip_hops(trip).count_of(it)
   }
 
-  stops = @plane.stops
-  others = if @is_overnight() { copy stops[1..@out] } else { stops[..@out] + stops[@back + 1..] }
-  lighter = @plane.with_stops(others) else panic("it waits where the trip would have ended")
-  proof has_these_hops(self, lighter)
+  lighter =
+    trip.plane.with_stops(trip.other_stops()) else panic("it waits where the trip would have ended")
+  proof has_these_hops(trip, lighter)
   lighter
-}
-
-fn trip_of(plane: Plane, at: Size) -> RoundTrip? {
-  turn = try scheduling.turning_stop(plane, at)
-
-  // A day of two flights is the same trip whichever is picked, even if neither leaves the hub.
-  back = if plane.stops.size == 2 and plane.stops[1].city != hub { 1 } else { turn }
-  RoundTrip { plane, out: if back == 0 { plane.stops.size - 1 } else { back - 1 }, back }
 }
 
 // What `taker` can do about the trip of the flight at `at` in `giver`'s day. It's none if that
@@ -120,24 +96,23 @@ spec fn only_changes_who_flies(
 }
 
 fn given(plan: Airline, trip: RoundTrip, at: Size, taker: Plane) -> Outcome {
-  taken = added(trip, taker, taker.stops.count(stop => stop.leaves < trip.leaves()))
-  :fits(
-    plan.with_plane(trip.rest()).with_plane(taken.plane),
-    if at == trip.out { taken.out } else { taken.back },
-  )
+  taken = taken_by(taker, trip, taker.stops.count(stop => stop.leaves < trip.leaves()))
+  handed_over(plan.with_plane(without(trip)), taken, at == trip.out)
 }
 
 fn swapped(plan: Airline, trip: RoundTrip, at: Size, hers: RoundTrip) -> Outcome {
   taken = in_place_of(hers, trip)
-  :fits(
-    plan.with_plane(in_place_of(trip, hers).plane).with_plane(taken.plane),
-    if at == trip.out { taken.out } else { taken.back },
-  )
+  handed_over(plan.with_plane(in_place_of(trip, hers).plane), taken, at == trip.out)
+}
+
+// `plan` already has the giver's new day.
+fn handed_over(plan: Airline, taken: RoundTrip, is_out_picked: Bool) -> Outcome {
+  :fits(plan.with_plane(taken.plane), if is_out_picked { taken.out } else { taken.back })
 }
 
 // A night away has a place at each end of the day, so a trip takes the one that it overlaps.
 fn in_place_of(own: RoundTrip, trip: RoundTrip) -> RoundTrip {
-  rest = own.rest()
+  rest = without(own)
   earlier = if not own.is_overnight() {
     own.out
   } else if trip.leaves() < own.returns() {
@@ -146,49 +121,34 @@ fn in_place_of(own: RoundTrip, trip: RoundTrip) -> RoundTrip {
     rest.stops.size
   }
 
-  added(trip, rest, earlier)
+  taken_by(rest, trip, earlier)
 }
 
 // The trip as part of another plane's day, which has `earlier` flights before it. A night away goes
 // around them all.
-fn added(trip: RoundTrip, plane: Plane, earlier: Size) -> RoundTrip {
+fn taken_by(plane: Plane, trip: RoundTrip, earlier: Size) -> RoundTrip {
   require earlier <= plane.stops.size
   claim if succeeds {
     result.plane.name == plane.name
       and result.plane.model == plane.model
-      and result.hops() == trip.hops()
+      and trip_hops(result) == trip_hops(trip)
   }
 
   claim if succeeds {
     every it: Hop {
-      hops(result.plane).count_of(it) == hops(plane).count_of(it) + trip.hops().count_of(it)
+      hops(result.plane).count_of(it) == hops(plane).count_of(it) + trip_hops(trip).count_of(it)
     }
   }
 
   (out, back) = (trip.plane.stops[trip.out], trip.plane.stops[trip.back])
-  (alone, stops, waits_at) = if trip.is_overnight() {
-    ([back, out], [back] + plane.stops + [out], plane.home)
-  } else {
-    (
-      [out, back],
-      plane.stops[..earlier] + [out, back] + plane.stops[earlier..],
-      plane.stops.get(earlier)?.city else plane.home,
-    )
+  place: Place = if trip.is_overnight() { :overnight } else { :after(earlier) }
+  if not trips.can_start(plane, place, out.city) { fail Misfit.elsewhere(plane.name, out.city) }
+  if scheduling.fitted(plane, trip.own_stops()) is none {
+    fail Misfit.too_slow(plane.name, plane.model)
   }
 
-  // A plane with nothing else to do can start anywhere.
-  if not plane.stops.is_empty() and waits_at != out.city {
-    fail Misfit.elsewhere(plane.name, out.city)
-  }
-
-  if scheduling.fitted(plane, alone) is none { fail Misfit.too_slow(plane.name, plane.model) }
-  busier = scheduling.fitted(plane, stops) else fail Misfit.no_room(plane.name)
-  taken = if trip.is_overnight() {
-    RoundTrip { plane: busier, out: stops.size - 1, back: 0 }
-  } else {
-    RoundTrip { plane: busier, out: earlier, back: earlier + 1 }
-  }
-
+  taken =
+    trips.added(plane, place, out, back, may_retime: true) else fail Misfit.no_room(plane.name)
   proof has_these_hops(taken, plane)
   taken
 }
@@ -204,7 +164,7 @@ proof fn has_these_hops(trip: RoundTrip, rest: Plane) {
   }
 
   claim every it: Hop {
-    hops(trip.plane).count_of(it) == hops(rest).count_of(it) + trip.hops().count_of(it)
+    hops(trip.plane).count_of(it) == hops(rest).count_of(it) + trip_hops(trip).count_of(it)
   }
 
   (out, back) = (hop(trip.plane, trip.out), hop(trip.plane, trip.back))

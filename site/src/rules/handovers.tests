@@ -1,4 +1,5 @@
 // From Halfway, a Pipit takes 70 minutes to Aldermouth, Brinsea or Corvane, and a Curlew 60.
+import ./cities { hub }
 import ./game { Game }
 import ./purchases
 import ./samples { airline_of, days_of, first_forecast, flying, mixed_fleet, one_wave }

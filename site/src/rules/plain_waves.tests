@@ -169,12 +169,12 @@ test "any loose trip goes at the first place where it moves the fewest flights, 
     for _ in 0..4 {
       from = plane.stops[rng.below(plane.stops.size)].city
       for to in City.all {
-        found = scheduling.round_trip(plane, from, to)
-        expect found.map(it => (it.moved, Int(it.at), legs_of(it.plane)))
+        found = trips.loose(plane, from, to)
+        expect found.map(it => (it.flights_moved(plane), Int(it.out), legs_of(it.plane)))
           == best_trip(plane, from, to)
       }
 
-      plane = scheduling.round_trip(plane, from, City.all[rng.below(12)])?.plane else plane
+      plane = trips.loose(plane, from, City.all[rng.below(12)])?.plane else plane
     }
   }
 }
@@ -192,7 +192,7 @@ test "over a long run of the old edits, a flight only leaves its wave when the r
       0 => (scheduling.without_stop(plane, at), [at, (at + legs.size - 1) % legs.size])
       1 => (scheduling.first_flight_last(plane), [0])
       2 => (scheduling.last_flight_first(plane), [legs.size - 1])
-      else => (scheduling.round_trip(plane, legs[at].from, City.all[rng.below(12)])?.plane, [])
+      else => (trips.loose(plane, legs[at].from, City.all[rng.below(12)])?.plane, [])
     }
 
     changed = found else continue

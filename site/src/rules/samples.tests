@@ -8,6 +8,7 @@ import ./day { Day }
 import ./game { Game }
 import ./plane { Plane, Stop }
 import ./scheduling
+import ./trips
 import ./travelers { Traveler }
 
 // Reads a day such as "HAL 06:00, ALD 09:20 [11:00]", which says when the plane leaves each stop. A
@@ -116,15 +117,13 @@ pub fn keen(count: Size, from: City, to: City) -> List<Traveler> {
 }
 
 // Builds an airline from generated values, by adding round trips and moving them about.
-pub fn generated_airline(trips: [(Name, Model, City, City, u8)]) -> Airline {
+pub fn generated_airline(wanted: [(Name, Model, City, City, u8)]) -> Airline {
   var built = Airline()
-  for (name, model, from, to, delay) in trips {
+  for (name, model, from, to, delay) in wanted {
     idle = built.plane(name) else Plane(name, model, from)
-    trip = scheduling.round_trip(idle, from, to)
-      else scheduling.round_trip(idle, idle.home, to)
-      else continue
+    trip = trips.loose(idle, from, to) else trips.loose(idle, idle.home, to) else continue
     built =
-      built.with_plane(scheduling.retimed(trip.plane, trip.at, clock.opening + 4 * Int(delay)))
+      built.with_plane(scheduling.retimed(trip.plane, trip.out, clock.opening + 4 * Int(delay)))
   }
 
   built
@@ -137,7 +136,7 @@ pub fn small_hub(seed: Int) -> Airline {
     var busy = Plane(name, :pipit, :halfway)
     for _ in 0..2 {
       to = City.all[rng.between(1, cities.city_count - 1)]
-      busy = (scheduling.round_trip(busy, :halfway, to) else panic("two trips fit")).plane
+      busy = (trips.loose(busy, :halfway, to) else panic("two trips fit")).plane
     }
 
     built = built.with_plane(scheduling.moved(busy, rng.below(4), clock.step * rng.below(12)))
@@ -153,7 +152,7 @@ pub fn largest_airline() -> Airline {
     var busy = Plane(name, :albatross, :halfway)
     for turn in 0..cities.city_count {
       to = City.all[(Int(name) * 3 + turn * 5) % cities.city_count]
-      if scheduling.round_trip(busy, :halfway, to) is some(trip) { busy = trip.plane }
+      if trips.loose(busy, :halfway, to) is some(trip) { busy = trip.plane }
     }
 
     built = built.with_plane(busy)

@@ -1,7 +1,8 @@
-// The changes that a player can make to a plane's day. Each proposes a list of stops, and
-// `Plane.with_stops` decides whether that can be flown.
+// The changes that a player can make to the flights in a plane's day. Each proposes a list of
+// stops, and `Plane.with_stops` decides whether that can be flown. New flights are added in
+// trips.stet.
 import ./aircraft { Model }
-import ./cities { City }
+import ./cities
 import ./clock { Minute, Wave }
 import ./plane { Plane, Stop, city_after, departure_for, turnaround }
 
@@ -118,40 +119,6 @@ pub fn with_wave_moved(plane: Plane, from: Wave, to: Wave) -> Plane? {
   }
 
   fitted(plane, plane.stops.map(it => if it.wave == from { Stop { ..it, wave: to } } else { it }))
-}
-
-// A plane with a new round trip, whose outward flight is at `at`. `moved` counts the flights that
-// had to make room.
-pub data Trip { plane: Plane, at: Size, moved: Int }
-
-// The place of the flight back, which is the day's first if the plane stays the night.
-pub fn Trip.back_at(self) -> Size { (@at + 1) % @plane.stops.size }
-
-// Adds a round trip, at the first place where it moves the fewest flights. It's none if the plane
-// is never at `from`, or has no time. A plane with nothing to do can start anywhere.
-pub fn round_trip(plane: Plane, from: City, to: City) -> Trip? {
-  var trips = List<Trip>()
-  for at in 0..=plane.stops.size {
-    is_there = plane.stops.is_empty() or (plane.stops.get(at)?.city else plane.home) == from
-    if is_there and round_trip_at(plane, at, from, to) is some(trip) { trips.push(trip) }
-  }
-
-  trips.min_by(trip => trip.moved)
-}
-
-fn round_trip_at(plane: Plane, at: Size, from: City, to: City) -> Trip? {
-  var stops = plane.stops
-  stops.insert(at, Stop { city: from, leaves: clock.opening })
-  stops.insert(at + 1, Stop { city: to, leaves: clock.opening })
-  busier = try fitted(plane, stops)
-
-  // Each flight is compared with itself, since it may be pushed to the time that another had.
-  var moved = 0
-  for other, stop in busier.stops[..at] + busier.stops[at + 2..] {
-    if stop.leaves != plane.stops[other].leaves { moved += 1 }
-  }
-
-  Trip { plane: busier, at, moved }
 }
 
 // Leaves out a stop, so that the plane flies straight on to the next. If it only went there and

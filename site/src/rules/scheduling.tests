@@ -1,7 +1,9 @@
 // From Halfway, a Pipit takes 70 minutes to Aldermouth, Brinsea or Corvane, and 115 to Ivory Sound.
 import random
+import ./cities { City }
 import ./game { Game }
 import ./samples { day_of, flying, minute, roving_airline, wave }
+import ./trips
 
 const two_trips = "HAL 07:00, ALD 09:00, HAL 15:00, BRI 17:00"
 
@@ -20,31 +22,6 @@ test "a flight pushes its neighbors, but only as far as it has to" {
 test "a flight stops where the day has no more room" {
   expect day_of(retimed(flying(two_trips), 1, -500)) == "HAL 06:00, ALD 07:40, HAL 15:00, BRI 17:00"
   expect day_of(retimed(flying(two_trips), 2, 9000)) == "HAL 07:00, ALD 09:00, HAL 20:10, BRI 21:50"
-}
-
-test "a round trip takes the first gap where nothing has to move" {
-  trip = round_trip(flying(two_trips), :halfway, :corvane) else panic("it fits")
-  expect day_of(trip.plane) == "HAL 07:00, ALD 09:00, HAL 10:40, COR 12:20, HAL 15:00, BRI 17:00"
-  expect (trip.at, trip.moved) == (2, 0)
-}
-
-test "a round trip with no gap says how many flights it moves" {
-  trip = round_trip(flying(two_trips), :brinsea, :halfway) else panic("it fits")
-  expect day_of(trip.plane) == "HAL 07:00, ALD 09:00, HAL 15:00, BRI 16:40, HAL 18:20, BRI 20:00"
-  expect trip.moved == 1
-}
-
-test "a round trip needs a plane that's there, and has the time" {
-  expect round_trip(flying(two_trips), :corvane, :halfway) is none
-  expect round_trip(flying(two_trips), :halfway, :halfway) is none
-  full = flying("HAL 06:00, IVO 08:25, HAL 10:50, IVO 13:15, HAL 15:40, IVO 18:05")
-  expect round_trip(full, :halfway, :corvane) is none
-}
-
-test "an idle plane can start anywhere" {
-  trip = round_trip(Plane(:ada, :pipit, :halfway), :brinsea, :halfway) else panic("it fits")
-  expect trip.plane.home == :brinsea
-  expect day_of(trip.plane) == "BRI 06:00, HAL 07:40"
 }
 
 test "leaving out a stop cancels a round trip, or joins two flights" {
@@ -104,13 +81,6 @@ test "a loose flight stops short of one that's in a wave" {
   expect day_of(moved(flying(in_one_wave), 3, -600)) == in_one_wave
 }
 
-test "a round trip goes around the flights that are in waves" {
-  trip = round_trip(flying(in_one_wave), :aldermouth, :corvane) else panic("it fits")
-  expect day_of(trip.plane)
-    == "HAL 07:00, ALD 09:20 [11:00], HAL 11:00 [11:00], ALD 12:40, COR 15:00, ALD 17:20"
-  expect round_trip(flying(in_two_waves), :halfway, :eskerby) is none
-}
-
 test "another model keeps its waves, or can't be had" {
   expect day_of(with_model(flying(in_one_wave), :curlew))
     == "HAL 07:00, ALD 09:30 [11:00], HAL 11:00 [11:00], ALD 12:40"
@@ -146,7 +116,7 @@ test "retiming never fails, and keeps the cities in order" (
 ) {
   var plane = flying("HAL 07:00, ALD 09:00", model: model)
   for city in spokes {
-    if round_trip(plane, :halfway, city) is some(trip) { plane = trip.plane }
+    if trips.loose(plane, :halfway, city) is some(trip) { plane = trip.plane }
   }
 
   order = plane.stops.map(stop => stop.city)
@@ -195,11 +165,11 @@ test "over a long run of edits, each does what it says, and is only refused for 
     from = hops.get(at)?.0 else plane.home
     match if hops.is_empty() { 0 } else { rng.below(8) } {
       0 | 1 => {
-        (found, added) = (round_trip(plane, from, to), [(from, to), (to, from)])
+        (found, added) = (trips.loose(plane, from, to), [(from, to), (to, from)])
         expect (found is not none) == (from != to and has_time_for(plane.model, hops + added))
         trip = found else continue
         plane = trip.plane
-        expect hops_of(plane) == hops[..trip.at] + added + hops[trip.at..]
+        expect hops_of(plane) == hops[..trip.out] + added + hops[trip.out..]
       }
       2 => {
         neighbors = [hops[(at + 1) % hops.size], hops[(at + hops.size - 1) % hops.size]]

@@ -2,8 +2,7 @@
 import ../rules/airports
 import ../rules/cities { City, hub }
 import ../rules/clock { time_text }
-import ../rules/scheduling { Trip }
-import ../rules/trips { Prospect }
+import ../rules/trips { Prospect, RoundTrip }
 import ../rules/waves { Piece }
 import ../selection
 import ../session
@@ -68,7 +67,7 @@ view NewTrip(prospect: Prospect) {
   live note = waves_note(@trip)
 
   fn add() {
-    piece = Piece.flight(@trip.plane.name, @trip.at)
+    piece = Piece.flight(@trip.plane.name, @trip.out)
     if session.replan(@wanted) { selection.pick_piece(piece) }
   }
 
@@ -76,15 +75,15 @@ view NewTrip(prospect: Prospect) {
     <div>
       <span>
         <b>{@trip.plane.name.title}</b>
-        " {time_text(@trip.plane.flight(@trip.at).departs)}–{time_text(@trip.plane.flight(@trip.back_at()).arrives)}"
+        " {time_text(@trip.leaves())}–{time_text(@trip.returns())}"
       </span>
       if @note is some(note) { <small class="in-waves">{note}</small> }
       <small>
         <Result amount={prospect.profit - session.saved_forecast.profit()}/>" a day"
         if @journeys > 0 { " · {@journeys.with_noun("more journey", "more journeys")}" }
       </small>
-      if @trip.moved > 0 {
-        <small>"Moves {@trip.moved.with_noun("other flight", "other flights")}"</small>
+      if prospect.moved > 0 {
+        <small>"Moves {prospect.moved.with_noun("other flight", "other flights")}"</small>
       }
     </div>
     <button
@@ -99,9 +98,9 @@ view NewTrip(prospect: Prospect) {
 }
 
 // It's none for a loose trip.
-fn waves_note(trip: Trip) -> Text? {
-  (out, back) = (try trip.plane.stops[trip.at].wave, try trip.plane.stops[trip.back_at()].wave)
-  kind = if trip.back_at() == 0 { "Overnight, waves" } else { "Waves" }
+fn waves_note(trip: RoundTrip) -> Text? {
+  (out, back) = (try trip.plane.stops[trip.out].wave, try trip.plane.stops[trip.back].wave)
+  kind = if trip.is_overnight() { "Overnight, waves" } else { "Waves" }
   "{kind} {time_text(out)} and {time_text(back)}"
 }
 

@@ -10,7 +10,7 @@ import ../rules/cities { Route }
 import ../rules/game { Game }
 import ../rules/plane { Plane }
 import ../rules/samples { false_feeder, four_spokes, largest_airline, true_feeder }
-import ../rules/scheduling
+import ../rules/trips
 import ./money { signed }
 
 with test_tabs
@@ -258,9 +258,7 @@ fn most_wasteful_airline() -> Airline {
   var built = Airline()
   for name in Name.all {
     var shuttle = Plane(name, :albatross, :halfway)
-    while scheduling.round_trip(shuttle, :halfway, :dunmarrow) is some(trip) {
-      shuttle = trip.plane
-    }
+    while trips.loose(shuttle, :halfway, :dunmarrow) is some(trip) { shuttle = trip.plane }
 
     built = built.with_plane(shuttle)
   }
