@@ -22,7 +22,7 @@ pub fn run(order: Order) {
     :fly => if session.is_flying { playback.finish() } else { playback.take_off() }
     :undo => session.undo_change()
     :redo => session.redo_change()
-    :let_go => session.cancel_drag()
+    :let_go => session.forget_move()
   }
 
   // After any of these, another flight or wave may be in the picked one's place.

@@ -45,7 +45,7 @@ pub fn finish() {
 task run_clock {
   run while session.is_flying and not @is_paused
 
-  last_landing = F64(session.plan.flights().map(flight => flight.arrives).max() else dawn)
+  last_landing = F64(session.plan_with_drag.flights().map(flight => flight.arrives).max() else dawn)
   var last_frame = await Window.next_frame()
   while @minute < next_dawn {
     now = await Window.next_frame()

@@ -25,8 +25,14 @@ pub var journey = (City.aldermouth, City.brinsea)
 pub var piece: Piece? = none
 
 pub live pick = find_pick()
-pub live wave: Wave? = if @piece is some(:wave(at)) { session.plan.waves.get(at) } else { none }
-pub live wave_flights = @wave.map(it => waves.flights_in(session.plan, it)) else []
+
+pub live wave: Wave? = if @piece is some(:wave(at)) {
+  session.plan_with_drag.waves.get(at)
+} else {
+  none
+}
+
+pub live wave_flights = @wave.map(it => waves.flights_in(session.plan_with_drag, it)) else []
 
 pub live wave_changes = if @wave is none {
   []
@@ -38,7 +44,8 @@ pub live wave_changes = if @wave is none {
 // changed it wants to see what that does.
 var plan_when_looking_back: Airline? = none
 
-pub live is_looking_back = @plan_when_looking_back == session.plan and session.yesterday is not none
+pub live is_looking_back =
+  @plan_when_looking_back == session.plan_with_drag and session.yesterday is not none
 
 pub live reported = if @is_looking_back and session.yesterday is some(flown) {
   flown
@@ -53,7 +60,7 @@ pub live reported_roles = if @is_looking_back and session.yesterdays_roles is so
 }
 
 // The day that those roles are of, which is the reported one except during a drag.
-pub live judged = if @is_looking_back { @reported } else { session.saved_forecast }
+pub live judged = if @is_looking_back { @reported } else { session.forecast_without_drag }
 
 var wanted_route: Route? = none
 
@@ -65,7 +72,7 @@ pub live route = if @reported.flights.any(flight => flight.route() == @wanted_ro
 
 fn find_pick() -> Pick? {
   some(:flight(name, at)) = @piece else return none
-  found = try session.plan.plane(name)
+  found = try session.plan_with_drag.plane(name)
   Pick { flight: try found.flights().get(at), plane: found, at }
 }
 
@@ -73,7 +80,7 @@ pub fn pick_piece(picked: Piece) { @piece = picked }
 
 // One of yesterday's flights may have been moved or canceled since.
 pub fn pick_if_planned(flight: Flight) {
-  planned = session.plan.plane(flight.plane)?.flights() else []
+  planned = session.plan_with_drag.plane(flight.plane)?.flights() else []
   @piece = planned.find(flight).map(at => Piece.flight(flight.plane, at))
 }
 
@@ -87,7 +94,7 @@ pub fn pick_city(picked: City) {
 pub fn open(wanted: Topic) { @topic = wanted }
 pub fn pick_route(wanted: Route?) { @wanted_route = wanted }
 pub fn pick_journey(from: City, to: City) { @journey = (from, to) }
-pub fn look_back() { @plan_when_looking_back = session.plan }
+pub fn look_back() { @plan_when_looking_back = session.plan_with_drag }
 pub fn look_ahead() { @plan_when_looking_back = none }
 
 pub fn open_yesterdays_report() {

@@ -10,7 +10,7 @@ import ./city_name { CityName }
 import ./money { Result, dollars }
 
 pub view CityPanel(city: City) {
-  live gates = session.plan.gates_at(city)
+  live gates = session.plan_with_drag.gates_at(city)
 
   <hgroup>
     <h2><CityName city={city}/></h2>
@@ -28,8 +28,8 @@ pub view CityPanel(city: City) {
 view NewTrips(to: City) {
   var from = if to == hub { City.aldermouth } else { hub }
 
-  live planes = session.current.plan.planes
-  live prospects = trips.prospects(session.current.plan, @from, to, session.crowd)
+  live planes = session.plan_without_drag.planes
+  live prospects = trips.prospects(session.plan_without_drag, @from, to, session.crowd)
 
   <section class="new-trips">
     <span id="best-trips"></span>
@@ -62,8 +62,8 @@ view NewTrips(to: City) {
 
 view NewTrip(prospect: Prospect) {
   live trip = prospect.trip
-  live wanted = session.current.plan.with_plane(@trip.plane)
-  live journeys = prospect.journeys - session.saved_forecast.journeys_sold()
+  live wanted = session.plan_without_drag.with_plane(@trip.plane)
+  live journeys = prospect.journeys - session.forecast_without_drag.journeys_sold()
   live note = waves_note(@trip)
 
   fn add() {
@@ -79,7 +79,7 @@ view NewTrip(prospect: Prospect) {
       </span>
       if @note is some(note) { <small class="in-waves">{note}</small> }
       <small>
-        <Result amount={prospect.profit - session.saved_forecast.profit()}/>" a day"
+        <Result amount={prospect.profit - session.forecast_without_drag.profit()}/>" a day"
         if @journeys > 0 { " · {@journeys.with_noun("more journey", "more journeys")}" }
       </small>
       if prospect.moved > 0 {

@@ -14,7 +14,7 @@ pub view FleetPanel() {
   <section>
     <h3>"Your planes"</h3>
     <ul class="rows" id="fleet" tabindex="-1">
-      for plane in session.current.plan.planes key plane.name { <FleetRow plane={plane}/> }
+      for plane in session.plan_without_drag.planes key plane.name { <FleetRow plane={plane}/> }
     </ul>
   </section>
   <section>
@@ -29,7 +29,7 @@ pub view FleetPanel() {
 }
 
 view FleetRow(plane: Plane) {
-  live plan = session.current.plan
+  live plan = session.plan_without_drag
   live positioning = purchases.positioning_flights(session.current.owned, @plan)
     .first_where(flight => flight.plane == plane.name)
 
@@ -66,12 +66,12 @@ view Trade(plan: Airline, label: Str) {
 }
 
 view ForSale(model: Model) {
-  live new_plane = purchases.for_sale(session.current.owned, session.current.plan, model)
-  live wanted = @new_plane.map(plane => session.current.plan.with_plane(plane))
+  live new_plane = purchases.for_sale(session.current.owned, session.plan_without_drag, model)
+  live wanted = @new_plane.map(plane => session.plan_without_drag.with_plane(plane))
 
   fn buy() {
     bought = copy @new_plane else return
-    if session.replan(session.current.plan.with_plane(bought)) {
+    if session.replan(session.plan_without_drag.with_plane(bought)) {
       toasts.show("{bought.name.title} is yours. Pick a city on the map to give her a trip.")
     }
   }

@@ -112,7 +112,7 @@ view WaveMenu(pick: Pick) {
   live own = pick.plane.stops[pick.at].wave
 
   // The waves that it can join come first.
-  live choices = session.plan.waves
+  live choices = session.plan_with_drag.waves
     .filter(wave => wave != @own)
     .map(wave => (wave, scheduling.joined(pick.plane, pick.at, wave)))
     .sorted_by(choice => choice.1 is none)
@@ -137,7 +137,7 @@ view WaveMenu(pick: Pick) {
         </menus.MenuItem>
       }
     }
-    if session.plan.waves.is_empty() {
+    if session.plan_with_drag.waves.is_empty() {
       <menus.MenuItem disabled>"First add a wave, above the timetable"</menus.MenuItem>
     }
   </menus.Menu>
@@ -180,5 +180,5 @@ fn reshape(changed: Plane) {
 }
 
 fn remove(wave: Wave) {
-  if session.replan(session.plan.without_wave(wave)) { selection.let_go() }
+  if session.replan(session.plan_with_drag.without_wave(wave)) { selection.let_go() }
 }

@@ -6,8 +6,9 @@ import ./money { dollars }
 import ./timeline { left_of, width_of }
 
 pub view Gates() {
-  live city = session.plan.cities().min_by(it => -session.plan.departures_from(it)) else hub
-  live stays = airports.stays_at(@city, session.plan.planes)
+  live plan = session.plan_with_drag
+  live city = @plan.cities().min_by(it => -@plan.departures_from(it)) else hub
+  live stays = airports.stays_at(@city, @plan.planes)
   live count = airports.gates_needed(@stays)
 
   <div class="gates">

@@ -33,7 +33,7 @@ pub view Handle(piece: Piece, start: Int, minutes: Int, children: view(), ...but
   fn release(event: PointerEvent, is_dropped: Bool) {
     if @grip?.press.id != event.id { return }
     @grip = none
-    if is_dropped { session.finish_drag() } else { session.cancel_drag() }
+    if is_dropped { session.finish_drag() } else { session.forget_move() }
   }
 
   fn hear(event: KeyEvent) {

@@ -10,9 +10,9 @@ import ./money { Result, dollars }
 
 // Each choice needs its own forecast, so this is only drawn while the menu is open.
 pub view Handovers(pick: Pick) {
-  for taker in session.plan.planes if taker.name != pick.plane.name key taker.name {
+  for taker in session.plan_with_drag.planes if taker.name != pick.plane.name key taker.name {
     name = taker.name
-    choice = handovers.choice(session.plan, pick.plane, pick.at, taker) else continue
+    choice = handovers.choice(session.plan_with_drag, pick.plane, pick.at, taker) else continue
     match choice {
       :give(outcome) => <Handover
         taker={name}

@@ -49,11 +49,13 @@ pub view RouteDetail(route: Route, shown: Day, roles: Roles) {
 }
 
 view Fare(route: Route) {
-  live level = fares.level_of(session.plan.levels, route)
+  live level = fares.level_of(session.plan_without_drag.levels, route)
   live nonstop = fares.standard_fare(route.first, route.second) * @level / 100
 
   fn change_by(percent: Int) {
-    session.replan(session.current.plan.with_level(route, Level.of(@level + percent) else return))
+    session.replan(
+      session.plan_without_drag.with_level(route, Level.of(@level + percent) else return)
+    )
   }
 
   <ul class="rows">

@@ -48,7 +48,7 @@ pub view Sky(size: (F64, F64)) {
 
 fn paint_plan(pen: Pen) {
   paint_routes(pen)
-  network.paint_cities(pen, session.plan.cities())
+  network.paint_cities(pen, session.plan_with_drag.cities())
 
   // The planes are shown where they'll be halfway through the picked flight, or else the first.
   flight = selection.pick?.flight else session.forecast.flights.first() else return
@@ -77,7 +77,7 @@ fn paint_routes(pen: Pen) {
 }
 
 fn paint_replay(pen: Pen, replay: Replay, minute: F64) {
-  network.paint_cities(pen, session.plan.cities())
+  network.paint_cities(pen, session.plan_with_drag.cities())
   traffic.paint_waiting(pen, replay.flown.flights, replay.transfers, minute)
   traffic.paint_planes(pen, replay.flights(), minute)
   traffic.paint_takings(pen, replay.flown, minute, city_names())

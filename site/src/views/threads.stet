@@ -15,7 +15,7 @@ const small_fleet = 3
 pub view Threads() {
   live flights = session.forecast.flights
   live picked = selection.pick?.flight
-  live lanes = session.plan.planes.size
+  live lanes = session.plan_with_drag.planes.size
 
   <svg
     viewBox="{first_minute} 0 {minutes_shown} {@lanes * lane_height}"
@@ -50,6 +50,6 @@ fn curve(inbound: Flight, onward: Flight) -> Text {
 }
 
 fn middle_of_lane(flight: Flight) -> Int {
-  lanes_above = session.plan.planes.count(it => Int(it.name) < Int(flight.plane))
+  lanes_above = session.plan_with_drag.planes.count(it => Int(it.name) < Int(flight.plane))
   lanes_above * lane_height + lane_height / 2
 }

@@ -25,7 +25,11 @@ live beckoning: Flight? = if session.current.goal() == :meeting
 }
 
 pub view Timetable() {
-  <section id="timetable" aria-label="Timetable" class.crowded={session.plan.planes.size > 4}>
+  <section
+    id="timetable"
+    aria-label="Timetable"
+    class.crowded={session.plan_with_drag.planes.size > 4}
+  >
     <div role="status">
       if not session.stopped_by.is_empty() {
         <p id="stopped">"{listed(session.stopped_by)} can’t take this wave any further."</p>
@@ -38,7 +42,7 @@ pub view Timetable() {
         <div class="lanes">
           <WaveBands/>
           <Threads/>
-          for plane in session.plan.planes key plane.name { <Lane plane={plane}/> }
+          for plane in session.plan_with_drag.planes key plane.name { <Lane plane={plane}/> }
         </div>
         <Gates/>
       </div>

@@ -25,10 +25,10 @@ pub view WaveRow() {
       </menus.Popover>
     </div>
     <div class="markers" role="presentation" on.click={add_under(event)}>
-      if session.plan.waves.is_empty() {
+      if session.plan_with_drag.waves.is_empty() {
         <p class="muted">"Add a wave, where planes land and leave together."</p>
       }
-      for at, wave in session.plan.waves key at { <Marker at={at} wave={wave}/> }
+      for at, wave in session.plan_with_drag.waves key at { <Marker at={at} wave={wave}/> }
     </div>
   </div>
 }
@@ -58,7 +58,7 @@ view NewWave() {
 
 // A marker is centered on its wave's time, but is cut short where the next one begins.
 view Marker(at: Size, wave: Wave) {
-  live room = session.plan.waves.get(at + 1).map(next => next - wave) else hour
+  live room = session.plan_with_drag.waves.get(at + 1).map(next => next - wave) else hour
 
   <Handle
     piece={:wave(at)}
@@ -75,7 +75,7 @@ view Marker(at: Size, wave: Wave) {
 // Each wave's half hour at the hub, as a band behind the lanes.
 pub view WaveBands() {
   <span class="bands" aria-hidden="true">
-    for at, wave in session.plan.waves key at {
+    for at, wave in session.plan_with_drag.waves key at {
       <i
         class.picked={selection.piece == :wave(at)}
         style.left="{left_of(wave - wave_minutes)}%"
@@ -92,7 +92,7 @@ fn add(minute: Int) -> ignorable Bool {
     return false
   }
 
-  wanted = session.current.plan.with_wave(wave) else {
+  wanted = session.plan_without_drag.with_wave(wave) else {
     toasts.show("A wave at {time_text(wave)} would be less than {wave_gap} minutes from another.")
     return false
   }

@@ -46,7 +46,7 @@ view Place(city: City) {
 
   <button
     class="plain place"
-    class.served={session.plan.departures_from(city) > 0}
+    class.served={session.plan_with_drag.departures_from(city) > 0}
     style.left="{city.x / map_width * 100.0}%"
     style.top="{city.y / map_height * 100.0}%"
     aria-pressed={selection.topic == :city and selection.city == city}
