@@ -47,24 +47,15 @@ var plan_when_looking_back: Airline? = none
 pub live is_looking_back =
   @plan_when_looking_back == session.plan_with_drag and session.yesterday is not none
 
-pub live reported = if @is_looking_back and session.yesterday is some(flown) {
-  flown
+pub live reported = if @is_looking_back and session.judged_yesterday is some(yesterday) {
+  yesterday
 } else {
-  session.forecast
+  session.judged_forecast
 }
-
-pub live reported_roles = if @is_looking_back and session.yesterdays_roles is some(roles) {
-  roles
-} else {
-  session.forecast_roles
-}
-
-// The day that those roles are of, which is the reported one except during a drag.
-pub live judged = if @is_looking_back { @reported } else { session.forecast_without_drag }
 
 var wanted_route: Route? = none
 
-pub live route = if @reported.flights.any(flight => flight.route() == @wanted_route) {
+pub live route = if @reported.shown.flights.any(flight => flight.route() == @wanted_route) {
   @wanted_route
 } else {
   none

@@ -6,10 +6,10 @@ import ./rules/aircraft { Name }
 import ./rules/airline { Airline }
 import ./rules/day { Day }
 import ./rules/game { Game, typical_crowd }
+import ./rules/judged_day { JudgedDay }
 import ./rules/plane { Flight, Plane }
 import ./rules/purchases
 import ./rules/report { Transfer }
-import ./rules/roles { Roles }
 import ./rules/waves { Move, Piece }
 import ./views/money { dollars }
 
@@ -65,23 +65,29 @@ pub live outlook = @current.outlook()
 
 pub live crowd = typical_crowd(@outlook)
 
+live has_drag_moved = @plan_with_drag != @plan_without_drag
+
 pub live forecast_without_drag = forecast_for(@plan_without_drag)
 
-pub live forecast = if @plan_with_drag == @plan_without_drag {
-  @forecast_without_drag
-} else {
+pub live forecast = if @has_drag_moved {
   forecast_for(@plan_with_drag)
+} else {
+  @forecast_without_drag
+}
+
+live judged_without_drag = JudgedDay(@forecast_without_drag)
+
+pub live judged_forecast = if @has_drag_moved {
+  @judged_without_drag.with_drag(@forecast)
+} else {
+  @judged_without_drag
 }
 
 // Yesterday is flown again from this alone, so a change of plan doesn't redo the work.
 live last_flown = @current.last_flown()
 
-pub live yesterday = @last_flown?.fly_again()
-
-// Judging is too slow to do at each move of a drag, so the forecast's roles wait for the drop. They
-// fit the dragged plan meanwhile, since that has the same flights in the same order.
-pub live forecast_roles = Roles(@forecast_without_drag)
-pub live yesterdays_roles = @yesterday.map(flown => Roles(flown))
+pub live yesterday = @last_flown.map(past => Frozen.of(past.fly_again()))
+pub live judged_yesterday = @yesterday.map(flown => JudgedDay(flown))
 
 pub live is_dragging = @motion is :dragging(_)
 pub live can_undo = @history.can_undo()
@@ -93,7 +99,7 @@ task warn_of_lost_save {
   }
 }
 
-fn forecast_for(wanted: Airline) -> Day { day.fly(wanted, @crowd) }
+fn forecast_for(wanted: Airline) -> Frozen<Day> { Frozen.of(day.fly(wanted, @crowd)) }
 
 // An edit is one step of Undo, along with any drag that it keeps, or no step if nothing changes.
 // Returns false, and says why, if it's refused.

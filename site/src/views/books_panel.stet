@@ -11,7 +11,7 @@ pub view BooksPanel() {
   live worth = session.current.worth()
 
   <WhichDay/>
-  <Accounts shown={selection.reported}/>
+  <Accounts shown={selection.reported.shown}/>
   <section>
     <h3 id="worth">"Worth {dollars(@worth)}: {season.rank(@worth).title}"</h3>
     <p class="muted" id="next-rank">

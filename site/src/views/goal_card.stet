@@ -23,7 +23,7 @@ pub view GoalCard() {
 view Progress(goal: Goal) {
   // Feeders are counted from the report's roles, so that a drag doesn't judge them at each move.
   live done = if goal == :feeder {
-    session.forecast_roles.feeder_flights()
+    session.judged_forecast.roles.feeder_flights()
   } else {
     goal.progress(session.forecast)
   }

@@ -12,9 +12,11 @@ import ./routes_panel { WhichDay }
 const least_listed = 3
 
 pub view JourneysPanel() {
+  live shown = selection.reported.shown
+
   <WhichDay/>
-  <Chart shown={selection.reported}/>
-  <Itineraries from={selection.journey.0} to={selection.journey.1} shown={selection.reported}/>
+  <Chart shown={@shown}/>
+  <Itineraries from={selection.journey.0} to={selection.journey.1} shown={@shown}/>
 }
 
 view Chart(shown: Day) {

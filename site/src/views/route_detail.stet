@@ -2,10 +2,9 @@
 import icons { Icon }
 import ../rules/cities { Route }
 import ../rules/clock { time_text }
-import ../rules/day { Day }
 import ../rules/fares { Level }
+import ../rules/judged_day { JudgedDay }
 import ../rules/report
-import ../rules/roles { Roles }
 import ../selection
 import ../session
 import ./money { dollars }
@@ -13,15 +12,16 @@ import ./report_table { Line, ReportTable }
 
 const level_step = 10
 
-pub view RouteDetail(route: Route, shown: Day, roles: Roles) {
-  live legs = report.flights_on(route, shown)
-  live figures = report.by_flight(shown)
+pub view RouteDetail(route: Route, reported: JudgedDay) {
+  live shown = reported.shown
+  live legs = report.flights_on(route, @shown)
+  live figures = report.by_flight(@shown)
   live lines = @legs.map(
     at => Line(
       at,
-      "{time_text(shown.flights[at].departs)}\n{shown.flights[at].from.code}→{shown.flights[at].to.code}",
+      "{time_text(@shown.flights[at].departs)}\n{@shown.flights[at].from.code}→{@shown.flights[at].to.code}",
       @figures[at],
-      roles.flights[at],
+      reported.roles.flights[at],
     )
   )
 
@@ -42,10 +42,10 @@ pub view RouteDetail(route: Route, shown: Day, roles: Roles) {
       lines={@lines}
       subject="Flight"
       order="label"
-      on.pick={selection.pick_if_planned(shown.flights[value])}
+      on.pick={selection.pick_if_planned(@shown.flights[value])}
     />
   </section>
-  <Fed feeds={report.fed_by(@legs, shown)}/>
+  <Fed feeds={report.fed_by(@legs, @shown)}/>
 }
 
 view Fare(route: Route) {

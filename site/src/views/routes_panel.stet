@@ -1,8 +1,8 @@
 // The route report, for the whole airline.
 import ../rules/clock { time_text }
-import ../rules/day { Day }
+import ../rules/judged_day { JudgedDay }
 import ../rules/report
-import ../rules/roles { Role, Roles }
+import ../rules/roles { Role }
 import ../selection
 import ../session
 import ./money { dollars }
@@ -12,12 +12,8 @@ import ./route_detail { RouteDetail }
 pub view RoutesPanel() {
   <WhichDay/>
   match selection.route {
-    some(route) => <RouteDetail
-      route={route}
-      shown={selection.reported}
-      roles={selection.reported_roles}
-    />
-    none => <Overview shown={selection.reported} roles={selection.reported_roles}/>
+    some(route) => <RouteDetail route={route} reported={selection.reported}/>
+    none => <Overview reported={selection.reported}/>
   }
 }
 
@@ -41,11 +37,11 @@ pub view WhichDay() {
   </div>
 }
 
-view Overview(shown: Day, roles: Roles) {
-  live routes = report.by_route(shown).map((route, figures) => (route, figures))
+view Overview(reported: JudgedDay) {
+  live routes = report.by_route(reported.shown).map((route, figures) => (route, figures))
   live lines = List.filled_by(
     @routes.size,
-    at => Line(at, @routes[at].0.code(), @routes[at].1, roles.routes[@routes[at].0]),
+    at => Line(at, @routes[at].0.code(), @routes[at].1, reported.roles.routes[@routes[at].0]),
   )
 
   <section>
@@ -63,19 +59,22 @@ view Overview(shown: Day, roles: Roles) {
       <b>"adds"</b>" is the day’s profit with it, less the profit without it, gates aside."
     </p>
   </section>
-  <Feeders shown={selection.judged} roles={roles}/>
+  <Feeders reported={reported}/>
 }
 
-view Feeders(shown: Day, roles: Roles) {
-  live figures = report.by_flight(shown)
+// Each line sets a flight's figures against what it adds, so a drag changes none of it.
+view Feeders(reported: JudgedDay) {
+  live judged = reported.judged
+  live roles = reported.roles
+  live figures = report.by_flight(@judged)
 
-  if roles.flights.any(role => role.verdict == :feeder) {
+  if @roles.flights.any(role => role.verdict == :feeder) {
     <section>
       <h3>"Losing flights that earn their keep"</h3>
       <ul class="rows" id="feeders">
-        for at, flight in shown.flights key at {
-          Role { verdict: :feeder, adds: some(adds) } = roles.flights[at] else continue
-          fed = report.fed_by([at], shown).map(feed => feed.route.code()).join(", ")
+        for at, flight in @judged.flights key at {
+          Role { verdict: :feeder, adds: some(adds) } = @roles.flights[at] else continue
+          fed = report.fed_by([at], @judged).map(feed => feed.route.code()).join(", ")
           <li>
             <div>
               <b>"{time_text(flight.departs)} {flight.from.title} → {flight.to.title}"</b>

@@ -21,14 +21,18 @@ live focus: Focus = match selection.topic {
   else => :nothing
 }
 
-live is_planning = selection.topic is :city | :fleet
-live shown = if @is_planning { session.forecast } else { selection.reported }
-live roles = if @is_planning { session.forecast_roles } else { selection.reported_roles }
+live mapped = if selection.topic is :city | :fleet {
+  session.judged_forecast
+} else {
+  selection.reported
+}
+
+live shown = @mapped.shown
 live routes = report.by_route(@shown)
 
 pub view Sky(size: (F64, F64)) {
   task paint {
-    restart on size, @shown, @roles, @focus, selection.pick, session.is_flying, playback.minute
+    restart on size, @mapped, @focus, selection.pick, session.is_flying, playback.minute
 
     await next_draw()
     pen = drawing.fresh(document.element("canvas#sky"), window.device_pixel_ratio) else return
@@ -57,21 +61,26 @@ fn paint_plan(pen: Pen) {
 
 fn paint_routes(pen: Pen) {
   match @focus {
-    :nothing => network.paint_routes(pen, @routes, @roles, [])
+    :nothing => network.paint_routes(pen, @routes, @mapped.roles, [])
     :city(city) => {
       network.paint_connections(pen, city, @shown)
-      network.paint_routes(pen, @routes, @roles, [])
+      network.paint_routes(pen, @routes, @mapped.roles, [])
     }
     :route(route) => {
       feeds = report.fed_by(report.flights_on(route, @shown), @shown)
-      network.paint_routes(pen, @routes, @roles, [route] + feeds.map(feed => feed.route))
+      network.paint_routes(pen, @routes, @mapped.roles, [route] + feeds.map(feed => feed.route))
       network.paint_feeds(pen, feeds, city_names())
     }
     :journey(from, to) => {
       legs = @shown.sales_between(from, to)
         .filter(sale => sale.count > 0)
         .flat_map(sale => sale.offer.legs)
-      network.paint_routes(pen, @routes, @roles, legs.map(leg => @shown.flights[leg].route()))
+      network.paint_routes(
+        pen,
+        @routes,
+        @mapped.roles,
+        legs.map(leg => @shown.flights[leg].route()),
+      )
     }
   }
 }
