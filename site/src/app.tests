@@ -1,10 +1,10 @@
 import json
-import test_tabs { css, open_blank_tab, open_tab }
-import ./player { early_flight, hold_and_move, open_game, rich_game, text_of, wave_game }
-import ./rules/game { Game }
+import test_tabs { css, open_tab }
+import ./player { early_flight, hold_and_move, open_game, open_save, text_of }
+import ./rules/game { Game, game_owning, rich_game }
 import ./rules/plane { Plane }
 import ./rules/airline { Airline }
-import ./rules/samples { airline_of }
+import ./rules/samples { airline_of, one_wave }
 
 with test_tabs
 
@@ -54,7 +54,7 @@ test "the arrow keys move a flight, and the plan outlasts a reload" {
 test "Undo keeps 200 steps, and ends at a reload" {
   set_time_limit(2m)
   tab = open_game(
-    wave_game(airline_of([], waves: ["06:00"]).with_plane(Plane(:ada, :pipit, :halfway)))
+    game_owning(airline_of([], waves: ["06:00"]).with_plane(Plane(:ada, :pipit, :halfway)))
   )
   tab.focus("Wave at 06:00")
   for _ in 0..201 { tab.press("right") }
@@ -162,27 +162,21 @@ test "holding the key that flies a day doesn't burn through the season" {
 }
 
 test "a save that can't be read starts a new airline, and says so" {
-  tab = open_blank_tab()
-  tab.store(:local, "game", "not a game")
-  tab.visit("/")
+  tab = open_save("not a game")
   expect text_of(tab, "#day, #cash") == "1 of 21 | $30,000"
   expect tab.is_visible("Your saved airline couldn’t be read, so this is a new one.")
 }
 
 test "so does a save whose two planes are both Ada" {
-  tab = open_blank_tab()
-  tab.store(:local, "game", json.encode(rich_game()).replace(`"bea"`, `"ada"`))
-  tab.visit("/")
+  tab = open_save(json.encode(rich_game()).replace(`"bea"`, `"ada"`))
   expect text_of(tab, "#cash, .lane b") == "$30,000 | Ada | Bea"
   expect tab.is_visible("Your saved airline couldn’t be read, so this is a new one.")
 }
 
 test "and so does a save with a flight that's off its wave's time" {
-  tab = open_blank_tab()
   (on_time, early) =
     (`"aldermouth","leaves":560,"wave":660`, `"aldermouth","leaves":555,"wave":660`)
-  tab.store(:local, "game", json.encode(wave_game()).replace(on_time, early))
-  tab.visit("/")
+  tab = open_save(json.encode(game_owning(one_wave())).replace(on_time, early))
   expect text_of(tab, "#cash, .wave") == "$30,000"
   expect tab.is_visible("Your saved airline couldn’t be read, so this is a new one.")
 }
@@ -194,13 +188,7 @@ test "a save from before there were waves opens with none, and the same forecast
     + `{"name":"bea","model":"pipit","home":"halfway","stops":[`
     + `{"city":"halfway","leaves":460},{"city":"brinsea","leaves":560},`
     + `{"city":"halfway","leaves":660},{"city":"brinsea","leaves":760}]}],"levels":[]}`
-  tab = open_blank_tab()
-  tab.store(
-    :local,
-    "game",
-    "\{\"seed\":1,\"bank\":12345,\"owned\":{plan},\"plan\":{plan},\"log\":[]}",
-  )
-  tab.visit("/")
+  tab = open_save("\{\"seed\":1,\"bank\":12345,\"owned\":{plan},\"plan\":{plan},\"log\":[]}")
   expect text_of(tab, "#cash, #forecast") == "$12,345 | +$882 a day"
   expect tab.count(css(".wave, .pinned")) == 0
 }
@@ -234,7 +222,7 @@ test "random use never breaks the page" {
 
 test "nor does random use of a game with waves" {
   set_time_limit(2m)
-  open_game(wave_game(samples.two_waves())).run_random_steps(60)
+  open_game(game_owning(samples.two_waves())).run_random_steps(60)
 }
 
 test "an airline with one plane is told of its connections, and nowhere of a change of planes" {

@@ -2,9 +2,9 @@ import json
 import test_tabs { css, open_tab, wait }
 import ./map/contrails
 import ./map/geometry { Curve }
-import ./player { early_flight, hold_and_move, open_game, rich_game, sky_at, text_of, weather_at }
+import ./player { early_flight, hold_and_move, open_game, sky_at, text_of, weather_at }
 import ./rules/day
-import ./rules/game { Game, typical_crowd }
+import ./rules/game { Game, rich_game, typical_crowd }
 import ./rules/samples { airline_of, largest_airline }
 import ./rules/scheduling
 

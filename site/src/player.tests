@@ -4,8 +4,8 @@ import test_tabs { BrowserTab, TestColor, css, open_blank_tab }
 import ./map/geometry { Point }
 import ./rules/airline { Airline }
 import ./rules/cities
-import ./rules/game { Game }
-import ./rules/samples { airline_of, days_of, one_wave, waves_of }
+import ./rules/game { Game, rich_game }
+import ./rules/samples { airline_of, days_of, waves_of }
 
 // The flight that a new player has to move, so that the two planes meet.
 pub const early_flight = "Ada, Halfway to Aldermouth, 10:20"
@@ -37,10 +37,23 @@ pub fn add_wave(tab: BrowserTab, time: Str) {
   tab.click("Add")
 }
 
-pub fn open_game(saved: Game) -> BrowserTab {
+pub fn open_game(saved: Game, has_touch: Bool = false, window: (Int, Int)? = none) -> BrowserTab {
+  open_save(json.encode(saved), has_touch: has_touch, window: window)
+}
+
+pub fn open_on_phone(saved: Game, width: Int = 360, height: Int = 740) -> BrowserTab {
+  open_game(saved, has_touch: true, window: (width, height))
+}
+
+// Opens the page with this text as its save, which may not be a game at all.
+pub fn open_save(save: Str, has_touch: Bool = false, window: (Int, Int)? = none) -> BrowserTab {
   tab = open_blank_tab()
-  tab.store(:local, "game", json.encode(saved))
+  if has_touch { tab.add_touch_screen() }
+  if window is some((width, height)) { tab.resize(width, height) }
+  tab.store(:local, "game", save)
   tab.visit("/")
+
+  // Every frame has to run, so a wait is quicker with fewer.
   tab.set_frame_rate(5)
   tab
 }
@@ -53,17 +66,6 @@ fn color_at(tab: BrowserTab, canvas: Str, point: Point) -> TestColor {
   (whole, places) = (tab.bounding_box(css(canvas)), tab.bounding_box(css(".places")))
   offset = point * (places.width / cities.map_width)
   tab.color_at(css(canvas), places.x - whole.x + offset.x, places.y - whole.y + offset.y)
-}
-
-// A new game, but with money to spare.
-pub fn rich_game(bank: Int = 1_000_000, seed: u32 = 1) -> Game {
-  json.decode<Game>(json.encode(Game(seed)).replace(`"bank":30000`, "\"bank\":{bank}"))
-}
-
-// A game on its first day, with money to spare, which already owns an airline that has waves.
-pub fn wave_game(plan: Airline = one_wave(), bank: Int = 9_000_000) -> Game {
-  game = rich_game(bank: bank)
-  json.decode<Game>(json.encode(game).replace(json.encode(game.plan), json.encode(plan)))
 }
 
 // The saved plan, as each plane's day and then the waves.

@@ -1,8 +1,7 @@
 // What an edit does to a drag that's under way, and what Undo then takes back.
 import test_tabs { css }
-import ./player {
-  early_flight, hold_and_move, open_game, press_until, rich_game, saved_plan, text_of, wave_game,
-}
+import ./player { early_flight, hold_and_move, open_game, press_until, saved_plan, text_of }
+import ./rules/game { game_owning, rich_game }
 import ./rules/samples { days_of, wave }
 
 with test_tabs
@@ -40,7 +39,7 @@ test "an edit that's refused in the middle of a drag still drops the drag" {
 }
 
 test "joining a wave in the middle of a drag shares one step of Undo with the drag" {
-  tab = open_game(wave_game(Game(1).plan.with_wave(wave("12:00")) else panic("there's no other")))
+  tab = open_game(game_owning(Game(1).plan.with_wave(wave("12:00")) else panic("there's no other")))
   hold_and_move(tab, early_flight, 40.0)
   tab.press("w")
   press_until(tab, "down", "Join the 12:00 wave")

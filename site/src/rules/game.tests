@@ -4,6 +4,16 @@ import ./samples { flying, generated_airline }
 import ./scheduling
 import ./trips
 
+// These two are for page tests too. They're here because no other file can write a Game's fields.
+
+// A new game, but with money to spare.
+pub fn rich_game(bank: Int = 1_000_000, seed: u32 = 1) -> Game { Game { ..Game(seed), bank } }
+
+// A game on its first day, which already owns this airline, and so has nothing to pay for it.
+pub fn game_owning(plan: Airline, bank: Int = 9_000_000) -> Game {
+  Game { ..Game(1), bank, owned: plan, plan }
+}
+
 fn ada(game: Game) -> Plane { game.plan.plane(:ada) else panic("she's in the fleet") }
 
 fn with_trip_to(city: City, game: Game) -> Airline {

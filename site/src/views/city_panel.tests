@@ -1,5 +1,6 @@
 import test_tabs { css, open_tab }
-import ../player { open_game, saved_plan, text_of, wave_game }
+import ../player { open_game, saved_plan, text_of }
+import ../rules/game { game_owning }
 import ../rules/samples { airline_of, first_forecast, four_waves }
 import ./money { signed }
 
@@ -36,7 +37,7 @@ test "a trip is no longer offered once the planes’ days are full" {
 }
 
 test "trips in waves are listed among the loose ones, best first, with their prices" {
-  tab = open_game(wave_game(four_waves()))
+  tab = open_game(game_owning(four_waves()))
   expect tab.texts(css("#trips li")) == [
     "Ada 14:40–20:50 Waves 14:40 and 21:20 +$2,984 a day · 3 more journeys Add for $7,200",
     "Ada 11:20–14:10 Waves 11:20 and 14:40 +$2,168 a day · 3 more journeys Add for $7,200",
@@ -56,7 +57,7 @@ test "both flights of such a trip join their waves, and it adds what it promised
     ("Overnight, waves 21:20 and 08:00", "COR 06:20 [08:00], HAL 21:20 [21:20]", 8600, -1760),
   )
 
-  saved = wave_game(four_waves())
+  saved = game_owning(four_waves())
   tab = open_game(saved)
   tab.click("Add a trip for Bea: {offer}")
   expect saved_plan(tab)[..2] == ["ALD 06:20 [08:00], HAL 21:20 [21:20]", day]
@@ -66,7 +67,7 @@ test "both flights of such a trip join their waves, and it adds what it promised
 }
 
 test "the offers follow a wave that's moved or removed" {
-  tab = open_game(wave_game(four_waves()))
+  tab = open_game(game_owning(four_waves()))
   tab.press_in("Wave at 14:40", "right")
   expect tab.is_visible("Add a trip for Ada: Waves 14:45 and 21:20")
   tab.click("Remove wave")
@@ -76,7 +77,7 @@ test "the offers follow a wave that's moved or removed" {
 
 test "picking a city shows its name and its best offer, however many there are" {
   (width, height) = each((1366, 768), (360, 740))
-  tab = open_game(wave_game(four_waves()))
+  tab = open_game(game_owning(four_waves()))
   tab.resize(width, height)
   tab.click("Brinsea")
   (title, best) =
@@ -86,7 +87,7 @@ test "picking a city shows its name and its best offer, however many there are" 
 }
 
 test "a flight that's pushed to another's old time from the same city is counted as moved" {
-  tab = open_game(wave_game(airline_of(["HAL 12:40, ESK 14:05, DUN 16:05, ESK 18:05"])))
+  tab = open_game(game_owning(airline_of(["HAL 12:40, ESK 14:05, DUN 16:05, ESK 18:05"])))
   tab.click("Brinsea")
   tab.type("Add a round trip from", "eskerby")
   expect text_of(tab, "#trips div > span, #trips small:last-child")
@@ -95,7 +96,7 @@ test "a flight that's pushed to another's old time from the same city is counted
 
 test "a trip that moves every flight wherever it goes is offered at the start of the day" {
   day = "HAL 08:20, ALD 10:00, HAL 11:40, COR 13:20, HAL 15:00, FEN 16:25, HAL 17:50, ESK 19:15"
-  tab = open_game(wave_game(airline_of([day])))
+  tab = open_game(game_owning(airline_of([day])))
   tab.click("Aldermouth")
   expect text_of(tab, "#trips div > span, #trips small:last-child")
     == "Ada 06:00–08:50 | Moves 8 other flights"

@@ -1,7 +1,8 @@
 import test_tabs { BrowserTab, css, open_tab }
-import ../player { early_flight, open_game, rich_game, saved_plan, text_of, wave_game }
+import ../player { early_flight, open_game, saved_plan, text_of }
 import ../rules/aircraft { Name }
 import ../rules/cities { hub }
+import ../rules/game { game_owning, rich_game }
 import ../rules/samples { airline_of, flying, one_wave, wave }
 
 with test_tabs
@@ -42,7 +43,7 @@ test "a plane can be swapped or sold, but not the last one" {
 test "a swapped plane keeps its waves, and can't be swapped for one that's too slow for them" {
   tight = flying("HAL 08:00 [08:00], ALD 09:30 [11:00]", name: :bea, model: :curlew)
   plan = one_wave().with_wave(wave("08:00")) else panic("there's room")
-  tab = open_game(wave_game(plan.with_plane(tight)))
+  tab = open_game(game_owning(plan.with_plane(tight)))
   tab.click("Fleet")
   tab.click("Trade Ada")
   tab.click("Swap for the Curlew (−$85,000)")
@@ -84,7 +85,7 @@ fn prices(tab: BrowserTab) -> Text { text_of(tab, "#models button").replace("Buy
 
 test "a plane that's just been sold comes back for the same money, though an earlier name is free" {
   fleet = rich_game().plan.without_plane(:ada).with_plane(Plane(:cleo, :curlew, :aldermouth))
-  tab = open_game(wave_game(fleet, bank: 500_000))
+  tab = open_game(game_owning(fleet, bank: 500_000))
   tab.click("Fleet")
   sell(tab, "Cleo")
   expect text_of(tab, "#cash") == "$597,500" and prices(tab) == "$60,000 | $97,500 | $260,000"
@@ -125,7 +126,7 @@ test "once the day is flown, a sold plane is gone, and a new one can have her na
 test "the first of two sold planes comes back first, and a new one takes the only name that's left" {
   var fleet = airline_of([])
   for name in Name.all { fleet = fleet.with_plane(Plane(name, :pipit, hub)) }
-  tab = open_game(wave_game(fleet, bank: 500_000))
+  tab = open_game(game_owning(fleet, bank: 500_000))
   tab.click("Fleet")
   for name in ["Dot", "Bea"] { sell(tab, name) }
   tab.click("Buy the Pipit")

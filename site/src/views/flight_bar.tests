@@ -1,7 +1,8 @@
-import json
-import test_tabs { BrowserTab, css, open_blank_tab, open_tab, wait }
-import ../player { add_wave, early_flight, open_game, press_until, saved_plan, text_of, wave_game }
-import ../rules/game { Game }
+import test_tabs { BrowserTab, css, open_tab, wait }
+import ../player {
+  add_wave, early_flight, open_game, open_on_phone, press_until, saved_plan, text_of,
+}
+import ../rules/game { Game, game_owning }
 import ../rules/samples { airline_of, days_of, one_wave, waves_of }
 import ../rules/waves { Piece }
 
@@ -67,10 +68,7 @@ test "that can be done by the keys alone, through the bar or with W" {
 }
 
 test "or by touch on a phone, where a finger can also drag the wave" {
-  tab = open_blank_tab()
-  tab.add_touch_screen()
-  tab.resize(360, 740)
-  tab.visit("/")
+  tab = open_on_phone(Game(1))
   tab.tap("Add a wave")
   form = tab.bounding_box(css("form"))
   expect form.x >= 0.0 and form.x + form.width <= 360.0
@@ -90,7 +88,7 @@ test "or by touch on a phone, where a finger can also drag the wave" {
 }
 
 test "a flight that can't fit in a wave is told so, and one that leaves a wave doesn't move" {
-  tab = open_game(wave_game())
+  tab = open_game(game_owning(one_wave()))
   tab.click("Ada, Halfway to Aldermouth, 07:00")
   tab.click("Join a wave")
   expect text_of(tab, "[role=menuitem]") == "Ada’s day can’t fit it in the 11:00 wave"
@@ -104,7 +102,7 @@ test "a flight that can't fit in a wave is told so, and one that leaves a wave d
 }
 
 test "there's nothing to join until a wave is added, or for a flight that misses Halfway" {
-  tab = open_game(wave_game(airline_of(["HAL 07:00, ALD 09:00, BRI 17:00"])))
+  tab = open_game(game_owning(airline_of(["HAL 07:00, ALD 09:00, BRI 17:00"])))
   tab.click("Ada, Aldermouth to Brinsea, 09:00")
   expect not tab.is_visible("Join a wave")
   tab.click("Ada, Halfway to Aldermouth, 07:00")
@@ -123,7 +121,7 @@ test "only a loose flight offers to wait for one that it just misses" {
 }
 
 test "the waves that a flight can join are listed before those that it can't" {
-  tab = open_game(wave_game(airline_of(["HAL 07:00, ALD 09:20 [11:00]"], waves: [
+  tab = open_game(game_owning(airline_of(["HAL 07:00, ALD 09:20 [11:00]"], waves: [
     "06:00", "11:00", "15:00",
   ])))
   tab.press_in("Ada, Aldermouth to Halfway, 09:20, in the 11:00 wave", "w")
@@ -136,17 +134,12 @@ test "the waves that a flight can join are listed before those that it can't" {
 const earlier = "Five minutes earlier"
 const later = "Five minutes later"
 
-// Opens a game on a touch screen, picks a flight or a wave, and scrolls to its buttons.
-fn open_with_pick(saved: Game, picked: Str, width: Int, height: Int = 844) -> BrowserTab {
-  tab = open_blank_tab()
-  tab.add_touch_screen()
-  tab.resize(width, height)
-  tab.store(:local, "game", json.encode(saved))
-  tab.visit("/")
+// Picks a flight or a wave by touch, and scrolls to its buttons.
+fn pick(tab: BrowserTab, piece: Str) {
+  // These tests wait a second after each of many taps.
   tab.set_frame_rate(2)
-  tab.tap(picked)
+  tab.tap(piece)
   tab.focus(later)
-  tab
 }
 
 // To the nearest pixel, since a button shrinks a little while it's pressed.
@@ -166,7 +159,8 @@ fn tap_spot(tab: BrowserTab, spot: (F64, F64)) {
 
 test "nine taps on one spot make a flight 45 minutes later, though Wait goes meanwhile" {
   set_time_limit(2m)
-  tab = open_with_pick(Game(1), early_flight, each(360, 390, 700, 1366))
+  tab = open_on_phone(Game(1), width: each(360, 390, 700, 1366), height: 844)
+  pick(tab, early_flight)
   expect tab.is_visible("Wait 40 min for BRI")
   spot = middle_of(tab, later)
   for _ in 0..9 { tap_spot(tab, spot) }
@@ -176,7 +170,8 @@ test "nine taps on one spot make a flight 45 minutes later, though Wait goes mea
 
 test "twelve taps on one spot make a flight an hour earlier, though Wait comes meanwhile" {
   set_time_limit(2m)
-  tab = open_with_pick(Game(1), "Bea, Halfway to Brinsea, 11:00", each(360, 390, 700, 1366))
+  tab = open_on_phone(Game(1), width: each(360, 390, 700, 1366), height: 844)
+  pick(tab, "Bea, Halfway to Brinsea, 11:00")
   spot = middle_of(tab, earlier)
   for _ in 0..12 { tap_spot(tab, spot) }
   expect saved_plan(tab)[1] == "HAL 06:40, BRI 08:20, HAL 10:00, BRI 12:40"
@@ -191,11 +186,16 @@ test "whatever is picked, ‹ and › stay put, and each tap on one moves just t
   set_time_limit(2m)
   (start, label, piece) = each(
     (Game(1), early_flight, Piece.flight(:ada, 2)),
-    (wave_game(), "Ada, Halfway to Aldermouth, 11:00, in the 11:00 wave", Piece.flight(:ada, 2)),
-    (wave_game(), "Wave at 11:00", Piece.wave(0)),
+    (
+      game_owning(one_wave()),
+      "Ada, Halfway to Aldermouth, 11:00, in the 11:00 wave",
+      Piece.flight(:ada, 2),
+    ),
+    (game_owning(one_wave()), "Wave at 11:00", Piece.wave(0)),
   )
 
-  tab = open_with_pick(start, label, each(480, 800))
+  tab = open_on_phone(start, width: each(480, 800), height: 844)
+  pick(tab, label)
   spots = steps_of(tab)
   var plan = start.plan
   for (spot, minutes) in [(spots[1], 5), (spots[0], -5)] {
@@ -212,7 +212,8 @@ test "whatever is picked, ‹ and › stay put, and each tap on one moves just t
 test "at any width, ‹ and › are where they were after a move changes the figures and the offers" {
   set_time_limit(2m)
   from = each(360, 560, 760, 960)
-  tab = open_with_pick(Game(1), early_flight, from, height: 1000)
+  tab = open_on_phone(Game(1), width: from, height: 1000)
+  pick(tab, early_flight)
   widths = List.filled_by(20, at => from + 10 * at)
   before = widths.map(width => steps_at(tab, width))
   tab.tap("Wait 40 min for BRI")

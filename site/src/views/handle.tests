@@ -1,5 +1,6 @@
 import test_tabs { css }
-import ../player { hold_and_move, open_game, saved_plan, text_of, wave_game }
+import ../player { hold_and_move, open_game, saved_plan, text_of }
+import ../rules/game { game_owning }
 import ../rules/samples { airline_of, days_of, one_wave }
 
 with test_tabs
@@ -8,7 +9,7 @@ const beas_eleven = ".lane[aria-label=Bea] .flight:nth-of-type(3)"
 
 test "dragging a flight in a wave moves the wave, and the page names the plane that stops it" {
   tab = open_game(
-    wave_game(
+    game_owning(
       airline_of(
         [
           "HAL 07:00, ALD 09:20 [11:00], HAL 11:00 [11:00], ALD 12:50 [14:30]",
@@ -35,7 +36,7 @@ test "dragging a flight in a wave moves the wave, and the page names the plane t
 }
 
 test "the keys move a flight's wave too, and say which planes stop it" {
-  tab = open_game(wave_game())
+  tab = open_game(game_owning(one_wave()))
   tab.focus(css(beas_eleven))
   for _ in 0..3 { tab.press("shift+left") }
   expect saved_plan(tab)[2] == "09:30" and tab.count(css("#stopped")) == 0
@@ -47,14 +48,14 @@ test "the keys move a flight's wave too, and say which planes stop it" {
 }
 
 test "a loose flight is dragged no further than its plane's next flight in a wave allows" {
-  tab = open_game(wave_game())
+  tab = open_game(game_owning(one_wave()))
   hold_and_move(tab, "Ada, Halfway to Aldermouth, 07:00", 300.0)
   tab.pointer_up()
   expect saved_plan(tab) == days_of(one_wave()).map(it => it.replace("07:00", "07:40")) + ["11:00"]
 }
 
 test "an edit by the keys in the middle of a wave's drag keeps the wave where it's shown" {
-  tab = open_game(wave_game())
+  tab = open_game(game_owning(one_wave()))
   hold_and_move(tab, css(beas_eleven), 60.0)
   tab.press_in("Cancel round trip", "enter")
   tab.pointer_up()
@@ -62,7 +63,7 @@ test "an edit by the keys in the middle of a wave's drag keeps the wave where it
 }
 
 test "on a phone, the plane that stops a wave is named in view however far the page is scrolled" {
-  tab = open_game(wave_game())
+  tab = open_game(game_owning(one_wave()))
   tab.resize(360, 400)
   tab.focus(css(beas_eleven))
   for _ in 0..4 { tab.press("shift+left") }

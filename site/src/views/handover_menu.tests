@@ -1,11 +1,11 @@
 import json
 import random
-import test_tabs { BrowserTab, css, open_blank_tab, open_tab }
+import test_tabs { BrowserTab, css, open_tab }
 import ../player {
-  early_flight, hold_and_move, open_game, press_until, saved_plan, text_of, wave_game,
+  early_flight, hold_and_move, open_game, open_on_phone, press_until, saved_plan, text_of,
 }
 import ../rules/aircraft { Model }
-import ../rules/game { Game }
+import ../rules/game { Game, game_owning }
 import ../rules/plane { Plane }
 import ../rules/samples {
   airline_of, days_of, eight_in_waves, first_forecast, flying, mixed_fleet, one_wave,
@@ -55,7 +55,7 @@ test "a plane with two trips in the air meanwhile is busy" {
 }
 
 test "a flight with no trip has no such choices" {
-  tab = open_game(wave_game(Game(1).plan.with_plane(flying("HAL 07:00, ALD 08:40, DUN 10:20"))))
+  tab = open_game(game_owning(Game(1).plan.with_plane(flying("HAL 07:00, ALD 08:40, DUN 10:20"))))
   for flight in [
     first_flight,
     "Ada, Aldermouth to Dunmarrow, 08:40",
@@ -67,7 +67,7 @@ test "a flight with no trip has no such choices" {
 }
 
 test "trips that two models swap keep their waves, and are the same after a reload" {
-  tab = open_game(wave_game(mixed_fleet()))
+  tab = open_game(game_owning(mixed_fleet()))
   expect text_of(tab, "#forecast") == "−$1,408 a day"
   expect choices(tab, "Ada, Brinsea to Halfway, 13:00, in the 14:40 wave")
     == ["Swap trips with Bea +$1,152 a day"]
@@ -84,7 +84,7 @@ test "trips that two models swap keep their waves, and are the same after a relo
 }
 
 test "the choices are in fleet order, and a plane that's just been bought takes a trip for nothing" {
-  tab = open_game(wave_game())
+  tab = open_game(game_owning(one_wave()))
   tab.click("Fleet")
   tab.click("Buy the Curlew")
   expect text_of(tab, "#cash") == "$8,870,000"
@@ -105,7 +105,7 @@ test "a plane that's too slow for a trip's waves says so, until a flight leaves 
   plan = airline_of([], waves: ["08:00", "11:00"])
     .with_plane(flying("HAL 08:00 [08:00], ALD 09:30 [11:00]", model: :curlew))
     .with_plane(Plane(:bea, :pipit, :halfway))
-  tab = open_game(wave_game(plan))
+  tab = open_game(game_owning(plan))
   expect choices(tab, "Ada, Aldermouth to Halfway, 09:30, in the 11:00 wave")
     == ["Give this trip to Bea Bea’s Pipit is too slow for those waves"]
   expect tab.is_disabled(css(".handover"))
@@ -119,7 +119,7 @@ test "a plane that's too slow for a trip's waves says so, until a flight leaves 
 }
 
 test "a trip that's given is picked at its place in its new plane's day" {
-  tab = open_game(wave_game(airline_of([
+  tab = open_game(game_owning(airline_of([
     "HAL 10:00, COR 11:40",
     "HAL 06:00, BRI 07:40, HAL 12:50, ALD 14:30",
   ])))
@@ -135,7 +135,7 @@ test "a plane that's somewhere else, or has no room, says so" {
     "BRI 12:00, HAL 15:00, ALD 17:00, HAL 19:00",
     "HAL 09:00 [09:00], BRI 12:00",
   ]
-  tab = open_game(wave_game(airline_of(days, waves: ["09:00"])))
+  tab = open_game(game_owning(airline_of(days, waves: ["09:00"])))
   expect choices(tab, "Ada, Halfway to Corvane, 06:00") == [
     "Give this trip to Bea Bea isn’t at Halfway then",
     "Give this trip to Cleo Cleo’s day can’t fit it",
@@ -147,12 +147,12 @@ test "a plane that's somewhere else, or has no room, says so" {
 test "a choice shows the price of any empty flight, and is disabled if that can't be paid" {
   plan = airline_of(["HAL 10:00, COR 11:40"]).with_plane(Plane(:bea, :pipit, :brinsea))
   flight = "Ada, Halfway to Corvane, 10:00"
-  poor = open_game(wave_game(plan, bank: 1399))
+  poor = open_game(game_owning(plan, bank: 1399))
   expect choices(poor, flight)
     == ["Give this trip to Bea You can’t afford $1,400 to fly empty first"]
   expect poor.is_disabled(css(".handover"))
   poor.close()
-  tab = open_game(wave_game(plan, bank: 1400))
+  tab = open_game(game_owning(plan, bank: 1400))
   expect choices(tab, flight)
     == ["Give this trip to Bea $0 a day Empty flights cost $1,400 more today"]
   choose(tab, "Bea")
@@ -165,7 +165,7 @@ test "a choice shows the price of any empty flight, and is disabled if that can'
 test "a night away that's added, given to another plane and canceled costs nothing in all" {
   plan = airline_of(["HAL 11:20, ALD 13:00"], waves: ["08:00", "21:20"])
     .with_plane(Plane(:bea, :curlew, :halfway))
-  tab = open_game(wave_game(plan, bank: 500_000))
+  tab = open_game(game_owning(plan, bank: 500_000))
   offer = "Add a trip for Ada: Overnight, waves 21:20 and 08:00"
   tab.click("Corvane")
   expect tab.texts(offer) == ["Add for $8,600"]
@@ -195,17 +195,8 @@ test "the swap can be made by the keys alone" {
   expect has_swapped_first_trips(tab) and tab.is_focused("More changes")
 }
 
-fn open_phone(saved: Game, height: Int) -> BrowserTab {
-  tab = open_blank_tab()
-  tab.add_touch_screen()
-  tab.resize(360, height)
-  tab.store(:local, "game", json.encode(saved))
-  tab.visit("/")
-  tab
-}
-
 test "or by touch on a phone" {
-  tab = open_phone(Game(1), 740)
+  tab = open_on_phone(Game(1))
   for control in [first_flight, "More changes", css(".handover")] { tab.tap(control) }
   expect has_swapped_first_trips(tab)
 }
@@ -225,7 +216,7 @@ test "on a phone with eight planes, each of the seven choices can be read and ma
   set_time_limit(2m)
   var plan = airline_of(["HAL 07:00, ALD 08:40"])
   for name in Name.all[1..] { plan = plan.with_plane(Plane(name, :albatross, :lorrimer)) }
-  tab = open_phone(wave_game(plan), 400)
+  tab = open_on_phone(game_owning(plan), height: 400)
   tab.tap(first_flight)
   for taker in Name.all[1..] {
     tab.tap("More changes")
@@ -244,7 +235,7 @@ test "on a phone with eight planes, each of the seven choices can be read and ma
 
 test "the keys skip disabled choices, so the menu takes the window's height to show them all" {
   days = ["HAL 07:00, ALD 08:40"] + List.filled(7, "BRI 12:00, HAL 15:00, ALD 17:00, HAL 19:00")
-  tab = open_game(wave_game(airline_of(days)))
+  tab = open_game(game_owning(airline_of(days)))
   tab.resize(360, 400)
   tab.click(first_flight)
   tab.press_in("More changes", "enter")
@@ -252,7 +243,7 @@ test "the keys skip disabled choices, so the menu takes the window's height to s
 }
 
 test "a handover by the keys in the middle of a drag keeps the wave where it's shown" {
-  tab = open_game(wave_game())
+  tab = open_game(game_owning(one_wave()))
   hold_and_move(tab, "Ada, Halfway to Aldermouth, 11:00, in the 11:00 wave", 60.0)
   tab.press_in("More changes", "enter")
   tab.press_in(css(".handover"), "enter")
@@ -265,7 +256,7 @@ test "a handover by the keys in the middle of a drag keeps the wave where it's s
 }
 
 test "with eight full planes, a trip swaps with any of seven, and the forecast changes as promised" {
-  tab = open_game(wave_game(eight_in_waves()))
+  tab = open_game(game_owning(eight_in_waves()))
   offers = choices(tab, "Ada, Halfway to Aldermouth, 07:30, in the 07:30 wave")
   expect offers.map(it => it.split(' ').list()[..4].join(" "))
     == Name.all[1..].map(name => "Swap trips with {name.title}")
@@ -278,17 +269,17 @@ test "with eight full planes, a trip swaps with any of seven, and the forecast c
 }
 
 test "an open menu follows what another tab does to the plan" {
-  tab = open_game(wave_game(airline_of(["HAL 07:00, ALD 08:40", "HAL 07:40, BRI 09:20"])))
+  tab = open_game(game_owning(airline_of(["HAL 07:00, ALD 08:40", "HAL 07:40, BRI 09:20"])))
   expect choices(tab, first_flight)[0].starts_with("Swap trips with Bea")
   later = airline_of(["HAL 07:00, ALD 08:40", "HAL 15:00, BRI 17:00"])
-  tab.store(:local, "game", json.encode(wave_game(later)))
+  tab.store(:local, "game", json.encode(game_owning(later)))
   expect text_of(tab, ".handover").starts_with("Give this trip to Bea")
   choose(tab, "Bea")
   expect saved_plan(tab)[..2] == ["", "HAL 07:00, ALD 08:40, HAL 15:00, BRI 17:00"]
 
   // The menu goes when its flight does.
   tab.click("More changes")
-  tab.store(:local, "game", json.encode(wave_game(later.without_plane(:bea))))
+  tab.store(:local, "game", json.encode(game_owning(later.without_plane(:bea))))
   expect tab.count(css("[role=menuitem]")) == 0
 }
 
@@ -317,7 +308,7 @@ test "Undo after swapping two trips that are alike leaves the edit before" {
 test "so it does when two models swap trips that are in the same waves" {
   plan = airline_of(["HAL 08:00 [08:00], ALD 09:40 [11:20]"], waves: ["08:00", "11:20"])
     .with_plane(flying("HAL 08:00 [08:00], ALD 09:50 [11:20]", name: :bea, model: :curlew))
-  tab = open_game(wave_game(plan, bank: 500_000))
+  tab = open_game(game_owning(plan, bank: 500_000))
   tab.click("Fleet")
   tab.click("Buy the Pipit")
   expect choices(tab, "Ada, Halfway to Aldermouth, 08:00, in the 08:00 wave")[0]
@@ -328,7 +319,7 @@ test "so it does when two models swap trips that are in the same waves" {
 }
 
 test "Undo after a handover in the middle of a drag leaves the drag, which is a step of its own" {
-  tab = open_game(wave_game())
+  tab = open_game(game_owning(one_wave()))
   hold_and_move(tab, "Ada, Halfway to Aldermouth, 11:00, in the 11:00 wave", 60.0)
   tab.press_in("More changes", "enter")
   tab.press_in(css(".handover"), "enter")
@@ -363,7 +354,7 @@ fn lookalikes(seed: Int) -> Airline {
 
 test "after any run of handovers, each Undo takes back just one, and each Redo makes it again" {
   set_time_limit(2m)
-  tab = open_game(wave_game(lookalikes(each(0..3))))
+  tab = open_game(game_owning(lookalikes(each(0..3))))
   var saves: List<Text?> = [tab.stored(:local, "game")]
   for name in Name.all[..4] {
     for taker in Name.all[..4] {

@@ -1,6 +1,6 @@
 import test_tabs { css, open_tab }
-import ../player { open_game, rich_game, text_of }
-import ../rules/game { Game }
+import ../player { open_game, text_of }
+import ../rules/game { Game, rich_game }
 import ../rules/plane { Flight }
 import ../rules/samples { airline_of, roving_airline }
 

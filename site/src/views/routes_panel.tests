@@ -2,12 +2,12 @@
 // to Brinsea, and their $153 divides as $75 and $78. A flight costs $1,750, or $2,000 in the rush
 // hour.
 import json
-import test_tabs { BrowserTab, css, open_blank_tab, open_tab }
-import ../player { early_flight, feeder_game, hold_and_move, open_game, rich_game, text_of }
+import test_tabs { BrowserTab, css, open_tab }
+import ../player { early_flight, feeder_game, hold_and_move, open_game, open_on_phone, text_of }
 import ../rules/aircraft { Name }
 import ../rules/airline { Airline }
 import ../rules/cities { Route }
-import ../rules/game { Game }
+import ../rules/game { Game, rich_game }
 import ../rules/plane { Plane }
 import ../rules/samples { false_feeder, four_spokes, largest_airline, true_feeder }
 import ../rules/trips
@@ -240,11 +240,7 @@ test "the report's last column is whole on a phone, in the overview and for one 
 }
 
 test "on a phone with no mouse, all three roles and what each loser adds can be read" {
-  tab = open_blank_tab()
-  tab.add_touch_screen()
-  tab.resize(360, 740)
-  tab.store(:local, "game", json.encode(four_spokes_game()))
-  tab.visit("/")
+  tab = open_on_phone(four_spokes_game())
   tab.tap("Routes")
   expect text_of(tab, ".verdict, .adds")
     == "Earner | Earner | Feeder | adds $227 | Drain | adds −$406"
@@ -271,12 +267,9 @@ test "every column is whole at any width, with the longest figures and in any or
   var saved = rich_game(bank: 9_000_000)
   for _ in 0..19 { saved.fly() }
   expect saved.replan(if each(true, false) { most_wasteful_airline() } else { largest_airline() })
-  tab = open_blank_tab()
 
   // A touch screen has larger controls.
-  if each(true, false) { tab.add_touch_screen() }
-  tab.store(:local, "game", json.encode(saved))
-  tab.visit("/")
+  tab = open_game(saved, has_touch: each(true, false))
   tab.click("Routes")
   for page in ["HAL–DUN", "All routes"] {
     // The desk is at its narrowest beside the map at 1,000 pixels.

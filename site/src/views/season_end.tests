@@ -1,8 +1,8 @@
 import json
 import random
 import test_tabs { BrowserTab, becomes_true, css, wait }
-import ../player { open_game, rich_game, text_of }
-import ../rules/game { Game }
+import ../player { open_game, text_of }
+import ../rules/game { Game, rich_game }
 import ./money { signed }
 
 with test_tabs

@@ -1,7 +1,7 @@
 import test_tabs { BoundingBox, BrowserTab, TestColor, css, open_tab, wait }
 import ../map/geometry { Curve, Point, place }
-import ../player { early_flight, hold_and_move, open_game, sky_at, text_of, wave_game }
-import ../rules/game { Game }
+import ../player { early_flight, hold_and_move, open_game, sky_at, text_of }
+import ../rules/game { Game, game_owning }
 import ../rules/samples { airline_of, flying, four_spokes }
 
 with test_tabs
@@ -93,7 +93,7 @@ fn is_painted(tab: BrowserTab, area: Area) -> Bool {
 
 test "takings that would rise through Halfway's name are written further out" {
   plan = airline_of(["FEN 06:00, HAL 20:00"])
-  tab = open_game(wave_game(plan))
+  tab = open_game(game_owning(plan))
   tab.click("Fly the day")
   wait(1600ms)
   expect "06:55" < text_of(tab, ".clock") < "07:20"
@@ -104,7 +104,7 @@ test "takings that would rise through Halfway's name are written further out" {
 }
 
 test "no flight's takings cover any city's name, on a map of any size" {
-  tab = open_game(wave_game(samples.largest_airline()))
+  tab = open_game(game_owning(samples.largest_airline()))
   for (width, height) in [
     (320, 640), (360, 740), (768, 1024), (1000, 600), (1366, 768), (1920, 1080),
   ] {
@@ -120,7 +120,7 @@ test "no flight's takings cover any city's name, on a map of any size" {
 }
 
 test "nor does the strip that adds them up" {
-  tab = open_game(wave_game(samples.largest_airline()))
+  tab = open_game(game_owning(samples.largest_airline()))
   tab.click("Fly the day")
   for (width, height) in [(360, 740), (1000, 600), (1366, 768)] {
     tab.resize(width, height)

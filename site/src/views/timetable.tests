@@ -1,7 +1,8 @@
 import test_tabs { css, open_tab }
-import ../player { early_flight, hold_and_move, open_game, text_of, wave_game }
+import ../player { early_flight, hold_and_move, open_game, text_of }
 import ../rules/aircraft { Model, Name }
 import ../rules/airline { Airline }
+import ../rules/game { game_owning }
 import ../rules/samples { airline_of, flying }
 
 with test_tabs
@@ -65,7 +66,7 @@ test "a flight is drawn between the right hours, with a bar for how full it is" 
 }
 
 test "a flight's label has both its ends" {
-  tab = open_game(wave_game(airline_of(["HAL 07:00, ALD 09:00, BRI 17:00"])))
+  tab = open_game(game_owning(airline_of(["HAL 07:00, ALD 09:00, BRI 17:00"])))
   expect tab.texts(css(".flight")).map(label => label.replace(" ", ""))
     == ["HAL→ALD", "ALD→BRI", "BRI→HAL"]
 }
@@ -77,7 +78,7 @@ test "the label is whole on the shortest flights of each model, in the lowest la
     plan = plan.with_plane(flying(day, name: name, model: Model.all[at % 3]))
   }
 
-  tab = open_game(wave_game(plan))
+  tab = open_game(game_owning(plan))
   tab.resize(360, 640)
   blocks = tab.bounding_boxes(css(".flight"))
   for at, word in tab.bounding_boxes(css(".flight span")) {

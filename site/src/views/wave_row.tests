@@ -1,5 +1,6 @@
 import test_tabs { css, open_tab }
-import ../player { add_wave, hold_and_move, open_game, saved_plan, text_of, wave_game }
+import ../player { add_wave, hold_and_move, open_game, saved_plan, text_of }
+import ../rules/game { game_owning }
 import ../rules/samples { airline_of, days_of, eight_in_waves, first_forecast, one_wave, two_waves }
 import ../rules/waves
 
@@ -34,7 +35,7 @@ test "a click on the row adds a wave at that time, whose band covers the half ho
 }
 
 test "removing a wave leaves every time as it is, and can be undone" {
-  tab = open_game(wave_game())
+  tab = open_game(game_owning(one_wave()))
   tab.click("Wave at 11:00")
   tab.click("Remove wave")
   expect saved_plan(tab) == days_of(one_wave()).map(day => day.replace(" [11:00]", "")) + [""]
@@ -44,7 +45,7 @@ test "removing a wave leaves every time as it is, and can be undone" {
 }
 
 test "the forecast follows a dragged wave to either end, and each drag is one step to undo" {
-  tab = open_game(wave_game())
+  tab = open_game(game_owning(one_wave()))
   hold_and_move(tab, "Wave at 11:00", -240.0)
   expect text_of(tab, "#forecast, .wave") == "−$567 a day | 09:20"
   tab.pointer_up()
@@ -61,7 +62,7 @@ test "the forecast follows a dragged wave to either end, and each drag is one st
 }
 
 test "waves as near as they can be don't cover each other, and follow the pointer as any other" {
-  tab = open_game(wave_game(airline_of(["HAL 07:00, ALD 09:00"], waves: ["10:00", "10:30"])))
+  tab = open_game(game_owning(airline_of(["HAL 07:00, ALD 09:00"], waves: ["10:00", "10:30"])))
   tab.resize(360, 740)
   boxes = tab.bounding_boxes(css(".wave"))
   expect boxes[0].x + boxes[0].width <= boxes[1].x + 0.1
@@ -71,7 +72,7 @@ test "waves as near as they can be don't cover each other, and follow the pointe
 }
 
 test "another tab sees a wave move, and its own drag of that wave ends if the wave is removed" {
-  first = open_game(wave_game())
+  first = open_game(game_owning(one_wave()))
   second = open_tab("/")
   first.press_in("Wave at 11:00", "right")
   hold_and_move(second, "Wave at 11:05", 60.0)
@@ -84,7 +85,7 @@ test "another tab sees a wave move, and its own drag of that wave ends if the wa
 }
 
 test "picking a wave counts those who change planes in it, and picks out its flights and threads" {
-  tab = open_game(wave_game(two_waves()))
+  tab = open_game(game_owning(two_waves()))
   expect tab.count(css("path.in-wave, .dimmed")) == 0
   tab.click("Wave at 08:00")
   expect text_of(tab, ".summary")
@@ -103,7 +104,7 @@ test "picking a wave counts those who change planes in it, and picks out its fli
 
 test "eight planes follow a dragged wave, and so does its count" {
   set_time_limit(2m)
-  tab = open_game(wave_game(eight_in_waves()))
+  tab = open_game(game_owning(eight_in_waves()))
   hold_and_move(tab, "Wave at 13:10", 60.0)
   moved = waves.moved(eight_in_waves(), :wave(2), 60).plan
   changes = waves.changes_among(waves.flights_in(moved, moved.waves[2]), first_forecast(moved))
