@@ -2,9 +2,10 @@ import json
 import test_tabs { css, open_tab }
 import ./player { early_flight, hold_and_move, open_game, open_save, text_of }
 import ./rules/game { Game, game_owning, rich_game }
+import ./rules/notation { airline_of }
 import ./rules/plane { Plane }
 import ./rules/airline { Airline }
-import ./rules/samples { airline_of, one_wave }
+import ./rules/samples { one_wave }
 
 with test_tabs
 

@@ -5,7 +5,8 @@ import ./map/geometry { Curve }
 import ./player { early_flight, hold_and_move, open_game, sky_at, text_of, weather_at }
 import ./rules/day
 import ./rules/game { Game, rich_game, typical_crowd }
-import ./rules/samples { airline_of, largest_airline }
+import ./rules/notation { airline_of }
+import ./rules/samples { largest_airline }
 import ./rules/scheduling
 
 with test_tabs

@@ -5,7 +5,7 @@ import ./map/geometry { Point }
 import ./rules/airline { Airline }
 import ./rules/cities
 import ./rules/game { Game, rich_game }
-import ./rules/samples { airline_of, days_of, waves_of }
+import ./rules/notation { airline_of, days_of, waves_of }
 
 // The flight that a new player has to move, so that the two planes meet.
 pub const early_flight = "Ada, Halfway to Aldermouth, 10:20"

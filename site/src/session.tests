@@ -2,7 +2,7 @@
 import test_tabs { css }
 import ./player { early_flight, hold_and_move, open_game, press_until, saved_plan, text_of }
 import ./rules/game { game_owning, rich_game }
-import ./rules/samples { days_of, wave }
+import ./rules/notation { days_of, wave }
 
 with test_tabs
 

@@ -1,4 +1,4 @@
-import ../rules/samples { flying }
+import ../rules/notation { flying }
 
 test "a trail starts at its plane, and then spreads, drifts and fades away" {
   // This flight is halfway there at minute 455.

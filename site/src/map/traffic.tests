@@ -1,4 +1,5 @@
-import ../rules/samples { airline_of, first_forecast }
+import ../rules/notation { airline_of }
+import ../rules/samples { first_forecast }
 
 test "flights that land together from one city have one sum, and the others their own" {
   flown = first_forecast(airline_of([

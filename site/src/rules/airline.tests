@@ -1,4 +1,5 @@
-import ./samples { airline_of, days_of, first_forecast, one_wave, wave, waves_of }
+import ./notation { airline_of, days_of, wave, waves_of }
+import ./samples { first_forecast, one_wave }
 
 fn saved_pair() -> Text {
   json.encode(airline_of(["HAL 07:00, ALD 09:00", "HAL 07:40, BRI 10:00"]))

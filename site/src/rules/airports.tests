@@ -1,4 +1,5 @@
-import ./samples { flying, minute, roving_airline }
+import ./generators { roving_airline }
+import ./notation { flying, minute }
 
 fn at_the_hub(days: [Str]) -> List<Stay> { stays_at(:halfway, days.map(day => flying(day))) }
 

@@ -1,5 +1,5 @@
 import ./aircraft { Model }
-import ./samples { flying, minute }
+import ./notation { flying, minute }
 import ./travelers { Kind }
 
 // From Aldermouth to Brinsea, the nonstop takes 125 minutes for $170, and the change takes 170 for

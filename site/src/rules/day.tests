@@ -1,6 +1,8 @@
 import ./aircraft { Model, Name }
+import ./generators { generated_airline, roving_airline }
+import ./notation { airline_of }
 import ./plain_day { PlainDay }
-import ./samples { airline_of, generated_airline, keen, largest_airline, roving_airline }
+import ./samples { keen, largest_airline }
 import ./season
 
 test "a small day adds up" {

@@ -1,4 +1,4 @@
-import ./samples { flying }
+import ./notation { flying }
 
 // Aldermouth to Halfway is 459 km, Halfway to Brinsea is 471, and end to end is 930.
 fn through_the_hub() -> List<Flight> { flying("ALD 07:00, HAL 09:00, BRI 11:00").flights()[..2] }

@@ -1,6 +1,7 @@
 import random
 import ./aircraft { Model }
-import ./samples { flying, generated_airline }
+import ./generators { generated_airline }
+import ./notation { flying }
 import ./scheduling
 import ./trips
 

@@ -1,4 +1,5 @@
-import ./samples { airline_of, keen }
+import ./notation { airline_of }
+import ./samples { keen }
 
 test "each goal measures its own part of a day" {
   // The flight from Aldermouth loses on paper, and feeds the one to Brinsea.

@@ -1,8 +1,9 @@
 // From Halfway, a Pipit takes 70 minutes to Aldermouth, Brinsea or Corvane, and a Curlew 60.
 import ./cities { hub }
 import ./game { Game }
+import ./notation { airline_of, days_of, flying }
 import ./purchases
-import ./samples { airline_of, days_of, first_forecast, flying, mixed_fleet, one_wave }
+import ./samples { first_forecast, mixed_fleet, one_wave }
 
 // What the last plane can do about the trip of Ada's flight at `at`.
 fn offered(plan: Airline, at: Size) -> Choice? {

@@ -1,4 +1,4 @@
-import ./samples { flying }
+import ./notation { flying }
 
 // The cities of each itinerary that has a change.
 fn changes(days: [Str]) -> List<Text> {

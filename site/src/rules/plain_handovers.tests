@@ -5,11 +5,11 @@ import ./aircraft { Model }
 import ./airline { Airline }
 import ./cities { City }
 import ./day
+import ./generators { any_airline, generated_airline, with_random_waves }
 import ./handovers
-import ./plain_waves { Leg, any_airline, busy, legs_of, settled }
+import ./plain_waves { Leg, busy, legs_of, settled }
 import ./plane { Plane }
 import ./purchases
-import ./samples { generated_airline, with_random_waves }
 import ./scheduling
 
 // The flight out, and then the flight back.

@@ -5,9 +5,10 @@ import ./aircraft { Model }
 import ./airline { Airline }
 import ./cities { City }
 import ./clock { Wave }
+import ./generators { any_airline }
 import ./plane { Plane }
 import ./purchases
-import ./samples { first_forecast, roving_airline, small_hub, with_random_waves }
+import ./samples { first_forecast }
 import ./scheduling
 import ./trips
 import ./waves
@@ -65,10 +66,6 @@ fn rewaved(plane: Plane, from: Int, to: Int) -> List<Leg>? {
 
 fn replaced<T: Copy>(items: [T], at: Size, item: T) -> List<T> {
   items[..at] + [item] + items[at + 1..]
-}
-
-pub fn any_airline(seed: u32) -> Airline {
-  with_random_waves(if seed % 2 == 0 { small_hub(seed) } else { roving_airline(seed) }, seed)
 }
 
 test "any flight joins any wave just if it fits, and the others only give way" (seed: u32) {
@@ -268,9 +265,4 @@ test "the same flights sell the same tickets and cost the same, in waves or loos
   expect first_forecast(plan) == first_forecast(loose)
   expect purchases.bill(loose, plan) == 0
   expect purchases.bill(Airline(), plan) == purchases.bill(Airline(), loose)
-}
-
-test "the generated airlines have plenty of flights in waves, and plenty that are loose" {
-  legs = [u32(0), 1, 2, 3].flat_map(seed => any_airline(seed).planes.flat_map(it => legs_of(it)))
-  expect legs.count(leg => leg.wave is not none) >= 15 and legs.count(leg => leg.wave is none) >= 15
 }

@@ -1,5 +1,5 @@
 import ./aircraft { Name }
-import ./samples { roving_airline }
+import ./generators { roving_airline }
 
 // Settles up for one name at a time, and then for one slot at a time.
 fn plain_bill(owned: Airline, plan: Airline) -> Int {

@@ -1,5 +1,7 @@
+import ./generators { roving_airline }
+import ./notation { airline_of }
 import ./plain_day { PlainDay }
-import ./samples { airline_of, keen, roving_airline }
+import ./samples { keen }
 import ./season
 import ./travelers
 

@@ -1,9 +1,11 @@
 import ./aircraft { Model, Name }
 import ./airline { Airline }
 import ./cities { City, Route }
+import ./generators { generated_airline, roving_airline }
+import ./notation { airline_of }
 import ./plain_day
 import ./report
-import ./samples { airline_of, generated_airline, keen, largest_airline, roving_airline }
+import ./samples { keen, largest_airline }
 import ./season { Outlook }
 
 const busiest = Outlook { percent: 200, festival: :brinsea }

@@ -1,8 +1,10 @@
 import ./airline { Airline }
 import ./cities { City }
 import ./game { typical_crowd }
+import ./generators { roving_airline, small_hub }
+import ./notation { airline_of, flying, minute }
 import ./plain_day { PlainDay }
-import ./samples { airline_of, flying, four_spokes, keen, roving_airline, small_hub }
+import ./samples { four_spokes, keen }
 import ./season { Outlook }
 import ./travelers { Traveler }
 
@@ -22,7 +24,7 @@ fn route_to(city: City, flown: Day) -> (Int, Int, Role) {
 }
 
 fn flight_at(time: Str, flown: Day) -> (Int, Int, Role) {
-  leg = flown.flights.find_where(it => it.departs == samples.minute(time)) else panic("no flight")
+  leg = flown.flights.find_where(it => it.departs == minute(time)) else panic("no flight")
   figures = report.by_flight(flown)[leg]
   (figures.on_paper(), figures.feed, Roles(flown).flights[leg])
 }

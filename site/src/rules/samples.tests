@@ -1,61 +1,14 @@
-// Ways for tests to write planes down, and to read them back.
-import random
+// The fixed airlines that tests share, and two crowds to fly them with.
 import ./aircraft { Model, Name }
 import ./airline { Airline }
-import ./cities { City, Route }
-import ./clock { Wave }
+import ./cities { City }
+import ./clock
 import ./day { Day }
 import ./game { Game }
+import ./notation { airline_of, flying }
 import ./plane { Plane, Stop }
-import ./scheduling
-import ./trips
 import ./travelers { Traveler }
-
-// Reads a day such as "HAL 06:00, ALD 09:20 [11:00]", which says when the plane leaves each stop. A
-// time in brackets is that flight's wave.
-pub fn flying(day: Str, name: Name = :ada, model: Model = :pipit) -> Plane {
-  var stops = List<Stop>()
-  for part in day.split_text(", ") {
-    city = City.all.first_where(it => it.code == part[..3]) else panic("no such city")
-    in_wave = part.cut('[').1.map(time => wave(time[..5]))
-    stops.push(Stop { city, leaves: minute(part[4..9]), wave: in_wave })
-  }
-
-  Plane(name, model, :halfway).with_stops(stops) else panic("that day can't be flown")
-}
-
-pub fn minute(time: Str) -> Int {
-  (time[..2].to_int() else panic("no hour")) * 60 + (time[3..].to_int() else panic("no minute"))
-}
-
-pub fn wave(time: Str) -> Wave { minute(time) }
-
-pub fn day_of(plane: Plane?) -> Text {
-  found = plane else return "refused"
-  found.stops.map(stop_text).join(", ")
-}
-
-fn stop_text(stop: Stop) -> Text {
-  in_wave = stop.wave.map(it => " [{clock.time_text(it)}]") else ""
-  "{stop.city.code} {clock.time_text(stop.leaves)}{in_wave}"
-}
-
-pub fn days_of(plan: Airline) -> List<Text> { plan.planes.map(plane => day_of(plane)) }
-pub fn waves_of(plan: Airline) -> Text { plan.waves.map(it => clock.time_text(it)).join(", ") }
-
-// The forecast for a game's first day.
-pub fn first_forecast(plan: Airline) -> Day { day.fly(plan, game.typical_crowd(Game(1).outlook())) }
-
-// An airline of Pipits, each with one of these days.
-pub fn airline_of(days: [Str], waves: [Str] = []) -> Airline {
-  var built = Airline()
-  for time in waves {
-    built = built.with_wave(wave(time)) else panic("that wave is too near")
-  }
-
-  for at, day in days { built = built.with_plane(flying(day, name: Name.all[at])) }
-  built
-}
+import ./trips
 
 // A new game's planes, once they meet in a wave.
 pub fn one_wave() -> Airline {
@@ -111,40 +64,6 @@ pub fn true_feeder() -> Airline {
   airline_of(["HAL 07:00, FEN 08:25, HAL 09:50, COR 11:30", "HAL 08:00, ESK 09:25"])
 }
 
-// People who'll fly at any price.
-pub fn keen(count: Size, from: City, to: City) -> List<Traveler> {
-  List.filled(count, Traveler { from, to, kind: :family, wanted: clock.opening, limit: 1_000_000 })
-}
-
-// Builds an airline from generated values, by adding round trips and moving them about.
-pub fn generated_airline(wanted: [(Name, Model, City, City, u8)]) -> Airline {
-  var built = Airline()
-  for (name, model, from, to, delay) in wanted {
-    idle = built.plane(name) else Plane(name, model, from)
-    trip = trips.loose(idle, from, to) else trips.loose(idle, idle.home, to) else continue
-    built =
-      built.with_plane(scheduling.retimed(trip.plane, trip.out, clock.opening + 4 * Int(delay)))
-  }
-
-  built
-}
-
-// Three Pipits that each fly two round trips from Halfway, near enough in time for many to meet.
-pub fn small_hub(seed: Int) -> Airline {
-  var rng = random.new(seed), built = Airline()
-  for name in Name.all[..3] {
-    var busy = Plane(name, :pipit, :halfway)
-    for _ in 0..2 {
-      to = City.all[rng.between(1, cities.city_count - 1)]
-      busy = (trips.loose(busy, :halfway, to) else panic("two trips fit")).plane
-    }
-
-    built = built.with_plane(scheduling.moved(busy, rng.below(4), clock.step * rng.below(12)))
-  }
-
-  built
-}
-
 // Eight of the fastest planes, with no time for another trip.
 pub fn largest_airline() -> Airline {
   var built = Airline()
@@ -156,48 +75,6 @@ pub fn largest_airline() -> Airline {
     }
 
     built = built.with_plane(busy)
-  }
-
-  built
-}
-
-// Planes of any model that wander from city to city, at any fares. Nobody changes twice in an
-// airline with one hub, so it takes one like this to try journeys of three legs.
-pub fn roving_airline(seed: Int) -> Airline {
-  var rng = random.new(seed), built = Airline()
-  for name in Name.all[..5] {
-    idle = Plane(name, Model.all[rng.below(Model.all.size)], :halfway)
-    var stops = List<Stop>()
-    for leaves in clock.opening + clock.step * rng.below(12)..clock.curfew by 20 {
-      stop = Stop { city: City.all[rng.below(cities.city_count)], leaves }
-      if stops.is_empty() or idle.with_stops(stops + [stop]) is not none { stops.push(stop) }
-    }
-
-    rover = idle.with_stops(stops) else panic("each stop was tried")
-    built = built.with_plane(rover)
-    for flight in rover.flights() {
-      built = built.with_level(Route(flight.from, flight.to), 60 + 10 * rng.below(11))
-    }
-  }
-
-  built
-}
-
-// The same airline with up to eight waves, which some of its flights have joined.
-pub fn with_random_waves(plan: Airline, seed: Int) -> Airline {
-  var rng = random.new(seed), built = plan
-  for _ in 0..8 {
-    time = Wave(clock.opening + clock.step * rng.below(205))
-    built = built.with_wave(time) else continue
-    for plane in copy built.planes {
-      if plane.stops.is_empty() { continue }
-      for _ in 0..3 {
-        at = rng.below(plane.stops.size)
-        if scheduling.joined(built.plane(plane.name) else plane, at, time) is some(changed) {
-          built = built.with_plane(changed)
-        }
-      }
-    }
   }
 
   built
@@ -224,4 +101,12 @@ pub fn eight_in_waves() -> Airline {
   }
 
   built
+}
+
+// The forecast for a game's first day.
+pub fn first_forecast(plan: Airline) -> Day { day.fly(plan, game.typical_crowd(Game(1).outlook())) }
+
+// People who'll fly at any price.
+pub fn keen(count: Size, from: City, to: City) -> List<Traveler> {
+  List.filled(count, Traveler { from, to, kind: :family, wanted: clock.opening, limit: 1_000_000 })
 }

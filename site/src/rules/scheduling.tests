@@ -2,7 +2,8 @@
 import random
 import ./cities { City }
 import ./game { Game }
-import ./samples { day_of, flying, minute, roving_airline, wave }
+import ./generators { roving_airline }
+import ./notation { day_of, flying, minute, wave }
 import ./trips
 
 const two_trips = "HAL 07:00, ALD 09:00, HAL 15:00, BRI 17:00"

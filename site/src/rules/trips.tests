@@ -1,7 +1,8 @@
 // From Halfway, a Pipit takes 70 minutes to Aldermouth, Brinsea or Corvane, and 115 to Ivory Sound.
 import ./aircraft { Name }
 import ./game { Game, typical_crowd }
-import ./samples { airline_of, day_of, first_forecast, flying, four_waves, one_wave, two_waves }
+import ./notation { airline_of, day_of, flying }
+import ./samples { first_forecast, four_waves, one_wave, two_waves }
 
 const two_trips = flying("HAL 07:00, ALD 09:00, HAL 15:00, BRI 17:00")
 

@@ -1,4 +1,5 @@
-import ./samples { airline_of, days_of, first_forecast, one_wave, two_waves, waves_of }
+import ./notation { airline_of, days_of, waves_of }
+import ./samples { first_forecast, one_wave, two_waves }
 
 test "a wave goes as early as its planes can start, and leaves their later flights alone" {
   early = moved(one_wave(), :wave(0), -600)

@@ -1,7 +1,7 @@
 import test_tabs { css, open_tab, role, wait }
 import ../player { open_game, text_of }
 import ../rules/game { Game }
-import ../rules/samples { airline_of }
+import ../rules/notation { airline_of }
 
 with test_tabs
 

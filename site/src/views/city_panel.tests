@@ -1,7 +1,8 @@
 import test_tabs { css, open_tab }
 import ../player { open_game, saved_plan, text_of }
 import ../rules/game { game_owning }
-import ../rules/samples { airline_of, first_forecast, four_waves }
+import ../rules/notation { airline_of }
+import ../rules/samples { first_forecast, four_waves }
 import ./money { signed }
 
 with test_tabs

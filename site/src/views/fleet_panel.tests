@@ -3,7 +3,8 @@ import ../player { early_flight, open_game, saved_plan, text_of }
 import ../rules/aircraft { Name }
 import ../rules/cities { hub }
 import ../rules/game { game_owning, rich_game }
-import ../rules/samples { airline_of, flying, one_wave, wave }
+import ../rules/notation { airline_of, flying, wave }
+import ../rules/samples { one_wave }
 
 with test_tabs
 

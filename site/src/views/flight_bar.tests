@@ -3,7 +3,8 @@ import ../player {
   add_wave, early_flight, open_game, open_on_phone, press_until, saved_plan, text_of,
 }
 import ../rules/game { Game, game_owning }
-import ../rules/samples { airline_of, days_of, one_wave, waves_of }
+import ../rules/notation { airline_of, days_of, waves_of }
+import ../rules/samples { one_wave }
 import ../rules/waves { Piece }
 
 with test_tabs

@@ -2,7 +2,8 @@ import json
 import test_tabs { open_tab }
 import ../player { early_flight, feeder_game, hold_and_move, open_game, text_of }
 import ../rules/game { Game }
-import ../rules/samples { airline_of, false_feeder, true_feeder }
+import ../rules/notation { airline_of }
+import ../rules/samples { false_feeder, true_feeder }
 
 with test_tabs
 

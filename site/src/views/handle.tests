@@ -1,7 +1,8 @@
 import test_tabs { css }
 import ../player { hold_and_move, open_game, saved_plan, text_of }
 import ../rules/game { game_owning }
-import ../rules/samples { airline_of, days_of, one_wave }
+import ../rules/notation { airline_of, days_of }
+import ../rules/samples { one_wave }
 
 with test_tabs
 

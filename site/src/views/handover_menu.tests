@@ -6,10 +6,9 @@ import ../player {
 }
 import ../rules/aircraft { Model }
 import ../rules/game { Game, game_owning }
+import ../rules/notation { airline_of, days_of, flying }
 import ../rules/plane { Plane }
-import ../rules/samples {
-  airline_of, days_of, eight_in_waves, first_forecast, flying, mixed_fleet, one_wave,
-}
+import ../rules/samples { eight_in_waves, first_forecast, mixed_fleet, one_wave }
 import ../rules/scheduling
 import ./money { signed }
 

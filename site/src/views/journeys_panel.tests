@@ -1,8 +1,9 @@
 import test_tabs { css, open_tab }
 import ../player { open_game, text_of }
 import ../rules/game { Game, rich_game }
+import ../rules/generators { roving_airline }
+import ../rules/notation { airline_of }
 import ../rules/plane { Flight }
-import ../rules/samples { airline_of, roving_airline }
 
 with test_tabs
 

@@ -8,6 +8,7 @@ import ../rules/aircraft { Name }
 import ../rules/airline { Airline }
 import ../rules/cities { Route }
 import ../rules/game { Game, rich_game }
+import ../rules/generators { small_hub }
 import ../rules/plane { Plane }
 import ../rules/samples { false_feeder, four_spokes, largest_airline, true_feeder }
 import ../rules/trips
@@ -174,7 +175,7 @@ test "only a flight that pays its way is listed as earning its keep" {
 
 test "a flight can earn its keep by freeing seats on another, though it feeds nothing" {
   var saved = rich_game()
-  expect saved.replan(samples.small_hub(53))
+  expect saved.replan(small_hub(53))
   tab = open_game(saved)
   tab.click("Routes")
   expect tab.texts(css("#feeders li")).any(

@@ -2,7 +2,8 @@ import test_tabs { BoundingBox, BrowserTab, TestColor, css, open_tab, wait }
 import ../map/geometry { Curve, Point, place }
 import ../player { early_flight, hold_and_move, open_game, sky_at, text_of }
 import ../rules/game { Game, game_owning }
-import ../rules/samples { airline_of, flying, four_spokes }
+import ../rules/notation { airline_of, flying }
+import ../rules/samples { four_spokes }
 
 with test_tabs
 

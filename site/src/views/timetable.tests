@@ -3,7 +3,7 @@ import ../player { early_flight, hold_and_move, open_game, text_of }
 import ../rules/aircraft { Model, Name }
 import ../rules/airline { Airline }
 import ../rules/game { game_owning }
-import ../rules/samples { airline_of, flying }
+import ../rules/notation { airline_of, flying }
 
 with test_tabs
 

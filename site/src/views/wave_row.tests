@@ -1,7 +1,8 @@
 import test_tabs { css, open_tab }
 import ../player { add_wave, hold_and_move, open_game, saved_plan, text_of }
 import ../rules/game { game_owning }
-import ../rules/samples { airline_of, days_of, eight_in_waves, first_forecast, one_wave, two_waves }
+import ../rules/notation { airline_of, days_of }
+import ../rules/samples { eight_in_waves, first_forecast, one_wave, two_waves }
 import ../rules/waves
 
 with test_tabs
