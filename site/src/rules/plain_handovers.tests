@@ -7,7 +7,7 @@ import ./cities { City }
 import ./day
 import ./generators { any_airline, generated_airline, with_random_waves }
 import ./handovers
-import ./plain_waves { Leg, busy, legs_of, settled }
+import ./plain_legs { Leg, busy, legs_of, settled }
 import ./plane { Plane }
 import ./purchases
 import ./scheduling

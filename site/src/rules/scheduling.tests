@@ -1,9 +1,12 @@
 // From Halfway, a Pipit takes 70 minutes to Aldermouth, Brinsea or Corvane, and 115 to Ivory Sound.
+import json
 import random
+import ./airline { Airline }
 import ./cities { City }
 import ./game { Game }
-import ./generators { roving_airline }
+import ./generators { any_airline, roving_airline }
 import ./notation { day_of, flying, minute, wave }
+import ./plain_legs { legs_of }
 import ./trips
 
 const two_trips = "HAL 07:00, ALD 09:00, HAL 15:00, BRI 17:00"
@@ -205,5 +208,29 @@ test "over a long run of edits, each does what it says, and is only refused for 
       }
       else => plane = moved(plane, at, clock.step * rng.between(-100, 100))
     }
+  }
+}
+
+test "as stops are skipped, days rotated and trips added, a flight only leaves its wave when the rules say" (
+  seed: u32,
+) {
+  var rng = random.new(seed), plan = any_airline(seed)
+  for _ in 0..40 {
+    plane = plan.planes[rng.below(plan.planes.size)]
+    legs = legs_of(plane)
+    if legs.is_empty() { continue }
+    at = rng.below(legs.size)
+    (found, touched): (Plane?, List<Int>) = match rng.below(5) {
+      0 => (without_stop(plane, at), [at, (at + legs.size - 1) % legs.size])
+      1 => (first_flight_last(plane), [0])
+      2 => (last_flight_first(plane), [legs.size - 1])
+      else => (trips.loose(plane, legs[at].from, City.all[rng.below(12)])?.plane, [])
+    }
+
+    changed = found else continue
+    expect legs_of(changed).filter(leg => leg.wave is not none)
+      == legs.filter(leg => leg.wave is not none and touched.all(other => legs[other] != leg))
+    plan = plan.with_plane(changed)
+    expect json.try_decode<Airline>(json.encode(plan)) == plan
   }
 }

@@ -1,4 +1,6 @@
+import ./generators { any_airline }
 import ./notation { airline_of, days_of, waves_of }
+import ./purchases
 import ./samples { first_forecast, one_wave, two_waves }
 
 test "a wave goes as early as its planes can start, and leaves their later flights alone" {
@@ -76,4 +78,13 @@ test "a loose flight isn't counted, even if it's at the wave's time" {
 test "canceling a trip between two waves leaves the plane in both" {
   ada = scheduling.without_round_trip(two_waves().planes[0], 1) else panic("it's a round trip")
   expect first_forecast(two_waves().with_plane(ada)).profit() == 4787
+}
+
+test "the same flights sell the same tickets and cost the same, in waves or loose" (seed: u32) {
+  plan = any_airline(seed)
+  var loose = plan
+  for wave in plan.waves { loose = loose.without_wave(wave) }
+  expect first_forecast(plan) == first_forecast(loose)
+  expect purchases.bill(loose, plan) == 0
+  expect purchases.bill(Airline(), plan) == purchases.bill(Airline(), loose)
 }
