@@ -168,13 +168,13 @@ test "a save that can't be read starts a new airline, and says so" {
   expect tab.is_visible("Your saved airline couldn’t be read, so this is a new one.")
 }
 
-test "so does a save whose two planes are both Ada" {
+test "a save whose two planes are both Ada starts a new airline, and says so" {
   tab = open_save(json.encode(rich_game()).replace(`"bea"`, `"ada"`))
   expect text_of(tab, "#cash, .lane b") == "$30,000 | Ada | Bea"
   expect tab.is_visible("Your saved airline couldn’t be read, so this is a new one.")
 }
 
-test "and so does a save with a flight that's off its wave's time" {
+test "a save with a flight that's off its wave's time starts a new airline, and says so" {
   (on_time, early) =
     (`"aldermouth","leaves":560,"wave":660`, `"aldermouth","leaves":555,"wave":660`)
   tab = open_save(json.encode(game_owning(one_wave())).replace(on_time, early))
@@ -221,7 +221,7 @@ test "random use never breaks the page" {
   open_game(rich_game()).run_random_steps(60)
 }
 
-test "nor does random use of a game with waves" {
+test "random use of a game with waves never breaks the page" {
   set_time_limit(2m)
   open_game(game_owning(samples.two_waves())).run_random_steps(60)
 }

@@ -72,14 +72,14 @@ test "any airline fills as it does in a plain model" (trips: List<(Name, Model, 
   fly_beside_plain_model(generated_airline(trips), ordinary_crowd)
 }
 
-test "so does the largest airline, on a day so busy that people are turned away" {
+test "the largest airline fills as in a plain model, on a day so busy that people are turned away" {
   set_time_limit(2m)
   crowd = travelers.crowd(1, season.Outlook { percent: 200, festival: :brinsea })
   day = fly_beside_plain_model(largest_airline(), crowd)
   expect day.journeys.any(journey => journey.turned_away > 0)
 }
 
-test "so does one with no hub, and its own fares" (seed: u32) {
+test "an airline with no hub, and its own fares, fills as in a plain model" (seed: u32) {
   set_time_limit(2m)
   fly_beside_plain_model(roving_airline(seed), travelers.crowd(seed, season.Outlook {}))
 }

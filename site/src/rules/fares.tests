@@ -17,7 +17,7 @@ fn with_two_changes() -> List<Flight> {
   flying("KES 06:00, ALD 08:00, HAL 10:00, BRI 12:00").flights()[..3]
 }
 
-test "a second change takes off another tenth" {
+test "a second change takes another tenth off the fare" {
   expect standard_fare(:kestrelle, :brinsea) == 218
   expect fare_for(with_two_changes(), Map()) == 174
 }
@@ -37,7 +37,7 @@ test "a route's level moves its own part of a fare" {
   expect fare_for(through_the_hub(), levels) == 190
 }
 
-test "the odd dollars go to a leg" {
+test "the odd dollars of a fare go to a leg" {
   expect divide(100, [1, 1, 1]) == [33, 33, 34]
   expect divide(153, [459, 471]) == [75, 78]
   expect divide(1, [500, 1]) == [0, 1]

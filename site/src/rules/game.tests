@@ -29,7 +29,7 @@ test "a round trip costs a slot at each end, and is free to take back before it 
   expect game.cash() == 30_000
 }
 
-test "once it has flown, its slots sell for three quarters" {
+test "once a round trip has flown, its slots sell for three quarters" {
   var game = Game(1)
   expect game.replan(with_trip_to(:corvane, game))
   game.fly()
@@ -181,7 +181,7 @@ test "however the plan changes between days, a plane leaves from where it last l
   }
 }
 
-test "the empty flight comes out of the bank on the day that it's flown, and not again" {
+test "an empty flight comes out of the bank on the day that it's flown, and not again" {
   var game = Game(1)
   expect game.replan(
     game.plan.with_plane(scheduling.first_flight_last(ada(game)) else panic("it fits"))

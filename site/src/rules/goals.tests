@@ -16,7 +16,7 @@ test "two planes only meet if people change between them in both directions" {
   expect Goal.meeting.is_met(day.fly(airline, outward + keen(1, :brinsea, :aldermouth)))
 }
 
-test "a direction counts if either of its changes is to another plane, and not if neither is" {
+test "planes meet in one direction if either change is to another plane, and not if neither is" {
   // Ada goes out to Brinsea by herself, and hands over to Bea at the last change of the way back.
   airline = airline_of([
     "KES 06:00, ALD 08:00, HAL 10:00, BRI 12:00, HAL 14:00, ALD 20:00",
@@ -36,7 +36,7 @@ test "a flight that feeds less than it loses isn't a feeder" {
   expect Goal.feeder.is_met(day.fly(airline, keen(12, :aldermouth, :brinsea)))
 }
 
-test "nor is one whose travelers only take seats that others would have bought" {
+test "a flight whose travelers only take seats that others would have bought isn't a feeder" {
   airline = airline_of(["ALD 09:00, HAL 11:00", "BRI 09:00, HAL 11:00"])
   crowd = keen(12, :aldermouth, :brinsea) + keen(36, :halfway, :brinsea)
   expect not Goal.feeder.is_met(day.fly(airline, crowd))

@@ -145,7 +145,7 @@ test "any trip is given or swapped just as the rules say, and nothing is bought 
   _ = compared(if seed % 3 == 0 { any_airline(seed) } else { crossing_airline(seed) })
 }
 
-test "the generated airlines have plenty of each kind of choice" {
+test "the generated airlines have plenty of each kind of handover" {
   answers = [u32(0), 1, 2, 3, 4, 5].flat_map(seed => compared(crossing_airline(seed)))
   for kind in ["give", "swap"] {
     expect answers.count(it => it.kind == kind and it.days is none) >= 20

@@ -56,7 +56,7 @@ test "any flights can be withdrawn, as in the plain model" (seed: u32, picks: Li
   compare_with_plain_model(airline, travelers.crowd(seed, Outlook {}), withdrawn)
 }
 
-test "so can a route of the largest airline, whose planes leave together and tie" {
+test "a route of the largest airline, whose planes tie, is withdrawn as in the plain model" {
   set_time_limit(2m)
   (airline, crowd) = (largest_airline(), travelers.crowd(1, busiest))
   route = Route(:halfway, each(City.eskerby, City.brinsea))

@@ -38,7 +38,7 @@ test "a route that feeds more than it loses is a drain if others would take thos
   expect flight_at("09:40", flown).0 == 17 and flight_at("09:40", flown).2 == earner
 }
 
-test "canceling that drain gains what it cost and a gate, and the feeder then adds more" {
+test "canceling a drain gains what it cost and a gate, and another route's feeder then adds more" {
   flown = forecast(four_spokes().with_plane(flying("HAL 11:20, ALD 13:00", name: :bea)))
   expect flown.profit() == 2948 + 406 + 200
   expect route_to(:corvane, flown) == (-140, 1047, feeder(907))
@@ -65,7 +65,7 @@ test "two flights that cover for each other are both drains, though the pair wou
   expect flown.profit() - Resale(flown).profit_without([0, 3]) == 4590 - 3500
 }
 
-test "breaking even is enough, on paper or by what's added, and a dollar less isn't" {
+test "breaking even is enough for an earner or a feeder, and a dollar less isn't" {
   // The first flight costs $1,750. A local pays $104, and someone who goes on pays $153, of which
   // this flight gets $75.
   airline = airline_of(["ALD 09:00, HAL 11:00", "BRI 09:00, HAL 11:00"])
@@ -119,7 +119,7 @@ test "any small hub is judged as in the plain model" (seed: u32) {
   judge_beside_plain_model(small_hub(seed), travelers.crowd(seed, Outlook { percent: 150 }))
 }
 
-test "so is an airline with no hub, and its own fares" {
+test "an airline with no hub, and its own fares, is judged as in the plain model" {
   set_time_limit(3m)
   seed = each(0..4)
   judge_beside_plain_model(roving_airline(seed), travelers.crowd(seed, Outlook { percent: 200 }))

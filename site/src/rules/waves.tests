@@ -69,7 +69,7 @@ test "a wave counts those who land with it and leave with it on another plane" {
   expect first_forecast(two_waves()).profit() == 5855
 }
 
-test "a loose flight isn't counted, even if it's at the wave's time" {
+test "a wave doesn't count a loose flight's travelers, even if it's at the wave's time" {
   plan = one_wave().with_plane(scheduling.loosened(one_wave().planes[0], 1))
   from_brinsea = first_forecast(plan).journey(:brinsea, :aldermouth).flew
   expect 0 < from_brinsea < 42 and changers(plan) == [from_brinsea]

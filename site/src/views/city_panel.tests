@@ -52,7 +52,7 @@ test "trips in waves are listed among the loose ones, best first, with their pri
   ]
 }
 
-test "both flights of such a trip join their waves, and it adds what it promised" {
+test "both flights of a trip that's offered in waves join them, and it adds what it promised" {
   (offer, day, cost, change) = each(
     ("Waves 11:20 and 14:40", "HAL 11:20 [11:20], COR 13:00 [14:40]", 7200, 1168),
     ("Overnight, waves 21:20 and 08:00", "COR 06:20 [08:00], HAL 21:20 [21:20]", 8600, -1760),

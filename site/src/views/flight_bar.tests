@@ -43,7 +43,7 @@ test "four flights join a wave, and are still in it after a reload and after the
   expect has_one_wave(tab)
 }
 
-test "that can be done by the keys alone, through the bar or with W" {
+test "four flights can join a wave by the keys alone, through the bar or with W" {
   set_time_limit(2m)
   has_shortcut = each(false, true)
   tab = open_tab("/")
@@ -68,7 +68,7 @@ test "that can be done by the keys alone, through the bar or with W" {
   expect has_one_wave(tab)
 }
 
-test "or by touch on a phone, where a finger can also drag the wave" {
+test "four flights can join a wave by touch on a phone, where a finger can also drag the wave" {
   tab = open_on_phone(Game(1))
   tab.tap("Add a wave")
   form = tab.bounding_box(css("form"))

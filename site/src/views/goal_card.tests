@@ -40,7 +40,7 @@ test "a flight that the day would do better without doesn't count as a feeder" {
   expect text_of(tab, ".goal h2") == next_goal
 }
 
-test "one that pays its way does, even if its route doesn't" {
+test "a losing flight that pays its way counts as a feeder, even if its route doesn't" {
   tab = open_game(feeder_game(true_feeder()))
   expect text_of(tab, ".goal h2, .progress") == "Fly a feeder | On course. Fly the day!"
   tab.click("Fly the day")

@@ -36,7 +36,7 @@ test "dragging a flight in a wave moves the wave, and the page names the plane t
   expect saved_plan(tab)[2] == "11:05, 14:30" and tab.count(css("#stopped, .stopping")) == 0
 }
 
-test "the keys move a flight's wave too, and say which planes stop it" {
+test "the keys move a flight's whole wave, and say which planes stop it" {
   tab = open_game(game_owning(one_wave()))
   tab.focus(css(beas_eleven))
   for _ in 0..3 { tab.press("shift+left") }

@@ -53,7 +53,7 @@ test "a plane with two trips in the air meanwhile is busy" {
   expect tab.is_disabled(css(".handover"))
 }
 
-test "a flight with no trip has no such choices" {
+test "a flight with no trip has no choices to hand one over" {
   tab = open_game(game_owning(Game(1).plan.with_plane(flying("HAL 07:00, ALD 08:40, DUN 10:20"))))
   for flight in [
     first_flight,
@@ -82,7 +82,7 @@ test "trips that two models swap keep their waves, and are the same after a relo
     ]
 }
 
-test "the choices are in fleet order, and a plane that's just been bought takes a trip for nothing" {
+test "handovers are in fleet order, and a plane that's just been bought takes a trip for nothing" {
   tab = open_game(game_owning(one_wave()))
   tab.click("Fleet")
   tab.click("Buy the Curlew")
@@ -128,7 +128,7 @@ test "a trip that's given is picked at its place in its new plane's day" {
   expect tab.attribute(picked, "aria-label") == "Bea, Corvane to Halfway, 11:40"
 }
 
-test "a plane that's somewhere else, or has no room, says so" {
+test "a handover says so if its plane is somewhere else, or has no room" {
   days = [
     "HAL 06:00, COR 07:40",
     "BRI 12:00, HAL 15:00, ALD 17:00, HAL 19:00",
@@ -143,7 +143,7 @@ test "a plane that's somewhere else, or has no room, says so" {
     and tab.is_disabled(css(".handover", showing: "Cleo"))
 }
 
-test "a choice shows the price of any empty flight, and is disabled if that can't be paid" {
+test "a handover shows the price of any empty flight, and is disabled if that can't be paid" {
   plan = airline_of(["HAL 10:00, COR 11:40"]).with_plane(Plane(:bea, :pipit, :brinsea))
   flight = "Ada, Halfway to Corvane, 10:00"
   poor = open_game(game_owning(plan, bank: 1399))
@@ -183,7 +183,7 @@ test "a night away that's added, given to another plane and canceled costs nothi
     == "$500,000 | Bea Curlew 0 flights · sleeps at Halfway Trade"
 }
 
-test "the swap can be made by the keys alone" {
+test "two planes can swap trips by the keys alone" {
   tab = open_tab("/")
   press_until(tab, "tab", first_flight)
   tab.press("enter")
@@ -194,7 +194,7 @@ test "the swap can be made by the keys alone" {
   expect has_swapped_first_trips(tab) and tab.is_focused("More changes")
 }
 
-test "or by touch on a phone" {
+test "two planes can swap trips by touch on a phone" {
   tab = open_on_phone(Game(1))
   for control in [first_flight, "More changes", css(".handover")] { tab.tap(control) }
   expect has_swapped_first_trips(tab)
@@ -211,7 +211,7 @@ fn can_read(tab: BrowserTab, taker: Name, height: Int) -> Bool {
     and not tab.overflows_horizontally(choice)
 }
 
-test "on a phone with eight planes, each of the seven choices can be read and made" {
+test "on a phone with eight planes, each of the seven handovers can be read and made" {
   set_time_limit(2m)
   var plan = airline_of(["HAL 07:00, ALD 08:40"])
   for name in Name.all[1..] { plan = plan.with_plane(Plane(name, :albatross, :lorrimer)) }
@@ -304,7 +304,7 @@ test "Undo after swapping two trips that are alike leaves the edit before" {
   expect saved_plan(tab)[..2] == ["HAL 06:00, COR 07:40", ""] and text_of(tab, "#cash") == "$47,800"
 }
 
-test "so it does when two models swap trips that are in the same waves" {
+test "Undo after two models swap trips that are in the same waves leaves the edit before" {
   plan = airline_of(["HAL 08:00 [08:00], ALD 09:40 [11:20]"], waves: ["08:00", "11:20"])
     .with_plane(flying("HAL 08:00 [08:00], ALD 09:50 [11:20]", name: :bea, model: :curlew))
   tab = open_game(game_owning(plan, bank: 500_000))

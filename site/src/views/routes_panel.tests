@@ -153,7 +153,7 @@ test "what a losing route adds is written under its role, and follows the plan" 
   expect row(tab, "HAL–COR").ends_with(" −$140 $1,047 Feeder adds $907")
 }
 
-test "so is what a losing flight adds, whatever its route does" {
+test "what a losing flight adds is written under its role, whatever its route does" {
   tab = open_game(feeder_game(true_feeder()))
   tab.click("Routes")
   expect row(tab, "HAL–FEN").ends_with(" −$1,577 $1,050 Drain adds −$842")
@@ -263,7 +263,7 @@ fn most_wasteful_airline() -> Airline {
   built
 }
 
-test "every column is whole at any width, with the longest figures and in any order" {
+test "each of the report's columns is whole at any width, with the longest figures and in any order" {
   set_time_limit(3m)
   var saved = rich_game(bank: 9_000_000)
   for _ in 0..19 { saved.fly() }

@@ -35,7 +35,7 @@ test "a route that the airline would do better without is red, whatever it feeds
     == [green, amber, red]
 }
 
-test "the colors catch up when a dragged flight is dropped" {
+test "the routes' colors catch up when a dragged flight is dropped" {
   tab = open_tab("/")
   hold_and_move(tab, early_flight, 40.0)
   expect sky_at(tab, spoke(:brinsea, 0.25)) == amber
@@ -43,7 +43,7 @@ test "the colors catch up when a dragged flight is dropped" {
   expect sky_at(tab, spoke(:brinsea, 0.25)) == green
 }
 
-test "the colors are yesterday's beside its report, and the forecast's beside a city" {
+test "the routes' colors are yesterday's beside its report, and the forecast's beside a city" {
   var saved = Game(1)
   saved.fly()
   expect saved.replan(saved.plan.without_plane(:ada))
@@ -120,7 +120,7 @@ test "no flight's takings cover any city's name, on a map of any size" {
   }
 }
 
-test "nor does the strip that adds them up" {
+test "the strip that adds up a day's takings covers no city's name" {
   tab = open_game(game_owning(samples.largest_airline()))
   tab.click("Fly the day")
   for (width, height) in [(360, 740), (1000, 600), (1366, 768)] {

@@ -71,7 +71,7 @@ test "a flight's label has both its ends" {
     == ["HAL→ALD", "ALD→BRI", "BRI→HAL"]
 }
 
-test "the label is whole on the shortest flights of each model, in the lowest lanes of a phone" {
+test "a label is whole on the shortest flights of each model, in the lowest lanes of a phone" {
   var plan = Airline()
   for at, name in Name.all {
     day = "HAL 06:00, FEN 08:00, DUN 10:00, HAL 12:00, ESK 14:00, COR 16:00, IVO 18:00, GUL 20:00"
