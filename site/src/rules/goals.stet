@@ -3,7 +3,7 @@ import json { Json }
 import ./cities { City }
 import ./day { Day, Sale }
 import ./plane { Flight }
-import ./resale
+import ./rebooking
 import ./roles { Roles }
 
 pub table Goal | title: Str                       | target: Int | grant: Int {
@@ -55,7 +55,7 @@ fn count_feeders(flown: Day) -> Int {
   prove every leg, flight in flown.flights {
     (judged.flights[leg].verdict == :feeder)
       == (flown.takings[leg] < day.cost(flight)
-        and resale.profit_of(flown, [Size(leg)]) <= flown.profit())
+        and rebooking.profit_of(flown, [Size(leg)]) <= flown.profit())
   }
 
   judged.feeder_flights()
@@ -66,7 +66,8 @@ spec fn has_flown_a_feeder(flown: Day) -> Bool {
   opaque
 
   any leg, flight in flown.flights {
-    flown.takings[leg] < day.cost(flight) and resale.profit_of(flown, [Size(leg)]) <= flown.profit()
+    flown.takings[leg] < day.cost(flight)
+      and rebooking.profit_of(flown, [Size(leg)]) <= flown.profit()
   }
 }
 

@@ -2,7 +2,7 @@
 import ./cities { Route }
 import ./day { Day }
 import ./report
-import ./resale { Resale, profit_of }
+import ./rebooking { Rebooking, profit_of }
 
 pub table Verdict | title: Str {
   earner          | "Earner"
@@ -25,13 +25,13 @@ pub fn Roles.new(flown: Day) -> Roles {
     is_deserved(role, report.flights_on(route, flown), flown)
   }
 
-  resale = Resale(flown)
-  flights = List.filled_by(flown.flights.size, leg => judge([leg], flown, resale))
+  rebooked = Rebooking(flown)
+  flights = List.filled_by(flown.flights.size, leg => judge([leg], flown, rebooked))
   var routes = Map<Route, Role>()
   for flight in flown.flights {
     route = flight.route()
     if not routes.has(route) {
-      routes[route] = judge(report.flights_on(route, flown), flown, resale)
+      routes[route] = judge(report.flights_on(route, flown), flown, rebooked)
     }
   }
 
@@ -53,12 +53,12 @@ spec fn loses_on_paper(legs: [Size], flown: Day) -> Bool {
 pub fn Roles.feeder_flights(self) -> Int { @flights.count(role => role.verdict == :feeder) }
 
 // Judges these flights together.
-fn judge(legs: [Size], flown: Day, resale: Resale) -> Role {
-  proved require resale.flown == flown and every leg in legs { leg < flown.flights.size }
+fn judge(legs: [Size], flown: Day, rebooked: Rebooking) -> Role {
+  proved require rebooked.flown == flown and every leg in legs { leg < flown.flights.size }
   claim is_deserved(result, legs, flown)
 
   takings = legs.sum(leg => flown.takings[leg])
   if takings >= legs.sum(leg => day.cost(flown.flights[leg])) { return Role { verdict: :earner } }
-  adds = flown.profit() - resale.profit_without(legs)
+  adds = flown.profit() - rebooked.profit_without(legs)
   Role { verdict: if adds >= 0 { :feeder } else { :drain }, adds }
 }

@@ -62,7 +62,7 @@ test "two flights that cover for each other are both drains, though the pair wou
   flown = day.fly(airline, early + early.map(it => Traveler { ..it, wanted: 13 * 60 }))
   expect flown.aboard == [15, 15, 0, 15, 15, 0]
   expect [0, 3].map(leg => Roles(flown).flights[leg]) == [drain(-1750), drain(-1750)]
-  expect flown.profit() - Resale(flown).profit_without([0, 3]) == 4590 - 3500
+  expect flown.profit() - Rebooking(flown).profit_without([0, 3]) == 4590 - 3500
 }
 
 test "breaking even is enough for an earner or a feeder, and a dollar less isn't" {

@@ -69,7 +69,11 @@ spec fn has_seats(offer: Offer, free: [Int]) -> Bool {
 }
 
 // `shortlists` has an item for each traveler: the offers that beat their boat, from the best down.
-pub type Resale { pub readonly flown: read Day, offers: List<Offer>, shortlists: List<List<Size>> }
+pub type Rebooking {
+  pub readonly flown: read Day,
+  offers: List<Offer>,
+  shortlists: List<List<Size>>,
+}
   claim @offers == @flown.sales.map(sale => sale.offer) and @shortlists.size == @flown.crowd.size
   claim every at, choices in @shortlists { is_shortlist(choices, @flown.crowd[at], @offers) }
 
@@ -88,13 +92,13 @@ spec fn is_shortlist(choices: [Size], traveler: Traveler, offers: [Offer]) -> Bo
     }
 }
 
-pub fn Resale.new(flown: Day) -> Resale {
+pub fn Rebooking.new(flown: Day) -> Rebooking {
   claim result.flown == flown
 
   offers = flown.sales.map(sale => sale.offer)
   by_journey = booking.index(offers)
   shortlists = flown.crowd.map(traveler => shortlist(traveler, offers, by_journey))
-  Resale { flown, offers, shortlists }
+  Rebooking { flown, offers, shortlists }
 }
 
 // As at the desk, the earlier of two offers that are just as good comes first.
@@ -108,7 +112,7 @@ fn shortlist(traveler: Traveler, offers: [Offer], by_journey: [List<Size>]) -> L
 }
 
 // `withdrawn` has positions in the day's flights. They cost nothing, but the gates stay rented.
-pub fn Resale.profit_without(self, withdrawn: [Size]) -> Int {
+pub fn Rebooking.profit_without(self, withdrawn: [Size]) -> Int {
   claim result == profit_of(@flown, withdrawn)
 
   var profit = @tickets_without(withdrawn).sum(ticket => @offers[ticket].fare) - @flown.gate_rent
@@ -119,7 +123,7 @@ pub fn Resale.profit_without(self, withdrawn: [Size]) -> Int {
   profit
 }
 
-fn Resale.tickets_without(self, withdrawn: [Size]) -> List<Size> {
+fn Rebooking.tickets_without(self, withdrawn: [Size]) -> List<Size> {
   claim result == bought_by(@flown.crowd, @offers, @flown.flights, withdrawn)
 
   var free = List.filled_by(@flown.flights.size, leg => if withdrawn.has(leg) {

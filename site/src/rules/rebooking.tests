@@ -15,11 +15,11 @@ test "other people take the seats that a withdrawn flight's travelers leave" {
   // which leaves six seats to Brinsea for the forty who'd pay $105.
   crowd = keen(30, :aldermouth, :brinsea) + keen(40, :halfway, :brinsea)
   flown = day.fly(airline_of(["ALD 09:00, HAL 11:00", "BRI 09:00, HAL 11:00"]), crowd)
-  resale = Resale(flown)
-  expect resale.profit_without([]) == 30 * 153 + 6 * 105 - 4 * 1750 - 1600
-  expect resale.profit_without([0]) == 36 * 105 - 3 * 1750 - 1600
-  expect resale.profit_without([0, 1]) == 36 * 105 - 2 * 1750 - 1600
-  expect resale.profit_without([0, 1, 2, 3]) == -1600
+  rebooked = Rebooking(flown)
+  expect rebooked.profit_without([]) == 30 * 153 + 6 * 105 - 4 * 1750 - 1600
+  expect rebooked.profit_without([0]) == 36 * 105 - 3 * 1750 - 1600
+  expect rebooked.profit_without([0, 1]) == 36 * 105 - 2 * 1750 - 1600
+  expect rebooked.profit_without([0, 1, 2, 3]) == -1600
 }
 
 test "a withdrawn flight's travelers take the next best, at its own fare" {
@@ -27,7 +27,7 @@ test "a withdrawn flight's travelers take the next best, at its own fare" {
   airline = airline_of(["ALD 07:00, BRI 12:00", "ALD 09:00, HAL 12:00", "HAL 11:00, BRI 13:00"])
   flown = day.fly(airline, keen(10, :aldermouth, :brinsea))
   expect flown.fares() == 1700
-  expect Resale(flown).profit_without([0]) == flown.profit() - 170 + day.cost(flown.flights[0])
+  expect Rebooking(flown).profit_without([0]) == flown.profit() - 170 + day.cost(flown.flights[0])
 }
 
 test "with nothing withdrawn, any day sells just as it did" (
@@ -37,15 +37,15 @@ test "with nothing withdrawn, any day sells just as it did" (
   set_time_limit(2m)
   for airline in [generated_airline(trips), roving_airline(seed)] {
     flown = day.fly(airline, travelers.crowd(seed, busiest))
-    tickets = Resale(flown).tickets_without([])
+    tickets = Rebooking(flown).tickets_without([])
     expect every at, sale in flown.sales { sale.count == tickets.count(ticket => ticket == at) }
-    expect Resale(flown).profit_without([]) == flown.profit()
+    expect Rebooking(flown).profit_without([]) == flown.profit()
   }
 }
 
 fn compare_with_plain_model(airline: Airline, crowd: [Traveler], withdrawn: [Size]) {
   flown = day.fly(airline, crowd)
-  expect Resale(flown).profit_without(withdrawn)
+  expect Rebooking(flown).profit_without(withdrawn)
     == plain_day.profit_without(withdrawn, airline, crowd)
 }
 
