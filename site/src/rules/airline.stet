@@ -141,8 +141,15 @@ pub spec fn Airline.flies_as(self, other: Airline) -> Bool {
     and every at, plane in @planes { plane.flies_as(other.planes[at]) }
 }
 
+// Whether she's in the fleet, with whatever flights. Another model with her name is another plane.
+pub fn Airline.includes(self, plane: Plane) -> Bool {
+  @planes.any(it => it.name == plane.name and it.model == plane.model)
+}
+
 // Where a plane last landed. It's none for a new plane, which is delivered to its first stop.
 pub fn Airline.parked(self, plane: Plane) -> City? {
+  claim (result is not none) == @includes(plane)
+
   @planes.first_where(it => it.name == plane.name and it.model == plane.model)?.home
 }
 

@@ -14,7 +14,7 @@ fn resale(price: Int) -> Int { price * resale_percent / 100 }
 
 // The bill is negative if more is sold than bought.
 pub fn bill(owned: Airline, plan: Airline) -> Int {
-  planes = price_of_new_planes(owned, plan) - resale(price_of_new_planes(plan, owned))
+  planes = price_of_bought(owned, plan) - resale(price_of_sold(owned, plan))
   planes + price_of_slots(owned, plan) + positioning_flights(owned, plan).sum(day.running_cost)
 }
 
@@ -25,8 +25,13 @@ fn price_of_slots(owned: Airline, plan: Airline) -> Int {
   })
 }
 
-fn price_of_new_planes(before: Airline, after: Airline) -> Int {
-  after.planes.filter(plane => before.parked(plane) is none).sum(plane => plane.model.price)
+fn price_of_bought(owned: Airline, plan: Airline) -> Int {
+  plan.planes.filter(plane => not owned.includes(plane)).sum(plane => plane.model.price)
+}
+
+// What they'd cost new.
+fn price_of_sold(owned: Airline, plan: Airline) -> Int {
+  owned.planes.filter(plane => not plan.includes(plane)).sum(plane => plane.model.price)
 }
 
 // The plane that buying a model adds to the plan. It's none if the hangar is full.
@@ -108,10 +113,10 @@ pub fn resale_value(owned: Airline) -> Int { -bill(owned, Airline()) }
 // where she landed, she costs the three quarters that she sold for.
 pub proof fn costs_what_she_sold_for(owned: Airline, plan: Airline, bought: Plane) {
   require plan.plane(bought.name) is none, bought.stops.is_empty()
-  require owned.parked(bought) is none or owned.parked(bought) == bought.home
+  require not owned.includes(bought) or owned.parked(bought) == bought.home
   claim if plan.with_plane(bought) returns more {
     bill(owned, more) - bill(owned, plan)
-      == if owned.parked(bought) is none { bought.model.price } else { bought.model.price * 3 / 4 }
+      == if owned.includes(bought) { bought.model.price * 3 / 4 } else { bought.model.price }
   }
 
   // She needs no slots and no empty flight, so only the planes' part of the bill changes.
@@ -122,11 +127,10 @@ pub proof fn costs_what_she_sold_for(owned: Airline, plan: Airline, bought: Plan
   prove price_of_slots(owned, more) == price_of_slots(owned, plan)
   prove more.planes.sum(it => positioning_cost(owned, it))
     == plan.planes.sum(it => positioning_cost(owned, it))
-  prove price_of_new_planes(owned, more) - price_of_new_planes(owned, plan)
-    == if owned.parked(bought) is none { bought.model.price } else { 0 }
+  prove price_of_bought(owned, more) - price_of_bought(owned, plan)
+    == if owned.includes(bought) { 0 } else { bought.model.price }
   prove every it in owned.planes {
-    (more.parked(it) is none)
-      == (plan.parked(it) is none and (it.name, it.model) != (bought.name, bought.model))
+    more.includes(it) == (plan.includes(it) or (it.name, it.model) == (bought.name, bought.model))
   }
 
   // If she's one of yesterday's, she's the only one that's no longer among those sold.
@@ -134,20 +138,20 @@ pub proof fn costs_what_she_sold_for(owned: Airline, plan: Airline, bought: Plan
       is some(at) {
     others = owned.planes.without(at)
     prove every it in others { it.name != bought.name }
-    prove others.sum(it => price_if_new(plan, it)) == others.sum(it => price_if_new(more, it))
-    sum_without(owned.planes, at, it => price_if_new(plan, it))
-    sum_without(owned.planes, at, it => price_if_new(more, it))
-    prove price_of_new_planes(plan, owned) == owned.planes.sum(it => price_if_new(plan, it))
-    prove price_of_new_planes(more, owned) == owned.planes.sum(it => price_if_new(more, it))
-    prove price_of_new_planes(plan, owned) == price_of_new_planes(more, owned) + bought.model.price
-    prove bought.model.price % 4 == 0 and price_of_new_planes(more, owned) >= 0
-    prove resale(price_of_new_planes(plan, owned))
-      == resale(price_of_new_planes(more, owned)) + bought.model.price * 3 / 4
+    prove others.sum(it => price_if_sold(plan, it)) == others.sum(it => price_if_sold(more, it))
+    sum_without(owned.planes, at, it => price_if_sold(plan, it))
+    sum_without(owned.planes, at, it => price_if_sold(more, it))
+    prove price_of_sold(owned, plan) == owned.planes.sum(it => price_if_sold(plan, it))
+    prove price_of_sold(owned, more) == owned.planes.sum(it => price_if_sold(more, it))
+    prove price_of_sold(owned, plan) == price_of_sold(owned, more) + bought.model.price
+    prove bought.model.price % 4 == 0 and price_of_sold(owned, more) >= 0
+    prove resale(price_of_sold(owned, plan))
+      == resale(price_of_sold(owned, more)) + bought.model.price * 3 / 4
   } else {
-    prove price_of_new_planes(plan, owned) == price_of_new_planes(more, owned)
+    prove price_of_sold(owned, plan) == price_of_sold(owned, more)
   }
 }
 
-spec fn price_if_new(before: Airline, plane: Plane) -> Int {
-  if before.parked(plane) is none { plane.model.price } else { 0 }
+spec fn price_if_sold(plan: Airline, plane: Plane) -> Int {
+  if plan.includes(plane) { 0 } else { plane.model.price }
 }
