@@ -1,4 +1,4 @@
-// The verdict on a season. It's shown until the player carries on or starts again.
+// The dialog that closes a season. It's shown until the player carries on or starts again.
 import widgets/dialog
 import ../rules/goals { Goal }
 import ../rules/season { Rank }
@@ -8,10 +8,10 @@ import ./books_panel { ProfitChart }
 import ./money { dollars }
 
 pub view SeasonEnd() {
-  if session.current.log.size == season.length and not session.is_flying { <Verdict/> }
+  if session.current.log.size == season.length and not session.is_flying { <ClosingDialog/> }
 }
 
-view Verdict() {
+view ClosingDialog() {
   var is_open = true
 
   // If the season ended while "Start a new airline?" was being asked, this mustn't cover it.
@@ -47,7 +47,7 @@ view Verdict() {
           <dd>"{@log.count(entry => entry.goal is not none)} of {Goal.all.size}"</dd>
         </div>
       </dl>
-      <ProfitChart id="verdict"/>
+      <ProfitChart id="season"/>
       <footer>
         <button on.click={start_again()}>"Start a new airline"</button>
         <button class="primary" autofocus on.click={@is_open = false}>"Keep flying"</button>

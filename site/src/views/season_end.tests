@@ -7,7 +7,7 @@ import ./money { signed }
 
 with test_tabs
 
-test "the last day brings a verdict, after which the airline can keep flying" {
+test "the last day brings the closing dialog, after which the airline can keep flying" {
   var saved = Game(1)
   for _ in 1..season.length { saved.fly() }
   tab = open_game(saved)
@@ -29,7 +29,7 @@ test "the last day brings a verdict, after which the airline can keep flying" {
   expect text_of(tab, "#day") == "23" and tab.count(css("dialog")) == 0
 }
 
-test "the verdict's chart can be read with the keys" {
+test "the closing dialog's chart can be read with the keys" {
   var saved = Game(1)
   for _ in 0..season.length { saved.fly() }
   tab = open_game(saved)
@@ -50,11 +50,11 @@ test "starting again asks first, and stops a day that's being flown" {
 }
 
 const question = "Start a new airline?"
-const verdict = "Puddle Jumper"
+const rank = "Puddle Jumper"
 
 fn dialogs(tab: BrowserTab) -> List<Text> { tab.texts(css("dialog h2")) }
 
-test "the verdict waits for the answer to a question that was asked while the last day flew" {
+test "the closing dialog waits for the answer to a question that was asked while the last day flew" {
   set_time_limit(2m)
   var saved = Game(1)
   for _ in 1..season.length { saved.fly() }
@@ -65,7 +65,7 @@ test "the verdict waits for the answer to a question that was asked while the la
   expect dialogs(tab) == [question]
   if each(false, true) {
     tab.click("Cancel")
-    expect dialogs(tab) == [verdict] and tab.is_focused("Keep flying")
+    expect dialogs(tab) == [rank] and tab.is_focused("Keep flying")
     tab.click("Start a new airline")
   }
 
@@ -76,7 +76,7 @@ test "the verdict waits for the answer to a question that was asked while the la
 type Stage = playing | waiting | shown | seen
 
 // The season is ended by another tab, which can happen at any moment.
-test "in any order of asking, answering and ending a season, each verdict shows once and covers no question" {
+test "in any order of asking, answering and ending a season, each closing dialog shows once and covers no question" {
   set_time_limit(2m)
   var ended = Game(1)
   for _ in 0..season.length { ended.fly() }
@@ -104,7 +104,7 @@ test "in any order of asking, answering and ending a season, each verdict shows 
       is_asking = true
     }
 
-    expect dialogs(tab).has(verdict) == (stage == :shown)
+    expect dialogs(tab).has(rank) == (stage == :shown)
     expect dialogs(tab).has(question) == is_asking
   }
 }
