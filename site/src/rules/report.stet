@@ -10,7 +10,6 @@ pub data Figures {
   flights: Int = 0,
   seats: Int = 0,
   aboard: Int = 0,
-  changers: Int = 0,
   takings: Int = 0,
   cost: Int = 0,
   feed: Int = 0,
@@ -26,7 +25,6 @@ fn Figures.add(edit self, other: Figures) {
   @flights += other.flights
   @seats += other.seats
   @aboard += other.aboard
-  @changers += other.changers
   @takings += other.takings
   @cost += other.cost
   @feed += other.feed
@@ -72,9 +70,7 @@ pub fn by_flight(flown: Day) -> List<Figures> {
       prove share == day.owed_to(sale.offer.legs[at], sale.offer, flown.flights)
       prove sale.count * (sale.offer.fare - share)
         == feed_from(sale, sale.offer.legs[at], flown.flights)
-      edit leg = figures[sale.offer.legs[at]]
-      leg.changers += sale.count
-      leg.feed += sale.count * (sale.offer.fare - share)
+      figures[sale.offer.legs[at]].feed += sale.count * (sale.offer.fare - share)
     }
 
     prove every leg, it in figures {

@@ -19,15 +19,8 @@ fn aldermouth_route(flown: Day) -> Figures {
 
 test "a route that loses on paper can feed more than it loses" {
   figures = aldermouth_route(with_changers(23))
-  expect figures == Figures {
-    flights: 2,
-    seats: 72,
-    aboard: 23,
-    changers: 23,
-    takings: 1725,
-    cost: 3500,
-    feed: 1794,
-  }
+  expect figures
+    == Figures { flights: 2, seats: 72, aboard: 23, takings: 1725, cost: 3500, feed: 1794 }
 
   expect (figures.on_paper(), figures.percent_full()) == (-1775, 31)
 }
@@ -50,7 +43,6 @@ test "each of three legs feeds the other two, and both changes are counted" {
   airline = airline_of(["KES 06:00, ALD 08:00, HAL 10:00, BRI 12:00"])
   flown = day.fly(airline, keen(10, :kestrelle, :brinsea))
   expect by_flight(flown).map(it => it.feed) == [1270, 1120, 1090, 0]
-  expect by_flight(flown).map(it => it.changers) == [10, 10, 10, 0]
   expect flown.changers() == 10
   expect fed_by([1], flown).map(it => "{it.route.code()} {it.dollars}")
     == ["HAL–BRI 650", "ALD–KES 470"]
@@ -73,7 +65,6 @@ fn plain_figures(plain: PlainDay, legs: [Size]) -> Figures {
     flights: legs.size,
     seats: legs.sum(leg => plain.flights[leg].model.seats),
     aboard: tickets.size,
-    changers: tickets.count(ticket => ticket.legs.size > 1),
     takings,
     cost: legs.sum(leg => plain_day.cost(plain.flights[leg])),
     feed: tickets.sum(ticket => ticket.fare) - takings,
