@@ -6,7 +6,7 @@ import ../rules/day { Day }
 import ../selection
 import ./city_name { CityName }
 import ./money { dollars }
-import ./routes_panel { WhichDay }
+import ./which_day { WhichDay }
 
 // The itineraries that nobody bought are listed only to make up this number.
 const least_listed = 3

@@ -4,10 +4,10 @@ import ../rules/judged_day { JudgedDay }
 import ../rules/report
 import ../rules/roles { Role }
 import ../selection
-import ../session
 import ./money { dollars }
 import ./report_table { Line, ReportTable }
 import ./route_detail { RouteDetail }
+import ./which_day { WhichDay }
 
 pub view RoutesPanel() {
   <WhichDay/>
@@ -15,26 +15,6 @@ pub view RoutesPanel() {
     some(route) => <RouteDetail route={route} reported={selection.reported}/>
     none => <Overview reported={selection.reported}/>
   }
-}
-
-pub view WhichDay() {
-  <div class="segmented" role="group" aria-label="Which day">
-    <button
-      class="small"
-      disabled={session.yesterday is none}
-      aria-pressed={selection.is_looking_back}
-      on.click={selection.look_back()}
-    >
-      "Yesterday"
-    </button>
-    <button
-      class="small"
-      aria-pressed={not selection.is_looking_back}
-      on.click={selection.look_ahead()}
-    >
-      "Today’s forecast"
-    </button>
-  </div>
 }
 
 view Overview(reported: JudgedDay) {

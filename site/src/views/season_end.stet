@@ -2,10 +2,10 @@
 import widgets/dialog
 import ../rules/goals { Goal }
 import ../rules/season { Rank }
-import ../selection
 import ../session
-import ./books_panel { ProfitChart }
 import ./money { dollars }
+import ./new_airline
+import ./profit_chart { ProfitChart }
 
 pub view SeasonEnd() {
   if session.current.log.size == season.length and not session.is_flying { <ClosingDialog/> }
@@ -15,14 +15,14 @@ view ClosingDialog() {
   var is_open = true
 
   // If the season ended while "Start a new airline?" was being asked, this mustn't cover it.
-  var is_waiting = start_again.running
+  var is_waiting = new_airline.ask_to_start.running
 
   live log = session.current.log
   live rank = season.rank(session.current.worth())
   live stars = Int(@rank) + 1
 
   task stop_waiting {
-    run while not start_again.running
+    run while not new_airline.ask_to_start.running
 
     @is_waiting = false
   }
@@ -49,24 +49,9 @@ view ClosingDialog() {
       </dl>
       <ProfitChart id="season"/>
       <footer>
-        <button on.click={start_again()}>"Start a new airline"</button>
+        <button on.click={new_airline.ask_to_start()}>"Start a new airline"</button>
         <button class="primary" autofocus on.click={@is_open = false}>"Keep flying"</button>
       </footer>
     </dialog.AlertDialog>
-  }
-}
-
-pub action start_again() {
-  skip if running
-
-  if await dialog.confirm(
-    "Start a new airline?",
-    detail: "This one will be gone for good.",
-    accept: "Start again",
-    is_destructive: true,
-  ) {
-    session.start_again()
-    selection.let_go()
-    selection.open(:city)
   }
 }

@@ -2,7 +2,7 @@ import json
 import random
 import test_tabs { BrowserTab, becomes_true, css, wait }
 import ../player { open_game, text_of }
-import ../rules/game { Game, rich_game }
+import ../rules/game { Game }
 import ./money { signed }
 
 with test_tabs
@@ -36,17 +36,6 @@ test "the closing dialog's chart can be read with the keys" {
   for key in ["shift+tab", "shift+tab", "left"] { tab.press(key) }
   wait(1s)
   expect text_of(tab, "[role=tooltip]") == "Day 20: {signed(saved.log[19].profit)}"
-}
-
-test "starting again asks first, and stops a day that's being flown" {
-  tab = open_game(rich_game())
-  tab.click("New airline")
-  tab.click("Cancel")
-  expect text_of(tab, "#cash") == "$1,000,000"
-  tab.click("Fly the day")
-  tab.click("New airline")
-  tab.click("Start again")
-  expect text_of(tab, "#day, #cash") == "1 of 21 | $30,000" and tab.is_enabled("Fly the day")
 }
 
 const question = "Start a new airline?"

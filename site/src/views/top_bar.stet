@@ -6,7 +6,7 @@ import ../rules/season
 import ../session
 import ./help
 import ./money { Result, dollars }
-import ./season_end
+import ./new_airline
 
 pub view TopBar() {
   live today = session.current.today()
@@ -58,7 +58,7 @@ pub view TopBar() {
         class="ghost icon"
         aria-label="New airline"
         data-tip="New airline"
-        on.click={season_end.start_again()}
+        on.click={new_airline.ask_to_start()}
       >
         <Icon name={icons.rotate_ccw}/>
       </button>
