@@ -4,7 +4,8 @@
 import ./aircraft { Model }
 import ./cities
 import ./clock { Minute, Wave }
-import ./plane { Plane, Stop, city_after, departure_for, turnaround }
+import ./itineraries { NearMiss }
+import ./plane { Flight, Plane, Stop, city_after, departure_for, turnaround }
 
 // How long after leaving this stop the plane could leave the next.
 fn busy_minutes(model: Model, stops: [Stop], at: Size) -> Int {
@@ -80,6 +81,20 @@ pub fn retimed(plane: Plane, at: Size, wanted: Int) -> Plane {
 
 pub fn moved(plane: Plane, at: Size, minutes: Int) -> Plane {
   retimed(plane, at, plane.stops[at].leaves + minutes)
+}
+
+// Of the other planes' `flights` that the one at `at` just misses, the nearest, so long as its day
+// lets it wait that long.
+pub fn can_wait_for(plane: Plane, at: Size, flights: [Flight]) -> NearMiss? {
+  // A flight in a wave can't wait without the rest, and they might push the one that it waits for.
+  if plane.stops[at].wave is not none { return none }
+
+  flight = plane.flight(at)
+  miss = try itineraries.near_misses(flights)
+    .filter(it => it.onward == flight and it.inbound.plane != plane.name)
+    .min_by(it => it.minutes_short)
+  delayed = moved(plane, at, miss.minutes_short).flight(at)
+  if delayed.departs == flight.departs + miss.minutes_short { miss } else { none }
 }
 
 // Puts a flight in a wave, in place of any other. It's none if the flight isn't to or from the hub,

@@ -85,6 +85,27 @@ test "a loose flight stops short of one that's in a wave" {
   expect day_of(moved(flying(in_one_wave), 3, -600)) == in_one_wave
 }
 
+// How long Ada's first flight can wait, and for where. Bea lands at 10:30, and Cleo at 10:10.
+fn wait_of(day: Str) -> (Int, City)? {
+  ada = flying(day)
+  flights = ada.flights()
+    + flying("BRI 09:20, HAL 15:00", name: :bea).flights()
+    + flying("COR 09:00, HAL 15:00", name: :cleo).flights()
+  can_wait_for(ada, 0, flights).map(miss => (miss.minutes_short, miss.inbound.from))
+}
+
+test "a flight can wait for the nearest of those that it just misses" {
+  expect wait_of("HAL 10:20, ALD 12:00") == (20, City.corvane)
+  expect wait_of("HAL 10:40, ALD 12:20") == (20, City.brinsea)
+  expect wait_of("HAL 11:00, ALD 12:40") is none
+}
+
+test "a flight can't wait if it's in a wave, or if it would have to push one that is" {
+  expect wait_of("HAL 10:20 [10:20], ALD 15:00") is none
+  expect wait_of("HAL 10:20, ALD 12:15 [13:55]") is none
+  expect wait_of("HAL 10:20, ALD 12:20 [14:00]") == (20, City.corvane)
+}
+
 test "another model keeps its waves, or can't be had" {
   expect day_of(with_model(flying(in_one_wave), :curlew))
     == "HAL 07:00, ALD 09:30 [11:00], HAL 11:00 [11:00], ALD 12:40"

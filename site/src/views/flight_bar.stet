@@ -4,7 +4,6 @@ import icons { Icon }
 import widgets/menus
 import ../rules/cities { hub }
 import ../rules/clock { Wave, time_text }
-import ../rules/itineraries
 import ../rules/plane { Plane, wave_minutes }
 import ../rules/report
 import ../rules/scheduling
@@ -74,15 +73,13 @@ view WaveSummary(wave: Wave) {
 }
 
 view Controls(pick: Pick) {
-  live nearest_miss = itineraries.near_misses(session.forecast.flights)
-    .filter(miss => miss.onward == pick.flight and miss.inbound.plane != pick.plane.name)
-    .min_by(miss => miss.minutes_short)
+  live wait = scheduling.can_wait_for(pick.plane, pick.at, session.forecast.flights)
   live next_stop = (pick.at + 1) % pick.plane.stops.size
 
   live piece = Piece.flight(pick.plane.name, pick.at)
 
   <div class="controls">
-    if @nearest_miss is some(miss) and can_wait(pick, miss.minutes_short) {
+    if @wait is some(miss) {
       <button class="small wait" on.click={session.move_by(@piece, miss.minutes_short)}>
         "Wait {miss.minutes_short} min for {miss.inbound.from.code}"
       </button>
@@ -165,13 +162,6 @@ view Change(to: Plane?, children: view()) {
   <menus.MenuItem disabled={to is none} on.click={reshape(to else return)}>
     children()
   </menus.MenuItem>
-}
-
-// A flight in a wave can't wait without the rest, and they might push the one that it waits for.
-fn can_wait(pick: Pick, minutes: Int) -> Bool {
-  if pick.plane.stops[pick.at].wave is not none { return false }
-  scheduling.moved(pick.plane, pick.at, minutes).flight(pick.at).departs
-    == pick.flight.departs + minutes
 }
 
 // These changes renumber the plane's flights, so the pick can't be kept.
