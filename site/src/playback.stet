@@ -1,10 +1,10 @@
 // The clock that runs while a day is being flown.
 import widgets/toasts
+import ./money { dollars }
 import ./rules/clock
 import ./rules/plane { Flight, turnaround }
 import ./selection
 import ./session
-import ./views/money { dollars }
 
 // A day is shown from one dawn to the next.
 pub const dawn = clock.opening - turnaround

@@ -2,6 +2,7 @@
 import storage
 import extra/undo
 import widgets/toasts
+import ./money { dollars }
 import ./rules/aircraft { Name }
 import ./rules/airline { Airline }
 import ./rules/day { Day }
@@ -11,7 +12,6 @@ import ./rules/plane { Flight, Plane }
 import ./rules/purchases
 import ./rules/report { Transfer }
 import ./rules/waves { Move, Piece }
-import ./views/money { dollars }
 
 // A flight or a wave that's being dragged. `plan` is as it was before, so that flights which were
 // pushed out of the way spring back.

@@ -1,11 +1,11 @@
 // Paints the airline's routes and the cities.
 import browser
 import math
+import ../money { signed }
 import ../rules/cities { City, Route }
 import ../rules/day { Day }
 import ../rules/report { Feed, Figures }
 import ../rules/roles { Roles, Verdict }
-import ../views/money { signed }
 import ./geometry { Area, Curve, Point, place, toward }
 import ./drawing { Pen, city_color, disc, stroke_curve, write }
 

@@ -1,11 +1,11 @@
 // Paints a moment of a day: the light, the planes, and the people who are waiting to change.
 import browser
+import ../money { signed }
 import ../rules/aircraft { Model }
 import ../rules/cities { City }
 import ../rules/day { Day }
 import ../rules/plane { Flight }
 import ../rules/report { Transfer }
-import ../views/money { signed }
 import ./drawing { Pen, city_color, disc, flood }
 import ./geometry { Area, Curve, Point, place, toward }
 import ./network { radius_of }

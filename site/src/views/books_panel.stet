@@ -1,10 +1,11 @@
 // Where a day's money goes, and how the season has gone.
+import ../money { dollars }
 import ../rules/day { Day }
 import ../rules/season
 import ../selection
 import ../session
-import ./money { Result, dollars }
 import ./profit_chart { ProfitChart }
+import ./result { Result }
 import ./which_day { WhichDay }
 
 pub view BooksPanel() {

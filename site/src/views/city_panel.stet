@@ -1,4 +1,5 @@
 // A city's panel, which offers trips there and shows where its people want to go.
+import ../money { dollars }
 import ../rules/airports
 import ../rules/cities { City, hub }
 import ../rules/clock { time_text }
@@ -7,7 +8,7 @@ import ../rules/waves { Piece }
 import ../selection
 import ../session
 import ./city_name { CityName }
-import ./money { Result, dollars }
+import ./result { Result }
 
 pub view CityPanel(city: City) {
   live gates = session.plan_with_drag.gates_at(city)

@@ -1,9 +1,9 @@
 import test_tabs { css, open_tab }
+import ../money { signed }
 import ../player { open_game, saved_plan, text_of }
 import ../rules/game { game_owning }
 import ../rules/notation { airline_of }
 import ../rules/samples { first_forecast, four_waves }
-import ./money { signed }
 
 with test_tabs
 

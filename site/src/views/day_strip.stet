@@ -1,11 +1,12 @@
 // What's written over the map: the clock while a day is flown, and afterward how it went.
 import icons { Icon }
+import ../money { dollars }
 import ../playback
 import ../rules/clock { time_text }
 import ../rules/day { Day }
 import ../session
 import ./help
-import ./money { Result, dollars }
+import ./result { Result }
 
 pub view DayStrip() {
   if session.replay is some(replay) {

@@ -1,6 +1,7 @@
 // The planes that the airline has, and those that it could buy.
 import widgets/menus
 import widgets/toasts
+import ../money { dollars, signed }
 import ../rules/aircraft { Model }
 import ../rules/airline { Airline }
 import ../rules/plane { Plane }
@@ -8,7 +9,6 @@ import ../rules/purchases
 import ../rules/scheduling
 import ../selection
 import ../session
-import ./money { dollars, signed }
 
 pub view FleetPanel() {
   <section>

@@ -2,6 +2,7 @@
 // done to it.
 import icons { Icon }
 import widgets/menus
+import ../money { dollars }
 import ../rules/cities { hub }
 import ../rules/clock { Wave, time_text }
 import ../rules/plane { Plane, wave_minutes }
@@ -11,7 +12,7 @@ import ../rules/waves { Piece }
 import ../selection { Pick }
 import ../session
 import ./handover_menu { Handovers }
-import ./money { Result, dollars }
+import ./result { Result }
 
 pub view FlightBar() {
   <div id="flight-bar" tabindex="-1">

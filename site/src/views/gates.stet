@@ -1,8 +1,8 @@
 // The gates of the airline's busiest airport, on the same scale as the timetable.
+import ../money { dollars }
 import ../rules/airports
 import ../rules/cities { hub }
 import ../session
-import ./money { dollars }
 import ./timeline { left_of, width_of }
 
 pub view Gates() {

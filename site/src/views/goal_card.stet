@@ -1,9 +1,9 @@
 // The council's current goal, and the news of festivals.
 import icons { Icon }
+import ../money { dollars }
 import ../rules/goals { Goal }
 import ../rules/season
 import ../session
-import ./money { dollars }
 
 // A festival is announced this many days ahead.
 const days_of_notice = 2

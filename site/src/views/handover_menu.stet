@@ -1,12 +1,13 @@
 // The items in a flight's ⋯ menu that hand its trip to another plane.
 import widgets/menus
+import ../money { dollars }
 import ../rules/aircraft { Name }
 import ../rules/airline { Airline }
 import ../rules/day
 import ../rules/handovers { Misfit, Outcome }
 import ../selection { Pick }
 import ../session
-import ./money { Result, dollars }
+import ./result { Result }
 
 // Each choice needs its own forecast, so this is only drawn while the menu is open.
 pub view Handovers(pick: Pick) {

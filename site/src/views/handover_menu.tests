@@ -1,6 +1,7 @@
 import json
 import random
 import test_tabs { BrowserTab, css, open_tab }
+import ../money { signed }
 import ../player {
   early_flight, hold_and_move, open_game, open_on_phone, press_until, saved_plan, text_of,
 }
@@ -10,7 +11,6 @@ import ../rules/notation { airline_of, days_of, flying }
 import ../rules/plane { Plane }
 import ../rules/samples { eight_in_waves, first_forecast, mixed_fleet, one_wave }
 import ../rules/scheduling
-import ./money { signed }
 
 with test_tabs
 

@@ -2,11 +2,11 @@
 import widgets/dialog
 import widgets/shortcuts
 import ../commands
+import ../money { dollars }
 import ../rules/airports { gate_rent }
 import ../rules/itineraries { change_time }
 import ../rules/plane { turnaround, wave_minutes }
 import ../rules/season
-import ./money { dollars }
 
 var is_open = false
 

@@ -1,11 +1,11 @@
 // Every journey from one city to another, and the itineraries that people chose for it.
+import ../money { dollars }
 import ../rules/booking { Offer }
 import ../rules/cities { City }
 import ../rules/clock { duration_text, time_text }
 import ../rules/day { Day }
 import ../selection
 import ./city_name { CityName }
-import ./money { dollars }
 import ./which_day { WhichDay }
 
 // The itineraries that nobody bought are listed only to make up this number.

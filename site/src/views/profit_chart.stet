@@ -1,8 +1,8 @@
 // The chart of each day's profit, in the books and in the season's closing dialog.
 import widgets/list_keys
+import ../money { signed }
 import ../rules/season
 import ../session
-import ./money { signed }
 
 // A column for each day, which hangs below the line if it made a loss.
 // `id` tells it from another chart on the page.

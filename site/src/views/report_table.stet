@@ -1,9 +1,10 @@
 // The table of figures that the route report uses for both routes and flights.
 import fields
 import extra/data_table
+import ../money { dollars }
 import ../rules/report { Figures }
 import ../rules/roles { Role, Verdict }
-import ./money { Result, dollars }
+import ./result { Result }
 
 // `at` is the line's position in its caller's list.
 pub data Line {

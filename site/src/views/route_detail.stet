@@ -1,5 +1,6 @@
 // The route report for one route, where its fare is set.
 import icons { Icon }
+import ../money { dollars }
 import ../rules/cities { Route }
 import ../rules/clock { time_text }
 import ../rules/fares { Level }
@@ -7,7 +8,6 @@ import ../rules/judged_day { JudgedDay }
 import ../rules/report
 import ../selection
 import ../session
-import ./money { dollars }
 import ./report_table { Line, ReportTable }
 
 const level_step = 10

@@ -1,10 +1,10 @@
 // The route report, for the whole airline.
+import ../money { dollars }
 import ../rules/clock { time_text }
 import ../rules/judged_day { JudgedDay }
 import ../rules/report
 import ../rules/roles { Role }
 import ../selection
-import ./money { dollars }
 import ./report_table { Line, ReportTable }
 import ./route_detail { RouteDetail }
 import ./which_day { WhichDay }

@@ -3,6 +3,7 @@
 // hour.
 import json
 import test_tabs { BrowserTab, css, open_tab }
+import ../money { signed }
 import ../player { early_flight, feeder_game, hold_and_move, open_game, open_on_phone, text_of }
 import ../rules/aircraft { Name }
 import ../rules/airline { Airline }
@@ -12,7 +13,6 @@ import ../rules/generators { small_hub }
 import ../rules/plane { Plane }
 import ../rules/samples { false_feeder, four_spokes, largest_airline, true_feeder }
 import ../rules/trips
-import ./money { signed }
 
 with test_tabs
 

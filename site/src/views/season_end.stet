@@ -1,9 +1,9 @@
 // The dialog that closes a season. It's shown until the player carries on or starts again.
 import widgets/dialog
+import ../money { dollars }
 import ../rules/goals { Goal }
 import ../rules/season { Rank }
 import ../session
-import ./money { dollars }
 import ./new_airline
 import ./profit_chart { ProfitChart }
 

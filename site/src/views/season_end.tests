@@ -1,9 +1,9 @@
 import json
 import random
 import test_tabs { BrowserTab, becomes_true, css, wait }
+import ../money { signed }
 import ../player { open_game, text_of }
 import ../rules/game { Game }
-import ./money { signed }
 
 with test_tabs
 

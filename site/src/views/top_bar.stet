@@ -1,12 +1,13 @@
 // The bar along the top, with the figures that matter most.
 import icons { Icon }
 import ../commands
+import ../money { dollars }
 import ../rules/cities
 import ../rules/season
 import ../session
 import ./help
-import ./money { Result, dollars }
 import ./new_airline
+import ./result { Result }
 
 pub view TopBar() {
   live today = session.current.today()

@@ -8,9 +8,4 @@ pub fn signed(amount: Int) -> Text {
   if amount > 0 { "+{dollars(amount)}" } else { dollars(amount) }
 }
 
-// A gain or a loss, in its color.
-pub view Result(amount: Int) {
-  <span class.gain={amount > 0} class.loss={amount < 0}>{signed(amount)}</span>
-}
-
 expect [-1200, 0, 5].map(signed) == ["−$1,200", "$0", "+$5"]
