@@ -76,4 +76,7 @@ test "README.md's first day runs as it's shown there" {
   tab.click("Wait 40 min for BRI")
   expect text_of(tab, "#forecast, #journeys") == "+$124 a day | 6 of 132"
   expect text_of(tab, ".progress") == "On course. Fly the day!"
+  tab.click("Fly the day")
+  tab.click("Skip")
+  expect text_of(tab, ".segmented [aria-pressed=true]") == "Yesterday" and tab.is_visible("HAL–ALD")
 }
